@@ -1,0 +1,24 @@
+# Notes
+
+## Open questions about the spec
+- **How far is the mark?** Whether a sail change repays its time depends on that, and the spec's
+  displays send only a bearing. A display may add a distance. Without one, the change is judged over
+  the usual leg that the boat file gives.
+- **How does the server learn what's up and what's damaged?** The spec doesn't say. The crew tell
+  it, with a shared token, and it saves what they said. Displays can't each send their own view,
+  since they have to agree.
+- **Is a sail's limit in true or apparent wind?** It's taken as true wind over the water, which is
+  what the tables use. A sail may be flown at exactly its limit.
+- **What's the mirror image of wind from dead ahead?** A boat that's head to wind has to be sent off
+  on one tack, which can't be its own mirror image. So a wind angle always names a side, as in NMEA's
+  VWR sentence: `0S` mirrors to `0P`, and `180S` to `180P`.
+
+## Rules that must always hold
+1. I'm never told to fly a damaged sail, or one that's beyond its wind limit.
+2. I'm never told to steer into the zone that's too close to the wind to sail.
+3. With symmetric tables, mirrored readings get me mirrored angles, in whole degrees.
+4. I'm told to change safe sails only if that gets me to the mark sooner, counting the change.
+5. A target speed is one that the tables support, and never more than the boat has been measured at.
+6. Once the server has confirmed that a sail is damaged, it stays damaged until the crew say that
+   it's repaired, whatever restarts or arrives late.
+7. Displays that send the same readings get the same advice.
