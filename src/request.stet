@@ -1,0 +1,66 @@
+// Reads a datagram, which is one line of the form `VERB ID name=value …`.
+import ./units { Angle, Bearing, Knots, Side, Speed, WindAngle }
+
+const max_id_size = 16
+
+pub table Verb | word: Str | fields: [Str] {
+  target       | "TARGET"  | ["awa", "aws", "bsp", "hdg"]
+}
+
+// The reply repeats `id`, so that a display can match it to its request.
+pub data Request { verb: Verb, id: Str, words: List<Str> }
+
+pub type Fields { values: Map<Text, Text> }
+
+// Says what's wrong with a request. A name is always one of ours, and never the sender's text.
+pub type Invalid = unknown_field | repeated(Text) | missing(Text) | bad(Text)
+
+// Returns none if the datagram isn't a request at all. That gets no reply, or two servers could be
+// set answering each other's errors forever.
+pub fn parse(datagram: [u8]) -> Request? {
+  words = (try datagram.utf8()).words().list()
+  [word, id, ..] = words[..] else return none
+  verb = try Verb.all.first_where(each_verb => each_verb.word == word)
+  if id.size > max_id_size or not id.bytes.all(c => c.is_letter() or c.is_digit()) { return none }
+  Request { verb, id, words: copy words[2..] }
+}
+
+pub fn Request.fields(self) -> Fields fails Invalid {
+  var values = Map<Text, Text>()
+  for word in @words {
+    (name, value) = word.cut('=')
+    if not @verb.fields.has(name) { fail :unknown_field }
+    if values.has(name) { fail :repeated(name) }
+    values[name] = value else fail :bad(name)
+  }
+
+  Fields { values }
+}
+
+// Reads a field that has to be there.
+pub fn Fields.get<T: Owned>(self, name: Str, parse_value: fn(Str) -> T?) -> T fails Invalid {
+  text = @values.get(name) else fail :missing(name)
+  parse_value(text) else fail :bad(name)
+}
+
+pub fn parse_knots(text: Str) -> Knots? { Knots.of(try Speed.read(text)) }
+
+// Some compasses call north 360.
+pub fn parse_bearing(text: Str) -> Bearing? {
+  degrees = try text.parse_digits(10)
+  if degrees == 360 { 0 } else { Bearing.of(degrees) }
+}
+
+// Reads an angle and its side, such as `32S`.
+pub fn parse_wind_angle(text: Str) -> WindAngle? {
+  side = try Side.all.first_where(each_side => text.ends_with(each_side.letter))
+  degrees = try Angle.of(try text.trim_suffix(side.letter).parse_digits(10))
+  WindAngle { degrees, side }
+}
+
+expect parse_knots("7.25") == 7.25 and parse_knots("200") == 200
+expect parse_knots(each("", "-1", "200.01", "7.255", "NaN", "9".repeat(30))) is none
+expect parse_bearing("045") == 45 and parse_bearing("360") == 0
+expect parse_bearing(each("", "-1", "361", "4.5", "9".repeat(30))) is none
+expect parse_wind_angle("180P") == WindAngle { degrees: 180, side: :port }
+expect parse_wind_angle(each("", "S", "32", "181S", "-3S", "32SS", "32s")) is none
