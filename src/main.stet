@@ -1,4 +1,4 @@
-// target-speed --listen HOST:PORT
+// target-speed --listen HOST:PORT --boat FILE
 //
 // A UDP server that tells a yacht's deck displays how fast she should be going. Each request is one
 // datagram, and so is its reply. README.md describes them.
@@ -9,12 +9,14 @@ import net
 import serving
 import tasks
 import ./answer
+import ./boat_file
 
 // A longer datagram is dropped.
 const max_request_size = 512
 
 data Options is cli.Cli {
   listen: net.Address,  // where displays send their requests
+  boat: cli.File,       // the sails and their performance tables, in JSON
 }
 
 data Datagram { sender: net.Peer, bytes: List<u8> }
@@ -47,7 +49,12 @@ fn serve(socket: net.Socket) -> Bool {
 }
 
 fn main() -> u8 {
-  Options { listen: address } = cli.read<Options>("target-speed") catch e { return cli.report(e) }
+  Options { listen: address, boat: file } = cli.read<Options>("target-speed") catch e {
+    return cli.report(e)
+  }
+
+  boat = boat_file.load(file.path()) catch e { return io.report(2, "target-speed: {e}") }
+  Log.line("the boat has {boat.sails.size} sails, in {boat.combinations.size} combinations")
   _serving = serving.begin()
   socket = net.listen_udp(address.host, address.port)
   port = LocalPort.of_socket(socket) else panic("an open UDP socket has a port")

@@ -3,8 +3,11 @@ import server/scenarios { checkpoint, send_sigterm, udp_connect_to, write_bytes 
 
 with scenarios
 
+const sloop: [u8] = embed "../boats/sloop.json"
+const arguments: [Str] = ["--listen", "127.0.0.1:8090", "--boat", "boat.json"]
+
 fn with_server(scenario: fn()) {
-  scenarios.run(main, settings: ["--listen", "127.0.0.1:8090"], scenario)
+  scenarios.run(main, settings: arguments, files: [("boat.json", sloop)], scenario)
 }
 
 // Sends one datagram from the named display, and returns the reply, or "" if there's none.
@@ -52,5 +55,14 @@ test "the server stops promptly when it's told to" {
     since = checkpoint()
     send_sigterm()
     expect since.exit_codes() == [0] and checkpoint().at - since.at < 1000
+  })
+}
+
+test "the server won't start with a boat file that's missing or wrong" {
+  file: (Str, [u8]) = each(("other.json", sloop), ("boat.json", sloop[..100]))
+  scenarios.run(main, autostart: false, settings: arguments, files: [file], () => {
+    since = checkpoint()
+    _ = scenarios.start([])
+    expect since.exit_codes() == [2]
   })
 }

@@ -6,6 +6,10 @@ pub type Speed = Decimal(2)
 // What an instrument or a table may give. No yacht and no wind at sea comes near the limit.
 pub type Knots = Speed where 0 <= it <= 200
 
+// Nautical miles. The limit is once around the world.
+pub type Distance = Decimal(2)
+pub type Miles = Distance where 0 <= it <= 21_600
+
 // Degrees clockwise from north.
 pub type Bearing = Int where 0 <= it < 360
 
@@ -16,6 +20,10 @@ pub type Angle = Int where 0 <= it <= 180
 pub table Side | letter: Str | sign: Int {
   port         | "P"         | -1
   starboard    | "S"         | 1
+}
+
+pub fn Side.opposite(self) -> Side {
+  if self is :port { :starboard } else { :port }
 }
 
 // Where the wind comes from, as seen on board. Even dead ahead or astern it names a side, which

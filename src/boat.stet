@@ -1,0 +1,40 @@
+// The yacht: her sails, the combinations that she flies them in, and how fast each one is.
+import ./polar { Polar }
+import ./units { Knots, Miles, Side }
+
+// Names go into replies, so they're short and can't hold a space, a comma or an equals sign.
+pub type Name = Text where is_name(it), "must be 1 to 24 letters, digits or hyphens"
+
+pub type NoGoDegrees = Int where 0 <= it < 90
+pub type Percent = Int where 0 <= it <= 100
+pub type ChangeSeconds = Int where 0 <= it <= 86_400
+
+// A reefed sail has a wind limit of its own, and so counts as another sail.
+pub data Sail {
+  name: Name,
+  reef_of: Name? = none,          // the sail that this is a reef of
+  max_wind: Knots,                // the most true wind that it may be flown in
+  change_seconds: ChangeSeconds,  // the time that's lost in setting it, or in taking it down
+}
+
+pub data Combination { name: Name, sails: List<Sail>, starboard: Polar, port: Polar }
+
+pub data Boat {
+  no_go_degrees: NoGoDegrees,    // She can't sail this close to the true wind, or any closer.
+  zigzag_gain_percent: Percent,  // A zigzag has to beat sailing straight by more than this.
+  usual_leg_miles: Miles,        // how far the mark is taken to be, if a display doesn't say
+  sails: List<Sail>,
+  combinations: List<Combination>,
+}
+
+fn is_name(text: Str) -> Bool {
+  1 <= text.size <= 24 and text.bytes.all(c => c.is_letter() or c.is_digit() or c == '-')
+}
+
+// Returns the name that damage is recorded under. A torn sail is torn at every reef.
+pub fn Sail.cloth(self) -> Name { @reef_of else @name }
+
+// Returns the table for wind over the given side.
+pub fn Combination.polar(self, side: Side) -> read Polar {
+  if side is :port { @port } else { @starboard }
+}

@@ -1,0 +1,91 @@
+// Reads the navigator's description of the boat, and refuses one that doesn't hold together.
+import json { Json }
+import settings
+import ./boat { Boat, Combination, Name, NoGoDegrees, Percent, Sail }
+import ./polar { Polar }
+import ./units { Miles }
+
+// These keep every reply within one small datagram, and the work for it to a few milliseconds.
+const max_sails = 48
+const max_combinations = 128
+
+data BoatFile {
+  no_go_degrees: NoGoDegrees,
+  zigzag_gain_percent: Percent = 1,
+  usual_leg_miles: Miles,
+  sails: List<Sail>,
+  combinations: List<CombinationEntry>,
+}
+
+// Without `port_polar`, `polar` serves for both tacks.
+data CombinationEntry { name: Name, sails: List<Name>, polar: Polar, port_polar: Polar? }
+
+BoatFile is Json
+
+pub type Mistake =
+  | too_many_sails
+  | wrong_number_of_combinations
+  | repeated_name(Name)
+  | unknown_sail(Name)
+  | bad_reef(Name)
+  | bad_sail_list(Name)
+
+pub Mistake is Shown {
+  fn text(self) -> LogLine {
+    match self {
+      :too_many_sails => "a boat may have at most {max_sails} sails"
+      :wrong_number_of_combinations => "a boat needs 1 to {max_combinations} combinations"
+      :repeated_name(name) => "the name {name} is used twice"
+      :unknown_sail(name) => "there's no sail called {name}"
+      :bad_reef(name) => "{name} has to be a reef of a sail that isn't itself a reef"
+      :bad_sail_list(name) => "the combination {name} needs at least one sail, and none twice"
+    }
+  }
+}
+
+pub fn load(file: Path) -> Boat { resolve(settings.json_file<BoatFile>(file)) }
+
+fn resolve(file: BoatFile) -> Boat fails Mistake {
+  if file.sails.size > max_sails { fail :too_many_sails }
+  if not (1 <= file.combinations.size <= max_combinations) { fail :wrong_number_of_combinations }
+  if first_repeat(file.sails.map(sail => sail.name)) is some(name) { fail :repeated_name(name) }
+  if first_repeat(file.combinations.map(entry => entry.name)) is some(name) {
+    fail :repeated_name(name)
+  }
+
+  for sail in file.sails {
+    if sail.reef_of is some(whole) and find_sail(file.sails, whole).reef_of is not none {
+      fail :bad_reef(sail.name)
+    }
+  }
+
+  Boat {
+    no_go_degrees: file.no_go_degrees,
+    zigzag_gain_percent: file.zigzag_gain_percent,
+    usual_leg_miles: file.usual_leg_miles,
+    sails: file.sails,
+    combinations: file.combinations.map(entry => resolve_combination(entry, file.sails)),
+  }
+}
+
+fn resolve_combination(entry: CombinationEntry, inventory: [Sail]) -> Combination fails Mistake {
+  sails = entry.sails.map(name => find_sail(inventory, name))
+  if sails.is_empty() or first_repeat(sails.map(sail => sail.cloth())) is not none {
+    fail :bad_sail_list(entry.name)
+  }
+
+  port = entry.port_polar else entry.polar
+  Combination { name: entry.name, sails, starboard: entry.polar, port }
+}
+
+fn find_sail(inventory: [Sail], name: Name) -> Sail fails Mistake {
+  inventory.first_where(sail => sail.name == name) else fail :unknown_sail(name)
+}
+
+fn first_repeat(names: [Name]) -> Name? {
+  for at, name in names {
+    if names[..at].has(name) { return name }
+  }
+
+  none
+}
