@@ -1,0 +1,181 @@
+// Finds the fastest way to the mark under one combination of sails.
+//
+// Nothing here knows port from starboard. Directions are offsets from the true wind, measured
+// toward the tack that the boat is on, so a situation and its mirror image are the same problem.
+import ./boat { NoGoDegrees, Percent }
+import ./polar { Polar }
+import ./units { Angle, Knots }
+import ./wind { TrueKnots }
+
+// Up to 180 is the present tack, and beyond that is the other one.
+pub type Offset = Int where 0 <= it < 360
+
+pub data Situation { wind: TrueKnots, heading: Offset, mark: Offset, set: Offset, drift: Knots }
+
+// A direction to steer, and the speed through the water that the table gives for it.
+pub data Leg { offset: Offset, target: Knots }
+
+// `share` is the part of the time that's spent on `first`.
+pub data Zigzag<L> { first: L, second: L, share: Percent }
+
+// A mark is unreachable if no mix of headings both holds the line to it and gains on it, as in a
+// strong current. The leg is then the one that makes the most progress, or loses the least.
+pub type Route<L> = straight(L) | zigzag(Zigzag<L>) | unreachable(L)
+
+// `made_good` is the speed over the ground toward the mark, in millionths of a knot.
+pub data Course { route: Route<Leg>, made_good: Int }
+
+// A sine is scaled by this, which turns hundredths of a knot into millionths.
+pub const scale = 10_000
+
+// Less than a hundredth of a knot is no progress.
+const least_progress = scale
+
+const sines: List<Int> = List.filled_by(360, degrees => {
+  (F64(degrees).to_radians().sin() * F64(scale)).round().to_int() else panic("a sine is small")
+})
+
+// A leg's velocity over the ground, along the line to the mark and across it, in millionths of a
+// knot.
+data Track { leg: Leg, along: Int, across: Int }
+
+// Two tracks on opposite sides of the line, sailed in turn so that the boat stays on it.
+data Pair { left: Track, right: Track, made_good: Int }
+
+// Returns the true wind angle at an offset.
+pub fn angle_at(offset: Offset) -> Angle { min(offset, 360 - offset) }
+
+pub spec fn is_sailable(leg: Leg, no_go: Int) -> Bool { no_go < leg.offset < 360 - no_go }
+
+pub spec fn avoids_no_go(route: Route<Leg>, no_go: Int) -> Bool {
+  match route {
+    :straight(leg) | :unreachable(leg) => is_sailable(leg, no_go)
+    :zigzag(legs) => is_sailable(legs.first, no_go) and is_sailable(legs.second, no_go)
+  }
+}
+
+// Returns none if the sails wouldn't move the boat on any heading, as in a calm.
+pub fn best_course(
+  present_tack: Polar,
+  other_tack: Polar,
+  situation: Situation,
+  no_go: NoGoDegrees,
+  zigzag_gain: Percent,
+) -> Course? {
+  claim if result is some(course) { avoids_no_go(course.route, no_go) }
+
+  tracks = sailable_tracks(present_tack, other_tack, situation, no_go)
+  furthest = try tracks.max_by(track => track.along)
+  straight = best_straight(tracks)
+  to_beat = straight?.made_good else 0
+  if best_pair(tracks) is some(pair) and pair.made_good * 100 > to_beat * (100 + zigzag_gain) {
+    return zigzag(pair, situation.heading)
+  }
+
+  straight else Course { route: :unreachable(furthest.leg), made_good: furthest.along }
+}
+
+// Lists every whole degree that the boat can sail, in order around the compass.
+fn sailable_tracks(
+  present_tack: Polar,
+  other_tack: Polar,
+  situation: Situation,
+  no_go: NoGoDegrees,
+) -> List<Track> {
+  claim every track in result { is_sailable(track.leg, no_go) }
+
+  var tracks = List<Track>()
+  for offset in no_go + 1..360 - no_go {
+    polar = if offset <= 180 { present_tack } else { other_tack }
+    target = polar.speed(angle_at(offset), situation.wind) else continue
+    if target > 0 { tracks.push(over_ground(Leg { offset, target }, situation)) }
+  }
+
+  tracks
+}
+
+fn over_ground(leg: Leg, situation: Situation) -> Track {
+  (boat_along, boat_across) = components(leg.target, leg.offset - situation.mark)
+  (current_along, current_across) = components(situation.drift, situation.set - situation.mark)
+  Track { leg, along: boat_along + current_along, across: boat_across + current_across }
+}
+
+fn components(speed: Knots, degrees: Int) -> (Int, Int) {
+  (speed.units * sines[(degrees + 90).floor_mod(360)], speed.units * sines[degrees.floor_mod(360)])
+}
+
+// Finds the fastest single heading that holds the line to the mark, if any gains on it. That
+// heading usually falls between two whole degrees, and then the nearer one is steered.
+fn best_straight(tracks: [Track]) -> Course? {
+  claim if result is some(course) {
+    course.route is :straight(leg) and any track in tracks { track.leg == leg }
+  }
+
+  var best: Course? = none
+  for at, track in tracks {
+    course = if track.across == 0 {
+      Course { route: :straight(track.leg), made_good: track.along }
+    } else {
+      straight_between(track, tracks.get(at + 1) else continue) else continue
+    }
+
+    if course.made_good > (best?.made_good else least_progress - 1) { best = course }
+  }
+
+  best
+}
+
+// Returns none unless the tracks are a degree apart, and the line to the mark runs between them.
+fn straight_between(track: Track, next: Track) -> Course? {
+  if next.leg.offset != track.leg.offset + 1 or track.across.sign() * next.across.sign() != -1 {
+    return none
+  }
+
+  nearer = if track.across.abs() <= next.across.abs() { track } else { next }
+  Course { route: :straight(nearer.leg), made_good: made_good_in_turn(track, next) }
+}
+
+// Finds the fastest two headings to sail in turn, if any gain on the mark. A third never helps.
+fn best_pair(tracks: [Track]) -> Pair? {
+  claim if result is some(pair) { tracks.has(pair.left) and tracks.has(pair.right) }
+
+  rights = tracks.filter(track => track.across > 0)
+  var best: Pair? = none, to_beat = least_progress - 1
+  for left in tracks {
+    if left.across >= 0 { continue }
+    for right in rights {
+      made_good = made_good_in_turn(left, right)
+      if made_good > to_beat {
+        best = Pair { left, right, made_good }
+        to_beat = made_good
+      }
+    }
+  }
+
+  best
+}
+
+// The tracks lie on opposite sides of the line. To stay on it, the boat spends time on each in
+// proportion to how fast the other one carries her off it.
+fn made_good_in_turn(one: Track, other: Track) -> Int {
+  (one_time, other_time) = (other.across.abs(), one.across.abs())
+  (one.along * one_time + other.along * other_time) / (one_time + other_time)
+}
+
+// Begins with the leg that takes the smaller turn, so that nobody tacks sooner than they need to.
+fn zigzag(pair: Pair, heading: Offset) -> Course {
+  (first, second) = if turn_cost(pair.left.leg, heading) <= turn_cost(pair.right.leg, heading) {
+    (pair.left, pair.right)
+  } else {
+    (pair.right, pair.left)
+  }
+
+  share = (100 * second.across.abs()).ceil_div(first.across.abs() + second.across.abs())
+  route = Route<Leg>.zigzag(Zigzag { first: first.leg, second: second.leg, share })
+  Course { route, made_good: pair.made_good }
+}
+
+// Of two equal turns, the one that stays on the present tack costs less.
+fn turn_cost(leg: Leg, heading: Offset) -> (Angle, Offset) {
+  (angle_at((leg.offset - heading).floor_mod(360)), leg.offset)
+}
