@@ -14,8 +14,8 @@ pub type Change = keep | pays(Int?) | needed(Reason)
 // `index` is the combination's position in the boat's list.
 pub data Choice { index: Size, course: Course, change: Change }
 
-// `seconds` is the time to the mark, including the change. It's none if the mark is unreachable.
-data Candidate { index: Size, course: Course, seconds: Int?, is_change: Bool }
+// `sailing` is the seconds to the mark, if it can be reached, and `delay` is those for the change.
+data Candidate { index: Size, course: Course, sailing: Int?, delay: Int, is_change: Bool }
 
 pub spec fn may_fly(combination: Combination, locker: Locker, wind: TrueKnots) -> Bool {
   every sail in combination.sails {
@@ -55,16 +55,44 @@ pub fn choose(
     }
   }
 
-  hoisted = combinations.find_where(combination => locker.hoisted == combination.name)
-  var candidates = List<Candidate>()
-  for index, combination in combinations {
-    if hazard(combination, locker, wind) is not none { continue }
-    course = courses[index] else continue
-    delay = if hoisted is some(up) { change_seconds(combinations[up], combination) } else { 0 }
-    seconds = sailing_seconds(course, distance).map(sailing => sailing + delay)
-    candidates.push(Candidate { index, course, seconds, is_change: hoisted != index })
+  // A change that's said to pay saves just the time that it says, and that's more than nothing.
+  claim if result is some(choice) and choice.change is :pays(some(saved)) {
+    saved > 0
+      and hoisted_index(combinations, locker) is some(up)
+      and courses[up] is some(present)
+      and sailing_seconds(present, distance) is some(before)
+      and sailing_seconds(choice.course, distance) is some(after)
+      and saved == before - after - change_seconds(combinations[up], combinations[choice.index])
   }
 
+  // Safe sails that reach the mark are either kept, or changed for a saving.
+  claim if hoisted_index(combinations, locker) is some(up)
+      and may_fly(combinations[up], locker, wind)
+      and courses[up] is some(present)
+      and present.route is not :unreachable(_) {
+    result is some(choice)
+      and (if choice.index == up {
+        choice.change is :keep
+      } else {
+        choice.change is :pays(some(_))
+      })
+  }
+
+  // They're kept only if no other safe sails would save time.
+  claim if result is some(choice)
+      and choice.change is :keep
+      and sailing_seconds(choice.course, distance) is some(before) {
+    every i in 0..combinations.size {
+      if may_fly(combinations[i], locker, wind)
+          and courses[i] is some(other)
+          and sailing_seconds(other, distance) is some(after) {
+        before <= after + change_seconds(combinations[choice.index], combinations[i])
+      }
+    }
+  }
+
+  hoisted = hoisted_index(combinations, locker)
+  candidates = safe_candidates(combinations, courses, locker, wind, distance, hoisted)
   best = try candidates.min_by(rank)
   change: Change = if hoisted is not some(up) {
     :needed(:unknown)
@@ -79,18 +107,60 @@ pub fn choose(
   Choice { index: best.index, course: best.course, change }
 }
 
+fn safe_candidates(
+  combinations: [Combination],
+  courses: [Course?],
+  locker: Locker,
+  wind: TrueKnots,
+  distance: Miles,
+  hoisted: Int?,
+) -> List<Candidate> {
+  require courses.size == combinations.size
+  claim every each in result {
+    each.index < combinations.size
+      and may_fly(combinations[each.index], locker, wind)
+      and courses[each.index] == each.course
+      and each.is_change == (hoisted != each.index)
+      and each.sailing == sailing_seconds(each.course, distance)
+      and each.delay == delay_for(combinations, hoisted, each.index)
+  }
+
+  claim every i in 0..combinations.size {
+    if courses[i] is not none and may_fly(combinations[i], locker, wind) {
+      any each in result { each.index == i }
+    }
+  }
+
+  var candidates = List<Candidate>()
+  for index, combination in combinations {
+    if hazard(combination, locker, wind) is not none { continue }
+    course = courses[index] else continue
+    sailing = sailing_seconds(course, distance)
+    delay = delay_for(combinations, hoisted, index)
+    candidates.push(Candidate { index, course, sailing, delay, is_change: hoisted != index })
+  }
+
+  candidates
+}
+
+// If nobody has said what's up, there's no telling what a change would cost, so it isn't counted.
+fn delay_for(combinations: [Combination], hoisted: Int?, index: Int) -> Int {
+  if hoisted is some(up) { change_seconds(combinations[up], combinations[index]) } else { 0 }
+}
+
+fn hoisted_index(combinations: [Combination], locker: Locker) -> Int? {
+  combinations.find_where(combination => locker.hoisted == combination.name)
+}
+
 // Lower is better. Where nothing reaches the mark, the most progress wins. The sails that are up
 // win any tie.
 fn rank(candidate: Candidate) -> (Bool, Int, Bool) {
-  (
-    candidate.seconds is none,
-    candidate.seconds else -candidate.course.made_good,
-    candidate.is_change,
-  )
+  sailing = candidate.sailing else return (true, -candidate.course.made_good, candidate.is_change)
+  (false, sailing + candidate.delay, candidate.is_change)
 }
 
 fn seconds_saved(present: Course?, distance: Miles, best: Candidate) -> Int? {
-  (try sailing_seconds(try present, distance)) - (try best.seconds)
+  (try sailing_seconds(try present, distance)) - (try best.sailing) - best.delay
 }
 
 // Returns none if the course doesn't reach the mark.
@@ -101,6 +171,8 @@ fn sailing_seconds(chosen: Course, distance: Miles) -> Int? {
 
 // Each sail that comes down or goes up costs its own time. One that stays up costs nothing.
 fn change_seconds(from: Combination, to: Combination) -> Int {
+  claim if from == to { result == 0 }
+
   seconds_for_sails_only_in(from, to) + seconds_for_sails_only_in(to, from)
 }
 
