@@ -9,6 +9,7 @@ import net
 import serving
 import tasks
 import ./answer
+import ./boat { Boat }
 import ./boat_file
 
 // A longer datagram is dropped.
@@ -30,8 +31,8 @@ fn next_datagram(socket: net.Socket) -> tasks.Next<Datagram> {
   }
 }
 
-fn handle_datagram(socket: net.Socket, datagram: Datagram) {
-  reply = answer.answer(datagram.bytes) else return
+fn handle_datagram(socket: net.Socket, boat: Boat, datagram: Datagram) {
+  reply = answer.answer(boat, datagram.bytes) else return
 
   // A reply that can't be sent is as good as lost, and the display will ask again.
   _ = Udp.reply(socket, datagram.sender, reply)
@@ -39,11 +40,11 @@ fn handle_datagram(socket: net.Socket, datagram: Datagram) {
 
 // Gives each datagram a task of its own. Returns true if it was canceled, and false if the socket
 // failed.
-fn serve(socket: net.Socket) -> Bool {
+fn serve(socket: net.Socket, boat: Boat) -> Bool {
   tasks.workers<Datagram>(
     limits: tasks.request_limits,
     () => next_datagram(socket),
-    datagram => handle_datagram(socket, datagram),
+    datagram => handle_datagram(socket, boat, datagram),
   )
   tasks.is_canceled()
 }
@@ -59,6 +60,7 @@ fn main() -> u8 {
   socket = net.listen_udp(address.host, address.port)
   port = LocalPort.of_socket(socket) else panic("an open UDP socket has a port")
   Console.line("listening on {address.line_with_port(port)}")
-  was_told_to_stop = tasks.cancel_when(() => serve(socket), () => { _ = Signal.wait_for_term() })
+  was_told_to_stop =
+    tasks.cancel_when(() => serve(socket, boat), () => { _ = Signal.wait_for_term() })
   if was_told_to_stop { 0 } else { io.report(1, "target-speed: the socket failed") }
 }

@@ -16,9 +16,35 @@ fn ask(datagram: [u8], display: Str = "helm") -> Text {
   write_bytes(display, datagram, 1s).bytes().utf8_lossy()
 }
 
-test "a display is told the true wind" {
+// Each of these has the boat at rest and heading north, so she feels the true wind.
+fn ask_at_rest(angle: Str, knots: Str, rest: Str) -> Text {
+  ask("TARGET 1 awa={angle} aws={knots} bsp=0 hdg=0 {rest}")
+}
+
+test "on a reach, a display is told the true wind and the table's speed" {
   with_server(() => {
-    expect ask("TARGET 1 awa=60S aws=12 bsp=6 hdg=350\r\n") == "OK 1 twa=90S tws=10.39 twd=080\n"
+    // The genoa has 7.7 knots in 10 of wind and 8.4 in 14, and the spinnaker has 7.7 and 8.25.
+    expect ask("TARGET 1 awa=60S aws=12 bsp=6 hdg=350 set=0 drift=0 brg=350\r\n")
+      == "OK 1 twa=90S tws=10.39 twd=080 course=straight steer=350 angle=90S target=7.77 "
+        + "made_good=7.77 sails=genoa change=needed reason=unknown\n"
+  })
+}
+
+test "a beat is sailed at the best angle on both tacks" {
+  with_server(() => {
+    expect ask_at_rest("45P", "10", "set=0 drift=0 brg=315")
+      == "OK 1 twa=45P tws=10.00 twd=315 course=zigzag steer=357 angle=42P target=6.40 share=50 "
+        + "next_steer=273 next_angle=42S next_target=6.40 made_good=4.76 sails=genoa "
+        + "change=needed reason=unknown\n"
+  })
+}
+
+test "a display is told when there's no way to the mark" {
+  with_server(() => {
+    expect ask_at_rest("90S", "0", "set=0 drift=0 brg=0").ends_with(" course=becalmed\n")
+    expect ask_at_rest("90S", "65.01", "set=0 drift=0 brg=0").ends_with(" course=no_safe_sails\n")
+    expect ask_at_rest("100S", "6", "set=180 drift=7 brg=0")
+      .contains(" course=unreachable steer=000 angle=100S target=6.40 made_good=-0.60 ")
   })
 }
 
@@ -28,6 +54,8 @@ test "a bad request is told what's wrong" {
     expect ask("TARGET b awa=60") == "ERROR b bad_value field=awa\n"
     expect ask("TARGET c awa") == "ERROR c bad_value field=awa\n"
     expect ask("TARGET d aws=1 aws=2") == "ERROR d repeated_field field=aws\n"
+    expect ask_at_rest("0S", "9", "set=0 drift=0 brg=0 dist=far")
+      == "ERROR 1 bad_value field=dist\n"
     expect ask("TARGET e depth=4") == "ERROR e unknown_field\n"
   })
 }

@@ -1,4 +1,6 @@
 // Writes the part of a reply that follows its first word and the request's id.
+import ./advice { Advice, Plan, Steering }
+import ./choice { Change }
 import ./request { Invalid }
 import ./units { WindAngle }
 import ./wind { TrueWind }
@@ -12,8 +14,45 @@ pub fn invalid(problem: Invalid) -> Text {
   }
 }
 
-pub fn wind_fields(true_wind: TrueWind) -> Text {
+pub fn advice_fields(given: Advice) -> Text {
+  outcome = match given.outcome {
+    :sail(plan) => plan_fields(plan)
+    :no_safe_sails => "course=no_safe_sails"
+    :becalmed => "course=becalmed"
+  }
+
+  "{wind_fields(given.wind)} {outcome}"
+}
+
+fn wind_fields(true_wind: TrueWind) -> Text {
   "twa={angle_text(true_wind.angle)} tws={true_wind.speed} twd={true_wind.direction.zero_pad(3)}"
+}
+
+fn plan_fields(plan: Plan) -> Text {
+  route = match plan.route {
+    :straight(leg) => "straight {steering_fields(leg)}"
+    :unreachable(leg) => "unreachable {steering_fields(leg)}"
+    :zigzag(legs) => {
+      second = steering_fields(legs.second, prefix: "next_")
+      "zigzag {steering_fields(legs.first)} share={legs.share} {second}"
+    }
+  }
+
+  "course={route} made_good={plan.made_good} sails={plan.combination} {change_fields(plan.change)}"
+}
+
+fn steering_fields(leg: Steering, prefix: Str = "") -> Text {
+  heading = leg.heading.zero_pad(3)
+  "{prefix}steer={heading} {prefix}angle={angle_text(leg.angle)} {prefix}target={leg.target}"
+}
+
+fn change_fields(change: Change) -> Text {
+  match change {
+    :keep => "change=no"
+    :pays(some(seconds)) => "change=pays saves={seconds}"
+    :pays(none) => "change=pays"
+    :needed(reason) => "change=needed reason={reason.name}"
+  }
 }
 
 fn angle_text(angle: WindAngle) -> Text { "{angle.degrees}{angle.side.letter}" }

@@ -1,10 +1,11 @@
 // Reads a datagram, which is one line of the form `VERB ID name=value …`.
-import ./units { Angle, Bearing, Knots, Side, Speed, WindAngle }
+import ./advice { Reading }
+import ./units { Angle, Bearing, Distance, Knots, Miles, Side, Speed, WindAngle }
 
 const max_id_size = 16
 
 pub table Verb | word: Str | fields: [Str] {
-  target       | "TARGET"  | ["awa", "aws", "bsp", "hdg"]
+  target       | "TARGET"  | ["awa", "aws", "bsp", "hdg", "set", "drift", "brg", "dist"]
 }
 
 // The reply repeats `id`, so that a display can match it to its request.
@@ -37,22 +38,37 @@ pub fn Request.fields(self) -> Fields fails Invalid {
   Fields { values }
 }
 
+pub fn Fields.reading(self) -> Reading fails Invalid {
+  Reading {
+    apparent_angle: @get("awa", parse_wind_angle),
+    apparent_speed: @get("aws", parse_knots),
+    boat_speed: @get("bsp", parse_knots),
+    heading: @get("hdg", parse_bearing),
+    set: @get("set", parse_bearing),
+    drift: @get("drift", parse_knots),
+    mark: @get("brg", parse_bearing),
+    distance: if @values.has("dist") { @get("dist", parse_miles) } else { none },
+  }
+}
+
 // Reads a field that has to be there.
-pub fn Fields.get<T: Owned>(self, name: Str, parse_value: fn(Str) -> T?) -> T fails Invalid {
+fn Fields.get<T: Owned>(self, name: Str, parse_value: fn(Str) -> T?) -> T fails Invalid {
   text = @values.get(name) else fail :missing(name)
   parse_value(text) else fail :bad(name)
 }
 
-pub fn parse_knots(text: Str) -> Knots? { Knots.of(try Speed.read(text)) }
+fn parse_knots(text: Str) -> Knots? { Knots.of(try Speed.read(text)) }
+
+fn parse_miles(text: Str) -> Miles? { Miles.of(try Distance.read(text)) }
 
 // Some compasses call north 360.
-pub fn parse_bearing(text: Str) -> Bearing? {
+fn parse_bearing(text: Str) -> Bearing? {
   degrees = try text.parse_digits(10)
   if degrees == 360 { 0 } else { Bearing.of(degrees) }
 }
 
 // Reads an angle and its side, such as `32S`.
-pub fn parse_wind_angle(text: Str) -> WindAngle? {
+fn parse_wind_angle(text: Str) -> WindAngle? {
   side = try Side.all.first_where(each_side => text.ends_with(each_side.letter))
   degrees = try Angle.of(try text.trim_suffix(side.letter).parse_digits(10))
   WindAngle { degrees, side }
@@ -60,6 +76,7 @@ pub fn parse_wind_angle(text: Str) -> WindAngle? {
 
 expect parse_knots("7.25") == 7.25 and parse_knots("200") == 200
 expect parse_knots(each("", "-1", "200.01", "7.255", "NaN", "9".repeat(30))) is none
+expect parse_miles("21600") == 21_600 and parse_miles(each("-1", "21600.01")) is none
 expect parse_bearing("045") == 45 and parse_bearing("360") == 0
 expect parse_bearing(each("", "-1", "361", "4.5", "9".repeat(30))) is none
 expect parse_wind_angle("180P") == WindAngle { degrees: 180, side: :port }
