@@ -1,0 +1,100 @@
+import ./boat { Combination, Sail }
+import ./polar { Polar, Row }
+
+type Breeze = Knots where 4 <= it <= 30
+type Slow = Knots where it <= 3
+
+// Her tables have speeds all the way to the wind, so only the no-go zone keeps her out of it.
+fn dinghy(port_speed: Knots = 6) -> Boat {
+  sails: List<Sail> = [Sail { name: "main", max_wind: 60, change_seconds: 0 }]
+  combination = Combination { name: "main", sails, starboard: level(6), port: level(port_speed) }
+  Boat {
+    no_go_degrees: 40,
+    zigzag_gain_percent: 1,
+    usual_leg_miles: 1,
+    sails,
+    combinations: [combination],
+  }
+}
+
+fn level(speed: Knots) -> Polar {
+  Polar {
+    winds: [0.01],
+    rows: [Row { angle: 0, speeds: [speed] }, Row { angle: 180, speeds: [speed] }],
+  }
+}
+
+fn at_rest(degrees: units.Angle, side: Side, mark: Bearing) -> Reading {
+  Reading {
+    apparent_angle: WindAngle { degrees, side },
+    apparent_speed: 10,
+    boat_speed: 0,
+    heading: 0,
+    set: 0,
+    drift: 0,
+    mark,
+  }
+}
+
+fn legs_for(boat: Boat, reading: Reading) -> List<Steering> {
+  :sail(plan) = advise(boat, Locker {}, reading).outcome else return []
+  match plan.route {
+    :straight(leg) | :unreachable(leg) => [leg]
+    :zigzag(legs) => [legs.first, legs.second]
+  }
+}
+
+fn headings_for(reading: Reading) -> List<Bearing> {
+  legs_for(dinghy(), reading).map(leg => leg.heading)
+}
+
+test "head to wind under the mark, the boat stays on the tack that the display names" {
+  expect headings_for(at_rest(0, :starboard, 0)) == [319, 41]
+  expect headings_for(at_rest(0, :port, 0)) == [41, 319]
+}
+
+test "the port table is for wind over the port side, whichever tack the boat is on now" {
+  // Either way, the wind is from the east, so a mark in the south is a reach on port tack.
+  reading = each(at_rest(90, :starboard, 180), Reading { ..at_rest(90, :port, 180), heading: 180 })
+  expect legs_for(dinghy(port_speed: 5), reading)
+    == [Steering { heading: 180, angle: WindAngle { degrees: 90, side: :port }, target: 5 }]
+}
+
+// The claims go by the rounded wind that's reported. This works it out afresh, on the compass.
+test "no heading is in the no-go zone of the unrounded wind" (reading: Reading) {
+  angle = reading.apparent_angle
+  felt = F64(reading.heading + angle.side.sign * angle.degrees).to_radians()
+  bow = F64(reading.heading).to_radians()
+  north = F64(reading.apparent_speed) * felt.cos() - F64(reading.boat_speed) * bow.cos()
+  east = F64(reading.apparent_speed) * felt.sin() - F64(reading.boat_speed) * bow.sin()
+  for heading in headings_for(reading) {
+    expect (F64(heading).to_radians() - east.atan2(north)).cos() < (40.0).to_radians().cos()
+  }
+}
+
+test "following the advice takes the boat to the mark" (
+  reading: Reading,
+  wind: Breeze,
+  drift: Slow,
+) {
+  now = Reading { ..reading, apparent_speed: wind, boat_speed: 2, drift }
+  :sail(plan) = advise(dinghy(port_speed: 5), Locker {}, now).outcome else panic("she can sail")
+  parts: List<(Steering, F64)> = match plan.route {
+    :straight(leg) => [(leg, 1.0)]
+    :zigzag(legs) => [
+      (legs.first, F64(legs.share) / 100.0),
+      (legs.second, F64(100 - legs.share) / 100.0),
+    ]
+    :unreachable(_) => panic("she's faster than the current")
+  }
+
+  current = F64(now.set - now.mark).to_radians()
+  var along = F64(drift) * current.cos(), across = F64(drift) * current.sin()
+  for (leg, share) in parts {
+    along += share * F64(leg.target) * F64(leg.heading - now.mark).to_radians().cos()
+    across += share * F64(leg.target) * F64(leg.heading - now.mark).to_radians().sin()
+  }
+
+  // A share is rounded by up to 1%, of two velocities that differ by at most 12 knots.
+  expect across.abs() < 0.13 and (along - F64(plan.made_good)).abs() < 0.13
+}
