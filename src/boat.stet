@@ -38,3 +38,5 @@ pub fn Sail.cloth(self) -> Name { @reef_of else @name }
 pub fn Combination.polar(self, side: Side) -> read Polar {
   if side is :port { @port } else { @starboard }
 }
+
+pub fn Boat.sail(self, name: Name) -> Sail? { @sails.first_where(sail => sail.name == name) }

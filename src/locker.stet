@@ -1,11 +1,64 @@
-// What the crew have told the server about the sails.
-import ./boat { Name, Sail }
+// What the crew have told the server about the sails, and the rules for changing that.
+import ./boat { Boat, Name, Sail }
 
 pub data Locker {
+  revision: Int = 0,      // how many reports have been accepted
   hoisted: Name? = none,  // the combination that's up
   damaged: List<Name> = [],
 }
 
+// A datagram can arrive late or twice, and an old repair mustn't undo newer damage. So a repair or
+// a hoist names the revision that its sender saw. Damage doesn't, since it's always safe to
+// believe.
+pub type Report =
+  | damage(sail: Name)
+  | repair(sail: Name, seen: Int)
+  | hoist(combination: Name, seen: Int)
+
+// `stale` has the present revision.
+pub type Refusal = unknown_sail | unknown_combination | stale(Int)
+
 pub fn Locker.is_damaged(self, sail: Sail) -> Bool {
   @damaged.has(sail.name) or @damaged.has(sail.cloth())
+}
+
+pub fn Locker.apply(edit self, boat: Boat, report: Report) fails Refusal {
+  claim if fails { self == old self } else { @revision == old @revision + 1 }
+
+  // Damage to any of the boat's sails is accepted and recorded.
+  claim if report is :damage(name) and boat.sail(name) is some(sail) {
+    succeeds and @damaged.has(sail.cloth())
+  }
+
+  // Only a repair of that sail, from someone who has seen every earlier report, clears damage.
+  claim every torn in old @damaged {
+    @damaged.has(torn)
+      or (report is :repair(name, seen)
+        and seen == old @revision
+        and (name == torn or boat.sail(name)?.reef_of == torn))
+  }
+
+  match report {
+    :damage(name) => @damaged.push_unique(cloth_of(boat, name))
+    :repair(name, seen) => {
+      // A name on the list can always be taken off it, even if the boat file no longer has it.
+      repaired = if @damaged.has(name) { name } else { cloth_of(boat, name) }
+      if seen != @revision { fail :stale(@revision) }
+      @damaged.retain(torn => torn != repaired)
+    }
+    :hoist(name, seen) => {
+      if not boat.combinations.any(combination => combination.name == name) {
+        fail :unknown_combination
+      }
+
+      if seen != @revision { fail :stale(@revision) }
+      @hoisted = name
+    }
+  }
+
+  @revision += 1
+}
+
+fn cloth_of(boat: Boat, name: Name) -> Name fails Refusal {
+  (boat.sail(name) else fail :unknown_sail).cloth()
 }
