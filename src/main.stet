@@ -2,15 +2,21 @@
 //
 // A UDP server that tells a yacht's deck displays how fast she should be going. Each request is one
 // datagram, and so is its reply. README.md describes them.
+//
+// CREW_TOKEN is the token for reports about the sails, and DATA is the folder that they're saved
+// in.
 
 import cli
 import io
 import net
 import serving
+import system
 import tasks
-import ./answer
-import ./boat { Boat }
+import server/config
+import server/saved_state
+import ./answer { Setup }
 import ./boat_file
+import ./state { database }
 
 // A longer datagram is dropped.
 const max_request_size = 512
@@ -31,8 +37,8 @@ fn next_datagram(socket: net.Socket) -> tasks.Next<Datagram> {
   }
 }
 
-fn handle_datagram(socket: net.Socket, boat: Boat, datagram: Datagram) {
-  reply = answer.answer(boat, datagram.bytes) else return
+fn handle_datagram(socket: net.Socket, setup: Setup, datagram: Datagram) {
+  reply = answer.answer(setup, datagram.bytes) else return
 
   // A reply that can't be sent is as good as lost, and the display will ask again.
   _ = Udp.reply(socket, datagram.sender, reply)
@@ -40,27 +46,45 @@ fn handle_datagram(socket: net.Socket, boat: Boat, datagram: Datagram) {
 
 // Gives each datagram a task of its own. Returns true if it was canceled, and false if the socket
 // failed.
-fn serve(socket: net.Socket, boat: Boat) -> Bool {
+fn serve(socket: net.Socket, setup: Setup) -> Bool {
   tasks.workers<Datagram>(
     limits: tasks.request_limits,
     () => next_datagram(socket),
-    datagram => handle_datagram(socket, boat, datagram),
+    datagram => handle_datagram(socket, setup, datagram),
   )
   tasks.is_canceled()
 }
 
+// Returns false if the socket failed.
+fn serve_until_stopped(address: net.Address, setup: Setup) -> Bool {
+  socket = net.listen_udp(address.host, address.port)
+  port = LocalPort.of_socket(socket) else panic("an open UDP socket has a port")
+  Console.line("listening on {address.line_with_port(port)}")
+  tasks.cancel_when(() => serve(socket, setup), () => { _ = Signal.wait_for_term() })
+}
+
+// A name that was changed in the boat file could bring a torn sail back into the advice.
+fn warn_of_unknown_damage(setup: Setup) {
+  for name in state.saved_locker().damaged {
+    if setup.boat.sail(name) is none {
+      Log.line("warning: {name} is damaged, but the boat file has no sail of that name")
+    }
+  }
+}
+
 fn main() -> u8 {
+  system.private_file_modes()
   Options { listen: address, boat: file } = cli.read<Options>("target-speed") catch e {
     return cli.report(e)
   }
 
   boat = boat_file.load(file.path()) catch e { return io.report(2, "target-speed: {e}") }
   Log.line("the boat has {boat.sails.size} sails, in {boat.combinations.size} combinations")
+  setup = Setup { boat, token_hash: config.secret_hash("CREW_TOKEN") }
   _serving = serving.begin()
-  socket = net.listen_udp(address.host, address.port)
-  port = LocalPort.of_socket(socket) else panic("an open UDP socket has a port")
-  Console.line("listening on {address.line_with_port(port)}")
-  was_told_to_stop =
-    tasks.cancel_when(() => serve(socket, boat), () => { _ = Signal.wait_for_term() })
-  if was_told_to_stop { 0 } else { io.report(1, "target-speed: the socket failed") }
+  with saved_state.Store = database.open() {
+    warn_of_unknown_damage(setup)
+    was_told_to_stop = database.upkeep().run(() => serve_until_stopped(address, setup))
+    if was_told_to_stop { 0 } else { io.report(1, "target-speed: the socket failed") }
+  }
 }

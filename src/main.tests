@@ -1,10 +1,10 @@
 // These tests run the real main on a simulated network and clock.
-import server/scenarios { checkpoint, send_sigterm, udp_connect_to, write_bytes }
+import server/scenarios { checkpoint, power_loss, send_sigterm, start, udp_connect_to, write_bytes }
 
 with scenarios
 
 const sloop: [u8] = embed "../boats/sloop.json"
-const arguments: [Str] = ["--listen", "127.0.0.1:8090", "--boat", "boat.json"]
+const arguments: [Str] = ["--listen", "127.0.0.1:8090", "--boat", "boat.json", "CREW_TOKEN=sesame"]
 
 fn with_server(scenario: fn()) {
   scenarios.run(main, settings: arguments, files: [("boat.json", sloop)], scenario)
@@ -25,7 +25,7 @@ test "on a reach, a display is told the true wind and the table's speed" {
   with_server(() => {
     // The genoa has 7.7 knots in 10 of wind and 8.4 in 14, and the spinnaker has 7.7 and 8.25.
     expect ask("TARGET 1 awa=60S aws=12 bsp=6 hdg=350 set=0 drift=0 brg=350\r\n")
-      == "OK 1 twa=90S tws=10.39 twd=080 course=straight steer=350 angle=90S target=7.77 "
+      == "OK 1 rev=0 twa=90S tws=10.39 twd=080 course=straight steer=350 angle=90S target=7.77 "
         + "made_good=7.77 sails=genoa change=needed reason=unknown\n"
   })
 }
@@ -33,7 +33,7 @@ test "on a reach, a display is told the true wind and the table's speed" {
 test "a beat is sailed at the best angle on both tacks" {
   with_server(() => {
     expect ask_at_rest("45P", "10", "set=0 drift=0 brg=315")
-      == "OK 1 twa=45P tws=10.00 twd=315 course=zigzag steer=357 angle=42P target=6.40 share=50 "
+      == "OK 1 rev=0 twa=45P tws=10.00 twd=315 course=zigzag steer=357 angle=42P target=6.40 share=50 "
         + "next_steer=273 next_angle=42S next_target=6.40 made_good=4.76 sails=genoa "
         + "change=needed reason=unknown\n"
   })
@@ -90,7 +90,76 @@ test "the server won't start with a boat file that's missing or wrong" {
   file: (Str, [u8]) = each(("other.json", sloop), ("boat.json", sloop[..100]))
   scenarios.run(main, autostart: false, settings: arguments, files: [file], () => {
     since = checkpoint()
-    _ = scenarios.start([])
+    _ = start([])
     expect since.exit_codes() == [2]
+  })
+}
+
+fn crew(verb: Str, fields: Str = "", display: Str = "navigator") -> Text {
+  ask("{verb} 1 token=sesame {fields}", display)
+}
+
+// A broad reach, where the spinnaker makes 7.9 knots, the genoa 7.1 and the jib 6.6.
+const broad_reach = "TARGET 1 awa=120S aws=10 bsp=0 hdg=0 set=0 drift=0 brg=0"
+
+test "a change is judged over the distance that's sent, or else the usual leg" {
+  with_server(() => {
+    expect crew("HOIST", "sails=genoa rev=0") == "OK 1 rev=1 hoisted=genoa damaged=\n"
+
+    // Ten miles take 5070 seconds or 4556, and the change takes 120.
+    expect ask(broad_reach).ends_with(" sails=spinnaker change=pays saves=394\n")
+    expect ask("{broad_reach} dist=2").ends_with(" made_good=7.10 sails=genoa change=no\n")
+  })
+}
+
+test "a sail leaves the advice when it's damaged, and returns when it's repaired" {
+  with_server(() => {
+    _ = crew("HOIST", "sails=spinnaker rev=0")
+    expect crew("DAMAGE", "sail=spinnaker") == "OK 1 rev=2 hoisted=spinnaker damaged=spinnaker\n"
+    expect ask(broad_reach).ends_with(" sails=genoa change=needed reason=damaged\n")
+    expect crew("REPAIR", "sail=spinnaker rev=1") == "ERROR 1 stale rev=2\n"
+    expect crew("REPAIR", "sail=spinnaker rev=2") == "OK 1 rev=3 hoisted=spinnaker damaged=\n"
+    expect ask(broad_reach).ends_with(" sails=spinnaker change=no\n")
+  })
+}
+
+test "the limit goes by the true wind, and not by what's felt running before it" {
+  with_server(() => {
+    _ = crew("HOIST", "sails=spinnaker rev=0")
+    running = "TARGET 1 awa=180P bsp=10 hdg=0 set=0 drift=0 brg=0"
+    expect ask("{running} aws=14").ends_with(" sails=spinnaker change=no\n")
+    expect ask("{running} aws=14.01").ends_with(" sails=jib change=needed reason=over_limit\n")
+  })
+}
+
+test "a report that's wrong, or lacks the token, changes nothing" {
+  with_server(() => {
+    for text in [
+      "STATUS 1",
+      "DAMAGE 1 sail=jib",
+      "REPAIR 1 sail=jib rev=0",
+      "HOIST 1 sails=jib rev=0",
+    ] {
+      expect ask(text) == "ERROR 1 missing_field field=token\n"
+      expect ask("{text} token=barley") == "ERROR 1 wrong_token\n"
+      expect ask("{text} token=") == "ERROR 1 wrong_token\n"
+    }
+
+    expect crew("DAMAGE", "sail=mizzen") == "ERROR 1 unknown_sail\n"
+    expect crew("DAMAGE", "sail=a,b") == "ERROR 1 bad_value field=sail\n"
+    expect crew("HOIST", "sails=main rev=0") == "ERROR 1 unknown_combination\n"
+    expect crew("HOIST", "sails=jib rev=-1") == "ERROR 1 bad_value field=rev\n"
+    expect crew("STATUS") == "OK 1 rev=0 hoisted= damaged=\n"
+  })
+}
+
+test "damage outlasts a power loss" {
+  with_server(() => {
+    _ = crew("DAMAGE", "sail=spinnaker")
+    _ = crew("DAMAGE", "sail=reefed-main")
+    power_loss()
+    _ = start([])
+    expect crew("STATUS") == "OK 1 rev=2 hoisted= damaged=spinnaker,main\n"
+    expect ask(broad_reach).contains(" sails=storm ")
   })
 }

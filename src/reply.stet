@@ -1,6 +1,7 @@
 // Writes the part of a reply that follows its first word and the request's id.
 import ./advice { Advice, Plan, Steering }
 import ./choice { Change }
+import ./locker { Locker, Refusal }
 import ./request { Invalid }
 import ./units { WindAngle }
 import ./wind { TrueWind }
@@ -12,6 +13,19 @@ pub fn invalid(problem: Invalid) -> Text {
     :missing(name) => "missing_field field={name}"
     :bad(name) => "bad_value field={name}"
   }
+}
+
+pub fn refusal(reason: Refusal) -> Text {
+  match reason {
+    :unknown_sail => "unknown_sail"
+    :unknown_combination => "unknown_combination"
+    :stale(revision) => "stale rev={revision}"
+  }
+}
+
+pub fn locker_fields(saved: Locker) -> Text {
+  hoisted: Text = if saved.hoisted is some(name) { name } else { "" }
+  "rev={saved.revision} hoisted={hoisted} damaged={saved.damaged.join(",")}"
 }
 
 pub fn advice_fields(given: Advice) -> Text {

@@ -1,11 +1,17 @@
 // Reads a datagram, which is one line of the form `VERB ID name=value …`.
 import ./advice { Reading }
+import ./boat { Name }
 import ./units { Angle, Bearing, Distance, Knots, Miles, Side, Speed, WindAngle }
 
 const max_id_size = 16
 
-pub table Verb | word: Str | fields: [Str] {
-  target       | "TARGET"  | ["awa", "aws", "bsp", "hdg", "set", "drift", "brg", "dist"]
+// STATUS changes nothing, but its reply can be long, so a stranger mustn't be able to aim it.
+pub table Verb | word: Str | is_for_crew: Bool | fields: [Str] {
+  target       | "TARGET"  | false             | ["awa", "aws", "bsp", "hdg", "set", "drift", "brg", "dist"]
+  status       | "STATUS"  | true              | ["token"]
+  damage       | "DAMAGE"  | true              | ["token", "sail"]
+  repair       | "REPAIR"  | true              | ["token", "sail", "rev"]
+  hoist        | "HOIST"   | true              | ["token", "sails", "rev"]
 }
 
 // The reply repeats `id`, so that a display can match it to its request.
@@ -50,6 +56,12 @@ pub fn Fields.reading(self) -> Reading fails Invalid {
     distance: if @values.has("dist") { @get("dist", parse_miles) } else { none },
   }
 }
+
+pub fn Fields.token(self) -> Text fails Invalid { @values.get("token") else fail :missing("token") }
+
+pub fn Fields.name(self, field: Str) -> Name fails Invalid { @get(field, text => Name.of(text)) }
+
+pub fn Fields.revision(self) -> Int fails Invalid { @get("rev", text => text.parse_digits(10)) }
 
 // Reads a field that has to be there.
 fn Fields.get<T: Owned>(self, name: Str, parse_value: fn(Str) -> T?) -> T fails Invalid {
