@@ -1,5 +1,8 @@
 // These tests run the real main on a simulated network and clock.
-import server/scenarios { checkpoint, power_loss, send_sigterm, start, udp_connect_to, write_bytes }
+import tasks
+import server/scenarios {
+  checkpoint, power_loss, send_sigterm, set_disk_fault, start, udp_connect_to, wait, write_bytes,
+}
 
 with scenarios
 
@@ -161,5 +164,75 @@ test "damage outlasts a power loss" {
     _ = start([])
     expect crew("STATUS") == "OK 1 rev=2 hoisted= damaged=spinnaker,main\n"
     expect ask(broad_reach).contains(" sails=storm ")
+  })
+}
+
+test "whatever fails, damage that was confirmed stays out of the advice" {
+  with_server(() => {
+    var replies = List<Text>()
+    simulate(() => {
+      replies = tasks.map(["spinnaker", "genoa"], sail => crew("DAMAGE", "sail={sail}", sail))
+    })
+
+    expect crew("DAMAGE", "sail=trysail").starts_with("OK ")
+    power_loss()
+    _ = start([])
+    (status, advised) = (crew("STATUS"), ask(broad_reach))
+    expect status.ends_with("trysail\n") and advised.contains(" sails=")
+    for at, sail in ["spinnaker", "genoa"] {
+      if replies[at].starts_with("OK ") {
+        expect status.contains(sail) and not advised.contains(sail)
+      }
+
+      if replies[at] == "ERROR 1 not_saved\n" { expect not status.contains(sail) }
+    }
+  })
+}
+
+test "of the crew who report a hoist at once, just one is believed" {
+  with_server(() => {
+    names = ["genoa", "jib", "spinnaker"]
+    replies = tasks.map(names, name => crew("HOIST", "sails={name} rev=0", name))
+    expect replies.sorted() == ["ERROR 1 stale rev=1\n", "ERROR 1 stale rev=1\n", crew("STATUS")]
+  })
+}
+
+test "a repair that crosses with new damage leaves the sail damaged" {
+  reports = [("REPAIR", "sail=spinnaker rev=1"), ("DAMAGE", "sail=spinnaker")]
+  first = each(0, 1)
+  with_server(() => {
+    _ = crew("DAMAGE", "sail=spinnaker")
+    set_disk_fault(:slow(200ms))  // The second arrives while the first is being saved.
+    _ = tasks.map(
+      [reports[first], reports[1 - first]],
+      ((verb, fields)) => crew(verb, fields, verb),
+    )
+    expect crew("STATUS").ends_with(" damaged=spinnaker\n")
+  })
+}
+
+test "displays that ask at once agree, and aren't held up by a report that's being saved" {
+  with_server(() => {
+    before = ask(broad_reach)
+    set_disk_fault(:slow(3s))
+    expect crew("DAMAGE", "sail=spinnaker") == ""
+    expect tasks.map_index(4, i => ask(broad_reach, "display{i}")) == List.filled(4, before)
+    wait(10s)
+    after = ask(broad_reach)
+    expect after.starts_with("OK 1 rev=1 ") and after.contains(" sails=genoa ")
+    expect tasks.map_index(4, i => ask(broad_reach, "display{i}")) == List.filled(4, after)
+  })
+}
+
+test "a report that can't be saved isn't confirmed, and displays are still answered" {
+  is_full = each(true, false)
+  with_server(() => {
+    set_disk_fault(if is_full { :full } else { :error })
+    problem = if is_full { "not_saved" } else { "maybe_saved" }
+    expect crew("DAMAGE", "sail=spinnaker") == "ERROR 1 {problem}\n"
+    expect ask(broad_reach).starts_with("OK 1 rev=0 ")
+    set_disk_fault(:ok)
+    wait(1m)
+    expect crew("DAMAGE", "sail=spinnaker") == "OK 1 rev=1 hoisted= damaged=spinnaker\n"
   })
 }
