@@ -17,7 +17,8 @@
 1. I'm never told to fly a damaged sail, or one that's beyond its wind limit.
 2. I'm never told to steer into the zone that's too close to the wind to sail.
 3. With symmetric tables, mirrored readings get me mirrored angles, in whole degrees.
-4. I'm told to change safe sails only if that gets me to the mark sooner, counting the change.
+4. I'm told to change safe sails only if the change repays its time: it gets me to the mark sooner,
+   or, where no sails can reach the mark, leaves me further on after an hour.
 5. A target speed is one that the tables support, and never more than the boat has been measured at.
 6. Once the server has confirmed that a sail is damaged, it stays damaged until the crew say that
    it's repaired, whatever restarts or arrives late.

@@ -5,6 +5,9 @@ import ./locker { Locker }
 import ./units { Miles }
 import ./wind { TrueKnots }
 
+// Where no sails reach the mark, as in a foul tide, a change has this long to repay its time.
+const payback_seconds = 3600
+
 // Why the boat can't carry on as she is. With `unknown`, the crew haven't said what's up.
 pub type Reason = damaged | over_limit | unknown
 
@@ -63,6 +66,27 @@ pub fn choose(
       and sailing_seconds(present, distance) is some(before)
       and sailing_seconds(choice.course, distance) is some(after)
       and saved == before - after - change_seconds(combinations[up], combinations[choice.index])
+  }
+
+  // One that pays with no time to show for it either reaches a mark that the present sails can't,
+  // or gains more ground than they do, counting the change.
+  claim if result is some(choice)
+      and choice.change is :pays(none)
+      and hoisted_index(combinations, locker) is some(up)
+      and courses[up] is some(present) {
+    present.route is :unreachable(_)
+      and (choice.course.route is not :unreachable(_)
+        or ground_gained(present, 0) < ground_gained(
+          choice.course,
+          change_seconds(combinations[up], combinations[choice.index]),
+        ))
+  }
+
+  // A change is called needed just when no safe sails are known to be up.
+  claim if result is some(choice) {
+    (choice.change is not :needed(_))
+      == (hoisted_index(combinations, locker) is some(up)
+        and may_fly(combinations[up], locker, wind))
   }
 
   // Safe sails that reach the mark are either kept, or changed for a saving.
@@ -152,11 +176,20 @@ fn hoisted_index(combinations: [Combination], locker: Locker) -> Int? {
   combinations.find_where(combination => locker.hoisted == combination.name)
 }
 
-// Lower is better. Where nothing reaches the mark, the most progress wins. The sails that are up
-// win any tie.
+// Lower is better. Where nothing reaches the mark, the most ground gained wins. The sails that are
+// up win any tie.
 fn rank(candidate: Candidate) -> (Bool, Int, Bool) {
-  sailing = candidate.sailing else return (true, -candidate.course.made_good, candidate.is_change)
+  sailing = candidate.sailing
+    else return (true, -ground_gained(candidate.course, candidate.delay), candidate.is_change)
+
   (false, sailing + candidate.delay, candidate.is_change)
+}
+
+// Returns the progress toward the mark in the payback time, less what the boat would have sailed
+// during the delay. It's in millionths of a knot times seconds.
+fn ground_gained(chosen: Course, delay: Int) -> Int {
+  :unreachable(leg) = chosen.route else panic("a course that reaches the mark is judged by time")
+  chosen.made_good * payback_seconds - leg.target.units * course.scale * delay
 }
 
 fn seconds_saved(present: Course?, distance: Miles, best: Candidate) -> Int? {

@@ -79,3 +79,10 @@ test "against a current, any sails that reach the mark pay, or else those that l
   expect chosen(Locker { hoisted: "plain" }, [-3, -2, -1]) == ("kite", :pays(none))
   expect chosen(Locker { hoisted: "plain" }, [-1, -1, -1]) == ("plain", :keep)
 }
+
+test "where no sails reach the mark, a change has to win back its ground within the hour" {
+  // Reefing takes 1000 seconds, in which she'd have sailed 1.39 miles at her 5 knots.
+  plain = Locker { hoisted: "plain" }
+  expect chosen(plain, [-2, -3, -4]) == ("plain", :keep)
+  expect chosen(plain, [-1, -3, -4]) == ("reefed", :pays(none))
+}
