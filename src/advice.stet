@@ -31,26 +31,25 @@ pub data Advice { wind: TrueWind, outcome: Outcome }
 // The angle between two directions, the short way around.
 spec fn separation(a: Int, b: Int) -> Int { min((a - b).abs(), 360 - (a - b).abs()) }
 
-spec fn steers_clear(route: Route<Steering>, wind_direction: Int, no_go: Int) -> Bool {
-  match route {
-    :straight(leg) | :unreachable(leg) => separation(leg.heading, wind_direction) > no_go
-    :zigzag(legs) => separation(legs.first.heading, wind_direction) > no_go
-      and separation(legs.second.heading, wind_direction) > no_go
-  }
-}
-
 pub fn advise(boat: Boat, locker: Locker, reading: Reading) -> Advice {
-  // No sail that's advised is damaged or beyond its limit.
+  // No sail that's advised is damaged or beyond its limit, and each target is what the table for
+  // those sails gives at the advised angle.
   claim if result.outcome is :sail(plan) {
     any combination in boat.combinations {
       combination.name == plan.combination
         and choice.may_fly(combination, locker, result.wind.speed)
+        and every leg in course.legs_of(plan.route) {
+          combination.polar(leg.angle.side).speed(leg.angle.degrees, result.wind.speed)
+            == leg.target
+        }
     }
   }
 
   // No heading that's advised is in the no-go zone.
   claim if result.outcome is :sail(plan) {
-    steers_clear(plan.route, result.wind.direction, boat.no_go_degrees)
+    every leg in course.legs_of(plan.route) {
+      separation(leg.heading, result.wind.direction) > boat.no_go_degrees
+    }
   }
 
   claim (result.outcome is :no_safe_sails) == every combination in boat.combinations {

@@ -45,12 +45,17 @@ data Pair { left: Track, right: Track, made_good: Int }
 // Returns the true wind angle at an offset.
 pub fn angle_at(offset: Offset) -> Angle { min(offset, 360 - offset) }
 
-pub spec fn is_sailable(leg: Leg, no_go: Int) -> Bool { no_go < leg.offset < 360 - no_go }
+spec fn is_sailable(leg: Leg, no_go: Int) -> Bool { no_go < leg.offset < 360 - no_go }
 
-pub spec fn avoids_no_go(route: Route<Leg>, no_go: Int) -> Bool {
+spec fn is_from_table(leg: Leg, present_tack: Polar, other_tack: Polar, wind: TrueKnots) -> Bool {
+  polar = if leg.offset <= 180 { present_tack } else { other_tack }
+  polar.speed(angle_at(leg.offset), wind) == leg.target
+}
+
+pub spec fn legs_of<L>(route: Route<L>) -> List<L> {
   match route {
-    :straight(leg) | :unreachable(leg) => is_sailable(leg, no_go)
-    :zigzag(legs) => is_sailable(legs.first, no_go) and is_sailable(legs.second, no_go)
+    :straight(leg) | :unreachable(leg) => [leg]
+    :zigzag(legs) => [legs.first, legs.second]
   }
 }
 
@@ -62,7 +67,11 @@ pub fn best_course(
   no_go: NoGoDegrees,
   zigzag_gain: Percent,
 ) -> Course? {
-  claim if result is some(course) { avoids_no_go(course.route, no_go) }
+  claim if result is some(course) {
+    every leg in legs_of(course.route) {
+      is_sailable(leg, no_go) and is_from_table(leg, present_tack, other_tack, situation.wind)
+    }
+  }
 
   tracks = sailable_tracks(present_tack, other_tack, situation, no_go)
   furthest = try tracks.max_by(track => track.along)
@@ -82,7 +91,10 @@ fn sailable_tracks(
   situation: Situation,
   no_go: NoGoDegrees,
 ) -> List<Track> {
-  claim every track in result { is_sailable(track.leg, no_go) }
+  claim every track in result {
+    is_sailable(track.leg, no_go)
+      and is_from_table(track.leg, present_tack, other_tack, situation.wind)
+  }
 
   var tracks = List<Track>()
   for offset in no_go + 1..360 - no_go {
