@@ -1,4 +1,5 @@
 // These tests run the real main on a simulated network and clock.
+import random
 import tasks
 import server/scenarios {
   checkpoint, power_loss, send_sigterm, set_disk_fault, start, udp_connect_to, wait, write_bytes,
@@ -234,5 +235,80 @@ test "a report that can't be saved isn't confirmed, and displays are still answe
     set_disk_fault(:ok)
     wait(1m)
     expect crew("DAMAGE", "sail=spinnaker") == "OK 1 rev=1 hoisted= damaged=spinnaker\n"
+  })
+}
+
+// Returns a field of a reply, or "" if it has none of that name.
+fn field(reply: Str, name: Str) -> Text {
+  for word in reply.words() {
+    if word.strip_prefix("{name}=") is some(value) { return value }
+  }
+
+  ""
+}
+
+// Reflects a request or a reply in the line from north to south.
+fn mirrored(line: Str) -> Text {
+  line.words().map(word => mirrored_word(word)).join(" ") + "\n"
+}
+
+fn mirrored_word(word: Str) -> Text {
+  (name, some(value)) = word.cut('=') else return word
+  match name {
+    "awa" | "twa" | "angle" | "next_angle" => if value.ends_with("P") {
+      word.replace("P", "S")
+    } else {
+      word.replace("S", "P")
+    }
+    "hdg" | "set" | "brg" | "twd" | "steer" | "next_steer" =>
+      "{name}={((360 - degrees_in(value)) % 360).zero_pad(3)}"
+    else => word
+  }
+}
+
+fn degrees_in(text: Str) -> Int { text.to_int() else panic("a bearing is in whole degrees") }
+
+// Readings from all around the compass, in anything from a calm to a hurricane.
+fn varied_requests() -> List<Text> {
+  var rng = random.new(1), requests = List<Text>()
+  for angle in [0, 1, 25, 60, 90, 135, 179, 180] {
+    for knots in [0, 5, 12, 18, 24, 28, 35, 38, 50, 70] {
+      boat = "bsp={rng.below(3) * 5} hdg={rng.below(360)}"
+      current = "set={rng.below(360)} drift={rng.below(3) * 2}"
+      requests.push("TARGET 1 awa={angle}S aws={knots} {boat} {current} brg={rng.below(360)}")
+    }
+  }
+
+  requests
+}
+
+// The claims stop short of the datagrams, so this and the next test go by their text alone.
+test "a mirrored request gets the mirrored reply" {
+  with_server(() => {
+    _ = crew("HOIST", "sails=jib rev=0")
+    for request in varied_requests() {
+      reply = ask(request)
+      expect reply.starts_with("OK ") and ask(mirrored(request)) == mirrored(reply)
+    }
+  })
+}
+
+test "no reply names a torn or overpowered sail, or a heading in the no-go zone" {
+  // With the jib torn, these are left, each with the limit of its weakest sail.
+  limits = Map<Text, F64>.of_pairs([("genoa", 18.0), ("spinnaker", 24.0), ("storm", 65.0)])
+  with_server(() => {
+    _ = crew("HOIST", "sails=jib rev=0")
+    _ = crew("DAMAGE", "sail=jib")
+    for request in varied_requests() {
+      reply = ask(request)
+      wind = field(reply, "tws").to_float() else panic("every answer has the true wind")
+      expect reply.contains(" sails=") == (0.0 < wind <= 65.0)
+      if not reply.contains(" sails=") { continue }
+      expect limits.get(field(reply, "sails")) is some(limit) and wind <= limit
+      for name in ["steer", "next_steer"] {
+        if name == "next_steer" and field(reply, "course") != "zigzag" { continue }
+        expect 35 < (degrees_in(field(reply, name)) - degrees_in(field(reply, "twd"))).abs() < 325
+      }
+    }
   })
 }
