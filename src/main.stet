@@ -10,9 +10,10 @@ import cli
 import io
 import net
 import serving
+import settings
+import sha256
 import system
 import tasks
-import server/config
 import server/saved_state
 import ./answer { Setup }
 import ./boat_file
@@ -20,6 +21,9 @@ import ./state { database }
 
 // A longer datagram is dropped.
 const max_request_size = 512
+
+// This leaves room in a datagram for the rest of any report.
+const max_token_size = 256
 
 data Options is cli.Cli {
   listen: net.Address,  // where displays send their requests
@@ -72,6 +76,24 @@ fn warn_of_unknown_damage(setup: Setup) {
   }
 }
 
+// A token that no request could carry is refused now, and not when the first sail tears.
+fn crew_token_hash() -> [u8; 32] {
+  secret = settings.secret("CREW_TOKEN") else fail settings.invalid("CREW_TOKEN", "must be set")
+  token = secret.expose()
+  if token.size > max_token_size or not token.bytes.all(c => c is '!'..='~') {
+    fail settings.invalid(
+      "CREW_TOKEN",
+      "must be at most {max_token_size} ASCII characters, with no spaces",
+    )
+  }
+
+  if token.size < 16 {
+    Log.line("warning: CREW_TOKEN is short enough to be guessed")
+  }
+
+  sha256.sha256(token)
+}
+
 fn main() -> u8 {
   system.private_file_modes()
   Options { listen: address, boat: file } = cli.read<Options>("target-speed") catch e {
@@ -80,7 +102,7 @@ fn main() -> u8 {
 
   boat = boat_file.load(file.path()) catch e { return io.report(2, "target-speed: {e}") }
   Log.line("the boat has {boat.sails.size} sails, in {boat.combinations.size} combinations")
-  setup = Setup { boat, token_hash: config.secret_hash("CREW_TOKEN") }
+  setup = Setup { boat, token_hash: crew_token_hash() }
   _serving = serving.begin()
   with saved_state.Store = database.open() {
     warn_of_unknown_damage(setup)

@@ -99,6 +99,18 @@ test "the server won't start with a boat file that's missing or wrong" {
   })
 }
 
+test "the server won't start with a token that the crew couldn't send" {
+  token = each("", "open sesame", "a".repeat(257))
+  scenarios.run(main, autostart: false, settings: arguments, files: [("boat.json", sloop)], () => {
+    since = checkpoint()
+    _ = start(["CREW_TOKEN={token}"])
+    expect since.exit_codes() == [2]
+    longest = "a=".repeat(128)
+    _ = start(["CREW_TOKEN={longest}"])
+    expect ask("DAMAGE 1 token={longest} sail=jib") == "OK 1 rev=1 hoisted= damaged=jib\n"
+  })
+}
+
 fn crew(verb: Str, fields: Str = "", display: Str = "navigator") -> Text {
   ask("{verb} 1 token=sesame {fields}", display)
 }
