@@ -5,7 +5,7 @@ import ./boat { Boat, Combination, Name, NoGoDegrees, Percent, Sail }
 import ./polar { Polar }
 import ./units { Miles }
 
-// These keep every reply within one small datagram, and the work for it to a few milliseconds.
+// These keep every reply within one Ethernet frame, and the work for it to about 15 ms.
 const max_sails = 48
 const max_combinations = 128
 

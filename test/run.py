@@ -1,0 +1,119 @@
+#!/usr/bin/env python3
+"""Tries the built server on real sockets, with the largest boat, a flood and a kill."""
+import contextlib
+import json
+import os
+import random
+import socket
+import subprocess
+import time
+
+PORT = int(os.environ["PORT"])
+TOKEN = "t" * 256
+WIDEST_ID = "i" * 16
+SAILS = [f"sail-{i:019}" for i in range(48)]
+COMBINATIONS = [f"combination-{i:012}" for i in range(128)]
+BEAT = "TARGET 1 awa=30S aws=18 bsp=7 hdg=0 set=90 drift=1 brg=45"
+
+
+def write_largest_boat():
+    """She has every sail and combination that's allowed, measured at each degree and each knot."""
+    winds = range(1, 201)
+    combinations = []
+    for i, name in enumerate(COMBINATIONS):
+        rows = [
+            {"angle": angle, "speeds": [(angle + i) * wind // 4 / 100 for wind in winds]}
+            for angle in range(181)
+        ]
+        polar = {"winds": list(winds), "rows": rows}
+        combinations.append({"name": name, "sails": SAILS[i % 48:], "polar": polar})
+    sails = [{"name": name, "max_wind": 200, "change_seconds": 86400} for name in SAILS]
+    boat = {"no_go_degrees": 0, "usual_leg_miles": 10, "sails": sails, "combinations": combinations}
+    with open("boat.json", "w") as file:
+        file.write(json.dumps(boat))
+
+
+@contextlib.contextmanager
+def running_server():
+    """Kills the server on the way out, if it's still running."""
+    command = [os.environ["PROGRAM"], "--listen", f"127.0.0.1:{PORT}", "--boat", "boat.json"]
+    env = {**os.environ, "CREW_TOKEN": TOKEN, "DATA": "data"}
+    with subprocess.Popen(command, env=env, stdout=subprocess.PIPE, text=True) as server:
+        try:
+            assert server.stdout.readline().startswith("listening on ")
+            yield server
+        finally:
+            server.kill()
+
+
+def display():
+    client = socket.socket(socket.AF_INET, socket.SOCK_DGRAM)
+    client.settimeout(30)
+    client.connect(("127.0.0.1", PORT))
+    return client
+
+
+def ask(request):
+    with display() as client:
+        client.send(request.encode())
+        return client.recv(65536).decode()
+
+
+def ask_until_answered(request):
+    """Asks once a second, as a display would, since a full socket drops what's sent to it."""
+    with display() as client:
+        client.settimeout(1)
+        for _ in range(60):
+            client.send(request.encode())
+            with contextlib.suppress(socket.timeout):
+                return client.recv(65536).decode()
+    raise AssertionError("the server never answered")
+
+
+def check_extreme_readings():
+    assert ask(f"HOIST 1 token={TOKEN} sails={COMBINATIONS[0]} rev=0").startswith("OK 1 rev=1 ")
+    gale = "TARGET 1 awa=180P aws=200 hdg=359 drift=200 brg=359 dist=21600"
+    assert " course=straight steer=359 " in ask(f"{gale} bsp=0 set=359")
+    assert " course=unreachable " in ask(f"{gale} bsp=0 set=179")
+    assert ask(f"{gale} bsp=200 set=0").endswith(" tws=400.00 twd=179 course=no_safe_sails\n")
+
+
+def check_displays_agree():
+    clients = [display() for _ in range(50)]
+    began = time.monotonic()
+    for client in clients:
+        client.send(BEAT.encode())
+    replies = {client.recv(65536).decode() for client in clients}
+    print(f"50 displays were answered in {time.monotonic() - began:.2f} s")
+    assert len(replies) == 1 and " course=zigzag " in replies.pop()
+
+
+def check_flood_passes():
+    before = ask(BEAT)
+    rng = random.Random(1)
+    with display() as client:
+        for _ in range(5000):
+            client.send(rng.choice([BEAT.encode(), rng.randbytes(100), b"", bytes(65507)]))
+    assert ask_until_answered(BEAT) == before
+
+
+def damage_everything():
+    """Returns the longest reply that there can be, which has to fit in one Ethernet frame."""
+    for sail in SAILS:
+        reply = ask(f"DAMAGE {WIDEST_ID} token={TOKEN} sail={sail}")
+    assert reply.endswith(f" damaged={','.join(SAILS)}\n") and len(reply) <= 1452
+    return reply
+
+
+write_largest_boat()
+with running_server():
+    check_extreme_readings()
+    check_displays_agree()
+    check_flood_passes()
+    confirmed = damage_everything()
+
+with running_server() as restarted:
+    assert ask(f"STATUS {WIDEST_ID} token={TOKEN}") == confirmed
+    assert ask(BEAT).endswith(" course=no_safe_sails\n")
+    restarted.terminate()
+    assert restarted.wait(30) == 0
