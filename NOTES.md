@@ -23,3 +23,21 @@
 6. Once the server has confirmed that a sail is damaged, it stays damaged until the crew say that
    it's repaired, whatever restarts or arrives late.
 7. Displays that send the same readings get the same advice.
+
+## Other rules
+- A table is interpolated linearly, in wind and in angle. Below its first wind, the speed falls to
+  nothing in a calm, and above its last it stays level. Sails aren't flown at an angle outside their rows.
+- The true wind is rounded to a degree and a hundredth of a knot before anything is judged by it.
+  Leeway and heel aren't allowed for.
+- A zigzag is sailed under one combination, and begins with the leg that takes the smaller turn.
+  Both legs may be on one tack, where the table has a hollow. A tack or a gybe costs no time, beyond
+  the margin in `zigzag_gain_percent`.
+- For an unreachable mark, the advised heading is the one that gains the most toward it, or loses the least.
+- A change costs the `change_seconds` of each sail that comes down or goes up. The sails that are up win a tie.
+- Damage to a sail counts at every reef, and so does its repair.
+- A damage report is always believed, so a late copy can mark a repaired sail as damaged again.
+- A report counts in the advice only once it's saved. While the disk is failing, displays are
+  answered from what was last saved.
+- The crew may report hoisting sails that are damaged. The advice is then to change them.
+- Damage is saved by the sail's name. If the boat file no longer has that name, the server warns at
+  the start, and a renamed sail has to be reported again.
