@@ -189,9 +189,14 @@ pub proof fn advice_mirrors(boat: Boat, locker: Locker, a: Reading, b: Reading, 
   }
 
   if advise(boat, locker, a) returns x and advise(boat, locker, b) returns y {
+    // Seen from the tack that the boat is on, the two readings are the same situation.
     same_situation(a, b, axis)
     now = situation(a, x.wind)
+
+    // The tables are symmetric, so it has the same courses on either tack.
     same_courses(boat, now)
+
+    // Whichever is chosen, it's put back on the compass in mirrored ways.
     prove every route: Route<Leg> {
       routes_mirror(on_compass(route, x.wind), on_compass(route, y.wind), axis)
     } by {
