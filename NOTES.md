@@ -32,6 +32,7 @@
 - A zigzag is sailed under one combination, and begins with the leg that takes the smaller turn.
   Both legs may be on one tack, where the table has a hollow. A tack or a gybe costs no time, beyond
   the margin in `zigzag_gain_percent`.
+- Dead downwind may be sailed on either gybe, each by its own table. The present one wins a tie.
 - For an unreachable mark, the advised heading is the one that gains the most toward it, or loses the least.
 - A change costs the `change_seconds` of each sail that comes down or goes up. The sails that are up win a tie.
 - Damage to a sail counts at every reef, and so does its repair.

@@ -123,10 +123,10 @@ fn on_compass(route: Route<Leg>, true_wind: TrueWind) -> Route<Steering> {
 
 fn steering(leg: Leg, true_wind: TrueWind) -> Steering {
   tack = true_wind.angle.side
-  side = if leg.offset <= 180 { tack } else { tack.opposite() }
+  side = if leg.tack is :present { tack } else { tack.opposite() }
   Steering {
-    heading: units.bearing(true_wind.direction - tack.sign * leg.offset),
-    angle: WindAngle { degrees: course.angle_at(leg.offset), side },
+    heading: units.bearing(true_wind.direction - tack.sign * leg.offset()),
+    angle: WindAngle { degrees: leg.angle, side },
     target: leg.target,
   }
 }

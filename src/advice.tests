@@ -98,3 +98,23 @@ test "following the advice takes the boat to the mark" (
   // A share is rounded by up to 1%, of two velocities that differ by at most 12 knots.
   expect across.abs() < 0.13 and (along - F64(plan.made_good)).abs() < 0.13
 }
+
+test "dead downwind, the boat gybes to the faster table and sails straight" {
+  running = at_rest(180, each(:starboard, :port), 0)
+  expect legs_for(dinghy(port_speed: 7), running)
+    == [Steering { heading: 0, angle: WindAngle { degrees: 180, side: :port }, target: 7 }]
+}
+
+test "dead downwind with equal tables, she stays on the gybe that she's on" {
+  side: Side = each(:starboard, :port)
+  running = Reading { ..at_rest(180, side, 0), set: 180, drift: each(0, 9) }
+  expect legs_for(dinghy(), running).map(leg => leg.angle) == [WindAngle { degrees: 180, side }]
+}
+
+test "a straight course doesn't borrow speed from the other gybe's table" {
+  // The current calls for a heading that's a fraction of a degree off dead downwind.
+  running = Reading { ..at_rest(180, :starboard, 0), set: each(90, 270), drift: 0.04 }
+  boat = Boat { ..dinghy(port_speed: 7), zigzag_gain_percent: 50 }
+  :sail(plan) = advise(boat, Locker {}, running).outcome else panic("she can sail")
+  expect plan.route is :straight(leg) and plan.made_good == leg.target
+}

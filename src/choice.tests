@@ -16,7 +16,7 @@ fn combination(name: Name, sails: [Sail]) -> Combination {
 
 // A speed of 0 or less stands for a mark that's unreachable.
 fn course_at(knots: Int) -> Course? {
-  leg = Leg { offset: 90, target: 5 }
+  leg = Leg { tack: :present, angle: 90, target: 5 }
   Course {
     route: if knots > 0 { :straight(leg) } else { :unreachable(leg) },
     made_good: knots * 1_000_000,

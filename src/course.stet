@@ -12,8 +12,12 @@ pub type Offset = Int where 0 <= it < 360
 
 pub data Situation { wind: TrueKnots, heading: Offset, mark: Offset, set: Offset, drift: Knots }
 
-// A direction to steer, and the speed through the water that the table gives for it.
-pub data Leg { offset: Offset, target: Knots }
+// The side that the wind is on now, or the opposite one.
+pub type Tack = present | other
+
+// A true wind angle to steer, and the speed through the water that the tack's table gives for it.
+// Dead downwind is one offset but two legs, since the tables may differ there.
+pub data Leg { tack: Tack, angle: Angle, target: Knots }
 
 // `share` is the part of the time that's spent on `first`.
 pub data Zigzag<L> { first: L, second: L, share: Percent }
@@ -42,14 +46,15 @@ data Track { leg: Leg, along: Int, across: Int }
 // Two tracks on opposite sides of the line, sailed in turn so that the boat stays on it.
 data Pair { left: Track, right: Track, made_good: Int }
 
-// Returns the true wind angle at an offset.
-pub fn angle_at(offset: Offset) -> Angle { min(offset, 360 - offset) }
+pub fn Leg.offset(self) -> Offset {
+  if @tack is :present { @angle } else { (360 - @angle) % 360 }
+}
 
-spec fn is_sailable(leg: Leg, no_go: Int) -> Bool { no_go < leg.offset < 360 - no_go }
+spec fn is_sailable(leg: Leg, no_go: Int) -> Bool { leg.angle > no_go }
 
 spec fn is_from_table(leg: Leg, present_tack: Polar, other_tack: Polar, wind: TrueKnots) -> Bool {
-  polar = if leg.offset <= 180 { present_tack } else { other_tack }
-  polar.speed(angle_at(leg.offset), wind) == leg.target
+  polar = if leg.tack is :present { present_tack } else { other_tack }
+  polar.speed(leg.angle, wind) == leg.target
 }
 
 pub spec fn legs_of<L>(route: Route<L>) -> List<L> {
@@ -84,7 +89,8 @@ pub fn best_course(
   straight else Course { route: :unreachable(furthest.leg), made_good: furthest.along }
 }
 
-// Lists every whole degree that the boat can sail, in order around the compass.
+// Lists every whole degree that the boat can sail, in order around the compass. Dead downwind comes
+// twice, once on each tack.
 fn sailable_tracks(
   present_tack: Polar,
   other_tack: Polar,
@@ -97,17 +103,21 @@ fn sailable_tracks(
   }
 
   var tracks = List<Track>()
-  for offset in no_go + 1..360 - no_go {
-    polar = if offset <= 180 { present_tack } else { other_tack }
-    target = polar.speed(angle_at(offset), situation.wind) else continue
-    if target > 0 { tracks.push(over_ground(Leg { offset, target }, situation)) }
+  for step in no_go + 1..361 - no_go {
+    tack: Tack = if step <= 180 { :present } else { :other }
+    angle = min(step, 361 - step)
+    polar = if tack is :present { present_tack } else { other_tack }
+    target = polar.speed(angle, situation.wind) else continue
+    if target > 0 {
+      tracks.push(over_ground(Leg { tack, angle, target }, situation))
+    }
   }
 
   tracks
 }
 
 fn over_ground(leg: Leg, situation: Situation) -> Track {
-  (boat_along, boat_across) = components(leg.target, leg.offset - situation.mark)
+  (boat_along, boat_across) = components(leg.target, leg.offset() - situation.mark)
   (current_along, current_across) = components(situation.drift, situation.set - situation.mark)
   Track { leg, along: boat_along + current_along, across: boat_across + current_across }
 }
@@ -137,12 +147,14 @@ fn best_straight(tracks: [Track]) -> Course? {
   best
 }
 
-// Returns none unless the tracks are a degree apart, and the line to the mark runs between them.
+// Returns none unless the tracks are a degree apart on one tack, and the line to the mark runs
+// between them.
 fn straight_between(track: Track, next: Track) -> Course? {
-  if next.leg.offset != track.leg.offset + 1 or track.across.sign() * next.across.sign() != -1 {
+  if next.leg.tack != track.leg.tack or (next.leg.angle - track.leg.angle).abs() != 1 {
     return none
   }
 
+  if track.across.sign() * next.across.sign() != -1 { return none }
   nearer = if track.across.abs() <= next.across.abs() { track } else { next }
   Course { route: :straight(nearer.leg), made_good: made_good_in_turn(track, next) }
 }
@@ -188,6 +200,7 @@ fn zigzag(pair: Pair, heading: Offset) -> Course {
 }
 
 // Of two equal turns, the one that stays on the present tack costs less.
-fn turn_cost(leg: Leg, heading: Offset) -> (Angle, Offset) {
-  (angle_at((leg.offset - heading).floor_mod(360)), leg.offset)
+fn turn_cost(leg: Leg, heading: Offset) -> (Angle, Bool, Offset) {
+  turn = (leg.offset() - heading).abs()
+  (min(turn, 360 - turn), leg.tack is :other, leg.offset())
 }

@@ -16,15 +16,17 @@ fn solve(polar: Polar, situation: Situation, no_go: NoGoDegrees = 35, gain: Perc
 
 fn offsets(course: Course) -> List<Int> {
   match course.route {
-    :straight(leg) | :unreachable(leg) => [leg.offset]
-    :zigzag(legs) => [legs.first.offset, legs.second.offset]
+    :straight(leg) | :unreachable(leg) => [leg.offset()]
+    :zigzag(legs) => [legs.first.offset(), legs.second.offset()]
   }
 }
 
 test "on a reach in still water, the boat points at the mark" {
   offset = each(45, 90, 180, 181, 315)
   course = solve(round_polar(), toward(offset))
-  expect course == Course { route: :straight(Leg { offset, target: 6 }), made_good: 6_000_000 }
+  tack: Tack = if offset <= 180 { :present } else { :other }
+  leg = Leg { tack, angle: min(offset, 360 - offset), target: 6 }
+  expect course == Course { route: :straight(leg), made_good: 6_000_000 }
 }
 
 test "a mark to windward takes two tacks, beginning with the present one" {
@@ -54,7 +56,10 @@ test "downwind, a zigzag is advised only if it gains more than the margin" {
 test "the boat points up into a cross current" {
   // Three knots across takes sin 30 of her six.
   course = solve(round_polar(), Situation { ..toward(120), set: 210, drift: 3 })
-  expect course == Course { route: :straight(Leg { offset: 90, target: 6 }), made_good: 600 * 8660 }
+  expect course == Course {
+    route: :straight(Leg { tack: :present, angle: 90, target: 6 }),
+    made_good: 600 * 8660,
+  }
 
   // One knot takes 9.6 degrees.
   expect offsets(solve(round_polar(), Situation { ..toward(120), set: 210, drift: 1 })) == [110]
@@ -67,8 +72,11 @@ test "a current can lift the boat to a mark that she couldn't otherwise lay" {
 
 test "a current that's faster than the boat makes the mark unreachable" {
   foul = solve(round_polar(), Situation { ..toward(90), set: 270, drift: 7 })
-  expect foul
-    == Course { route: :unreachable(Leg { offset: 90, target: 6 }), made_good: -1_000_000 }
+  expect foul == Course {
+    route: :unreachable(Leg { tack: :present, angle: 90, target: 6 }),
+    made_good: -1_000_000,
+  }
+
   across = solve(round_polar(), Situation { ..toward(90), set: 180, drift: 7 })
   expect across.route is :unreachable(_)
 }
@@ -76,8 +84,8 @@ test "a current that's faster than the boat makes the mark unreachable" {
 test "each tack is sailed by its own table" {
   course = best_course(round_polar(), polar_of([(50, 5), (180, 5)]), toward(0), 35, 1)
   expect course?.route is some(:zigzag(legs))
-    and legs.first == Leg { offset: 45, target: 6 }
-    and legs.second == Leg { offset: 310, target: 5 }
+    and legs.first == Leg { tack: :present, angle: 45, target: 6 }
+    and legs.second == Leg { tack: :other, angle: 50, target: 5 }
 }
 
 test "there's no course in a calm" {
