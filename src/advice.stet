@@ -122,6 +122,8 @@ fn on_compass(route: Route<Leg>, true_wind: TrueWind) -> Route<Steering> {
 }
 
 fn steering(leg: Leg, true_wind: TrueWind) -> Steering {
+  claim separation(result.heading, true_wind.direction) == leg.angle
+
   tack = true_wind.angle.side
   side = if leg.tack is :present { tack } else { tack.opposite() }
   Steering {

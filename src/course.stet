@@ -2,7 +2,10 @@
 //
 // Nothing here knows port from starboard. Directions are offsets from the true wind, measured
 // toward the tack that the boat is on, so a situation and its mirror image are the same problem.
+part proofs/course
+
 import ./boat { NoGoDegrees, Percent }
+import ./course_rules as rules { Conditions }
 import ./polar { Polar }
 import ./units { Angle, Knots }
 import ./wind { TrueKnots }
@@ -35,7 +38,7 @@ pub const scale = 10_000
 // Less than a hundredth of a knot is no progress.
 const least_progress = scale
 
-const sines: List<Int> = List.filled_by(360, degrees => {
+pub const sines: List<Int> = List.filled_by(360, degrees => {
   (F64(degrees).to_radians().sin() * F64(scale)).round().to_int() else panic("a sine is small")
 })
 
@@ -48,13 +51,6 @@ data Pair { left: Track, right: Track, made_good: Int }
 
 pub fn Leg.offset(self) -> Offset {
   if @tack is :present { @angle } else { (360 - @angle) % 360 }
-}
-
-spec fn is_sailable(leg: Leg, no_go: Int) -> Bool { leg.angle > no_go }
-
-spec fn is_from_table(leg: Leg, present_tack: Polar, other_tack: Polar, wind: TrueKnots) -> Bool {
-  polar = if leg.tack is :present { present_tack } else { other_tack }
-  polar.speed(leg.angle, wind) == leg.target
 }
 
 pub spec fn legs_of<L>(route: Route<L>) -> List<L> {
@@ -72,17 +68,19 @@ pub fn best_course(
   no_go: NoGoDegrees,
   zigzag_gain: Percent,
 ) -> Course? {
+  spec conditions = Conditions { present_tack, other_tack, situation, no_go }
+  claim rules.is_best(conditions, zigzag_gain, result)
   claim if result is some(course) {
-    every leg in legs_of(course.route) {
-      is_sailable(leg, no_go) and is_from_table(leg, present_tack, other_tack, situation.wind)
-    }
+    every leg in legs_of(course.route) { rules.can_sail(conditions, leg) }
   }
 
   tracks = sailable_tracks(present_tack, other_tack, situation, no_go)
   furthest = try tracks.max_by(track => track.along)
   straight = best_straight(tracks)
+  fastest_pair = best_pair(tracks)
+  proof searches_are_complete(conditions, tracks, straight, fastest_pair)
   to_beat = straight?.made_good else 0
-  if best_pair(tracks) is some(pair) and pair.made_good * 100 > to_beat * (100 + zigzag_gain) {
+  if fastest_pair is some(pair) and pair.made_good * 100 > to_beat * (100 + zigzag_gain) {
     return zigzag(pair, situation.heading)
   }
 
@@ -97,13 +95,17 @@ fn sailable_tracks(
   situation: Situation,
   no_go: NoGoDegrees,
 ) -> List<Track> {
-  claim every track in result {
-    is_sailable(track.leg, no_go)
-      and is_from_table(track.leg, present_tack, other_tack, situation.wind)
-  }
+  spec conditions = Conditions { present_tack, other_tack, situation, no_go }
+  claim lists_every_leg(result, conditions)
 
   var tracks = List<Track>()
   for step in no_go + 1..361 - no_go {
+    invariant every leg: Leg {
+      if rules.can_sail(conditions, leg) and step_of(leg) < step {
+        any track in tracks { track.leg == leg }
+      }
+    }
+
     tack: Tack = if step <= 180 { :present } else { :other }
     angle = min(step, 361 - step)
     polar = if tack is :present { present_tack } else { other_tack }
@@ -117,6 +119,8 @@ fn sailable_tracks(
 }
 
 fn over_ground(leg: Leg, situation: Situation) -> Track {
+  claim result.leg == leg and is_true_track(result, situation)
+
   (boat_along, boat_across) = components(leg.target, leg.offset() - situation.mark)
   (current_along, current_across) = components(situation.drift, situation.set - situation.mark)
   Track { leg, along: boat_along + current_along, across: boat_across + current_across }
@@ -129,9 +133,8 @@ fn components(speed: Knots, degrees: Int) -> (Int, Int) {
 // Finds the fastest single heading that holds the line to the mark, if any gains on it. That
 // heading usually falls between two whole degrees, and then the nearer one is steered.
 fn best_straight(tracks: [Track]) -> Course? {
-  claim if result is some(course) {
-    course.route is :straight(leg) and any track in tracks { track.leg == leg }
-  }
+  claim if result is some(course) { is_straight_among(tracks, course) }
+  claim no_straight_beats(tracks, result?.made_good else least_progress - 1)
 
   var best: Course? = none
   for at, track in tracks {
@@ -161,13 +164,21 @@ fn straight_between(track: Track, next: Track) -> Course? {
 
 // Finds the fastest two headings to sail in turn, if any gain on the mark. A third never helps.
 fn best_pair(tracks: [Track]) -> Pair? {
-  claim if result is some(pair) { tracks.has(pair.left) and tracks.has(pair.right) }
+  claim if result is some(pair) { is_pair_among(tracks, pair) }
+  claim no_pair_beats(tracks, tracks, result?.made_good else least_progress - 1)
 
   rights = tracks.filter(track => track.across > 0)
   var best: Pair? = none, to_beat = least_progress - 1
-  for left in tracks {
+  for done, left in tracks {
+    invariant to_beat == (best?.made_good else least_progress - 1)
+    invariant no_pair_beats(tracks[..done], rights, to_beat)
+
     if left.across >= 0 { continue }
-    for right in rights {
+    for tried, right in rights {
+      invariant to_beat == (best?.made_good else least_progress - 1)
+      invariant no_pair_beats(tracks[..done], rights, to_beat)
+      invariant every i in 0..tried { average_along(left, rights[i]) <= to_beat }
+
       made_good = made_good_in_turn(left, right)
       if made_good > to_beat {
         best = Pair { left, right, made_good }
@@ -182,12 +193,19 @@ fn best_pair(tracks: [Track]) -> Pair? {
 // The tracks lie on opposite sides of the line. To stay on it, the boat spends time on each in
 // proportion to how fast the other one carries her off it.
 fn made_good_in_turn(one: Track, other: Track) -> Int {
+  claim if are_opposite(one, other) {
+    result == average_along(one, other) and result == average_along(other, one)
+  }
+
   (one_time, other_time) = (other.across.abs(), one.across.abs())
   (one.along * one_time + other.along * other_time) / (one_time + other_time)
 }
 
 // Begins with the leg that takes the smaller turn, so that nobody tacks sooner than they need to.
 fn zigzag(pair: Pair, heading: Offset) -> Course {
+  claim sails_in_turn(result, pair.left, pair.right) or sails_in_turn(result, pair.right, pair.left)
+  claim result.made_good == pair.made_good
+
   (first, second) = if turn_cost(pair.left.leg, heading) <= turn_cost(pair.right.leg, heading) {
     (pair.left, pair.right)
   } else {

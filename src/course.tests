@@ -93,6 +93,16 @@ test "there's no course in a calm" {
     is none
 }
 
+// The claims go by this table too, so it's checked without the library's sine.
+test "the sines are those of a point that's turned a degree at a time" {
+  (cos_1, sin_1) = (0.9998476951563913, 0.01745240643728351)
+  var x = 10_000.0, y = 0.0
+  for degrees in 0..360 {
+    expect (F64(sines[degrees]) - y).abs() <= 0.5
+    (x, y) = (x * cos_1 - y * sin_1, x * sin_1 + y * cos_1)
+  }
+}
+
 type Modest = Knots where it <= 15
 
 // By duality, the best speed along a line is the least, over all slopes, of the furthest that any
