@@ -1,7 +1,8 @@
 // Turns a display's readings into advice. This is the only place where port and starboard matter.
-import ./boat { Boat, Name }
+import ./boat { Boat, Combination, Name }
 import ./choice { Change }
 import ./course { Course, Leg, Offset, Route, Situation, Zigzag }
+import ./course_rules { Conditions, cosine, sine }
 import ./locker { Locker }
 import ./units { Bearing, Knots, Miles, Side, Speed, WindAngle }
 import ./wind { TrueWind }
@@ -31,6 +32,39 @@ pub data Advice { wind: TrueWind, outcome: Outcome }
 // The angle between two directions, the short way around.
 spec fn separation(a: Int, b: Int) -> Int { min((a - b).abs(), 360 - (a - b).abs()) }
 
+// On this heading, wind from the given direction comes over that side at that angle.
+spec fn feels_wind_at(heading: Bearing, angle: WindAngle, direction: Bearing) -> Bool {
+  clockwise = if angle.side is :starboard { angle.degrees } else { -angle.degrees }
+  (heading + clockwise).floor_mod(360) == direction
+}
+
+// `speeds_hold_on_the_compass` shows that these are the conditions that the display described.
+spec fn conditions_under(sails: Combination, boat: Boat, tack: Side, now: Situation) -> Conditions {
+  Conditions {
+    present_tack: if tack is :port { sails.port } else { sails.starboard },
+    other_tack: if tack is :port { sails.starboard } else { sails.port },
+    situation: now,
+    no_go: boat.no_go_degrees,
+  }
+}
+
+spec fn is_leg(advised: Steering, leg: Leg, tack: Side) -> Bool {
+  advised.angle.degrees == leg.angle
+    and (advised.angle.side == tack) == (leg.tack is :present)
+    and advised.target == leg.target
+}
+
+// The plan has the course's legs, and its speed to the nearest hundredth of a knot.
+spec fn follows(plan: Plan, best: Course, tack: Side) -> Bool {
+  (plan.made_good.units * 10_000 - best.made_good).abs() <= 5000
+    and match (plan.route, best.route) {
+      (:straight(x), :straight(y)) | (:unreachable(x), :unreachable(y)) => is_leg(x, y, tack)
+      (:zigzag(x), :zigzag(y)) =>
+        is_leg(x.first, y.first, tack) and is_leg(x.second, y.second, tack) and x.share == y.share
+      else => false
+    }
+}
+
 pub fn advise(boat: Boat, locker: Locker, reading: Reading) -> Advice {
   // No sail that's advised is damaged or beyond its limit, and each target is what the table for
   // those sails gives at the advised angle.
@@ -54,6 +88,32 @@ pub fn advise(boat: Boat, locker: Locker, reading: Reading) -> Advice {
 
   claim (result.outcome is :no_safe_sails) == every combination in boat.combinations {
     not choice.may_fly(combination, locker, result.wind.speed)
+  }
+
+  // Steering a heading that's advised puts the wind at the angle that's given with it, just as the
+  // present heading has it at the present angle.
+  claim feels_wind_at(reading.heading, result.wind.angle, result.wind.direction)
+  claim if result.outcome is :sail(plan) {
+    every leg in course.legs_of(plan.route) {
+      feels_wind_at(leg.heading, leg.angle, result.wind.direction)
+    }
+  }
+
+  // Straight, zigzag or unreachable, the route is the right one for the advised sails.
+  spec tack = reading.apparent_angle.side
+  claim result.wind.angle.side == tack
+  claim if result.outcome is :sail(plan) {
+    now = situation(reading, result.wind)
+    any i, sails in boat.combinations {
+      sails.name == plan.combination
+        and best_courses(boat, tack, now)[i] is some(best)
+        and course_rules.is_best(
+          conditions_under(sails, boat, tack, now),
+          boat.zigzag_gain_percent,
+          best,
+        )
+        and follows(plan, best, tack)
+    }
   }
 
   true_wind = reading.true_wind()
@@ -98,6 +158,15 @@ fn offset_of(direction: Bearing, true_wind: TrueWind) -> Offset {
 }
 
 fn best_courses(boat: Boat, tack: Side, now: Situation) -> List<Course?> {
+  claim result.size == boat.combinations.size
+  claim every i, sails in boat.combinations {
+    course_rules.is_best(
+      conditions_under(sails, boat, tack, now),
+      boat.zigzag_gain_percent,
+      result[i],
+    )
+  }
+
   boat.combinations.map(
     sails => course.best_course(
       sails.polar(tack),
@@ -123,6 +192,8 @@ fn on_compass(route: Route<Leg>, true_wind: TrueWind) -> Route<Steering> {
 
 fn steering(leg: Leg, true_wind: TrueWind) -> Steering {
   claim separation(result.heading, true_wind.direction) == leg.angle
+  claim feels_wind_at(result.heading, result.angle, true_wind.direction)
+  claim is_leg(result, leg, true_wind.angle.side)
 
   tack = true_wind.angle.side
   side = if leg.tack is :present { tack } else { tack.opposite() }
@@ -131,6 +202,46 @@ fn steering(leg: Leg, true_wind: TrueWind) -> Steering {
     angle: WindAngle { degrees: leg.angle, side },
     target: leg.target,
   }
+}
+
+// The search goes by offsets from the wind. The speeds that it judges a leg by are the ones that
+// its compass heading makes with the display's current, along the display's bearing and across it.
+pub proof fn speeds_hold_on_the_compass(
+  reading: Reading,
+  true_wind: TrueWind,
+  leg: Leg,
+  advised: Steering,
+) {
+  require is_leg(advised, leg, true_wind.angle.side)
+  require feels_wind_at(advised.heading, advised.angle, true_wind.direction)
+
+  spec now = situation(reading, true_wind)
+  spec bow = advised.heading - reading.mark
+  spec current = reading.set - reading.mark
+  claim now.wind == true_wind.speed
+  claim course_rules.along(now, leg)
+    == advised.target.units * cosine(bow) + reading.drift.units * cosine(current)
+  claim course_rules.across(now, leg) * -true_wind.angle.side.sign
+    == advised.target.units * sine(bow) + reading.drift.units * sine(current)
+
+  turns_alike(course_rules.degrees_off_line(now, leg), bow, true_wind.angle.side)
+  turns_alike(now.set - now.mark, current, true_wind.angle.side)
+}
+
+const are_sines_symmetric: Bool = List
+  .filled_by(360, degrees => degrees)
+  .all(
+    degrees => course.sines[(360 - degrees) % 360] == -course.sines[degrees]
+      and course.sines[(450 - degrees) % 360] == course.sines[(degrees + 90) % 360]
+  )
+
+// Offsets run with the compass on port tack, and against it on starboard.
+proof fn turns_alike(offset: Int, degrees: Int, tack: Side) {
+  require (if tack is :port { offset - degrees } else { offset + degrees }).floor_mod(360) == 0
+  claim cosine(offset) == cosine(degrees)
+  claim sine(offset) == if tack is :port { sine(degrees) } else { -sine(degrees) }
+
+  prove are_sines_symmetric
 }
 
 // Two directions are mirror images in a line if they add up to twice its bearing, which is `axis`.

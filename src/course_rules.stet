@@ -18,7 +18,7 @@ pub spec fn sine(degrees: Int) -> Int { sines[degrees.floor_mod(360)] }
 
 pub spec fn cosine(degrees: Int) -> Int { sine(degrees + 90) }
 
-spec fn degrees_off_line(now: Situation, leg: Leg) -> Int {
+pub spec fn degrees_off_line(now: Situation, leg: Leg) -> Int {
   (if leg.tack is :present { leg.angle } else { -leg.angle }) - now.mark
 }
 
