@@ -12,6 +12,8 @@
 - **What's the mirror image of wind from dead ahead?** A boat that's head to wind has to be sent off
   on one tack, which can't be its own mirror image. So a wind angle always names a side, as in NMEA's
   VWR sentence: `0S` mirrors to `0P`, and `180S` to `180P`.
+- **What if the safe sails that are up won't move the boat, but others would?** The change is judged
+  against drifting with the current, by rule 4. If it wouldn't repay its time, the answer is `becalmed`.
 
 ## Rules that must always hold
 1. I'm never told to fly a damaged sail, or one that's beyond its wind limit.

@@ -24,7 +24,8 @@ pub data Steering { heading: Bearing, angle: WindAngle, target: Knots }
 // `made_good` is the speed over the ground toward the mark.
 pub data Plan { combination: Name, change: Change, route: Route<Steering>, made_good: Speed }
 
-// With `becalmed`, there are safe sails, but none of them would move the boat.
+// With `becalmed`, there are safe sails, but none of them would move the boat. Or those that are
+// up won't, and no change would repay its time.
 pub type Outcome = sail(Plan) | no_safe_sails | becalmed
 
 pub data Advice { wind: TrueWind, outcome: Outcome }
@@ -117,10 +118,11 @@ pub fn advise(boat: Boat, locker: Locker, reading: Reading) -> Advice {
   }
 
   true_wind = reading.true_wind()
-  courses = best_courses(boat, true_wind.angle.side, situation(reading, true_wind))
+  now = situation(reading, true_wind)
+  courses = best_courses(boat, true_wind.angle.side, now)
   distance = reading.distance else boat.usual_leg_miles
-  outcome: Outcome = if choice.choose(boat.combinations, courses, locker, true_wind.speed, distance)
-      is some(chosen) {
+  found = choice.choose(boat.combinations, courses, course.adrift(now), locker, now.wind, distance)
+  outcome: Outcome = if found is some(chosen) {
     :sail(Plan {
       combination: boat.combinations[chosen.index].name,
       change: chosen.change,

@@ -118,3 +118,44 @@ test "a straight course doesn't borrow speed from the other gybe's table" {
   :sail(plan) = advise(boat, Locker {}, running).outcome else panic("she can sail")
   expect plan.route is :straight(leg) and plan.made_good == leg.target
 }
+
+// She has a trysail up, which won't move her, and it takes half an hour to set the main instead.
+fn outcome_under_trysail(main_polar: Polar, reading: Reading) -> Outcome {
+  trysail = Sail { name: "trysail", max_wind: 60, change_seconds: 1800 }
+  var boat = dinghy()
+  boat.combinations[0] = Combination {
+    ..boat.combinations[0],
+    starboard: main_polar,
+    port: main_polar,
+  }
+
+  boat.sails.push(trysail)
+  boat.combinations.push(Combination {
+    name: "storm",
+    sails: [trysail],
+    starboard: level(0),
+    port: level(0),
+  })
+
+  advise(boat, Locker { hoisted: "storm" }, reading).outcome
+}
+
+test "safe sails that won't move the boat are changed for any that repay it" {
+  reach = Reading { ..at_rest(90, :starboard, 0), set: 180, drift: each(0, 7) }
+  expect outcome_under_trysail(level(6), reach) is :sail(plan)
+    and plan.combination == "main"
+    and plan.change == :pays(none)
+}
+
+test "they aren't changed for sails that would only carry her away from the mark" {
+  downwind_only = Polar { winds: [1], rows: [Row { angle: 150, speeds: [6] }] }
+  expect outcome_under_trysail(downwind_only, at_rest(0, :starboard, 0)) == :becalmed
+}
+
+test "nor are they changed if the tide gets her there first" {
+  // Half a mile takes 900 seconds adrift. Four take 7200, or 1800 after the change.
+  fair_tide = Reading { ..at_rest(90, :starboard, 0), set: 0, drift: 2, distance: 0.5 }
+  expect outcome_under_trysail(level(6), fair_tide) == :becalmed
+  expect outcome_under_trysail(level(6), Reading { ..fair_tide, distance: 4 }) is :sail(plan)
+    and plan.change == :pays(3600)
+}

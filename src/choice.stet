@@ -37,10 +37,12 @@ pub fn hazard(combination: Combination, locker: Locker, wind: TrueKnots) -> Reas
 }
 
 // Chooses the safe combination that gets to the mark soonest. `courses` has one for each
-// combination. Returns none if no safe combination has a course.
+// combination. Returns none if no safe combination has a course, or if the safe sails that are up
+// leave her `adrift` and no change would do better.
 pub fn choose(
   combinations: [Combination],
   courses: [Course?],
+  adrift: Course,
   locker: Locker,
   wind: TrueKnots,
   distance: Miles,
@@ -53,17 +55,19 @@ pub fn choose(
   }
 
   claim if result is none {
-    every i in 0..combinations.size {
-      courses[i] is none or not may_fly(combinations[i], locker, wind)
-    }
+    (hoisted_index(combinations, locker) is some(up)
+        and may_fly(combinations[up], locker, wind)
+        and courses[up] is none)
+      or every i in 0..combinations.size {
+        courses[i] is none or not may_fly(combinations[i], locker, wind)
+      }
   }
 
   // A change that's said to pay saves just the time that it says, and that's more than nothing.
   claim if result is some(choice) and choice.change is :pays(some(saved)) {
     saved > 0
       and hoisted_index(combinations, locker) is some(up)
-      and courses[up] is some(present)
-      and sailing_seconds(present, distance) is some(before)
+      and sailing_seconds(courses[up] else adrift, distance) is some(before)
       and sailing_seconds(choice.course, distance) is some(after)
       and saved == before - after - change_seconds(combinations[up], combinations[choice.index])
   }
@@ -72,8 +76,8 @@ pub fn choose(
   // or gains more ground than they do, counting the change.
   claim if result is some(choice)
       and choice.change is :pays(none)
-      and hoisted_index(combinations, locker) is some(up)
-      and courses[up] is some(present) {
+      and hoisted_index(combinations, locker) is some(up) {
+    present = courses[up] else adrift
     present.route is :unreachable(_)
       and (choice.course.route is not :unreachable(_)
         or ground_gained(present, 0) < ground_gained(
@@ -116,14 +120,15 @@ pub fn choose(
   }
 
   hoisted = hoisted_index(combinations, locker)
-  candidates = safe_candidates(combinations, courses, locker, wind, distance, hoisted)
+  candidates = safe_candidates(combinations, courses, adrift, locker, wind, distance, hoisted)
   best = try candidates.min_by(rank)
+  if courses[best.index] is none { return none }
   change: Change = if hoisted is not some(up) {
     :needed(:unknown)
   } else if hazard(combinations[up], locker, wind) is some(reason) {
     :needed(reason)
   } else if best.is_change {
-    :pays(seconds_saved(courses[up], distance, best))
+    :pays(seconds_saved(courses[up] else adrift, distance, best))
   } else {
     :keep
   }
@@ -134,6 +139,7 @@ pub fn choose(
 fn safe_candidates(
   combinations: [Combination],
   courses: [Course?],
+  adrift: Course,
   locker: Locker,
   wind: TrueKnots,
   distance: Miles,
@@ -143,14 +149,15 @@ fn safe_candidates(
   claim every each in result {
     each.index < combinations.size
       and may_fly(combinations[each.index], locker, wind)
-      and courses[each.index] == each.course
+      and (courses[each.index] is not none or hoisted == each.index)
+      and (courses[each.index] else adrift) == each.course
       and each.is_change == (hoisted != each.index)
       and each.sailing == sailing_seconds(each.course, distance)
       and each.delay == delay_for(combinations, hoisted, each.index)
   }
 
   claim every i in 0..combinations.size {
-    if courses[i] is not none and may_fly(combinations[i], locker, wind) {
+    if (courses[i] is not none or hoisted == i) and may_fly(combinations[i], locker, wind) {
       any each in result { each.index == i }
     }
   }
@@ -158,7 +165,8 @@ fn safe_candidates(
   var candidates = List<Candidate>()
   for index, combination in combinations {
     if hazard(combination, locker, wind) is not none { continue }
-    course = courses[index] else continue
+    if courses[index] is none and hoisted != index { continue }
+    course = courses[index] else adrift
     sailing = sailing_seconds(course, distance)
     delay = delay_for(combinations, hoisted, index)
     candidates.push(Candidate { index, course, sailing, delay, is_change: hoisted != index })
@@ -192,8 +200,8 @@ fn ground_gained(chosen: Course, delay: Int) -> Int {
   chosen.made_good * payback_seconds - leg.target.units * course.scale * delay
 }
 
-fn seconds_saved(present: Course?, distance: Miles, best: Candidate) -> Int? {
-  (try sailing_seconds(try present, distance)) - (try best.sailing) - best.delay
+fn seconds_saved(present: Course, distance: Miles, best: Candidate) -> Int? {
+  (try sailing_seconds(present, distance)) - (try best.sailing) - best.delay
 }
 
 // Returns none if the course doesn't reach the mark.

@@ -87,6 +87,13 @@ pub fn best_course(
   straight else Course { route: :unreachable(furthest.leg), made_good: furthest.along }
 }
 
+// Returns what the current alone does, to a boat whose sails won't move her. Its leg only stands
+// for having no speed, and isn't one to steer.
+pub fn adrift(situation: Situation) -> Course {
+  track = over_ground(Leg { tack: :present, angle: 180, target: 0 }, situation)
+  best_straight([track]) else Course { route: :unreachable(track.leg), made_good: track.along }
+}
+
 // Lists every whole degree that the boat can sail, in order around the compass. Dead downwind comes
 // twice, once on each tack.
 fn sailable_tracks(
