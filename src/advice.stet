@@ -1,6 +1,7 @@
 // Turns a display's readings into advice. This is the only place where port and starboard matter.
 import ./boat { Boat, Combination, Name }
 import ./choice { Change }
+import ./choice_rules { may_fly }
 import ./course { Course, Leg, Offset, Route, Situation, Zigzag }
 import ./course_rules { Conditions, cosine, sine }
 import ./locker { Locker }
@@ -72,7 +73,7 @@ pub fn advise(boat: Boat, locker: Locker, reading: Reading) -> Advice {
   claim if result.outcome is :sail(plan) {
     any combination in boat.combinations {
       combination.name == plan.combination
-        and choice.may_fly(combination, locker, result.wind.speed)
+        and may_fly(combination, locker, result.wind.speed)
         and every leg in course.legs_of(plan.route) {
           combination.polar(leg.angle.side).speed(leg.angle.degrees, result.wind.speed)
             == leg.target
@@ -88,7 +89,7 @@ pub fn advise(boat: Boat, locker: Locker, reading: Reading) -> Advice {
   }
 
   claim (result.outcome is :no_safe_sails) == every combination in boat.combinations {
-    not choice.may_fly(combination, locker, result.wind.speed)
+    not may_fly(combination, locker, result.wind.speed)
   }
 
   // Steering a heading that's advised puts the wind at the angle that's given with it, just as the

@@ -1,5 +1,6 @@
 // Chooses the combination of sails, given the best course under each.
 import ./boat { Combination }
+import ./choice_rules as rules { Options, may_fly }
 import ./course { Course }
 import ./locker { Locker }
 import ./units { Miles }
@@ -20,16 +21,11 @@ pub data Choice { index: Size, course: Course, change: Change }
 // `sailing` is the seconds to the mark, if it can be reached, and `delay` is those for the change.
 data Candidate { index: Size, course: Course, sailing: Int?, delay: Int, is_change: Bool }
 
-pub spec fn may_fly(combination: Combination, locker: Locker, wind: TrueKnots) -> Bool {
-  every sail in combination.sails {
-    wind <= sail.max_wind
-      and every name in locker.damaged { name != sail.name and sail.reef_of != name }
-  }
-}
-
 // Returns what forbids flying the combination, if anything does.
 pub fn hazard(combination: Combination, locker: Locker, wind: TrueKnots) -> Reason? {
   claim (result is none) == may_fly(combination, locker, wind)
+  claim (result == :damaged) == rules.has_damage(combination, locker)
+  claim result != :unknown
 
   if combination.sails.any(sail => locker.is_damaged(sail)) { return :damaged }
   if combination.sails.any(sail => wind > sail.max_wind) { return :over_limit }
@@ -54,74 +50,31 @@ pub fn choose(
       and courses[choice.index] == choice.course
   }
 
-  claim if result is none {
-    (hoisted_index(combinations, locker) is some(up)
-        and may_fly(combinations[up], locker, wind)
-        and courses[up] is none)
-      or every i in 0..combinations.size {
-        courses[i] is none or not may_fly(combinations[i], locker, wind)
-      }
-  }
-
-  // A change that's said to pay saves just the time that it says, and that's more than nothing.
-  claim if result is some(choice) and choice.change is :pays(some(saved)) {
-    saved > 0
-      and hoisted_index(combinations, locker) is some(up)
-      and sailing_seconds(courses[up] else adrift, distance) is some(before)
-      and sailing_seconds(choice.course, distance) is some(after)
-      and saved == before - after - change_seconds(combinations[up], combinations[choice.index])
-  }
-
-  // One that pays with no time to show for it either reaches a mark that the present sails can't,
-  // or gains more ground than they do, counting the change.
-  claim if result is some(choice)
-      and choice.change is :pays(none)
-      and hoisted_index(combinations, locker) is some(up) {
-    present = courses[up] else adrift
-    present.route is :unreachable(_)
-      and (choice.course.route is not :unreachable(_)
-        or ground_gained(present, 0) < ground_gained(
-          choice.course,
-          change_seconds(combinations[up], combinations[choice.index]),
-        ))
-  }
-
-  // A change is called needed just when no safe sails are known to be up.
+  spec options = Options { combinations, courses, adrift, locker, wind, distance }
   claim if result is some(choice) {
-    (choice.change is not :needed(_))
-      == (hoisted_index(combinations, locker) is some(up)
-        and may_fly(combinations[up], locker, wind))
-  }
-
-  // Safe sails that reach the mark are either kept, or changed for a saving.
-  claim if hoisted_index(combinations, locker) is some(up)
-      and may_fly(combinations[up], locker, wind)
-      and courses[up] is some(present)
-      and present.route is not :unreachable(_) {
-    result is some(choice)
-      and (if choice.index == up {
-        choice.change is :keep
-      } else {
-        choice.change is :pays(some(_))
-      })
-  }
-
-  // They're kept only if no other safe sails would save time.
-  claim if result is some(choice)
-      and choice.change is :keep
-      and sailing_seconds(choice.course, distance) is some(before) {
-    every i in 0..combinations.size {
-      if may_fly(combinations[i], locker, wind)
-          and courses[i] is some(other)
-          and sailing_seconds(other, distance) is some(after) {
-        before <= after + change_seconds(combinations[choice.index], combinations[i])
-      }
-    }
+    rules.is_right(options, choice)
+  } else {
+    rules.is_becalmed(options)
   }
 
   hoisted = hoisted_index(combinations, locker)
   candidates = safe_candidates(combinations, courses, adrift, locker, wind, distance, hoisted)
   best = try candidates.min_by(rank)
+
+  // Ranking first means that nothing beats it, and that a change beats keeping the sails.
+  prove every each in candidates {
+    not rules.beats(each.course, each.delay, best.course, best.delay, distance)
+      and (each.is_change
+        or not best.is_change
+        or rules.beats(best.course, best.delay, each.course, each.delay, distance))
+  }
+
+  prove if hoisted is some(up) {
+    rules.is_unbeaten(options, combinations[up], best.course, best.delay)
+  } else {
+    rules.is_unbeaten(options, none, best.course, 0)
+  }
+
   if courses[best.index] is none { return none }
   change: Change = if hoisted is not some(up) {
     :needed(:unknown)
@@ -133,7 +86,9 @@ pub fn choose(
     :keep
   }
 
-  Choice { index: best.index, course: best.course, change }
+  chosen = Choice { index: best.index, course: best.course, change }
+  prove if hoisted is some(up) { rules.is_right_from(options, up, chosen) }
+  chosen
 }
 
 fn safe_candidates(
@@ -146,14 +101,20 @@ fn safe_candidates(
   hoisted: Int?,
 ) -> List<Candidate> {
   require courses.size == combinations.size
+  require if hoisted is some(up) { 0 <= up < combinations.size }
   claim every each in result {
     each.index < combinations.size
       and may_fly(combinations[each.index], locker, wind)
       and (courses[each.index] is not none or hoisted == each.index)
       and (courses[each.index] else adrift) == each.course
       and each.is_change == (hoisted != each.index)
-      and each.sailing == sailing_seconds(each.course, distance)
-      and each.delay == delay_for(combinations, hoisted, each.index)
+      and is_timed(each.course, distance, each.sailing)
+      and each.delay
+        == if hoisted is some(up) {
+          rules.seconds_to_change(combinations[up], combinations[each.index])
+        } else {
+          0
+        }
   }
 
   claim every i in 0..combinations.size {
@@ -181,6 +142,12 @@ fn delay_for(combinations: [Combination], hoisted: Int?, index: Int) -> Int {
 }
 
 fn hoisted_index(combinations: [Combination], locker: Locker) -> Int? {
+  claim if result is some(up) {
+    rules.is_up(combinations, locker, up)
+  } else {
+    every sails in combinations { locker.hoisted != sails.name }
+  }
+
   combinations.find_where(combination => locker.hoisted == combination.name)
 }
 
@@ -196,6 +163,8 @@ fn rank(candidate: Candidate) -> (Bool, Int, Bool) {
 // Returns the progress toward the mark in the payback time, less what the boat would have sailed
 // during the delay. It's in millionths of a knot times seconds.
 fn ground_gained(chosen: Course, delay: Int) -> Int {
+  claim result == rules.ground_in_an_hour(chosen, delay)
+
   :unreachable(leg) = chosen.route else panic("a course that reaches the mark is judged by time")
   chosen.made_good * payback_seconds - leg.target.units * course.scale * delay
 }
@@ -204,14 +173,22 @@ fn seconds_saved(present: Course, distance: Miles, best: Candidate) -> Int? {
   (try sailing_seconds(present, distance)) - (try best.sailing) - best.delay
 }
 
+spec fn is_timed(sailed: Course, distance: Miles, sailing: Int?) -> Bool {
+  seconds = sailing else return not rules.reaches_mark(sailed)
+  rules.reaches_mark(sailed) and seconds == rules.seconds_to_mark(sailed, distance)
+}
+
 // Returns none if the course doesn't reach the mark.
 fn sailing_seconds(chosen: Course, distance: Miles) -> Int? {
+  claim is_timed(chosen, distance, result)
+
   if chosen.route is :unreachable(_) { return none }
   distance.units * course.scale * 3600 / chosen.made_good
 }
 
 // Each sail that comes down or goes up costs its own time. One that stays up costs nothing.
 fn change_seconds(from: Combination, to: Combination) -> Int {
+  claim result == rules.seconds_to_change(from, to)
   claim if from == to { result == 0 }
 
   seconds_for_sails_only_in(from, to) + seconds_for_sails_only_in(to, from)

@@ -31,6 +31,7 @@ pub type Route<L> = straight(L) | zigzag(Zigzag<L>) | unreachable(L)
 
 // `made_good` is the speed over the ground toward the mark, in millionths of a knot.
 pub data Course { route: Route<Leg>, made_good: Int }
+  where route is :unreachable(_) or made_good > 0
 
 // A sine is scaled by this, which turns hundredths of a knot into millionths.
 pub const scale = 10_000
@@ -145,28 +146,30 @@ fn best_straight(tracks: [Track]) -> Course? {
 
   var best: Course? = none
   for at, track in tracks {
-    course = if track.across == 0 {
-      Course { route: :straight(track.leg), made_good: track.along }
+    (leg, made_good) = if track.across == 0 {
+      (track.leg, track.along)
     } else {
       straight_between(track, tracks.get(at + 1) else continue) else continue
     }
 
-    if course.made_good > (best?.made_good else least_progress - 1) { best = course }
+    if made_good > (best?.made_good else least_progress - 1) {
+      best = Course { route: :straight(leg), made_good }
+    }
   }
 
   best
 }
 
-// Returns none unless the tracks are a degree apart on one tack, and the line to the mark runs
-// between them.
-fn straight_between(track: Track, next: Track) -> Course? {
+// Returns the leg to steer and the speed made good, if the tracks are a degree apart on one tack
+// and the line to the mark runs between them.
+fn straight_between(track: Track, next: Track) -> (Leg, Int)? {
   if next.leg.tack != track.leg.tack or (next.leg.angle - track.leg.angle).abs() != 1 {
     return none
   }
 
   if track.across.sign() * next.across.sign() != -1 { return none }
   nearer = if track.across.abs() <= next.across.abs() { track } else { next }
-  Course { route: :straight(nearer.leg), made_good: made_good_in_turn(track, next) }
+  (nearer.leg, made_good_in_turn(track, next))
 }
 
 // Finds the fastest two headings to sail in turn, if any gain on the mark. A third never helps.
