@@ -1,7 +1,7 @@
 // Turns a display's readings into advice. This is the only place where port and starboard matter.
 import ./boat { Boat, Combination, Name }
-import ./choice { Change }
-import ./choice_rules { may_fly }
+import ./choice { Change, Choice }
+import ./choice_rules { Options, may_fly }
 import ./course { Course, Leg, Offset, Route, Situation, Zigzag }
 import ./course_rules { Conditions, cosine, sine }
 import ./locker { Locker }
@@ -67,6 +67,27 @@ spec fn follows(plan: Plan, best: Course, tack: Side) -> Bool {
     }
 }
 
+spec fn is_right_plan(plan: Plan, options: Options, tack: Side) -> Bool {
+  any index: Size {
+    options.combinations.get(index) is some(sails)
+      and sails.name == plan.combination
+      and may_fly(sails, options.locker, options.wind)
+      and options.courses.get(index) is some(some(best))
+      and follows(plan, best, tack)
+      and choice_rules.is_right(options, Choice { index, course: best, change: plan.change })
+  }
+}
+
+// The sails' tables have some speed in this wind, at some angle that's outside the no-go zone.
+spec fn can_move(sails: Combination, boat: Boat, true_wind: TrueWind) -> Bool {
+  opaque
+  any angle: WindAngle {
+    angle.degrees > boat.no_go_degrees
+      and sails.polar(angle.side).speed(angle.degrees, true_wind.speed) is some(speed)
+      and speed > 0
+  }
+}
+
 pub fn advise(boat: Boat, locker: Locker, reading: Reading) -> Advice {
   // No sail that's advised is damaged or beyond its limit, and each target is what the table for
   // those sails gives at the advised angle.
@@ -101,26 +122,61 @@ pub fn advise(boat: Boat, locker: Locker, reading: Reading) -> Advice {
     }
   }
 
-  // Straight, zigzag or unreachable, the route is the right one for the advised sails.
   spec tack = reading.apparent_angle.side
-  claim result.wind.angle.side == tack
-  claim if result.outcome is :sail(plan) {
+  claim result.wind == reading.true_wind() and result.wind.angle.side == tack
+
+  // The plan is the best course under the best sails, and says rightly whether to change to them.
+  // `best_courses` and `adrift` have claims of their own.
+  claim {
     now = situation(reading, result.wind)
-    any i, sails in boat.combinations {
-      sails.name == plan.combination
-        and best_courses(boat, tack, now)[i] is some(best)
-        and course_rules.is_best(
-          conditions_under(sails, boat, tack, now),
-          boat.zigzag_gain_percent,
-          best,
+    options = Options {
+      combinations: boat.combinations,
+      courses: best_courses(boat, tack, now),
+      adrift: course.adrift(now),
+      locker,
+      wind: result.wind.speed,
+      distance: reading.distance else boat.usual_leg_miles,
+    }
+
+    match result.outcome {
+      :sail(plan) => is_right_plan(plan, options, tack)
+      :becalmed | :no_safe_sails => choice_rules.is_becalmed(options)
+    }
+  }
+
+  // A boat that can sail is given a course, unless she has safe sails up that can't move her.
+  claim result.outcome is :sail(_)
+    or (every sails in boat.combinations {
+      not (may_fly(sails, locker, result.wind.speed) and can_move(sails, boat, result.wind))
+    })
+    or any sails in boat.combinations {
+      locker.hoisted == sails.name
+        and may_fly(sails, locker, result.wind.speed)
+        and not can_move(sails, boat, result.wind)
+    }
+
+  // A mark is only called unreachable if no safe sails reach it, on any one or two headings.
+  claim if result.outcome is :sail(plan) and plan.route is :unreachable(_) {
+    every sails in boat.combinations {
+      if may_fly(sails, locker, result.wind.speed) {
+        course_rules.is_out_of_reach(
+          conditions_under(sails, boat, tack, situation(reading, result.wind))
         )
-        and follows(plan, best, tack)
+      }
     }
   }
 
   true_wind = reading.true_wind()
   now = situation(reading, true_wind)
   courses = best_courses(boat, true_wind.angle.side, now)
+  prove every i, sails in boat.combinations {
+    (courses[i] is not none) == can_move(sails, boat, true_wind)
+      and (courses[i] is some(best) and choice_rules.reaches_mark(best)
+        or course_rules.is_out_of_reach(conditions_under(sails, boat, tack, now)))
+  } by {
+    what_a_course_shows(sails, boat, true_wind, now, courses[i])
+  }
+
   distance = reading.distance else boat.usual_leg_miles
   found = choice.choose(boat.combinations, courses, course.adrift(now), locker, now.wind, distance)
   outcome: Outcome = if found is some(chosen) {
@@ -245,6 +301,41 @@ proof fn turns_alike(offset: Int, degrees: Int, tack: Side) {
   claim sine(offset) == if tack is :port { sine(degrees) } else { -sine(degrees) }
 
   prove are_sines_symmetric
+}
+
+proof fn what_a_course_shows(
+  sails: Combination,
+  boat: Boat,
+  true_wind: TrueWind,
+  now: Situation,
+  found: Course?,
+) {
+  spec tack = true_wind.angle.side
+  spec conditions = conditions_under(sails, boat, tack, now)
+
+  require now.wind == true_wind.speed
+  require course_rules.is_best(conditions, boat.zigzag_gain_percent, found)
+
+  claim (found is not none) == can_move(sails, boat, true_wind)
+  claim (found is some(best) and choice_rules.reaches_mark(best))
+    or course_rules.is_out_of_reach(conditions)
+
+  if found is some(best) {
+    leg = course.legs_of(best.route)[0]
+    angle = steering(leg, true_wind).angle
+    prove course_rules.can_sail(conditions, leg)
+    prove sails.polar(angle.side).speed(angle.degrees, true_wind.speed) == leg.target
+  } else {
+    prove every angle: WindAngle {
+      if sails.polar(angle.side).speed(angle.degrees, true_wind.speed) is some(target) {
+        not course_rules.can_sail(conditions, Leg {
+          tack: if angle.side == tack { :present } else { :other },
+          angle: angle.degrees,
+          target,
+        })
+      }
+    }
+  }
 }
 
 // Two directions are mirror images in a line if they add up to twice its bearing, which is `axis`.

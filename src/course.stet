@@ -91,6 +91,8 @@ pub fn best_course(
 // Returns what the current alone does, to a boat whose sails won't move her. Its leg only stands
 // for having no speed, and isn't one to steer.
 pub fn adrift(situation: Situation) -> Course {
+  claim rules.is_adrift(situation, result)
+
   track = over_ground(Leg { tack: :present, angle: 180, target: 0 }, situation)
   best_straight([track]) else Course { route: :unreachable(track.leg), made_good: track.along }
 }

@@ -58,6 +58,11 @@ pub spec fn reaches_mark(conditions: Conditions, a: Leg, b: Leg) -> Bool {
     and made_good(conditions.situation, a, b) >= 10_000
 }
 
+pub spec fn is_out_of_reach(conditions: Conditions) -> Bool {
+  opaque
+  every a: Leg, b: Leg { not reaches_mark(conditions, a, b) }
+}
+
 // Two whole degrees that are side by side stand for the heading between them.
 pub spec fn is_one_heading(a: Leg, b: Leg) -> Bool {
   a.tack == b.tack and (a.angle - b.angle).abs() <= 1
@@ -113,7 +118,7 @@ spec fn is_best_zigzag(conditions: Conditions, margin: Int, legs: Zigzag<Leg>, s
 spec fn is_best_unreachable(conditions: Conditions, leg: Leg, speed: Int) -> Bool {
   can_sail(conditions, leg)
     and along(conditions.situation, leg) == speed
-    and (every a: Leg, b: Leg { not reaches_mark(conditions, a, b) })
+    and is_out_of_reach(conditions)
     and every other: Leg {
       if can_sail(conditions, other) { along(conditions.situation, other) <= speed }
     }
@@ -127,5 +132,16 @@ pub spec fn is_best(conditions: Conditions, margin: Int, found: Course?) -> Bool
     :straight(leg) => is_best_straight(conditions, margin, leg, best.made_good)
     :zigzag(legs) => is_best_zigzag(conditions, margin, legs, best.made_good)
     :unreachable(leg) => is_best_unreachable(conditions, leg, best.made_good)
+  }
+}
+
+// With no speed of her own, she reaches the mark only if the current runs along the line to it.
+pub spec fn is_adrift(now: Situation, drifting: Course) -> Bool {
+  toward = now.drift.units * cosine(now.set - now.mark)
+  gets_there = toward >= 10_000 and now.drift.units * sine(now.set - now.mark) == 0
+  drifting.made_good == toward and match drifting.route {
+    :straight(leg) => gets_there and leg.target == 0
+    :unreachable(leg) => not gets_there and leg.target == 0
+    :zigzag(_) => false
   }
 }
