@@ -1,4 +1,6 @@
 // Turns a display's readings into advice. This is the only place where port and starboard matter.
+part advice_rules, proofs/advice, proofs/mirror
+
 import ./boat { Boat, Combination, Name }
 import ./choice { Change, Choice }
 import ./choice_rules { Options, may_fly }
@@ -30,63 +32,6 @@ pub data Plan { combination: Name, change: Change, route: Route<Steering>, made_
 pub type Outcome = sail(Plan) | no_safe_sails | becalmed
 
 pub data Advice { wind: TrueWind, outcome: Outcome }
-
-// The angle between two directions, the short way around.
-spec fn separation(a: Int, b: Int) -> Int { min((a - b).abs(), 360 - (a - b).abs()) }
-
-// On this heading, wind from the given direction comes over that side at that angle.
-spec fn feels_wind_at(heading: Bearing, angle: WindAngle, direction: Bearing) -> Bool {
-  clockwise = if angle.side is :starboard { angle.degrees } else { -angle.degrees }
-  (heading + clockwise).floor_mod(360) == direction
-}
-
-// `speeds_hold_on_the_compass` shows that these are the conditions that the display described.
-spec fn conditions_under(sails: Combination, boat: Boat, tack: Side, now: Situation) -> Conditions {
-  Conditions {
-    present_tack: if tack is :port { sails.port } else { sails.starboard },
-    other_tack: if tack is :port { sails.starboard } else { sails.port },
-    situation: now,
-    no_go: boat.no_go_degrees,
-  }
-}
-
-spec fn is_leg(advised: Steering, leg: Leg, tack: Side) -> Bool {
-  advised.angle.degrees == leg.angle
-    and (advised.angle.side == tack) == (leg.tack is :present)
-    and advised.target == leg.target
-}
-
-// The plan has the course's legs, and its speed to the nearest hundredth of a knot.
-spec fn follows(plan: Plan, best: Course, tack: Side) -> Bool {
-  (plan.made_good.units * 10_000 - best.made_good).abs() <= 5000
-    and match (plan.route, best.route) {
-      (:straight(x), :straight(y)) | (:unreachable(x), :unreachable(y)) => is_leg(x, y, tack)
-      (:zigzag(x), :zigzag(y)) =>
-        is_leg(x.first, y.first, tack) and is_leg(x.second, y.second, tack) and x.share == y.share
-      else => false
-    }
-}
-
-spec fn is_right_plan(plan: Plan, options: Options, tack: Side) -> Bool {
-  any index: Size {
-    options.combinations.get(index) is some(sails)
-      and sails.name == plan.combination
-      and may_fly(sails, options.locker, options.wind)
-      and options.courses.get(index) is some(some(best))
-      and follows(plan, best, tack)
-      and choice_rules.is_right(options, Choice { index, course: best, change: plan.change })
-  }
-}
-
-// The sails' tables have some speed in this wind, at some angle that's outside the no-go zone.
-spec fn can_move(sails: Combination, boat: Boat, true_wind: TrueWind) -> Bool {
-  opaque
-  any angle: WindAngle {
-    angle.degrees > boat.no_go_degrees
-      and sails.polar(angle.side).speed(angle.degrees, true_wind.speed) is some(speed)
-      and speed > 0
-  }
-}
 
 pub fn advise(boat: Boat, locker: Locker, reading: Reading) -> Advice {
   // No sail that's advised is damaged or beyond its limit, and each target is what the table for
@@ -261,173 +206,4 @@ fn steering(leg: Leg, true_wind: TrueWind) -> Steering {
     angle: WindAngle { degrees: leg.angle, side },
     target: leg.target,
   }
-}
-
-// The search goes by offsets from the wind. The speeds that it judges a leg by are the ones that
-// its compass heading makes with the display's current, along the display's bearing and across it.
-pub proof fn speeds_hold_on_the_compass(
-  reading: Reading,
-  true_wind: TrueWind,
-  leg: Leg,
-  advised: Steering,
-) {
-  require is_leg(advised, leg, true_wind.angle.side)
-  require feels_wind_at(advised.heading, advised.angle, true_wind.direction)
-
-  spec now = situation(reading, true_wind)
-  spec bow = advised.heading - reading.mark
-  spec current = reading.set - reading.mark
-  claim now.wind == true_wind.speed
-  claim course_rules.along(now, leg)
-    == advised.target.units * cosine(bow) + reading.drift.units * cosine(current)
-  claim course_rules.across(now, leg) * -true_wind.angle.side.sign
-    == advised.target.units * sine(bow) + reading.drift.units * sine(current)
-
-  turns_alike(course_rules.degrees_off_line(now, leg), bow, true_wind.angle.side)
-  turns_alike(now.set - now.mark, current, true_wind.angle.side)
-}
-
-const are_sines_symmetric: Bool = List
-  .filled_by(360, degrees => degrees)
-  .all(
-    degrees => course.sines[(360 - degrees) % 360] == -course.sines[degrees]
-      and course.sines[(450 - degrees) % 360] == course.sines[(degrees + 90) % 360]
-  )
-
-// Offsets run with the compass on port tack, and against it on starboard.
-proof fn turns_alike(offset: Int, degrees: Int, tack: Side) {
-  require (if tack is :port { offset - degrees } else { offset + degrees }).floor_mod(360) == 0
-  claim cosine(offset) == cosine(degrees)
-  claim sine(offset) == if tack is :port { sine(degrees) } else { -sine(degrees) }
-
-  prove are_sines_symmetric
-}
-
-proof fn what_a_course_shows(
-  sails: Combination,
-  boat: Boat,
-  true_wind: TrueWind,
-  now: Situation,
-  found: Course?,
-) {
-  spec tack = true_wind.angle.side
-  spec conditions = conditions_under(sails, boat, tack, now)
-
-  require now.wind == true_wind.speed
-  require course_rules.is_best(conditions, boat.zigzag_gain_percent, found)
-
-  claim (found is not none) == can_move(sails, boat, true_wind)
-  claim (found is some(best) and choice_rules.reaches_mark(best))
-    or course_rules.is_out_of_reach(conditions)
-
-  if found is some(best) {
-    leg = course.legs_of(best.route)[0]
-    angle = steering(leg, true_wind).angle
-    prove course_rules.can_sail(conditions, leg)
-    prove sails.polar(angle.side).speed(angle.degrees, true_wind.speed) == leg.target
-  } else {
-    prove every angle: WindAngle {
-      if sails.polar(angle.side).speed(angle.degrees, true_wind.speed) is some(target) {
-        not course_rules.can_sail(conditions, Leg {
-          tack: if angle.side == tack { :present } else { :other },
-          angle: angle.degrees,
-          target,
-        })
-      }
-    }
-  }
-}
-
-// Two directions are mirror images in a line if they add up to twice its bearing, which is `axis`.
-spec fn reflects(a: Bearing, b: Bearing, axis: Int) -> Bool { (a + b).floor_mod(360) == axis }
-
-spec fn angles_mirror(a: WindAngle, b: WindAngle) -> Bool {
-  a.degrees == b.degrees and a.side != b.side
-}
-
-spec fn readings_mirror(a: Reading, b: Reading, axis: Int) -> Bool {
-  angles_mirror(a.apparent_angle, b.apparent_angle)
-    and reflects(a.heading, b.heading, axis)
-    and reflects(a.set, b.set, axis)
-    and reflects(a.mark, b.mark, axis)
-    and a.apparent_speed == b.apparent_speed
-    and a.boat_speed == b.boat_speed
-    and a.drift == b.drift
-    and a.distance == b.distance
-}
-
-spec fn winds_mirror(a: TrueWind, b: TrueWind, axis: Int) -> Bool {
-  a.speed == b.speed
-    and angles_mirror(a.angle, b.angle)
-    and reflects(a.direction, b.direction, axis)
-}
-
-spec fn steerings_mirror(a: Steering, b: Steering, axis: Int) -> Bool {
-  a.target == b.target and angles_mirror(a.angle, b.angle) and reflects(a.heading, b.heading, axis)
-}
-
-spec fn routes_mirror(a: Route<Steering>, b: Route<Steering>, axis: Int) -> Bool {
-  match (a, b) {
-    (:straight(x), :straight(y)) | (:unreachable(x), :unreachable(y)) =>
-      steerings_mirror(x, y, axis)
-    (:zigzag(x), :zigzag(y)) => x.share == y.share
-      and steerings_mirror(x.first, y.first, axis)
-      and steerings_mirror(x.second, y.second, axis)
-    else => false
-  }
-}
-
-spec fn outcomes_mirror(a: Outcome, b: Outcome, axis: Int) -> Bool {
-  match (a, b) {
-    (:sail(x), :sail(y)) => routes_mirror(x.route, y.route, axis)
-      and x.combination == y.combination
-      and x.change == y.change
-      and x.made_good == y.made_good
-    else => a == b
-  }
-}
-
-// With symmetric tables, mirrored readings get mirrored angles, and the same sails and speeds.
-pub proof fn advice_mirrors(boat: Boat, locker: Locker, a: Reading, b: Reading, axis: Bearing) {
-  require every combination in boat.combinations { combination.port == combination.starboard }
-  require readings_mirror(a, b, axis)
-  claim if advise(boat, locker, a) returns x and advise(boat, locker, b) returns y {
-    winds_mirror(x.wind, y.wind, axis) and outcomes_mirror(x.outcome, y.outcome, axis)
-  }
-
-  if advise(boat, locker, a) returns x and advise(boat, locker, b) returns y {
-    // Seen from the tack that the boat is on, the two readings are the same situation.
-    same_situation(a, b, axis)
-    now = situation(a, x.wind)
-
-    // The tables are symmetric, so it has the same courses on either tack.
-    same_courses(boat, now)
-
-    // Whichever is chosen, it's put back on the compass in mirrored ways.
-    prove every route: Route<Leg> {
-      routes_mirror(on_compass(route, x.wind), on_compass(route, y.wind), axis)
-    } by {
-      route_mirrors(route, x.wind, y.wind, axis)
-    }
-  }
-}
-
-proof fn same_situation(a: Reading, b: Reading, axis: Bearing) {
-  require readings_mirror(a, b, axis)
-  claim if a.true_wind() returns x and b.true_wind() returns y {
-    winds_mirror(x, y, axis) and situation(a, x) == situation(b, y)
-  }
-}
-
-proof fn same_courses(boat: Boat, now: Situation) {
-  require every combination in boat.combinations { combination.port == combination.starboard }
-  claim if best_courses(boat, :port, now) returns x
-      and best_courses(boat, :starboard, now) returns y {
-    x == y
-  }
-}
-
-proof fn route_mirrors(route: Route<Leg>, a: TrueWind, b: TrueWind, axis: Bearing) {
-  require winds_mirror(a, b, axis)
-  claim routes_mirror(on_compass(route, a), on_compass(route, b), axis)
 }

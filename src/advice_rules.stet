@@ -1,0 +1,59 @@
+// The terms that the claims on `advise` are stated in.
+part of advice
+
+// The angle between two directions, the short way around.
+spec fn separation(a: Int, b: Int) -> Int { min((a - b).abs(), 360 - (a - b).abs()) }
+
+// On this heading, wind from the given direction comes over that side at that angle.
+spec fn feels_wind_at(heading: Bearing, angle: WindAngle, direction: Bearing) -> Bool {
+  clockwise = if angle.side is :starboard { angle.degrees } else { -angle.degrees }
+  (heading + clockwise).floor_mod(360) == direction
+}
+
+// `speeds_hold_on_the_compass` shows that these are the conditions that the display described.
+spec fn conditions_under(sails: Combination, boat: Boat, tack: Side, now: Situation) -> Conditions {
+  Conditions {
+    present_tack: if tack is :port { sails.port } else { sails.starboard },
+    other_tack: if tack is :port { sails.starboard } else { sails.port },
+    situation: now,
+    no_go: boat.no_go_degrees,
+  }
+}
+
+spec fn is_leg(advised: Steering, leg: Leg, tack: Side) -> Bool {
+  advised.angle.degrees == leg.angle
+    and (advised.angle.side == tack) == (leg.tack is :present)
+    and advised.target == leg.target
+}
+
+// The plan has the course's legs, and its speed to the nearest hundredth of a knot.
+spec fn follows(plan: Plan, best: Course, tack: Side) -> Bool {
+  (plan.made_good.units * 10_000 - best.made_good).abs() <= 5000
+    and match (plan.route, best.route) {
+      (:straight(x), :straight(y)) | (:unreachable(x), :unreachable(y)) => is_leg(x, y, tack)
+      (:zigzag(x), :zigzag(y)) =>
+        is_leg(x.first, y.first, tack) and is_leg(x.second, y.second, tack) and x.share == y.share
+      else => false
+    }
+}
+
+spec fn is_right_plan(plan: Plan, options: Options, tack: Side) -> Bool {
+  any index: Size {
+    options.combinations.get(index) is some(sails)
+      and sails.name == plan.combination
+      and may_fly(sails, options.locker, options.wind)
+      and options.courses.get(index) is some(some(best))
+      and follows(plan, best, tack)
+      and choice_rules.is_right(options, Choice { index, course: best, change: plan.change })
+  }
+}
+
+// The sails' tables have some speed in this wind, at some angle that's outside the no-go zone.
+spec fn can_move(sails: Combination, boat: Boat, true_wind: TrueWind) -> Bool {
+  opaque
+  any angle: WindAngle {
+    angle.degrees > boat.no_go_degrees
+      and sails.polar(angle.side).speed(angle.degrees, true_wind.speed) is some(speed)
+      and speed > 0
+  }
+}

@@ -1,0 +1,78 @@
+// Carries what's proved of a course, in offsets from the wind, over to the display's own terms.
+part of advice
+
+// The search goes by offsets from the wind. The speeds that it judges a leg by are the ones that
+// its compass heading makes with the display's current, along the display's bearing and across it.
+pub proof fn speeds_hold_on_the_compass(
+  reading: Reading,
+  true_wind: TrueWind,
+  leg: Leg,
+  advised: Steering,
+) {
+  require is_leg(advised, leg, true_wind.angle.side)
+  require feels_wind_at(advised.heading, advised.angle, true_wind.direction)
+
+  spec now = situation(reading, true_wind)
+  spec bow = advised.heading - reading.mark
+  spec current = reading.set - reading.mark
+  claim now.wind == true_wind.speed
+  claim course_rules.along(now, leg)
+    == advised.target.units * cosine(bow) + reading.drift.units * cosine(current)
+  claim course_rules.across(now, leg) * -true_wind.angle.side.sign
+    == advised.target.units * sine(bow) + reading.drift.units * sine(current)
+
+  turns_alike(course_rules.degrees_off_line(now, leg), bow, true_wind.angle.side)
+  turns_alike(now.set - now.mark, current, true_wind.angle.side)
+}
+
+// The build works this out, since a proof can't run through a whole table.
+const are_sines_symmetric: Bool = List
+  .filled_by(360, degrees => degrees)
+  .all(
+    degrees => course.sines[(360 - degrees) % 360] == -course.sines[degrees]
+      and course.sines[(450 - degrees) % 360] == course.sines[(degrees + 90) % 360]
+  )
+
+// Offsets run with the compass on port tack, and against it on starboard.
+proof fn turns_alike(offset: Int, degrees: Int, tack: Side) {
+  require (if tack is :port { offset - degrees } else { offset + degrees }).floor_mod(360) == 0
+  claim cosine(offset) == cosine(degrees)
+  claim sine(offset) == if tack is :port { sine(degrees) } else { -sine(degrees) }
+
+  prove are_sines_symmetric
+}
+
+proof fn what_a_course_shows(
+  sails: Combination,
+  boat: Boat,
+  true_wind: TrueWind,
+  now: Situation,
+  found: Course?,
+) {
+  spec tack = true_wind.angle.side
+  spec conditions = conditions_under(sails, boat, tack, now)
+
+  require now.wind == true_wind.speed
+  require course_rules.is_best(conditions, boat.zigzag_gain_percent, found)
+
+  claim (found is not none) == can_move(sails, boat, true_wind)
+  claim (found is some(best) and choice_rules.reaches_mark(best))
+    or course_rules.is_out_of_reach(conditions)
+
+  if found is some(best) {
+    leg = course.legs_of(best.route)[0]
+    angle = steering(leg, true_wind).angle
+    prove course_rules.can_sail(conditions, leg)
+    prove sails.polar(angle.side).speed(angle.degrees, true_wind.speed) == leg.target
+  } else {
+    prove every angle: WindAngle {
+      if sails.polar(angle.side).speed(angle.degrees, true_wind.speed) is some(target) {
+        not course_rules.can_sail(conditions, Leg {
+          tack: if angle.side == tack { :present } else { :other },
+          angle: angle.degrees,
+          target,
+        })
+      }
+    }
+  }
+}

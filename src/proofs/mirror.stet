@@ -1,0 +1,96 @@
+// States and proves the rule about mirrored readings.
+part of advice
+
+// Two directions are mirror images in a line if they add up to twice its bearing, which is `axis`.
+spec fn reflects(a: Bearing, b: Bearing, axis: Int) -> Bool { (a + b).floor_mod(360) == axis }
+
+spec fn angles_mirror(a: WindAngle, b: WindAngle) -> Bool {
+  a.degrees == b.degrees and a.side != b.side
+}
+
+spec fn readings_mirror(a: Reading, b: Reading, axis: Int) -> Bool {
+  angles_mirror(a.apparent_angle, b.apparent_angle)
+    and reflects(a.heading, b.heading, axis)
+    and reflects(a.set, b.set, axis)
+    and reflects(a.mark, b.mark, axis)
+    and a.apparent_speed == b.apparent_speed
+    and a.boat_speed == b.boat_speed
+    and a.drift == b.drift
+    and a.distance == b.distance
+}
+
+spec fn winds_mirror(a: TrueWind, b: TrueWind, axis: Int) -> Bool {
+  a.speed == b.speed
+    and angles_mirror(a.angle, b.angle)
+    and reflects(a.direction, b.direction, axis)
+}
+
+spec fn steerings_mirror(a: Steering, b: Steering, axis: Int) -> Bool {
+  a.target == b.target and angles_mirror(a.angle, b.angle) and reflects(a.heading, b.heading, axis)
+}
+
+spec fn routes_mirror(a: Route<Steering>, b: Route<Steering>, axis: Int) -> Bool {
+  match (a, b) {
+    (:straight(x), :straight(y)) | (:unreachable(x), :unreachable(y)) =>
+      steerings_mirror(x, y, axis)
+    (:zigzag(x), :zigzag(y)) => x.share == y.share
+      and steerings_mirror(x.first, y.first, axis)
+      and steerings_mirror(x.second, y.second, axis)
+    else => false
+  }
+}
+
+spec fn outcomes_mirror(a: Outcome, b: Outcome, axis: Int) -> Bool {
+  match (a, b) {
+    (:sail(x), :sail(y)) => routes_mirror(x.route, y.route, axis)
+      and x.combination == y.combination
+      and x.change == y.change
+      and x.made_good == y.made_good
+    else => a == b
+  }
+}
+
+// With symmetric tables, mirrored readings get mirrored angles, and the same sails and speeds.
+pub proof fn advice_mirrors(boat: Boat, locker: Locker, a: Reading, b: Reading, axis: Bearing) {
+  require every combination in boat.combinations { combination.port == combination.starboard }
+  require readings_mirror(a, b, axis)
+  claim if advise(boat, locker, a) returns x and advise(boat, locker, b) returns y {
+    winds_mirror(x.wind, y.wind, axis) and outcomes_mirror(x.outcome, y.outcome, axis)
+  }
+
+  if advise(boat, locker, a) returns x and advise(boat, locker, b) returns y {
+    // Seen from the tack that the boat is on, the two readings are the same situation.
+    same_situation(a, b, axis)
+    now = situation(a, x.wind)
+
+    // The tables are symmetric, so it has the same courses on either tack.
+    same_courses(boat, now)
+
+    // Whichever is chosen, it's put back on the compass in mirrored ways.
+    prove every route: Route<Leg> {
+      routes_mirror(on_compass(route, x.wind), on_compass(route, y.wind), axis)
+    } by {
+      route_mirrors(route, x.wind, y.wind, axis)
+    }
+  }
+}
+
+proof fn same_situation(a: Reading, b: Reading, axis: Bearing) {
+  require readings_mirror(a, b, axis)
+  claim if a.true_wind() returns x and b.true_wind() returns y {
+    winds_mirror(x, y, axis) and situation(a, x) == situation(b, y)
+  }
+}
+
+proof fn same_courses(boat: Boat, now: Situation) {
+  require every combination in boat.combinations { combination.port == combination.starboard }
+  claim if best_courses(boat, :port, now) returns x
+      and best_courses(boat, :starboard, now) returns y {
+    x == y
+  }
+}
+
+proof fn route_mirrors(route: Route<Leg>, a: TrueWind, b: TrueWind, axis: Bearing) {
+  require winds_mirror(a, b, axis)
+  claim routes_mirror(on_compass(route, a), on_compass(route, b), axis)
+}
