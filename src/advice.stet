@@ -33,7 +33,10 @@ pub type Outcome = sail(Plan) | no_safe_sails | becalmed
 
 pub data Advice { wind: TrueWind, outcome: Outcome }
 
-pub fn advise(boat: Boat, locker: Locker, reading: Reading) -> Advice {
+pub fn advise(boat: Boat, locker: Locker, reading: Reading) -> Advice uses nothing {
+  // The other claims say nothing of a call that panics.
+  claim never panics except [wind.without_headwind]
+
   // No sail that's advised is damaged or beyond its limit, and each target is what the table for
   // those sails gives at the advised angle.
   claim if result.outcome is :sail(plan) {

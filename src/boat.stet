@@ -2,6 +2,9 @@
 import ./polar { Polar }
 import ./units { Knots, Miles, Side }
 
+// This keeps every reply within one Ethernet frame.
+pub const max_sails = 48
+
 // Names go into replies, so they're short and can't hold a space, a comma or an equals sign.
 pub type Name = Text where is_name(it), "must be 1 to 24 letters, digits or hyphens"
 
@@ -18,6 +21,7 @@ pub data Sail {
 }
 
 pub data Combination { name: Name, sails: List<Sail>, starboard: Polar, port: Polar }
+  where sails.size <= max_sails
 
 pub data Boat {
   no_go_degrees: NoGoDegrees,    // She can't sail this close to the true wind, or any closer.

@@ -1,12 +1,11 @@
 // Reads the navigator's description of the boat, and refuses one that doesn't hold together.
 import json { Json }
 import settings
-import ./boat { Boat, Combination, Name, NoGoDegrees, Percent, Sail }
+import ./boat { Boat, Combination, Name, NoGoDegrees, Percent, Sail, max_sails }
 import ./polar { Polar }
 import ./units { Miles }
 
-// These keep every reply within one Ethernet frame, and the work for it to about 15 ms.
-const max_sails = 48
+// This keeps the work for a reply to about 15 ms.
 const max_combinations = 128
 
 data BoatFile {

@@ -29,8 +29,11 @@ pub data Zigzag<L> { first: L, second: L, share: Percent }
 // strong current. The leg is then the one that makes the most progress, or loses the least.
 pub type Route<L> = straight(L) | zigzag(Zigzag<L>) | unreachable(L)
 
-// `made_good` is the speed over the ground toward the mark, in millionths of a knot.
-pub data Course { route: Route<Leg>, made_good: Int }
+// Millionths of a knot. The boat and the current may each add 200 knots.
+pub type GroundSpeed = Int where -400_000_000 <= it <= 400_000_000
+
+// `made_good` is the speed over the ground toward the mark.
+pub data Course { route: Route<Leg>, made_good: GroundSpeed }
   where route is :unreachable(_) or made_good > 0
 
 // A sine is scaled by this, which turns hundredths of a knot into millionths.
@@ -39,16 +42,18 @@ pub const scale = 10_000
 // Less than a hundredth of a knot is no progress.
 const least_progress = scale
 
-pub const sines: List<Int> = List.filled_by(360, degrees => {
-  (F64(degrees).to_radians().sin() * F64(scale)).round().to_int() else panic("a sine is small")
+pub type Sine = Int where -scale <= it <= scale
+
+pub const sines: List<Sine> = List.filled_by(360, degrees => {
+  (F64(degrees).to_radians().sin() * F64(scale)).round().to_int(-scale, scale)
+    else panic("a sine is at most 1")
 })
 
-// A leg's velocity over the ground, along the line to the mark and across it, in millionths of a
-// knot.
-data Track { leg: Leg, along: Int, across: Int }
+// A leg's velocity over the ground, along the line to the mark and across it.
+data Track { leg: Leg, along: GroundSpeed, across: GroundSpeed }
 
 // Two tracks on opposite sides of the line, sailed in turn so that the boat stays on it.
-data Pair { left: Track, right: Track, made_good: Int }
+data Pair { left: Track, right: Track, made_good: GroundSpeed }
 
 pub fn Leg.offset(self) -> Offset {
   if @tack is :present { @angle } else { (360 - @angle) % 360 }
@@ -164,7 +169,7 @@ fn best_straight(tracks: [Track]) -> Course? {
 
 // Returns the leg to steer and the speed made good, if the tracks are a degree apart on one tack
 // and the line to the mark runs between them.
-fn straight_between(track: Track, next: Track) -> (Leg, Int)? {
+fn straight_between(track: Track, next: Track) -> (Leg, GroundSpeed)? {
   if next.leg.tack != track.leg.tack or (next.leg.angle - track.leg.angle).abs() != 1 {
     return none
   }
@@ -204,10 +209,9 @@ fn best_pair(tracks: [Track]) -> Pair? {
 
 // The tracks lie on opposite sides of the line. To stay on it, the boat spends time on each in
 // proportion to how fast the other one carries her off it.
-fn made_good_in_turn(one: Track, other: Track) -> Int {
-  claim if are_opposite(one, other) {
-    result == average_along(one, other) and result == average_along(other, one)
-  }
+fn made_good_in_turn(one: Track, other: Track) -> GroundSpeed {
+  proved require are_opposite(one, other)
+  claim result == average_along(one, other) and result == average_along(other, one)
 
   (one_time, other_time) = (other.across.abs(), one.across.abs())
   (one.along * one_time + other.along * other_time) / (one_time + other_time)

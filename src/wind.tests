@@ -35,3 +35,34 @@ test "the true wind is never ahead of the apparent wind" (
   wind = true_wind(angle, speed, boat, 0)
   expect wind.speed == 0 or wind.angle.degrees >= angle.degrees
 }
+
+// Checks the triangle of winds by the laws of cosines and sines, which the code doesn't use.
+fn expect_triangle_closes(degrees: Angle, speed: Knots, boat: Knots) {
+  wind = true_wind(starboard(degrees), speed, boat, 0)
+  (felt, own, apparent) = (F64(speed), F64(boat), F64(degrees).to_radians())
+  exact = ((felt - own).powi(2) + 2.0 * felt * own * (1.0 - apparent.cos())).sqrt()
+  expect (F64(wind.speed) - exact).abs() <= 0.005001
+
+  // This is 0 at the exact angle, so it changes sign within half a degree of the rounded one.
+  errors = [-0.500001, 0.500001].map(half => {
+    radians = (F64(wind.angle.degrees) + half).to_radians()
+    felt * (radians - apparent).sin() - own * radians.sin()
+  })
+
+  expect exact == 0.0 or errors[0] < 0.0 < errors[1]
+}
+
+test "the true wind is right to the nearest degree and hundredth" (
+  degrees: Angle,
+  speed: Knots,
+  boat: Knots,
+) {
+  expect_triangle_closes(degrees, speed, boat)
+}
+
+// This is the one part of the advice that isn't proved not to panic.
+test "it's right at every angle, for the least and the greatest speeds" {
+  extremes: [Knots; 4] = [0, 0.01, 199.99, 200]
+  (speed, boat) = (extremes[each(0..4)], extremes[each(0..4)])
+  for degrees in 0..=180 { expect_triangle_closes(degrees, speed, boat) }
+}
