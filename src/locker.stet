@@ -22,20 +22,43 @@ pub fn Locker.is_damaged(self, sail: Sail) -> Bool {
   @damaged.has(sail.name) or @damaged.has(sail.cloth())
 }
 
+// Only a repair of that sail, from someone who has seen every earlier report, clears damage.
+pub spec fn keeps_damage(before: Locker, after: Locker, boat: Boat, report: Report) -> Bool {
+  every torn in before.damaged {
+    after.damaged.has(torn)
+      or (report is :repair(name, seen)
+        and seen == before.revision
+        and (name == torn or any sail in boat.sails { sail.name == name and sail.reef_of == torn }))
+  }
+}
+
+// A report of damage has put the sail on the list, under the name that all of its reefs share.
+pub spec fn records_damage(after: Locker, boat: Boat, name: Name) -> Bool {
+  any sail in boat.sails {
+    sail.name == name and after.damaged.has(sail.reef_of else name)
+  }
+}
+
 pub fn Locker.apply(edit self, boat: Boat, report: Report) fails Refusal {
   claim if fails { self == old self } else { @revision == old @revision + 1 }
 
   // Damage to any of the boat's sails is accepted and recorded.
-  claim if report is :damage(name) and boat.sail(name) is some(sail) {
-    succeeds and @damaged.has(sail.cloth())
+  claim if report is :damage(name) and any sail in boat.sails { sail.name == name } {
+    succeeds and records_damage(self, boat, name)
   }
 
-  // Only a repair of that sail, from someone who has seen every earlier report, clears damage.
-  claim every torn in old @damaged {
-    @damaged.has(torn)
-      or (report is :repair(name, seen)
-        and seen == old @revision
-        and (name == torn or boat.sail(name)?.reef_of == torn))
+  claim keeps_damage(old self, self, boat, report)
+
+  // A repair or a hoist that names the latest revision is accepted and recorded too.
+  claim if report is :repair(name, seen) and seen == old @revision and (old @damaged).has(name) {
+    succeeds and not @damaged.has(name)
+  }
+
+  claim if report is :hoist(name, seen) {
+    succeeds == (seen == old @revision and any sails in boat.combinations { sails.name == name })
+      and (fails or @hoisted == name)
+  } else {
+    @hoisted == old @hoisted
   }
 
   match report {

@@ -19,6 +19,10 @@ import ./answer { Setup }
 import ./boat_file
 import ./state { database }
 
+// The saved state's rules can't see who asked for a change, so there's only one way to make one.
+claim never uses saved_state.Database.change except [state.record]
+claim never uses state.record except [answer.run]
+
 // A longer datagram is dropped.
 const max_request_size = 512
 

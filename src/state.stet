@@ -9,8 +9,27 @@ pub type State { locker: Locker = Locker {} }
 pub State is store.Tables
 
 pub State is saved_state.Stored {
-  // The one change that's ever made is `Locker.apply`, which has the rules as claims.
-  fn rules(_before: State, _after: State, edit _tx: saved_state.Tx) {}
+  // These are checked at every change, and proved of every change that the program can make.
+  fn rules(before: State, after: State, edit tx: saved_state.Tx) {
+    (was, now) = (before.locker, after.locker)
+
+    // Otherwise a late repair could name a revision that no longer means what its sender saw.
+    is_counted = now == was or i128(now.revision) == i128(was.revision) + 1
+    kept_count = tx.keeps_rule("each change takes the next revision", is_counted)
+    proved require kept_count
+
+    kept_damage =
+      tx.keeps_rule("damage is only cleared by a single repair", clears_at_most_a_repair(was, now))
+    proved require kept_damage
+  }
+}
+
+// If a sail comes off the list, it's the only one, and the change reports nothing else.
+fn clears_at_most_a_repair(was: Locker, now: Locker) -> Bool {
+  repaired = was.damaged.first_where(torn => not now.damaged.has(torn)) else return true
+  was.damaged.all(torn => torn == repaired or now.damaged.has(torn))
+    and now.damaged.all(torn => was.damaged.has(torn))
+    and now.hoisted == was.hoisted
 }
 
 pub const database = saved_state.Database<State>.new()
@@ -20,6 +39,12 @@ pub fn saved_locker() -> Locker { database.state().locker }
 // Returns the new locker once it's on disk.
 pub fn record(boat: Boat, report: Report) -> Locker {
   database.change(rules.no_caller(), (state, tx) => {
+    claim locker.keeps_damage((old state).locker, state.locker, boat, report)
+    claim if succeeds {
+      result == state.locker
+        and if report is :damage(name) { locker.records_damage(result, boat, name) }
+    }
+
     tx.allow_when_full()  // A full disk shouldn't leave a torn sail in the advice.
     state.locker.apply(boat, report)
     state.locker
