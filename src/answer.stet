@@ -1,20 +1,27 @@
 // Works out the reply to one datagram.
 import error
-import sha256
 import ./advice
 import ./boat { Boat }
-import ./locker { Refusal, Report }
+import ./command { CrewToken, WrongToken }
+import ./locker { Refusal }
 import ./reply
-import ./request { Fields, Invalid, Request }
+import ./request { Invalid, Request }
 import ./state
 
 // What the server was started with.
-pub data Setup { boat: Boat, token_hash: [u8; 32] }
-
-data WrongToken {}
+pub data Setup { boat: Boat, token: CrewToken }
 
 // Returns none if there should be no reply.
 pub fn answer(setup: Setup, datagram: [u8]) -> Text? {
+  // Every request gets a reply, which is OK just if it was carried out.
+  claim match request.parse(datagram) {
+    none => result is none
+    some(parsed) => result is some(line)
+      and ((run failed and line.starts_with("ERROR ")) or any run(given, ran) returned body {
+        given == setup and ran == parsed and line == reply.ok(parsed.id, body)
+      })
+  }
+
   asked = try request.parse(datagram)
   body = run(setup, asked) catch e {
     problem: Text = match e {
@@ -30,31 +37,36 @@ pub fn answer(setup: Setup, datagram: [u8]) -> Text? {
     return "ERROR {asked.id} {problem}\n"
   }
 
-  "OK {asked.id} {body}\n"
+  reply.ok(asked.id, body)
 }
 
 fn run(setup: Setup, asked: Request) -> Text {
-  // Nothing is recorded without the crew's token.
-  claim before state.record(_, _) { is_crew(setup, _) returned true }
-
-  fields = asked.fields()
-  if asked.verb.is_for_crew and not is_crew(setup, fields.token()) { fail WrongToken {} }
-  report: Report = match asked.verb {
-    :target => return target(setup.boat, fields)
-    :status => return reply.locker_fields(state.saved_locker())
-    :damage => :damage(fields.name("sail"))
-    :repair => :repair(fields.name("sail"), fields.revision())
-    :hoist => :hoist(fields.name("sails"), fields.revision())
+  // Nothing is recorded but what the crew reported, with their token.
+  claim before state.record(boat, report) {
+    boat == setup.boat and command.permit(setup.token, asked) returned :report(report)
   }
 
-  reply.locker_fields(state.record(setup.boat, report))
-}
+  // Advice depends only on the boat, the readings and the reports that are saved when it's asked
+  // for. A report is only confirmed once it's recorded.
+  claim if succeeds {
+    match command.permit(setup.token, asked) {
+      :target(reading) => any state.saved_locker() returned saved {
+        result == reply.target_fields(saved.revision, advice.advise(setup.boat, saved, reading))
+      }
+      :status => any state.saved_locker() returned saved { result == reply.locker_fields(saved) }
+      :report(_) => any state.record(_, _) returned saved { result == reply.locker_fields(saved) }
+    }
+  }
 
-fn is_crew(setup: Setup, token: Str) -> Bool {
-  sha256.constant_time_eq(sha256.sha256(token), setup.token_hash)
-}
+  // A display with good readings is never refused.
+  claim if command.permit(setup.token, asked) returns :target(_) { succeeds }
 
-fn target(boat: Boat, fields: Fields) -> Text {
-  locker = state.saved_locker()
-  "rev={locker.revision} {reply.advice_fields(advice.advise(boat, locker, fields.reading()))}"
+  match command.permit(setup.token, asked) {
+    :target(reading) => {
+      locker = state.saved_locker()
+      reply.target_fields(locker.revision, advice.advise(setup.boat, locker, reading))
+    }
+    :status => reply.locker_fields(state.saved_locker())
+    :report(report) => reply.locker_fields(state.record(setup.boat, report))
+  }
 }

@@ -11,12 +11,12 @@ import io
 import net
 import serving
 import settings
-import sha256
 import system
 import tasks
 import server/saved_state
 import ./answer { Setup }
 import ./boat_file
+import ./command { CrewToken }
 import ./state { database }
 
 // The saved state's rules can't see who asked for a change, so there's only one way to make one.
@@ -46,6 +46,12 @@ fn next_datagram(socket: net.Socket) -> tasks.Next<Datagram> {
 }
 
 fn handle_datagram(socket: net.Socket, setup: Setup, datagram: Datagram) {
+  claim before Udp.reply(_, peer, bytes) {
+    peer == datagram.sender
+      and last answer.answer(setup, datagram.bytes) returned some(line)
+      and bytes == line.bytes
+  }
+
   reply = answer.answer(setup, datagram.bytes) else return
 
   // A reply that can't be sent is as good as lost, and the display will ask again.
@@ -81,7 +87,7 @@ fn warn_of_unknown_damage(setup: Setup) {
 }
 
 // A token that no request could carry is refused now, and not when the first sail tears.
-fn crew_token_hash() -> [u8; 32] {
+fn crew_token() -> CrewToken {
   secret = settings.secret("CREW_TOKEN") else fail settings.invalid("CREW_TOKEN", "must be set")
   token = secret.expose()
   if token.size > max_token_size or not token.bytes.all(c => c is '!'..='~') {
@@ -95,7 +101,7 @@ fn crew_token_hash() -> [u8; 32] {
     Log.line("warning: CREW_TOKEN is short enough to be guessed")
   }
 
-  sha256.sha256(token)
+  CrewToken(token)
 }
 
 fn main() -> u8 {
@@ -106,7 +112,7 @@ fn main() -> u8 {
 
   boat = boat_file.load(file.path()) catch e { return io.report(2, "target-speed: {e}") }
   Log.line("the boat has {boat.sails.size} sails, in {boat.combinations.size} combinations")
-  setup = Setup { boat, token_hash: crew_token_hash() }
+  setup = Setup { boat, token: crew_token() }
   _serving = serving.begin()
   with saved_state.Store = database.open() {
     warn_of_unknown_damage(setup)

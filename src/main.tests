@@ -169,6 +169,29 @@ test "a report that's wrong, or lacks the token, changes nothing" {
   })
 }
 
+test "a stranger gets the same replies whatever the token is, however close the guess" {
+  token = each("sesame", "sesamo", "a-token-of-another-length")
+  scenarios.run(main, autostart: false, settings: arguments, files: [("boat.json", sloop)], () => {
+    _ = start(["CREW_TOKEN={token}"])
+    for guess in ["s", "sesam", "sesame1", "Sesame", "esame"] {
+      for text in [
+        "STATUS 1",
+        "DAMAGE 1",
+        "DAMAGE 1 sail=mizzen",
+        "REPAIR 1 sail=jib rev=9",
+        "HOIST 1 sails=jib rev=0",
+      ] {
+        expect ask("{text} token={guess}") == "ERROR 1 wrong_token\n"
+      }
+    }
+
+    expect ask("STATUS 1") == "ERROR 1 missing_field field=token\n"
+    expect ask("STATUS 1 token=sesame token=sesamo") == "ERROR 1 repeated_field field=token\n"
+    expect ask_at_rest("90S", "0", "set=0 drift=0 brg=0")
+      == "OK 1 rev=0 twa=0S tws=0.00 twd=000 course=becalmed\n"
+  })
+}
+
 test "damage outlasts a power loss" {
   with_server(() => {
     _ = crew("DAMAGE", "sail=spinnaker")

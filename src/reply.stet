@@ -1,10 +1,12 @@
-// Writes the part of a reply that follows its first word and the request's id.
+// Writes the text of a reply.
 import ./advice { Advice, Plan, Steering }
 import ./choice { Change }
 import ./locker { Locker, Refusal }
 import ./request { Invalid }
 import ./units { WindAngle }
 import ./wind { TrueWind }
+
+pub fn ok(id: Str, body: Str) -> Text { "OK {id} {body}\n" }
 
 pub fn invalid(problem: Invalid) -> Text {
   match problem {
@@ -28,14 +30,14 @@ pub fn locker_fields(saved: Locker) -> Text {
   "rev={saved.revision} hoisted={hoisted} damaged={saved.damaged.join(",")}"
 }
 
-pub fn advice_fields(given: Advice) -> Text {
+pub fn target_fields(revision: Int, given: Advice) -> Text {
   outcome = match given.outcome {
     :sail(plan) => plan_fields(plan)
     :no_safe_sails => "course=no_safe_sails"
     :becalmed => "course=becalmed"
   }
 
-  "{wind_fields(given.wind)} {outcome}"
+  "rev={revision} {wind_fields(given.wind)} {outcome}"
 }
 
 fn wind_fields(true_wind: TrueWind) -> Text {

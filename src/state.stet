@@ -34,10 +34,18 @@ fn clears_at_most_a_repair(was: Locker, now: Locker) -> Bool {
 
 pub const database = saved_state.Database<State>.new()
 
-pub fn saved_locker() -> Locker { database.state().locker }
+pub fn saved_locker() -> Locker {
+  claim any saved_state.Database<State>.state(_) returned saved { result == saved.locker }
+
+  database.state().locker
+}
 
 // Returns the new locker once it's on disk.
 pub fn record(boat: Boat, report: Report) -> Locker {
+  claim if succeeds {
+    any saved_state.Database<State>.change<Locker>(_, _) returned saved { result == saved }
+  }
+
   database.change(rules.no_caller(), (state, tx) => {
     claim locker.keeps_damage((old state).locker, state.locker, boat, report)
     claim if succeeds {
