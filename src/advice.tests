@@ -1,3 +1,4 @@
+import random
 import ./boat { Combination, Sail }
 import ./polar { Polar, Row }
 
@@ -158,4 +159,114 @@ test "nor are they changed if the tide gets her there first" {
   expect outcome_under_trysail(level(6), fair_tide) == :becalmed
   expect outcome_under_trysail(level(6), Reading { ..fair_tide, distance: 4 }) is :sail(plan)
     and plan.change == :pays(3600)
+}
+
+// A plain model of the route, which works on the compass and knows nothing of offsets or the
+// present tack. It has sines to four places, as the server does, so the two have to agree exactly.
+type Verdict = straight | straight_by_margin | zigzag | unreachable | becalmed
+
+data Velocity { angle: WindAngle, along: Int, across: Int }
+
+fn split_along_line(speed: Knots, degrees: Int) -> (Int, Int) {
+  radians = F64(degrees).to_radians()
+  parts =
+    [radians.cos(), radians.sin()].map(x => (x * 1e4).round().to_int() else panic("it's small"))
+  (speed.units * parts[0], speed.units * parts[1])
+}
+
+fn model_velocities(boat: Boat, reading: Reading, true_wind: TrueWind) -> List<Velocity> {
+  current = split_along_line(reading.drift, reading.set - reading.mark)
+  var velocities = List<Velocity>()
+  for heading in 0..360 {
+    for side in Side.all {
+      clockwise = true_wind.direction - heading
+      degrees = (if side is :starboard { clockwise } else { -clockwise }).floor_mod(360)
+      if not (boat.no_go_degrees < degrees <= 180) { continue }
+      speed = boat.combinations[0].polar(side).speed(degrees, true_wind.speed) else continue
+      if speed == 0 { continue }
+      own = split_along_line(speed, heading - reading.mark)
+      angle = WindAngle { degrees, side }
+      velocities.push(Velocity { angle, along: own.0 + current.0, across: own.1 + current.1 })
+    }
+  }
+
+  velocities
+}
+
+// Also returns the speed made good, in millionths of a knot.
+fn model_verdict(velocities: [Velocity], margin: Int) -> (Verdict, Int) {
+  furthest = velocities.map(velocity => velocity.along).max() else return (:becalmed, 0)
+  var straight = 0, fastest = 0
+  for a in velocities {
+    if a.across == 0 { straight = max(straight, a.along) }
+    if a.across >= 0 { continue }
+    for b in velocities {
+      if b.across <= 0 { continue }
+      speed = (a.along * b.across - b.along * a.across) / (b.across - a.across)
+      fastest = max(fastest, speed)
+      if a.angle.side == b.angle.side and (a.angle.degrees - b.angle.degrees).abs() == 1 {
+        straight = max(straight, speed)
+      }
+    }
+  }
+
+  if max(straight, fastest) < 10_000 { return (:unreachable, furthest) }
+  if straight < 10_000 or fastest * 100 > straight * (100 + margin) { return (:zigzag, fastest) }
+  (if fastest > straight { :straight_by_margin } else { :straight }, straight)
+}
+
+// It may have hollows, dead spots or a single row, and need not reach dead downwind.
+fn odd_polar(edit rng: random.Rng) -> Polar {
+  var rows = List<Row>(), angle = rng.below(90)
+  for _ in 0..=rng.below(7) {
+    rows.push(Row { angle, speeds: [Speed.units(max(rng.below(1500) - 300, 0))] })
+    if angle == 180 { break }
+    angle = min(angle + 1 + rng.below(90), 180)
+  }
+
+  Polar { winds: [10], rows }
+}
+
+// Returns the model's verdict.
+fn expect_model_agrees(edit rng: random.Rng) -> Verdict {
+  var boat = Boat {
+    ..dinghy(),
+    no_go_degrees: rng.below(90),
+    zigzag_gain_percent: rng.below(4) * 10,
+  }
+
+  boat.combinations[0].port = odd_polar(edit rng)
+  boat.combinations[0].starboard = odd_polar(edit rng)
+  reading = Reading {
+    ..at_rest(rng.below(13) * 15, Side.all[rng.below(2)], rng.below(24) * 15),
+    heading: rng.below(24) * 15,
+    set: rng.below(360),
+    drift: Speed.units(rng.below(3) * rng.below(600)),
+  }
+
+  given = advise(boat, Locker {}, reading)
+  (verdict, speed) =
+    model_verdict(model_velocities(boat, reading, given.wind), boat.zigzag_gain_percent)
+  expect (given.outcome is :becalmed) == (verdict is :becalmed)
+  if given.outcome is :sail(plan) {
+    expect plan.made_good.units == (speed + 5000).floor_div(10_000)
+    expect match plan.route {
+      :straight(_) => verdict is :straight | :straight_by_margin
+      :zigzag(_) => verdict is :zigzag
+      :unreachable(_) => verdict is :unreachable
+    }
+  }
+
+  verdict
+}
+
+test "the route is the model's, with uneven tables, a margin and any current" (seed: u32) {
+  var rng = random.new(seed)
+  _ = expect_model_agrees(edit rng)
+}
+
+test "that comparison meets every kind of route" {
+  var rng = random.new(1), seen = List<Verdict>()
+  for _ in 0..200 { seen.push_unique(expect_model_agrees(edit rng)) }
+  expect Verdict.all.all(verdict => seen.has(verdict))
 }

@@ -107,11 +107,13 @@ type Modest = Knots where it <= 15
 
 // By duality, the best speed along a line is the least, over all slopes, of the furthest that any
 // heading reaches along that slope. This shares neither the search nor the sines with the code.
-fn best_speed_by_duality(polar: Polar, situation: Situation) -> F64 {
+fn best_speed_by_duality(present: Polar, other: Polar, situation: Situation) -> F64 {
   var velocities = List<(F64, F64)>()
   current = F64(situation.set - situation.mark).to_radians()
-  for offset in 36..=324 {
-    speed = F64(polar.speed(180 - (offset - 180).abs(), situation.wind) else continue)
+  for offset in -180..=180 {
+    if offset.abs() <= 35 { continue }
+    polar = if offset > 0 { present } else { other }
+    speed = F64(polar.speed(offset.abs(), situation.wind) else continue)
     radians = F64(offset - situation.mark).to_radians()
     velocities.push(
       (
@@ -136,15 +138,20 @@ fn reach(velocities: [(F64, F64)], slope: F64) -> F64 {
   furthest
 }
 
+fn brisk_polar(speeds: [Modest; 4]) -> Polar {
+  polar_of([(40, speeds[0] + 3), (70, speeds[1] + 3), (130, speeds[2] + 3), (180, speeds[3] + 3)])
+}
+
 test "the course is as fast as any mix of headings" (
   speeds: [Modest; 4],
+  other_speeds: [Modest; 4]?,
   mark: Offset,
   set: Offset,
   tenths: u8,
 ) {
-  polar =
-    polar_of([(40, speeds[0] + 3), (70, speeds[1] + 3), (130, speeds[2] + 3), (180, speeds[3] + 3)])
+  (present, other) = (brisk_polar(speeds), brisk_polar(other_speeds else speeds))
   situation = Situation { ..toward(mark), set, drift: units.Speed.units(Int(tenths) % 20 * 10) }
-  found = F64(solve(polar, situation, gain: 0).made_good) / 1e6
-  expect (found - best_speed_by_duality(polar, situation)).abs() < 0.005
+  found = best_course(present, other, situation, 35, 0) else panic("the boat can sail")
+  expect (F64(found.made_good) / 1e6 - best_speed_by_duality(present, other, situation)).abs()
+    < 0.005
 }
