@@ -347,3 +347,82 @@ test "no reply names a torn or overpowered sail, or a heading in the no-go zone"
     }
   })
 }
+
+test "a refusal never gives out a revision that a power loss could hand to another report" {
+  with_server(() => {
+    _ = crew("DAMAGE", "sail=spinnaker")
+    set_disk_fault(:slow(3s))
+    _ = crew("HOIST", "sails=jib rev=1", "bow")
+    expect crew("REPAIR", "sail=spinnaker rev=1") == ""
+    expect crew("STATUS", display: "mast") == "OK 1 rev=1 hoisted= damaged=spinnaker\n"
+  })
+}
+
+// Each is also a combination, and they're in order of speed on the broad reach.
+type Headsail = spinnaker | genoa | jib
+
+// `echo` is a late copy of an earlier report.
+type Event = damage(Headsail) | repair(Headsail) | hoist(Headsail) | echo(u8) | power_cut
+type Voyage = List<Event> where it.size <= 20
+
+data Logbook { revision: Int = 0, up: Headsail? = none, torn: List<Headsail> = [] }
+
+// Returns the reply that's due to a report which was written at revision `seen`.
+fn Logbook.enter(edit self, event: Event, seen: Int) -> Text {
+  match event {
+    :damage(sail) => @torn.push_unique(sail)
+    :repair(sail) if seen == @revision => @torn.retain(other => other != sail)
+    :hoist(sail) if seen == @revision => @up = sail
+    else => return "ERROR 1 stale rev={@revision}\n"
+  }
+
+  @revision += 1
+  "OK 1 rev={@revision} hoisted={@up?.name else ""} damaged={@torn.map(sail => sail.name).join(",")}\n"
+}
+
+fn send_report(event: Event, seen: Int) -> Text {
+  match event {
+    :damage(sail) => crew("DAMAGE", "sail={sail.name}")
+    :repair(sail) => crew("REPAIR", "sail={sail.name} rev={seen}")
+    :hoist(sail) => crew("HOIST", "sails={sail.name} rev={seen}")
+    :echo(_) | :power_cut => panic("that isn't a report")
+  }
+}
+
+// Over a hundred miles, the fastest sail that's whole always repays its change.
+fn Logbook.advice(self) -> Text {
+  best = Headsail.all.first_where(sail => not @torn.has(sail))
+  change = match @up {
+    none => "needed reason=unknown"
+    some(up) if @torn.has(up) => "needed reason=damaged"
+    some(up) => if best == up { "no" } else { "pays" }
+  }
+
+  " sails={best?.name else "storm"} change={change}"
+}
+
+test "the advice follows a plain logbook, through late copies and power cuts" (voyage: Voyage) {
+  with_server(() => {
+    var logbook = Logbook {}, sent = List<(Event, Int)>()
+    for event in voyage {
+      match event {
+        :power_cut => {
+          power_loss()
+          _ = start([])
+        }
+        :echo(which) => if not sent.is_empty() {
+          (earlier, seen) = sent[Int(which) % sent.size]
+          expect send_report(earlier, seen) == logbook.enter(earlier, seen)
+        }
+        :damage(_) | :repair(_) | :hoist(_) => {
+          seen = logbook.revision
+          sent.push((event, seen))
+          expect send_report(event, seen) == logbook.enter(event, seen)
+        }
+      }
+
+      reply = ask("{broad_reach} dist=100")
+      expect reply.starts_with("OK 1 rev={logbook.revision} ") and reply.contains(logbook.advice())
+    }
+  })
+}
