@@ -44,7 +44,35 @@ pub Mistake is Shown {
 
 pub fn load(file: Path) -> Boat { resolve(settings.json_file<BoatFile>(file)) }
 
+// It has each sail that the entry names, just as the inventory has it, and the entry's tables.
+spec fn is_as_written(made: Combination, entry: CombinationEntry, inventory: [Sail]) -> Bool {
+  made.name == entry.name
+    and made.starboard == entry.polar
+    and made.port == (entry.port_polar else entry.polar)
+    and made.sails.size == entry.sails.size
+    and every i, sail in made.sails { sail.name == entry.sails[i] and inventory.has(sail) }
+}
+
 fn resolve(file: BoatFile) -> Boat fails Mistake {
+  // The claims about the advice go by the Boat, so it has to be the one that the file describes.
+  claim if succeeds {
+    result.no_go_degrees == file.no_go_degrees
+      and result.zigzag_gain_percent == file.zigzag_gain_percent
+      and result.usual_leg_miles == file.usual_leg_miles
+      and result.sails == file.sails
+      and result.combinations.size == file.combinations.size
+      and every i, entry in file.combinations {
+        is_as_written(result.combinations[i], entry, file.sails)
+      }
+  }
+
+  // A reply only names the sails, so a safe combination can't share its name with another.
+  claim if succeeds {
+    every i, one in result.combinations {
+      every j in 0..i { result.combinations[j].name != one.name }
+    }
+  }
+
   if file.sails.size > max_sails { fail :too_many_sails }
   if not (1 <= file.combinations.size <= max_combinations) { fail :wrong_number_of_combinations }
   if first_repeat(file.sails.map(sail => sail.name)) is some(name) { fail :repeated_name(name) }
@@ -68,6 +96,8 @@ fn resolve(file: BoatFile) -> Boat fails Mistake {
 }
 
 fn resolve_combination(entry: CombinationEntry, inventory: [Sail]) -> Combination fails Mistake {
+  claim if succeeds { is_as_written(result, entry, inventory) }
+
   sails = entry.sails.map(name => find_sail(inventory, name))
   if sails.is_empty() or first_repeat(sails.map(sail => sail.cloth())) is not none {
     fail :bad_sail_list(entry.name)
@@ -82,6 +112,12 @@ fn find_sail(inventory: [Sail], name: Name) -> Sail fails Mistake {
 }
 
 fn first_repeat(names: [Name]) -> Name? {
+  claim if result is none {
+    every i, name in names {
+      every j in 0..i { names[j] != name }
+    }
+  }
+
   for at, name in names {
     if names[..at].has(name) { return name }
   }
