@@ -1,0 +1,17 @@
+// The claims begin with a Reading, so this checks that it's the one that was sent.
+test "each reading is taken from its own field, in any order" (sent: Reading, is_reversed: Bool) {
+  side = if sent.apparent_angle.side is :port { "P" } else { "S" }
+  var words: List<Text> = [
+    "awa={sent.apparent_angle.degrees}{side}",
+    "aws={sent.apparent_speed}",
+    "bsp={sent.boat_speed}",
+    "hdg={sent.heading}",
+    "set={sent.set}",
+    "drift={sent.drift}",
+    "brg={sent.mark}",
+  ]
+  if sent.distance is some(miles) { words.push("dist={miles}") }
+  if is_reversed { words.reverse() }
+  line = "TARGET 1 {words.join(" ")}"
+  expect parse(line) is some(asked) and asked.fields().reading() == sent
+}
