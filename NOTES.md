@@ -14,6 +14,9 @@
   VWR sentence: `0S` mirrors to `0P`, and `180S` to `180P`.
 - **What if the safe sails that are up won't move the boat, but others would?** The change is judged
   against drifting with the current, by rule 4. If it wouldn't repay its time, the answer is `becalmed`.
+- **Should the zigzag margin count when sails are compared?** It's only used within a combination.
+  So a change to sails that zigzag can pay by less than the margin, even where the present sails would
+  do as well by a zigzag that's too slight a gain to be advised.
 
 ## Rules that must always hold
 1. I'm never told to fly a damaged sail, or one that's beyond its wind limit.
@@ -37,6 +40,7 @@
 - Dead downwind may be sailed on either gybe, each by its own table. The present one wins a tie.
 - For an unreachable mark, the advised heading is the one that gains the most toward it, or loses the least.
 - A change costs the `change_seconds` of each sail that comes down or goes up. The sails that are up win a tie.
+- Where no sails reach the mark, a change loses all that the new sails would have sailed through the water meanwhile.
 - Damage to a sail counts at every reef, and so does its repair.
 - A damage report is always believed, so a late copy can mark a repaired sail as damaged again.
 - A report counts in the advice only once it's saved. While the disk is failing, displays are

@@ -92,25 +92,51 @@ each wind. A name is 1 to 24 letters, digits or hyphens.
 
 ## What's proved and what's tested
 
-Proved, for any boat and any readings that get an answer:
-- The advised sails are never damaged or beyond their limit in the reported true wind, and the
-  answer is `no_safe_sails` just when that rules out every combination.
-- No advised heading, on either leg, is in the no-go zone around the reported wind direction.
+Proved of the advice, for any boat, reports and readings:
+- The advised sails are never damaged or beyond their limit, and the answer is `no_safe_sails` just
+  when that rules out every combination.
+- No advised heading, on either leg, is in the no-go zone.
 - With symmetric tables, mirrored readings get mirrored angles, and the same sails and speeds.
-- Each target is read from the advised sails' table at the advised angle, and is never more than
-  the fastest speed in that table.
-- Safe sails that reach the mark are changed just when other safe sails would save time, counting
-  the change. That goes by the server's estimates of those times, which are only tested.
-- A report takes a sail off the damaged list only if it's a repair of that sail that names the
-  latest revision. No report is recorded unless the token check passed.
+- Steering an advised heading puts the wind at the angle that's given with it, and its target is
+  read from the advised sails' table at that angle. That's a linear interpolation, which stays between
+  the four measurements around it, and is never above the table's fastest.
+- If any safe sails can move the boat, she's given a course. The one exception is when the safe
+  sails that are up can't move her, and no change would beat drifting.
+- Under the advised sails, a zigzag is advised just when it beats every straight course by more than
+  the margin, and either is the fastest of its kind. `made_good` and `share` are that course's.
+- A mark is `unreachable` only if no safe sails, on any one or two headings, hold the line to it and
+  gain a hundredth of a knot.
+- Safe sails are changed just when that gets her to the mark sooner or, where no sails reach it,
+  further on in an hour, counting the change. `saves` is that saving, and no other safe sails do
+  better. Each combination is judged by the course that would be advised under it.
+- A change is `needed` just when no safe sails are known to be up. Its reason is true, and is
+  `damaged` if they're also over their limit.
+- Once the true wind is known, working out the advice never panics.
+
+These go by the true wind as it's reported, by whole degrees and seconds, and by sines to four places.
+
+Proved of the server:
+- The reply to a display is the advice for its readings and for the reports that are saved when it
+  asks. So displays with the same readings agree, unless a report is saved between them.
+- A sail only comes off the saved list of damage by a repair of that sail which names the latest
+  revision. Each change takes the next revision, and only a report can make one.
+- A report is only confirmed once the store says that it's saved, and confirmed damage is on the list.
+- No report or `STATUS` is carried out unless its token has the hash of the crew's, and what any
+  other request is told doesn't depend on the crew's token. That says nothing of timing or of eavesdropping.
+- The boat has the limits and tables that were read from her file, and no two combinations share a name.
+
+Also checked as it runs: the store refuses a change that skips a revision, or clears more than one
+repair would.
 
 Only tested:
-- The true wind's arithmetic and the interpolated values.
-- That a boat that can sail is given a course, that it leads to the mark, and that it's the fastest,
-  which is compared with another method.
-- Reading requests and the boat file, comparing the token, handing the saved reports and the
-  distance to the choice of sails, and putting the result into a reply.
-- That confirmed damage outlasts crashes, power loss and disk faults, and that displays agree.
+- The true wind's arithmetic, and the values of the sines.
+- Which leg of a zigzag comes first, and which gybe wins a tie.
+- Reading the text of requests and of the boat file, and writing the text of a reply.
+- That a valid boat file is loaded, that a valid report gets through, and that a reply is sent.
+- That what the store has saved outlasts crashes, power loss and disk faults, and that reports
+  which arrive at once take turns. The proofs take the store's word for that.
+
+The routes and the crew's reports are also compared with plain models, in case a claim is wrong.
 
 An answer took 0.3 ms with the sample boat. With 128 combinations that are measured at every degree
 and every knot, it took 14 ms, and the server used 140 MB.
@@ -121,7 +147,10 @@ and every knot, it took 14 ms, and the server used 140 MB.
 |-|-|
 | main, answer | the socket, and what's done with each datagram |
 | request, reply | the protocol's text |
-| advice | from readings to advice, with the spec's three rules as claims |
+| command | what a request asks for, and the crew's token |
+| advice | from readings to advice, with the rules as claims |
 | wind, polar, course, choice | the true wind, a table's speed, the fastest course and the best sails |
 | boat, boat_file, units | the yacht, how she's loaded, and the quantities |
 | locker, state | the crew's reports, and how they're saved |
+| advice_rules, course_rules, choice_rules | what the right answer is, stated apart from the code |
+| proofs/ | the rule about mirrored readings, and lemmas |
