@@ -40,7 +40,8 @@
 - Dead downwind may be sailed on either gybe, each by its own table. The present one wins a tie.
 - For an unreachable mark, the advised heading is the one that gains the most toward it, or loses the least.
 - A change costs the `change_seconds` of each sail that comes down or goes up. The sails that are up win a tie.
-- Where no sails reach the mark, a change loses all that the new sails would have sailed through the water meanwhile.
+- Where no sails reach the mark, a change loses all that the new sails would have sailed through
+  the water meanwhile.
 - Damage to a sail counts at every reef, and so does its repair.
 - A damage report is always believed, so a late copy can mark a repaired sail as damaged again.
 - A report counts in the advice only once it's saved. While the disk is failing, displays are

@@ -121,8 +121,8 @@ Proved of the server:
 - A sail only comes off the saved list of damage by a repair of that sail which names the latest
   revision. Each change takes the next revision, and only a report can make one.
 - A report is only confirmed once the store says that it's saved, and confirmed damage is on the list.
-- No report or `STATUS` is carried out unless its token has the hash of the crew's, and what any
-  other request is told doesn't depend on the crew's token. That says nothing of timing or of eavesdropping.
+- No report or `STATUS` is carried out unless its token has the hash of the crew's. Whether and
+  why any other request is refused doesn't depend on their token. That says nothing of timing.
 - The boat has the limits and tables that were read from her file, and no two combinations share a name.
 
 Also checked as it runs: the store refuses a change that skips a revision, or clears more than one

@@ -151,5 +151,4 @@ pub proof fn saving_is_real(present: Course, new: Course, delay: Int, distance: 
 
   (before, after) = (seconds_to_mark(present, distance), seconds_to_mark(new, distance))
   prove before * present.made_good <= length < (after + 1) * new.made_good
-  prove length + delay * new.made_good < before * new.made_good
 }

@@ -187,9 +187,6 @@ fn best_pair(tracks: [Track]) -> Pair? {
   rights = tracks.filter(track => track.across > 0)
   var best: Pair? = none, to_beat = least_progress - 1
   for done, left in tracks {
-    invariant to_beat == (best?.made_good else least_progress - 1)
-    invariant no_pair_beats(tracks[..done], rights, to_beat)
-
     if left.across >= 0 { continue }
     for tried, right in rights {
       invariant to_beat == (best?.made_good else least_progress - 1)

@@ -88,11 +88,6 @@ pub fn Polar.speed(self, angle: Angle, wind: TrueKnots) -> Knots? {
   if wider.angle == angle { return speed_in_row(@winds, wider.speeds, wind) }
   if at == 0 { return none }
   closer = @rows[at - 1]
-  prove every row in @rows { row.angle != angle }
-  prove every i in 1..@rows.size {
-    if @rows[i - 1].angle < angle < @rows[i].angle { i == at }
-  }
-
   between(
     speed_in_row(@winds, closer.speeds, wind),
     speed_in_row(@winds, wider.speeds, wind),

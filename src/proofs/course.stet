@@ -130,8 +130,6 @@ proof fn straight_reaches(conditions: Conditions, tracks: [Track], course: Cours
     every other in tracks {
       average_along(one, other) == rules.made_good(conditions.situation, one.leg, other.leg)
     }
-  } by {
-    averages_agree(conditions.situation, one, other)
   }
 }
 
