@@ -43,7 +43,8 @@
 - Where no sails reach the mark, a change loses all that the new sails would have sailed through
   the water meanwhile.
 - Damage to a sail counts at every reef, and so does its repair.
-- A damage report is always believed, so a late copy can mark a repaired sail as damaged again.
+- A damage report is always believed, so a late copy can mark a repaired sail as damaged again,
+  or be saved after the first copy was told `not_saved`.
 - A report counts in the advice only once it's saved. While the disk is failing, displays are
   answered from what was last saved.
 - The crew may report hoisting sails that are damaged. The advice is then to change them.

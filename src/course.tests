@@ -107,7 +107,12 @@ type Modest = Knots where it <= 15
 
 // By duality, the best speed along a line is the least, over all slopes, of the furthest that any
 // heading reaches along that slope. This shares neither the search nor the sines with the code.
-fn best_speed_by_duality(present: Polar, other: Polar, situation: Situation) -> F64 {
+fn best_speed_by_duality(
+  present: Polar,
+  other: Polar,
+  situation: Situation,
+  rounded: fn(F64) -> F64,
+) -> F64 {
   var velocities = List<(F64, F64)>()
   current = F64(situation.set - situation.mark).to_radians()
   for offset in -180..=180 {
@@ -117,8 +122,8 @@ fn best_speed_by_duality(present: Polar, other: Polar, situation: Situation) -> 
     radians = F64(offset - situation.mark).to_radians()
     velocities.push(
       (
-        speed * radians.cos() + F64(situation.drift) * current.cos(),
-        speed * radians.sin() + F64(situation.drift) * current.sin(),
+        speed * rounded(radians.cos()) + F64(situation.drift) * rounded(current.cos()),
+        speed * rounded(radians.sin()) + F64(situation.drift) * rounded(current.sin()),
       )
     )
   }
@@ -144,14 +149,36 @@ fn brisk_polar(speeds: [Modest; 4]) -> Polar {
 
 test "the course is as fast as any mix of headings" (
   speeds: [Modest; 4],
-  other_speeds: [Modest; 4]?,
   mark: Offset,
   set: Offset,
   tenths: u8,
 ) {
-  (present, other) = (brisk_polar(speeds), brisk_polar(other_speeds else speeds))
+  polar = brisk_polar(speeds)
   situation = Situation { ..toward(mark), set, drift: units.Speed.units(Int(tenths) % 20 * 10) }
+  found = F64(solve(polar, situation, gain: 0).made_good) / 1e6
+  expect (found - best_speed_by_duality(polar, polar, situation, sine => sine)).abs() < 0.005
+}
+
+// A jump in speed at the gybe magnifies the rounding of the sines. So here the other method has
+// them to four places too, and has to agree far more closely.
+fn expect_fastest(present: Polar, other: Polar, situation: Situation) {
   found = best_course(present, other, situation, 35, 0) else panic("the boat can sail")
-  expect (F64(found.made_good) / 1e6 - best_speed_by_duality(present, other, situation)).abs()
-    < 0.005
+  best = best_speed_by_duality(present, other, situation, sine => (sine * 1e4).round() / 1e4)
+  expect (F64(found.made_good) / 1e6 - best).abs() < 0.00001
+}
+
+test "it's as fast with a table for each tack" (
+  speeds: [Modest; 4],
+  other_speeds: [Modest; 4],
+  mark: Offset,
+  set: Offset,
+  tenths: u8,
+) {
+  situation = Situation { ..toward(mark), set, drift: units.Speed.units(Int(tenths) % 20 * 10) }
+  expect_fastest(brisk_polar(speeds), brisk_polar(other_speeds), situation)
+}
+
+test "it's as fast where a gybe loses fifteen knots" {
+  situation = Situation { ..toward(181), set: 180, drift: 0.3 }
+  expect_fastest(brisk_polar([0, 0, 0, 14.92]), brisk_polar([0, 0, 0, 0]), situation)
 }

@@ -203,25 +203,51 @@ test "damage outlasts a power loss" {
   })
 }
 
+const torn_sails: [Str] = ["spinnaker", "genoa"]
+
+fn report_torn_sails() -> List<Text> {
+  tasks.map(torn_sails, sail => crew("DAMAGE", "sail={sail}", sail))
+}
+
+// Checks that the server takes reports again, and returns its status after a power loss.
+fn status_after_recovery() -> Text {
+  expect crew("DAMAGE", "sail=trysail").starts_with("OK ")
+  power_loss()
+  _ = start([])
+  status = crew("STATUS")
+  expect status.ends_with("trysail\n")
+  status
+}
+
 test "whatever fails, damage that was confirmed stays out of the advice" {
   with_server(() => {
-    var replies = List<Text>()
-    simulate(() => {
-      replies = tasks.map(["spinnaker", "genoa"], sail => crew("DAMAGE", "sail={sail}", sail))
-    })
-
-    expect crew("DAMAGE", "sail=trysail").starts_with("OK ")
-    power_loss()
-    _ = start([])
-    (status, advised) = (crew("STATUS"), ask(broad_reach))
-    expect status.ends_with("trysail\n") and advised.contains(" sails=")
-    for at, sail in ["spinnaker", "genoa"] {
+    replies = simulate(() => report_torn_sails())
+    (status, advised) = (status_after_recovery(), ask(broad_reach))
+    expect advised.contains(" sails=")
+    for at, sail in torn_sails {
       if replies[at].starts_with("OK ") {
         expect status.contains(sail) and not advised.contains(sail)
       }
+    }
+  })
+}
 
+// The server can't tell a late copy of a datagram from the crew's second try, so that's left out.
+test "damage that's said not to be saved isn't" {
+  with_server(() => {
+    replies = simulate(except: [:late_request], () => report_torn_sails())
+    status = status_after_recovery()
+    for at, sail in torn_sails {
       if replies[at] == "ERROR 1 not_saved\n" { expect not status.contains(sail) }
     }
+  })
+}
+
+test "a late copy of a damage report is believed, though the first couldn't be saved" {
+  with_server(() => {
+    faults = "repeated(datagram, 1), error(Disk.write_at, 1, failed(other))"
+    expect simulate(replay: faults, () => report_torn_sails())[0] == "ERROR 1 not_saved\n"
+    expect status_after_recovery() == "OK 1 rev=3 hoisted= damaged=genoa,spinnaker,trysail\n"
   })
 }
 
