@@ -3,6 +3,7 @@ import random
 import tasks
 import server/scenarios {
   checkpoint, power_loss, send_sigterm, set_disk_fault, start, udp_connect_to, wait, write_bytes,
+  write_file,
 }
 
 with scenarios
@@ -200,6 +201,31 @@ test "damage outlasts a power loss" {
     _ = start([])
     expect crew("STATUS") == "OK 1 rev=2 hoisted= damaged=spinnaker,main\n"
     expect ask(broad_reach).contains(" sails=storm ")
+  })
+}
+
+// The reefed main tears while the boat file lists it as a sail of its own. The navigator then puts
+// the file right, and restarts the server.
+fn with_reef_linked_after_damage(scenario: fn()) {
+  unlinked = sloop.replace(`"reef_of": "main",`, "")
+  scenarios.run(main, settings: arguments, files: [("boat.json", unlinked)], () => {
+    expect crew("DAMAGE", "sail=reefed-main") == "OK 1 rev=1 hoisted= damaged=reefed-main\n"
+    send_sigterm()
+    write_file("boat.json", sloop)
+    _ = start([])
+    scenario()
+  })
+}
+
+test "a torn reef counts for the whole sail, though the boat file only linked them later" {
+  with_reef_linked_after_damage(() => { expect field(ask(broad_reach), "sails") == "storm" })
+}
+
+test "so does its repair" {
+  sail = each("main", "reefed-main")
+  with_reef_linked_after_damage(() => {
+    expect crew("REPAIR", "sail={sail} rev=1") == "OK 1 rev=2 hoisted= damaged=\n"
+    expect field(ask(broad_reach), "sails") == "spinnaker"
   })
 }
 
