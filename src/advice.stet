@@ -1,7 +1,7 @@
 // Turns a display's readings into advice. This is the only place where port and starboard matter.
 part advice_rules, proofs/advice, proofs/mirror
 
-import ./boat { Boat, Combination, Name }
+import ./boat { Boat, Combination, Name, is_one_cloth }
 import ./choice { Change, Choice }
 import ./choice_rules { Options, may_fly }
 import ./course { Course, Leg, Offset, Route, Situation, Zigzag }
@@ -47,6 +47,17 @@ pub fn advise(boat: Boat, locker: Locker, reading: Reading) -> Advice uses nothi
           combination.polar(leg.angle.side).speed(leg.angle.degrees, result.wind.speed)
             == leg.target
         }
+    }
+  }
+
+  // Nor is any of it cloth that's torn, whichever of its reefs the list of damage names.
+  claim if result.outcome is :sail(plan) {
+    any combination in boat.combinations {
+      combination.name == plan.combination and every sail in combination.sails {
+        every torn in boat.sails {
+          not (locker.damaged.has(torn.name) and is_one_cloth(torn, sail))
+        }
+      }
     }
   }
 

@@ -38,6 +38,11 @@ fn is_name(text: Str) -> Bool {
 // Returns the name that damage is recorded under. A torn sail is torn at every reef.
 pub fn Sail.cloth(self) -> Name { @reef_of else @name }
 
+// They're the same sail, at the same reef or at different ones.
+pub spec fn is_one_cloth(a: Sail, b: Sail) -> Bool {
+  (a.reef_of else a.name) == (b.reef_of else b.name)
+}
+
 // Returns the table for wind over the given side.
 pub fn Combination.polar(self, side: Side) -> read Polar {
   if side is :port { @port } else { @starboard }

@@ -1,5 +1,5 @@
 // What the crew have told the server about the sails, and the rules for changing that.
-import ./boat { Boat, Name, Sail }
+import ./boat { Boat, Name, Sail, is_one_cloth }
 
 pub data Locker {
   revision: Int = 0,      // how many reports have been accepted
@@ -52,6 +52,15 @@ pub fn Locker.apply(edit self, boat: Boat, report: Report) fails Refusal {
   // A repair or a hoist that names the latest revision is accepted and recorded too.
   claim if report is :repair(name, seen) and seen == old @revision and (old @damaged).has(name) {
     succeeds and not @damaged.has(name)
+  }
+
+  // A repair takes the sail off the list, whichever of its reefs each of them names.
+  claim if report is :repair(name, seen)
+      and seen == old @revision
+      and boat.sail(name) is some(mended) {
+    if any torn in boat.sails { (old @damaged).has(torn.name) and is_one_cloth(torn, mended) } {
+      succeeds and any torn in old @damaged { not @damaged.has(torn) }
+    }
   }
 
   claim if report is :hoist(name, seen) {
