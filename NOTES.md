@@ -42,7 +42,8 @@
 - A change costs the `change_seconds` of each sail that comes down or goes up. The sails that are up win a tie.
 - Where no sails reach the mark, a change loses all that the new sails would have sailed through
   the water meanwhile.
-- Damage to a sail counts at every reef, and so does its repair.
+- Damage to a sail counts at every reef, and so does its repair. That goes by the present boat file.
+  If an edit to it leaves one sail on the list under two names, each takes a repair.
 - A damage report is always believed, so a late copy can mark a repaired sail as damaged again,
   or be saved after the first copy was told `not_saved`.
 - A report counts in the advice only once it's saved. While the disk is failing, displays are

@@ -68,8 +68,9 @@ pub fn advise(boat: Boat, locker: Locker, reading: Reading) -> Advice uses nothi
     }
   }
 
+  spec reported = locker.with_whole_sails(boat)
   claim (result.outcome is :no_safe_sails) == every combination in boat.combinations {
-    not may_fly(combination, locker, result.wind.speed)
+    not may_fly(combination, reported, result.wind.speed)
   }
 
   // Steering a heading that's advised puts the wind at the angle that's given with it, just as the
@@ -92,7 +93,7 @@ pub fn advise(boat: Boat, locker: Locker, reading: Reading) -> Advice uses nothi
       combinations: boat.combinations,
       courses: best_courses(boat, tack, now),
       adrift: course.adrift(now),
-      locker,
+      locker: reported,
       wind: result.wind.speed,
       distance: reading.distance else boat.usual_leg_miles,
     }
@@ -106,18 +107,18 @@ pub fn advise(boat: Boat, locker: Locker, reading: Reading) -> Advice uses nothi
   // A boat that can sail is given a course, unless she has safe sails up that can't move her.
   claim result.outcome is :sail(_)
     or (every sails in boat.combinations {
-      not (may_fly(sails, locker, result.wind.speed) and can_move(sails, boat, result.wind))
+      not (may_fly(sails, reported, result.wind.speed) and can_move(sails, boat, result.wind))
     })
     or any sails in boat.combinations {
       locker.hoisted == sails.name
-        and may_fly(sails, locker, result.wind.speed)
+        and may_fly(sails, reported, result.wind.speed)
         and not can_move(sails, boat, result.wind)
     }
 
   // A mark is only called unreachable if no safe sails reach it, on any one or two headings.
   claim if result.outcome is :sail(plan) and plan.route is :unreachable(_) {
     every sails in boat.combinations {
-      if may_fly(sails, locker, result.wind.speed) {
+      if may_fly(sails, reported, result.wind.speed) {
         course_rules.is_out_of_reach(
           conditions_under(sails, boat, tack, situation(reading, result.wind))
         )
@@ -137,7 +138,8 @@ pub fn advise(boat: Boat, locker: Locker, reading: Reading) -> Advice uses nothi
   }
 
   distance = reading.distance else boat.usual_leg_miles
-  found = choice.choose(boat.combinations, courses, course.adrift(now), locker, now.wind, distance)
+  aboard = locker.with_whole_sails(boat)
+  found = choice.choose(boat.combinations, courses, course.adrift(now), aboard, now.wind, distance)
   outcome: Outcome = if found is some(chosen) {
     :sail(Plan {
       combination: boat.combinations[chosen.index].name,
@@ -146,7 +148,7 @@ pub fn advise(boat: Boat, locker: Locker, reading: Reading) -> Advice uses nothi
       made_good: Speed.units((chosen.course.made_good + course.scale / 2).floor_div(course.scale)),
     })
   } else if boat.combinations.all(
-    sails => choice.hazard(sails, locker, true_wind.speed) is not none
+    sails => choice.hazard(sails, aboard, true_wind.speed) is not none
   ) {
     :no_safe_sails
   } else {

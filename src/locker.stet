@@ -22,13 +22,38 @@ pub fn Locker.is_damaged(self, sail: Sail) -> Bool {
   @damaged.has(sail.name) or @damaged.has(sail.cloth())
 }
 
+// The list names a reef if the boat file only linked it to its sail after the report. This adds
+// that sail, so that the damage counts at every reef.
+pub fn Locker.with_whole_sails(self, boat: Boat) -> Locker {
+  claim result.hoisted == @hoisted
+  claim every name: Name {
+    result.damaged.has(name)
+      == (@damaged.has(name)
+        or any reef in boat.sails { @damaged.has(reef.name) and reef.reef_of == name })
+  }
+
+  Locker { ..self, damaged: @damaged + @listed_sails(boat).map(sail => sail.cloth()) }
+}
+
+fn Locker.listed_sails(self, boat: Boat) -> List<Sail> {
+  boat.sails.filter(sail => @damaged.has(sail.name))
+}
+
 // Only a repair of that sail, from someone who has seen every earlier report, clears damage.
 pub spec fn keeps_damage(before: Locker, after: Locker, boat: Boat, report: Report) -> Bool {
   every torn in before.damaged {
     after.damaged.has(torn)
       or (report is :repair(name, seen)
         and seen == before.revision
-        and (name == torn or any sail in boat.sails { sail.name == name and sail.reef_of == torn }))
+        and (name == torn or are_one_sail(boat, name, torn)))
+  }
+}
+
+spec fn are_one_sail(boat: Boat, name: Name, torn: Name) -> Bool {
+  any sail in boat.sails {
+    sail.name == name
+      and (sail.reef_of == torn
+        or any reef in boat.sails { reef.name == torn and is_one_cloth(reef, sail) })
   }
 }
 
@@ -73,10 +98,9 @@ pub fn Locker.apply(edit self, boat: Boat, report: Report) fails Refusal {
   match report {
     :damage(name) => @damaged.push_unique(cloth_of(boat, name))
     :repair(name, seen) => {
-      // A name on the list can always be taken off it, even if the boat file no longer has it.
-      repaired = if @damaged.has(name) { name } else { cloth_of(boat, name) }
+      repaired = @listed_name(boat, name)
       if seen != @revision { fail :stale(@revision) }
-      @damaged.retain(torn => torn != repaired)
+      @damaged.retain(torn => repaired != torn)
     }
     :hoist(name, seen) => {
       if not boat.combinations.any(combination => combination.name == name) {
@@ -89,6 +113,14 @@ pub fn Locker.apply(edit self, boat: Boat, report: Report) fails Refusal {
   }
 
   @revision += 1
+}
+
+// Returns the name that the sail is on the list under, if it's there at all.
+fn Locker.listed_name(self, boat: Boat, name: Name) -> Name? fails Refusal {
+  // A name on the list can always be taken off it, even if the boat file no longer has it.
+  if @damaged.has(name) { return name }
+  cloth = cloth_of(boat, name)
+  @listed_sails(boat).first_where(sail => sail.cloth() == cloth)?.name
 }
 
 fn cloth_of(boat: Boat, name: Name) -> Name fails Refusal {

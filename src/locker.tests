@@ -51,3 +51,10 @@ test "damage from before the boat file changed can still be repaired" {
   expect Locker { damaged: ["reef"] }.is_damaged(reef)
   expect after([:repair("reef", 0)], Locker { damaged: ["reef"] }).damaged.is_empty()
 }
+
+test "a sail that's on the list under two names takes a repair for each" {
+  twice = Locker { damaged: ["reef", "main"] }
+  name: Name = each("main", "reef")
+  expect after([:repair(name, 0)], twice).with_whole_sails(catboat()).is_damaged(mainsail)
+  expect after([:repair(name, 0), :repair(name, 1)], twice).damaged.is_empty()
+}
