@@ -161,6 +161,53 @@ test "nor are they changed if the tide gets her there first" {
     and plan.change == :pays(3600)
 }
 
+// Her main is up, and runs square at 5 knots. Zigzagging under it would make good 5.2, which is
+// within her margin. It takes a minute to set the kite instead.
+fn plan_for_a_run(kite_row: Row, damaged: [Name] = []) -> Plan {
+  main_polar = Polar {
+    winds: [1],
+    rows: [
+      Row { angle: 120, speeds: [10.4] },
+      Row { angle: 121, speeds: [5] },
+      Row { angle: 180, speeds: [5] },
+    ],
+  }
+
+  kite_polar = Polar { winds: [1], rows: [kite_row] }
+  kite = Sail { name: "kite", max_wind: 60, change_seconds: 60 }
+  boat = Boat {
+    ..dinghy(),
+    zigzag_gain_percent: 5,
+    usual_leg_miles: 20,
+    sails: dinghy().sails + [kite],
+    combinations: [
+      Combination { ..dinghy().combinations[0], starboard: main_polar, port: main_polar },
+      Combination { name: "kite", sails: [kite], starboard: kite_polar, port: kite_polar },
+    ],
+  }
+
+  given = advise(boat, Locker { hoisted: "main", damaged }, at_rest(180, :starboard, 0))
+  :sail(plan) = given.outcome else panic("she can sail")
+  plan
+}
+
+test "safe sails aren't changed for ones that zigzag no better" {
+  // At 120 degrees, she makes good half her speed.
+  plan = plan_for_a_run(Row { angle: 120, speeds: [each(10.2, 10.4, 10.44)] })
+  expect plan.combination == "main" and plan.change == :keep and plan.route is :straight(_)
+}
+
+test "they are for ones that repay it, or that need no zigzag to beat them" {
+  // Running square takes 14400 seconds.
+  expect plan_for_a_run(Row { angle: 120, speeds: [10.46] }).change == :pays(14_400 - 13_766 - 60)
+  expect plan_for_a_run(Row { angle: 180, speeds: [5.1] }).change == :pays(14_400 - 14_117 - 60)
+}
+
+test "torn sails are changed, however well they'd zigzag" {
+  plan = plan_for_a_run(Row { angle: 120, speeds: [10.2] }, damaged: ["main"])
+  expect plan.combination == "kite" and plan.change == :needed(:damaged)
+}
+
 // A plain model of the route, which works on the compass and knows nothing of offsets or the
 // present tack. It has sines to four places, as the server does, so the two have to agree exactly.
 type Verdict = straight | straight_by_margin | zigzag | unreachable | becalmed

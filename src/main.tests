@@ -129,6 +129,17 @@ test "a change is judged over the distance that's sent, or else the usual leg" {
   })
 }
 
+test "a change isn't credited with what a zigzag would gain under the sails that are up" {
+  running = "TARGET 1 awa=178S aws=7 bsp=0 hdg=0 set=322 drift=3 brg=335"
+  with_server(() => {
+    _ = crew("HOIST", "sails=genoa rev=0")
+
+    // Zigzagging, two miles take 1084 seconds under the genoa, or 967 and 120 for the spinnaker.
+    expect ask("{running} dist=2").ends_with(" sails=genoa change=no\n")
+    expect ask("{running} dist=2.1").contains(" sails=spinnaker change=pays ")
+  })
+}
+
 test "a sail leaves the advice when it's damaged, and returns when it's repaired" {
   with_server(() => {
     _ = crew("HOIST", "sails=spinnaker rev=0")
