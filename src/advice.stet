@@ -104,6 +104,26 @@ pub fn advise(boat: Boat, locker: Locker, reading: Reading) -> Advice uses nothi
     }
   }
 
+  // The crew never change safe sails and zigzag, if any course would do as well with no change.
+  claim if result.outcome is :sail(plan) and plan.change is :pays(_) and plan.route is :zigzag(_) {
+    now = situation(reading, result.wind)
+    courses = best_courses(boat, tack, now)
+    miles = reading.distance else boat.usual_leg_miles
+    any up, present in boat.combinations {
+      choice_rules.is_up(boat.combinations, locker, up) and any i, new in boat.combinations {
+        new.name == plan.combination
+          and courses[i] is some(best)
+          and follows(plan, best, tack)
+          and takes_longer(
+            conditions_under(present, boat, tack, now),
+            miles,
+            choice_rules.seconds_to_mark(best, miles)
+              + choice_rules.seconds_to_change(present, new),
+          )
+      }
+    }
+  }
+
   // A boat that can sail is given a course, unless she has safe sails up that can't move her.
   claim result.outcome is :sail(_)
     or (every sails in boat.combinations {

@@ -57,3 +57,19 @@ spec fn can_move(sails: Combination, boat: Boat, true_wind: TrueWind) -> Bool {
       and speed > 0
   }
 }
+
+// Whole seconds to the mark, on legs that reach it.
+spec fn seconds_on(now: Situation, a: Leg, b: Leg, distance: Miles) -> Int {
+  speed = course_rules.made_good(now, a, b)
+  if speed > 0 { distance.units * 36_000_000 / speed } else { 0 }
+}
+
+// On any one or two headings, the mark is more than this many seconds away.
+spec fn takes_longer(conditions: Conditions, distance: Miles, seconds: Int) -> Bool {
+  opaque
+  every a: Leg, b: Leg {
+    if course_rules.reaches_mark(conditions, a, b) {
+      seconds_on(conditions.situation, a, b, distance) > seconds
+    }
+  }
+}
