@@ -15,8 +15,9 @@
 - **What if the safe sails that are up won't move the boat, but others would?** The change is judged
   against drifting with the current, by rule 4. If it wouldn't repay its time, the answer is `becalmed`.
 - **Should the zigzag margin count when sails are compared?** It's only used within a combination.
-  So a change to sails that zigzag can pay by less than the margin, even where the present sails would
-  do as well by a zigzag that's too slight a gain to be advised.
+  So a change to sails that zigzag can pay by less than the margin, as long as it also beats every
+  zigzag under the present sails. A change to sails that go straight only has to beat the course
+  that would be advised.
 
 ## Rules that must always hold
 1. I'm never told to fly a damaged sail, or one that's beyond its wind limit.

@@ -108,7 +108,8 @@ Proved of the advice, for any boat, reports and readings:
   gain a hundredth of a knot.
 - Safe sails are changed just when that gets her to the mark sooner or, where no sails reach it,
   further on in an hour, counting the change. `saves` is that saving, and no other safe sails do
-  better. Each combination is judged by the course that would be advised under it.
+  better. Each combination is judged by the course that would be advised under it. The one exception
+  is that safe sails are never changed for a zigzag, if any course under them would be as soon.
 - A change is `needed` just when no safe sails are known to be up. Its reason is true, and is
   `damaged` if they're also over their limit.
 - Once the true wind is known, working out the advice never panics.

@@ -1,7 +1,7 @@
 // Turns a display's readings into advice. This is the only place where port and starboard matter.
 part advice_rules, proofs/advice, proofs/mirror
 
-import ./boat { Boat, Combination, Name, is_one_cloth }
+import ./boat { Boat, Combination, Name, Percent, is_one_cloth }
 import ./choice { Change, Choice }
 import ./choice_rules { Options, may_fly }
 import ./course { Course, Leg, Offset, Route, Situation, Zigzag }
@@ -93,6 +93,13 @@ pub fn advise(boat: Boat, locker: Locker, reading: Reading) -> Advice uses nothi
       combinations: boat.combinations,
       courses: best_courses(boat, tack, now),
       adrift: course.adrift(now),
+      soonest: soonest_unchanged(
+        boat,
+        reported,
+        tack,
+        now,
+        reading.distance else boat.usual_leg_miles,
+      ),
       locker: reported,
       wind: result.wind.speed,
       distance: reading.distance else boat.usual_leg_miles,
@@ -159,8 +166,28 @@ pub fn advise(boat: Boat, locker: Locker, reading: Reading) -> Advice uses nothi
 
   distance = reading.distance else boat.usual_leg_miles
   aboard = locker.with_whole_sails(boat)
-  found = choice.choose(boat.combinations, courses, course.adrift(now), aboard, now.wind, distance)
+  soonest = soonest_unchanged(boat, aboard, true_wind.angle.side, now, distance)
+  found = choice.choose(
+    boat.combinations,
+    courses,
+    course.adrift(now),
+    soonest,
+    aboard,
+    now.wind,
+    distance,
+  )
   outcome: Outcome = if found is some(chosen) {
+    spec options = Options {
+      combinations: boat.combinations,
+      courses,
+      adrift: course.adrift(now),
+      soonest,
+      locker: aboard,
+      wind: now.wind,
+      distance,
+    }
+
+    proof zigzag_change_is_sooner(options, chosen, boat, tack, now)
     :sail(Plan {
       combination: boat.combinations[chosen.index].name,
       change: chosen.change,
@@ -207,14 +234,48 @@ fn best_courses(boat: Boat, tack: Side, now: Situation) -> List<Course?> {
     )
   }
 
-  boat.combinations.map(
-    sails => course.best_course(
-      sails.polar(tack),
-      sails.polar(tack.opposite()),
-      now,
-      boat.no_go_degrees,
-      boat.zigzag_gain_percent,
-    )
+  boat.combinations.map(sails => course_under(sails, boat, tack, now, boat.zigzag_gain_percent))
+}
+
+// Returns the fewest seconds to the mark under the sails that are up, however slight a zigzag's
+// gain. Returns none if no safe sails are known to be up, or if they can't reach it.
+fn soonest_unchanged(
+  boat: Boat,
+  locker: Locker,
+  tack: Side,
+  now: Situation,
+  distance: Miles,
+) -> Int? {
+  claim every up, sails in boat.combinations {
+    if choice_rules.is_up(boat.combinations, locker, up) and may_fly(sails, locker, now.wind) {
+      is_soonest(conditions_under(sails, boat, tack, now), distance, result)
+    }
+  }
+
+  claim result is none or any up, sails in boat.combinations {
+    choice_rules.is_up(boat.combinations, locker, up) and may_fly(sails, locker, now.wind)
+  }
+
+  present = boat.combinations[try choice.hoisted_index(boat.combinations, locker)]
+  if choice.hazard(present, locker, now.wind) is not none { return none }
+  fastest = course_under(present, boat, tack, now, zigzag_gain: 0)
+  proof fastest_is_soonest(conditions_under(present, boat, tack, now), fastest, distance)
+  choice.sailing_seconds(try fastest, distance)
+}
+
+fn course_under(
+  sails: Combination,
+  boat: Boat,
+  tack: Side,
+  now: Situation,
+  zigzag_gain: Percent,
+) -> Course? {
+  course.best_course(
+    sails.polar(tack),
+    sails.polar(tack.opposite()),
+    now,
+    boat.no_go_degrees,
+    zigzag_gain,
   )
 }
 

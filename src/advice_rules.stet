@@ -73,3 +73,11 @@ spec fn takes_longer(conditions: Conditions, distance: Miles, seconds: Int) -> B
     }
   }
 }
+
+// It's the fewest seconds that any one or two headings take, or none if none reach the mark.
+spec fn is_soonest(conditions: Conditions, distance: Miles, found: Int?) -> Bool {
+  seconds = found else return course_rules.is_out_of_reach(conditions)
+  not course_rules.is_out_of_reach(conditions)
+    and takes_longer(conditions, distance, seconds - 1)
+    and not takes_longer(conditions, distance, seconds)
+}

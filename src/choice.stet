@@ -35,22 +35,31 @@ pub fn hazard(combination: Combination, locker: Locker, wind: TrueKnots) -> Reas
 // Chooses the safe combination that gets to the mark soonest. `courses` has one for each
 // combination. Returns none if no safe combination has a course, or if the safe sails that are up
 // leave her `adrift` and no change would do better.
+//
+// `soonest` is the fewest seconds to the mark with no change, if safe sails are up and can reach
+// it. It may be by a zigzag that gains too little to be their course. Other sails that zigzag have
+// to beat it, or they'd be credited with what the zigzag gains.
 pub fn choose(
   combinations: [Combination],
   courses: [Course?],
   adrift: Course,
+  soonest: Int?,
   locker: Locker,
   wind: TrueKnots,
   distance: Miles,
 ) -> Choice? {
   require courses.size == combinations.size
+  proved require soonest is none or any up, sails in combinations {
+    rules.is_up(combinations, locker, up) and may_fly(sails, locker, wind)
+  }
+
   claim if result is some(choice) {
     choice.index < combinations.size
       and may_fly(combinations[choice.index], locker, wind)
       and courses[choice.index] == choice.course
   }
 
-  spec options = Options { combinations, courses, adrift, locker, wind, distance }
+  spec options = Options { combinations, courses, adrift, soonest, locker, wind, distance }
   claim if result is some(choice) {
     rules.is_right(options, choice)
   } else {
@@ -58,7 +67,8 @@ pub fn choose(
   }
 
   hoisted = hoisted_index(combinations, locker)
-  candidates = safe_candidates(combinations, courses, adrift, locker, wind, distance, hoisted)
+  candidates =
+    safe_candidates(combinations, courses, adrift, soonest, locker, wind, distance, hoisted)
   best = try candidates.min_by(rank)
 
   // Ranking first means that nothing beats it, and that a change beats keeping the sails.
@@ -95,6 +105,7 @@ fn safe_candidates(
   combinations: [Combination],
   courses: [Course?],
   adrift: Course,
+  soonest: Int?,
   locker: Locker,
   wind: TrueKnots,
   distance: Miles,
@@ -109,6 +120,7 @@ fn safe_candidates(
       and (courses[each.index] else adrift) == each.course
       and each.is_change == (hoisted != each.index)
       and is_timed(each.course, distance, each.sailing)
+      and not (each.is_change and rules.is_needless(soonest, each.course, each.delay, distance))
       and each.delay
         == if hoisted is some(up) {
           rules.seconds_to_change(combinations[up], combinations[each.index])
@@ -119,7 +131,16 @@ fn safe_candidates(
 
   claim every i in 0..combinations.size {
     if (courses[i] is not none or hoisted == i) and may_fly(combinations[i], locker, wind) {
-      any each in result { each.index == i }
+      delay = if hoisted is some(up) {
+        rules.seconds_to_change(combinations[up], combinations[i])
+      } else {
+        0
+      }
+
+      (hoisted != i
+          and courses[i] is some(sailed)
+          and rules.is_needless(soonest, sailed, delay, distance))
+        or any each in result { each.index == i }
     }
   }
 
@@ -130,10 +151,16 @@ fn safe_candidates(
     course = courses[index] else adrift
     sailing = sailing_seconds(course, distance)
     delay = delay_for(combinations, hoisted, index)
-    candidates.push(Candidate { index, course, sailing, delay, is_change: hoisted != index })
+    candidate = Candidate { index, course, sailing, delay, is_change: hoisted != index }
+    if not candidate.is_needless_change(soonest) { candidates.push(candidate) }
   }
 
   candidates
+}
+
+fn Candidate.is_needless_change(self, soonest: Int?) -> Bool {
+  (some(sailing), some(unchanged)) = (@sailing, soonest) else return false
+  @is_change and @course.route is :zigzag(_) and sailing + @delay >= unchanged
 }
 
 // If nobody has said what's up, there's no telling what a change would cost, so it isn't counted.
@@ -141,7 +168,7 @@ fn delay_for(combinations: [Combination], hoisted: Int?, index: Int) -> Int {
   if hoisted is some(up) { change_seconds(combinations[up], combinations[index]) } else { 0 }
 }
 
-fn hoisted_index(combinations: [Combination], locker: Locker) -> Int? {
+pub fn hoisted_index(combinations: [Combination], locker: Locker) -> Int? {
   claim if result is some(up) {
     rules.is_up(combinations, locker, up)
   } else {
@@ -179,7 +206,7 @@ spec fn is_timed(sailed: Course, distance: Miles, sailing: Int?) -> Bool {
 }
 
 // Returns none if the course doesn't reach the mark.
-fn sailing_seconds(chosen: Course, distance: Miles) -> Int? {
+pub fn sailing_seconds(chosen: Course, distance: Miles) -> Int? {
   claim is_timed(chosen, distance, result)
 
   if chosen.route is :unreachable(_) { return none }

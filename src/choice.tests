@@ -39,7 +39,7 @@ fn chosen(
     combination("plain", [mainsail, jib]),
     combination("kite", [mainsail, kite]),
   ]
-  choice = try choose(combinations, knots.map(course_at), still, locker, wind, miles)
+  choice = try choose(combinations, knots.map(course_at), still, none, locker, wind, miles)
   (combinations[choice.index].name, choice.change)
 }
 
@@ -53,7 +53,7 @@ test "a change is advised only if it saves more than it costs" {
 
 test "the sails that are up win a tie, even when the change is free" {
   twins = [combination("a", [jib]), combination("b", [jib])]
-  choice = choose(twins, [course_at(5), course_at(5)], still, Locker { hoisted: "b" }, 10, 10)
+  choice = choose(twins, [course_at(5), course_at(5)], still, none, Locker { hoisted: "b" }, 10, 10)
   expect choice?.index == 1 and choice?.change == :keep
 }
 

@@ -8,10 +8,13 @@ import ./units { Miles }
 import ./wind { TrueKnots }
 
 // `courses` has the best one under each combination, and `adrift` is what the current alone does.
+// `soonest` is the fewest seconds to the mark with no change, if safe sails are up and can reach
+// it.
 pub data Options {
   combinations: [Combination],
   courses: [Course?],
   adrift: Course,
+  soonest: Int?,
   locker: Locker,
   wind: TrueKnots,
   distance: Miles,
@@ -74,14 +77,23 @@ pub spec fn beats(
   }
 }
 
-// No change from `up` to safe sails beats the course, which is sailed after `delay`.
+// It's a zigzag that gets there no sooner than the sails that are up could.
+pub spec fn is_needless(soonest: Int?, sailed: Course, delay: Int, distance: Miles) -> Bool {
+  sailed.route is :zigzag(_)
+    and soonest is some(seconds)
+    and seconds_to_mark(sailed, distance) + delay >= seconds
+}
+
+// No change from `up` to safe sails beats the course, which is sailed after `delay`, unless that
+// change is needless.
 pub spec fn is_unbeaten(options: Options, up: Combination?, sailed: Course, delay: Int) -> Bool {
   every i, sails in options.combinations {
     if may_fly(sails, options.locker, options.wind)
         and i < options.courses.size
         and options.courses[i] is some(other) {
       other_delay = if up is some(from) { seconds_to_change(from, sails) } else { 0 }
-      not beats(other, other_delay, sailed, delay, options.distance)
+      is_needless(options.soonest, other, other_delay, options.distance)
+        or not beats(other, other_delay, sailed, delay, options.distance)
     }
   }
 }
@@ -110,6 +122,7 @@ pub spec fn is_right_from(options: Options, up: Int, chosen: Choice) -> Bool {
       chosen.change is :keep
     } else {
       repays(chosen.change, present else options.adrift, chosen.course, delay, options.distance)
+        and not is_needless(options.soonest, chosen.course, delay, options.distance)
     }
 }
 

@@ -76,3 +76,43 @@ proof fn what_a_course_shows(
     }
   }
 }
+
+// With no margin, the best course is the one that takes the fewest seconds.
+proof fn fastest_is_soonest(conditions: Conditions, fastest: Course?, distance: Miles) {
+  require course_rules.is_best(conditions, 0, fastest)
+  claim if fastest is some(best) and choice_rules.reaches_mark(best) {
+    is_soonest(conditions, distance, choice_rules.seconds_to_mark(best, distance))
+  } else {
+    is_soonest(conditions, distance, none)
+  }
+}
+
+// A change that beats the soonest course under the present sails beats them all.
+proof fn zigzag_change_is_sooner(
+  options: Options,
+  chosen: Choice,
+  boat: Boat,
+  tack: Side,
+  now: Situation,
+) {
+  require choice_rules.is_right(options, chosen), chosen.index < options.combinations.size
+  require every up, sails in options.combinations {
+    if choice_rules.is_up(options.combinations, options.locker, up)
+        and may_fly(sails, options.locker, options.wind) {
+      is_soonest(conditions_under(sails, boat, tack, now), options.distance, options.soonest)
+    }
+  }
+
+  claim if chosen.change is :pays(_) and chosen.course.route is :zigzag(_) {
+    any up, present in options.combinations {
+      sailing = choice_rules.seconds_to_mark(chosen.course, options.distance)
+      delay = choice_rules.seconds_to_change(present, options.combinations[chosen.index])
+      choice_rules.is_up(options.combinations, options.locker, up)
+        and takes_longer(
+          conditions_under(present, boat, tack, now),
+          options.distance,
+          sailing + delay,
+        )
+    }
+  }
+}
