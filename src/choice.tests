@@ -79,6 +79,11 @@ test "if nothing is known to be up, the fastest sails are advised" {
   expect chosen(locker, miles: 0.1) == ("kite", :needed(:unknown))
 }
 
+test "they still are when the mark is so near that all take the same whole seconds" {
+  expect chosen(Locker {}, miles: 0) == ("kite", :needed(:unknown))
+  expect chosen(Locker {}, [10, 11, 12], miles: 0.01) == ("kite", :needed(:unknown))
+}
+
 test "against a current, any sails that reach the mark pay, or else those that lose the least" {
   expect chosen(Locker { hoisted: "plain" }, [-2, -1, 1], miles: 0.1) == ("kite", :pays(none))
   expect chosen(Locker { hoisted: "plain" }, [-3, -2, -1]) == ("kite", :pays(none))
