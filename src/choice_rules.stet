@@ -98,6 +98,25 @@ pub spec fn is_unbeaten(options: Options, up: Combination?, sailed: Course, dela
   }
 }
 
+// Of the changes from `up` that do as well as this one, none has a faster course.
+pub spec fn is_fastest_of_equals(
+  options: Options,
+  up: Combination?,
+  sailed: Course,
+  delay: Int,
+) -> Bool {
+  every i, sails in options.combinations {
+    if may_fly(sails, options.locker, options.wind)
+        and i < options.courses.size
+        and options.courses[i] is some(other) {
+      other_delay = if up is some(from) { seconds_to_change(from, sails) } else { 0 }
+      other.made_good <= sailed.made_good
+        or is_needless(options.soonest, other, other_delay, options.distance)
+        or beats(sailed, delay, other, other_delay, options.distance)
+    }
+  }
+}
+
 // The change is said to pay, it does, and any saving that's given is the exact one.
 spec fn repays(change: Change, present: Course, new: Course, delay: Int, distance: Miles) -> Bool {
   change is :pays(saved) and beats(new, delay, present, 0, distance) and match saved {
@@ -114,6 +133,7 @@ pub spec fn is_right_from(options: Options, up: Int, chosen: Choice) -> Bool {
   present = options.courses.get(up) else return false
   delay = seconds_to_change(from, to)
   is_unbeaten(options, from, chosen.course, delay)
+    and (chosen.index == up or is_fastest_of_equals(options, from, chosen.course, delay))
     and if has_damage(from, options.locker) {
       chosen.change == :needed(:damaged)
     } else if not may_fly(from, options.locker, options.wind) {
@@ -129,7 +149,9 @@ pub spec fn is_right_from(options: Options, up: Int, chosen: Choice) -> Bool {
 pub spec fn is_right(options: Options, chosen: Choice) -> Bool {
   opaque
   if every sails in options.combinations { options.locker.hoisted != sails.name } {
-    return chosen.change == :needed(:unknown) and is_unbeaten(options, none, chosen.course, 0)
+    return chosen.change == :needed(:unknown)
+      and is_unbeaten(options, none, chosen.course, 0)
+      and is_fastest_of_equals(options, none, chosen.course, 0)
   }
 
   any up in 0..options.combinations.size {
