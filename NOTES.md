@@ -40,7 +40,8 @@
   the margin in `zigzag_gain_percent`.
 - Dead downwind may be sailed on either gybe, each by its own table. The present one wins a tie.
 - For an unreachable mark, the advised heading is the one that gains the most toward it, or loses the least.
-- A change costs the `change_seconds` of each sail that comes down or goes up. The sails that are up win a tie.
+- A change costs the `change_seconds` of each sail that comes down or goes up.
+  The sails that are up win a tie, to the whole second, and otherwise the faster ones do.
 - Where no sails reach the mark, a change loses all that the new sails would have sailed through
   the water meanwhile.
 - Damage to a sail counts at every reef, and so does its repair. That goes by the present boat file.

@@ -179,12 +179,18 @@ pub fn hoisted_index(combinations: [Combination], locker: Locker) -> Int? {
 }
 
 // Lower is better. Where nothing reaches the mark, the most ground gained wins. The sails that are
-// up win any tie.
-fn rank(candidate: Candidate) -> (Bool, Int, Bool) {
+// up win any tie, and otherwise the faster ones do.
+fn rank(candidate: Candidate) -> (Bool, Int, Bool, Int) {
+  slowness = -candidate.course.made_good
   sailing = candidate.sailing
-    else return (true, -ground_gained(candidate.course, candidate.delay), candidate.is_change)
+    else return (
+      true,
+      -ground_gained(candidate.course, candidate.delay),
+      candidate.is_change,
+      slowness,
+    )
 
-  (false, sailing + candidate.delay, candidate.is_change)
+  (false, sailing + candidate.delay, candidate.is_change, slowness)
 }
 
 // Returns the progress toward the mark in the payback time, less what the boat would have sailed
