@@ -121,10 +121,13 @@ Proved of the server:
   asks. So displays with the same readings agree, unless a report is saved between them.
 - A sail only comes off the saved list of damage by a repair of that sail which names the latest
   revision. Each change takes the next revision, and only a report can make one.
-- A report is only confirmed once the store says that it's saved, and confirmed damage is on the list.
+- A sail only goes on that list by a report that it's damaged.
+- A report is only confirmed once the store says that it's saved. Confirmed damage is on the list, a
+  name that's confirmed as repaired isn't, and a confirmed hoist is what's up.
 - No report or `STATUS` is carried out unless its token has the hash of the crew's. Whether and
   why any other request is refused doesn't depend on their token. That says nothing of timing.
-- The boat has the limits and tables that were read from her file, and no two combinations share a name.
+- The boat has the limits and tables that were read from her file. No two sails or combinations share
+  a name, and no sail is a reef of a reef.
 
 Also checked as it runs: the store refuses a change that skips a revision, or clears more than one
 repair would.

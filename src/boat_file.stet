@@ -73,6 +73,15 @@ fn resolve(file: BoatFile) -> Boat fails Mistake {
     }
   }
 
+  // Damage goes by name, so it would miss a sail that shared one, or a reef of a reef.
+  claim if succeeds {
+    every i, one in result.sails {
+      every j, other in result.sails {
+        (i == j or one.name != other.name) and (one.reef_of != other.name or other.reef_of is none)
+      }
+    }
+  }
+
   if file.sails.size > max_sails { fail :too_many_sails }
   if not (1 <= file.combinations.size <= max_combinations) { fail :wrong_number_of_combinations }
   if first_repeat(file.sails.map(sail => sail.name)) is some(name) { fail :repeated_name(name) }

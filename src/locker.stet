@@ -57,6 +57,15 @@ spec fn are_one_sail(boat: Boat, name: Name, torn: Name) -> Bool {
   }
 }
 
+// A sail only goes on the list by a report that it's damaged.
+pub spec fn invents_no_damage(before: Locker, after: Locker, boat: Boat, report: Report) -> Bool {
+  every torn in after.damaged {
+    before.damaged.has(torn)
+      or (report is :damage(name)
+        and any sail in boat.sails { sail.name == name and (sail.reef_of else name) == torn })
+  }
+}
+
 // A report of damage has put the sail on the list, under the name that all of its reefs share.
 pub spec fn records_damage(after: Locker, boat: Boat, name: Name) -> Bool {
   any sail in boat.sails {
@@ -73,6 +82,7 @@ pub fn Locker.apply(edit self, boat: Boat, report: Report) fails Refusal {
   }
 
   claim keeps_damage(old self, self, boat, report)
+  claim invents_no_damage(old self, self, boat, report)
 
   // A repair or a hoist that names the latest revision is accepted and recorded too.
   claim if report is :repair(name, seen) and seen == old @revision and (old @damaged).has(name) {

@@ -48,9 +48,13 @@ pub fn record(boat: Boat, report: Report) -> Locker {
 
   database.change(rules.no_caller(), (state, tx) => {
     claim locker.keeps_damage((old state).locker, state.locker, boat, report)
+    claim locker.invents_no_damage((old state).locker, state.locker, boat, report)
     claim if succeeds {
-      result == state.locker
-        and if report is :damage(name) { locker.records_damage(result, boat, name) }
+      result == state.locker and match report {
+        :damage(name) => locker.records_damage(result, boat, name)
+        :repair(name, _) => not result.damaged.has(name)
+        :hoist(name, _) => result.hoisted == name
+      }
     }
 
     tx.allow_when_full()  // A full disk shouldn't leave a torn sail in the advice.
