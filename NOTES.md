@@ -1,6 +1,16 @@
 # Notes
 
 ## Open questions about the spec
+- **Should the server start if a damaged sail has gone from the boat file?** It warns, and starts,
+  since it can't tell a sail that was thrown away from one that was renamed. So a renamed sail is
+  advised until it's reported again. So is a reef whose `reef_of` is removed, with no warning. Refusing
+  to start would cover the renaming, but leave every display blank until the file was put right.
+- **Should damage count even if it can't be saved?** The crew are told `not_saved`, and the sail stays
+  in the advice. It could be held in memory, but then one `rev` could mean two lists of damage.
+- **Does the current carry the boat during a change?** If the mark can be reached, a change costs its
+  `change_seconds` in any current. If those are seconds of sailing through the water, they cost more
+  in a foul tide and less in a fair one. Against 2 knots, the sample boat is told that leaving her
+  storm sails saves 16 seconds, where by that reckoning it would lose 97.
 - **How far is the mark?** Whether a sail change repays its time depends on that, and the spec's
   displays send only a bearing. A display may add a distance. Without one, the change is judged over
   the usual leg that the boat file gives.
@@ -13,7 +23,8 @@
   on one tack, which can't be its own mirror image. So a wind angle always names a side, as in NMEA's
   VWR sentence: `0S` mirrors to `0P`, and `180S` to `180P`.
 - **What if the safe sails that are up won't move the boat, but others would?** The change is judged
-  against drifting with the current, by rule 4. If it wouldn't repay its time, the answer is `becalmed`.
+  against drifting with the current, by rule 4. If it wouldn't repay its time, the answer is `becalmed`,
+  whatever the wind. The alternative is a new word in the protocol.
 - **Should the zigzag margin count when sails are compared?** It's only used within a combination.
   So a change to sails that zigzag can pay by less than the margin, as long as it also beats every
   zigzag under the present sails. A change to sails that go straight only has to beat the course
@@ -38,10 +49,12 @@
 - A zigzag is sailed under one combination, and begins with the leg that takes the smaller turn.
   Both legs may be on one tack, where the table has a hollow. A tack or a gybe costs no time, beyond
   the margin in `zigzag_gain_percent`.
+- A zigzag's `share` is rounded up, so it's 100 if the second leg takes less than 1% of the time.
 - Dead downwind may be sailed on either gybe, each by its own table. The present one wins a tie.
 - For an unreachable mark, the advised heading is the one that gains the most toward it, or loses the least.
 - A change costs the `change_seconds` of each sail that comes down or goes up.
   The sails that are up win a tie, to the whole second, and otherwise the faster ones do.
+- Sails that reach the mark always pay against ones that don't, even at a distance of 0.
 - Where no sails reach the mark, a change loses all that the new sails would have sailed through
   the water meanwhile.
 - Damage to a sail counts at every reef, and so does its repair. That goes by the present boat file.
@@ -51,5 +64,3 @@
 - A report counts in the advice only once it's saved. While the disk is failing, displays are
   answered from what was last saved.
 - The crew may report hoisting sails that are damaged. The advice is then to change them.
-- Damage is saved by the sail's name. If the boat file no longer has that name, the server warns at
-  the start, and a renamed sail has to be reported again.

@@ -94,7 +94,7 @@ each wind. A name is 1 to 24 letters, digits or hyphens.
 
 Proved of the advice, for any boat, reports and readings:
 - The advised sails are never damaged or beyond their limit, and the answer is `no_safe_sails` just
-  when that rules out every combination.
+  when that rules out every combination. Damage counts at every reef that the boat file gives the sail.
 - No advised heading, on either leg, is in the no-go zone.
 - With symmetric tables, mirrored readings get mirrored angles, and the same sails and speeds.
 - Steering an advised heading puts the wind at the angle that's given with it, and its target is
@@ -109,7 +109,8 @@ Proved of the advice, for any boat, reports and readings:
 - Safe sails are changed just when that gets her to the mark sooner or, where no sails reach it,
   further on in an hour, counting the change. `saves` is that saving, and no other safe sails do
   better. Each combination is judged by the course that would be advised under it. The one exception
-  is that safe sails are never changed for a zigzag, if any course under them would be as soon.
+  is that safe sails are never changed for a zigzag, if any course under them would be as soon. Of
+  changes that tie, the fastest is advised.
 - A change is `needed` just when no safe sails are known to be up. Its reason is true, and is
   `damaged` if they're also over their limit.
 - Once the true wind is known, working out the advice never panics.

@@ -83,26 +83,21 @@ pub fn advise(boat: Boat, locker: Locker, reading: Reading) -> Advice uses nothi
   }
 
   spec tack = reading.apparent_angle.side
+  spec miles = reading.distance else boat.usual_leg_miles
   claim result.wind == reading.true_wind() and result.wind.angle.side == tack
 
   // The plan is the best course under the best sails, and says rightly whether to change to them.
-  // `best_courses` and `adrift` have claims of their own.
+  // `best_courses`, `adrift` and `soonest_unchanged` have claims of their own.
   claim {
     now = situation(reading, result.wind)
     options = Options {
       combinations: boat.combinations,
       courses: best_courses(boat, tack, now),
       adrift: course.adrift(now),
-      soonest: soonest_unchanged(
-        boat,
-        reported,
-        tack,
-        now,
-        reading.distance else boat.usual_leg_miles,
-      ),
+      soonest: soonest_unchanged(boat, reported, tack, now, miles),
       locker: reported,
       wind: result.wind.speed,
-      distance: reading.distance else boat.usual_leg_miles,
+      distance: miles,
     }
 
     match result.outcome {
@@ -115,7 +110,6 @@ pub fn advise(boat: Boat, locker: Locker, reading: Reading) -> Advice uses nothi
   claim if result.outcome is :sail(plan) and plan.change is :pays(_) and plan.route is :zigzag(_) {
     now = situation(reading, result.wind)
     courses = best_courses(boat, tack, now)
-    miles = reading.distance else boat.usual_leg_miles
     any up, present in boat.combinations {
       choice_rules.is_up(boat.combinations, locker, up) and any i, new in boat.combinations {
         new.name == plan.combination
