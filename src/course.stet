@@ -191,6 +191,8 @@ fn best_pair(tracks: [Track]) -> Pair? {
     for tried, right in rights {
       invariant to_beat == (best?.made_good else least_progress - 1)
       invariant no_pair_beats(tracks[..done], rights, to_beat)
+
+      // No pair that this left track has made so far is faster, either.
       invariant every i in 0..tried { average_along(left, rights[i]) <= to_beat }
 
       made_good = made_good_in_turn(left, right)

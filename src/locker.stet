@@ -89,7 +89,7 @@ pub fn Locker.apply(edit self, boat: Boat, report: Report) fails Refusal {
     succeeds and not @damaged.has(name)
   }
 
-  // A repair takes the sail off the list, whichever of its reefs each of them names.
+  // A repair clears a name of that sail, even if the list has it at another reef.
   claim if report is :repair(name, seen)
       and seen == old @revision
       and boat.sail(name) is some(mended) {
