@@ -240,6 +240,64 @@ test "so does its repair" {
   })
 }
 
+// Over these twelve miles, the spinnaker repays a change from the genoa.
+const reach = "TARGET 1 awa=77S aws=9 bsp=7 hdg=240 set=90 drift=0.5 brg=240 dist=12"
+const reach_course = "twa=120S tws=10.08 twd=000 course=straight steer=242 angle=118S"
+const keep_genoa = "{reach_course} target=7.16 made_good=6.72 sails=genoa change=no"
+
+fn with_genoa_up(scenario: fn()) {
+  with_server(() => {
+    expect crew("HOIST", "sails=genoa rev=0") == "OK 1 rev=1 hoisted=genoa damaged=\n"
+    scenario()
+  })
+}
+
+// Returns a checkpoint from just before the new start.
+fn restart_with(boat_file: [u8]) -> scenarios.Checkpoint {
+  send_sigterm()
+  write_file("boat.json", boat_file)
+  since = checkpoint()
+  _ = start([])
+  since
+}
+
+test "the server won't start if a torn sail has been renamed, and keeps the reports" {
+  with_genoa_up(() => {
+    _ = crew("DAMAGE", "sail=spinnaker")
+    _ = crew("DAMAGE", "sail=jib")
+    since = restart_with(sloop.replace(`"spinnaker"`, `"A2"`).replace(`"jib"`, `"J3"`))
+    expect since.exit_codes() == [2] and not since.output().contains("listening")
+    expect since.was_logged("spinnaker, jib")
+    expect since.was_logged(
+      "put its name back, report it repaired, make the edit, "
+        + "and report it damaged under its new name if it's still torn"
+    )
+
+    write_file("boat.json", sloop)
+    _ = start([])
+    expect crew("STATUS") == "OK 1 rev=3 hoisted=genoa damaged=spinnaker,jib\n"
+    expect ask(reach) == "OK 1 rev=3 {keep_genoa}\n"
+  })
+}
+
+// Cuts out the JSON object that has this text, and the comma before it, up to the given ending.
+fn without_entry(boat_file: [u8], text: Str, ending: Str) -> List<u8> {
+  (before, some(rest)) = boat_file.cut_bytes(text) else panic("the file has that entry")
+  (_, some(after)) = rest.cut_bytes(ending) else panic("the entry ends")
+  concat([before.cut_last(',').0, after])
+}
+
+test "a torn sail can be thrown away, once it's been reported repaired" {
+  unused = without_entry(sloop, "\"name\": \"spinnaker\",\n", "\n    }")
+  with_genoa_up(() => {
+    _ = crew("DAMAGE", "sail=spinnaker")
+    expect restart_with(unused).exit_codes().is_empty()
+    expect crew("REPAIR", "sail=spinnaker rev=2") == "OK 1 rev=3 hoisted=genoa damaged=\n"
+    expect restart_with(without_entry(unused, `"spinnaker"`, "}")).exit_codes().is_empty()
+    expect ask(reach) == "OK 1 rev=3 {keep_genoa}\n"
+  })
+}
+
 const torn_sails: [Str] = ["spinnaker", "genoa"]
 
 fn report_torn_sails() -> List<Text> {
