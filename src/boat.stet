@@ -43,6 +43,17 @@ pub spec fn is_one_cloth(a: Sail, b: Sail) -> Bool {
   (a.reef_of else a.name) == (b.reef_of else b.name)
 }
 
+pub spec fn has_sail(boat: Boat, name: Name) -> Bool {
+  any sail in boat.sails { sail.name == name }
+}
+
+// Each reef is a reef of a sail that she has.
+pub spec fn has_whole_sails(boat: Boat) -> Bool {
+  every reef in boat.sails {
+    if reef.reef_of is some(whole) { has_sail(boat, whole) }
+  }
+}
+
 // Returns the table for wind over the given side.
 pub fn Combination.polar(self, side: Side) -> read Polar {
   if side is :port { @port } else { @starboard }

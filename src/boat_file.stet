@@ -1,7 +1,7 @@
 // Reads the navigator's description of the boat, and refuses one that doesn't hold together.
 import json { Json }
 import settings
-import ./boat { Boat, Combination, Name, NoGoDegrees, Percent, Sail, max_sails }
+import ./boat { Boat, Combination, Name, NoGoDegrees, Percent, Sail, has_whole_sails, max_sails }
 import ./polar { Polar }
 import ./units { Miles }
 
@@ -81,6 +81,9 @@ fn resolve(file: BoatFile) -> Boat fails Mistake {
       }
     }
   }
+
+  // Damage to a reef is saved under its sail's name, which the next start has to find.
+  claim if succeeds { has_whole_sails(result) }
 
   if file.sails.size > max_sails { fail :too_many_sails }
   if not (1 <= file.combinations.size <= max_combinations) { fail :wrong_number_of_combinations }

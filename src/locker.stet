@@ -1,5 +1,5 @@
 // What the crew have told the server about the sails, and the rules for changing that.
-import ./boat { Boat, Name, Sail, is_one_cloth }
+import ./boat { Boat, Name, Sail, has_sail, is_one_cloth }
 
 pub data Locker {
   revision: Int = 0,      // how many reports have been accepted
@@ -71,6 +71,11 @@ pub spec fn records_damage(after: Locker, boat: Boat, name: Name) -> Bool {
   any sail in boat.sails {
     sail.name == name and after.damaged.has(sail.reef_of else name)
   }
+}
+
+// Each name on the list is one of the boat's sails, so the advice can't overlook any of them.
+pub spec fn names_only_sails_of(locker: Locker, boat: Boat) -> Bool {
+  every torn in locker.damaged { has_sail(boat, torn) }
 }
 
 pub fn Locker.apply(edit self, boat: Boat, report: Report) fails Refusal {

@@ -17,11 +17,18 @@ import server/saved_state
 import ./answer { Setup }
 import ./boat_file
 import ./command { CrewToken }
+import ./locker
 import ./state { database }
 
 // The saved state's rules can't see who asked for a change, so there's only one way to make one.
 claim never uses saved_state.Database.change except [state.record]
 claim never uses state.record except [answer.run]
+
+// Damage goes by name, so nothing is answered unless the boat has every sail on the saved list.
+// `state.record` claims that no report can undo that.
+claim before answer.answer(setup, _) {
+  any state.saved_locker() returned saved { locker.names_only_sails_of(saved, setup.boat) }
+}
 
 // A longer datagram is dropped.
 const max_request_size = 512

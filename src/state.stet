@@ -2,7 +2,7 @@
 import server/rules
 import server/saved_state
 import server/store
-import ./boat { Boat }
+import ./boat { Boat, has_whole_sails }
 import ./locker { Locker, Report }
 
 pub type State { locker: Locker = Locker {} }
@@ -49,6 +49,10 @@ pub fn record(boat: Boat, report: Report) -> Locker {
   database.change(rules.no_caller(), (state, tx) => {
     claim locker.keeps_damage((old state).locker, state.locker, boat, report)
     claim locker.invents_no_damage((old state).locker, state.locker, boat, report)
+    claim if has_whole_sails(boat) and locker.names_only_sails_of((old state).locker, boat) {
+      locker.names_only_sails_of(state.locker, boat)
+    }
+
     claim if succeeds {
       result == state.locker and match report {
         :damage(name) => locker.records_damage(result, boat, name)
