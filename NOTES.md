@@ -1,10 +1,6 @@
 # Notes
 
 ## Open questions about the spec
-- **Should the server start if a damaged sail has gone from the boat file?** It warns, and starts,
-  since it can't tell a sail that was thrown away from one that was renamed. So a renamed sail is
-  advised until it's reported again. So is a reef whose `reef_of` is removed, with no warning. Refusing
-  to start would cover the renaming, but leave every display blank until the file was put right.
 - **Should damage count even if it can't be saved?** The crew are told `not_saved`, and the sail stays
   in the advice. It could be held in memory, but then one `rev` could mean two lists of damage.
 - **Does the current carry the boat during a change?** If the mark can be reached, a change costs its
@@ -40,6 +36,7 @@
 6. Once the server has confirmed that a sail is damaged, it stays damaged until the crew say that
    it's repaired, whatever restarts or arrives late.
 7. Displays that send the same readings get the same advice.
+8. The server never gives advice while its saved damage names a sail that the boat file lacks.
 
 ## Other rules
 - A table is interpolated linearly, in wind and in angle. Below its first wind, the speed falls to

@@ -90,6 +90,15 @@ boats/sloop.json is a sample, with made-up speeds. The file is read once, at the
 A polar has rising true `winds`, and `rows` of rising true wind `angle`, whose `speeds` have one for
 each wind. A name is 1 to 24 letters, digits or hyphens.
 
+Damage is saved by name, and the server can't tell a renamed sail from a discarded one. So if `sails`
+lacks a name that's on the list of damage, it names each such sail and exits with status 2, leaving the
+reports as they are. Put the name back, report the sail repaired, make the edit, and report it damaged
+under its new name if it's still torn. A sail needn't be in any combination.
+
+Any other edit is believed, and can put a torn sail back in the advice. If you remove a `reef_of`,
+for example, damage that was saved under the whole sail's name no longer covers that reef. Report the
+damage again after such an edit.
+
 ## What's proved and what's tested
 
 Proved of the advice, for any boat, reports and readings:
@@ -123,6 +132,8 @@ Proved of the server:
 - A sail only comes off the saved list of damage by a repair of that sail which names the latest
   revision. Each change takes the next revision, and only a report can make one.
 - A sail only goes on that list by a report that it's damaged.
+- Nothing is answered unless the boat file had every sail on that list at the start, and no report
+  adds a name that the file lacks.
 - A report is only confirmed once the store says that it's saved. Confirmed damage is on the list, a
   name that's confirmed as repaired isn't, and a confirmed hoist is what's up.
 - No report or `STATUS` is carried out unless its token has the hash of the crew's. Whether and
@@ -137,6 +148,7 @@ Only tested:
 - The true wind's arithmetic, and the values of the sines.
 - Which leg of a zigzag comes first, and which gybe wins a tie.
 - Reading the text of requests and of the boat file, and writing the text of a reply.
+- The exit status and the message when a damaged sail is missing from the boat file.
 - That a valid boat file is loaded, that a valid report gets through, and that a reply is sent.
 - That what the store has saved outlasts crashes, power loss and disk faults, and that reports
   which arrive at once take turns. The proofs take the store's word for that.

@@ -78,6 +78,15 @@ pub spec fn names_only_sails_of(locker: Locker, boat: Boat) -> Bool {
   every torn in locker.damaged { has_sail(boat, torn) }
 }
 
+// Returns the names on the list that the boat has no sail of.
+pub fn Locker.unknown_damage(self, boat: Boat) -> List<Name> {
+  claim every name: Name {
+    result.has(name) == (@damaged.has(name) and not has_sail(boat, name))
+  }
+
+  @damaged.filter(name => boat.sail(name) is none)
+}
+
 pub fn Locker.apply(edit self, boat: Boat, report: Report) fails Refusal {
   claim if fails { self == old self } else { @revision == old @revision + 1 }
 
@@ -132,7 +141,6 @@ pub fn Locker.apply(edit self, boat: Boat, report: Report) fails Refusal {
 
 // Returns the name that the sail is on the list under, if it's there at all.
 fn Locker.listed_name(self, boat: Boat, name: Name) -> Name? fails Refusal {
-  // A name on the list can always be taken off it, even if the boat file no longer has it.
   if @damaged.has(name) { return name }
   cloth = cloth_of(boat, name)
   @listed_sails(boat).first_where(sail => sail.cloth() == cloth)?.name

@@ -15,6 +15,7 @@ import system
 import tasks
 import server/saved_state
 import ./answer { Setup }
+import ./boat { Name }
 import ./boat_file
 import ./command { CrewToken }
 import ./locker
@@ -84,13 +85,13 @@ fn serve_until_stopped(address: net.Address, setup: Setup) -> Bool {
   tasks.cancel_when(() => serve(socket, setup), () => { _ = Signal.wait_for_term() })
 }
 
-// A name that was changed in the boat file could bring a torn sail back into the advice.
-fn warn_of_unknown_damage(setup: Setup) {
-  for name in state.saved_locker().damaged {
-    if setup.boat.sail(name) is none {
-      Log.line("warning: {name} is damaged, but the boat file has no sail of that name")
-    }
-  }
+// A renamed sail can't be told from one that was thrown away, and would be back in the advice.
+fn unknown_damage_message(names: [Name]) -> LogLine {
+  listed = system.unquoted_line(names.join(", "))
+  var message: LogLine = "the boat file lacks sails that are reported damaged: {listed}. "
+  message.add("For each, put its name back, report it repaired, make the edit, ")
+  message.add("and report it damaged under its new name if it's still torn")
+  message
 }
 
 // A token that no request could carry is refused now, and not when the first sail tears.
@@ -122,7 +123,11 @@ fn main() -> u8 {
   setup = Setup { boat, token: crew_token() }
   _serving = serving.begin()
   with saved_state.Store = database.open() {
-    warn_of_unknown_damage(setup)
+    unknown = state.saved_locker().unknown_damage(setup.boat)
+    if not unknown.is_empty() {
+      return io.report(2, "target-speed: {unknown_damage_message(unknown)}")
+    }
+
     was_told_to_stop = database.upkeep().run(() => serve_until_stopped(address, setup))
     if was_told_to_stop { 0 } else { io.report(1, "target-speed: the socket failed") }
   }

@@ -10,6 +10,7 @@ import time
 
 PORT = int(os.environ["PORT"])
 TOKEN = "t" * 256
+ENV = {**os.environ, "CREW_TOKEN": TOKEN, "DATA": "data"}
 WIDEST_ID = "i" * 16
 SAILS = [f"sail-{i:019}" for i in range(48)]
 COMBINATIONS = [f"combination-{i:012}" for i in range(128)]
@@ -33,12 +34,14 @@ def write_largest_boat():
         file.write(json.dumps(boat))
 
 
+def command(boat_file):
+    return [os.environ["PROGRAM"], "--listen", f"127.0.0.1:{PORT}", "--boat", boat_file]
+
+
 @contextlib.contextmanager
 def running_server():
     """Kills the server on the way out, if it's still running."""
-    command = [os.environ["PROGRAM"], "--listen", f"127.0.0.1:{PORT}", "--boat", "boat.json"]
-    env = {**os.environ, "CREW_TOKEN": TOKEN, "DATA": "data"}
-    with subprocess.Popen(command, env=env, stdout=subprocess.PIPE, text=True) as server:
+    with subprocess.Popen(command("boat.json"), env=ENV, stdout=subprocess.PIPE, text=True) as server:
         try:
             assert server.stdout.readline().startswith("listening on ")
             yield server
@@ -105,12 +108,22 @@ def damage_everything():
     return reply
 
 
+def check_renamed_sails_are_all_named():
+    with open("boat.json") as file, open("renamed.json", "w") as renamed:
+        renamed.write(file.read().replace("sail-", "kite-"))
+    run = subprocess.run(command("renamed.json"), env=ENV, capture_output=True, text=True, timeout=60)
+    assert run.returncode == 2 and run.stdout == ""
+    assert ", ".join(SAILS) in run.stderr and run.stderr.endswith(" if it's still torn\n")
+
+
 write_largest_boat()
 with running_server():
     check_extreme_readings()
     check_displays_agree()
     check_flood_passes()
     confirmed = damage_everything()
+
+check_renamed_sails_are_all_named()
 
 with running_server() as restarted:
     assert ask(f"STATUS {WIDEST_ID} token={TOKEN}") == confirmed
