@@ -244,6 +244,7 @@ test "so does its repair" {
 const reach = "TARGET 1 awa=77S aws=9 bsp=7 hdg=240 set=90 drift=0.5 brg=240 dist=12"
 const reach_course = "twa=120S tws=10.08 twd=000 course=straight steer=242 angle=118S"
 const keep_genoa = "{reach_course} target=7.16 made_good=6.72 sails=genoa change=no"
+const set_kite = "{reach_course} target=7.93 made_good=7.49 sails=spinnaker change=pays saves=539"
 
 fn with_genoa_up(scenario: fn()) {
   with_server(() => {
@@ -391,6 +392,94 @@ test "a report that can't be saved isn't confirmed, and displays are still answe
     set_disk_fault(:ok)
     wait(1m)
     expect crew("DAMAGE", "sail=spinnaker") == "OK 1 rev=1 hoisted= damaged=spinnaker\n"
+  })
+}
+
+test "damage that can't be saved stays out of the advice, until it's saved and repaired" {
+  is_full = each(true, false)
+  with_genoa_up(() => {
+    set_disk_fault(if is_full { :full } else { :error })
+    problem = if is_full { "not_saved" } else { "maybe_saved" }
+    for reply in [problem, "not_saved"] {
+      expect crew("DAMAGE", "sail=spinnaker") == "ERROR 1 {reply}\n"
+      expect ask(reach) == "OK 1 rev=1 {keep_genoa} unsaved=spinnaker\n"
+      expect crew("STATUS") == "OK 1 rev=1 hoisted=genoa damaged= unsaved=spinnaker\n"
+    }
+
+    set_disk_fault(:ok)
+    wait(1m)
+    expect ask(reach) == "OK 1 rev=1 {keep_genoa} unsaved=spinnaker\n"
+    expect crew("STATUS") == "OK 1 rev=1 hoisted=genoa damaged= unsaved=spinnaker\n"
+    expect crew("DAMAGE", "sail=spinnaker") == "OK 1 rev=2 hoisted=genoa damaged=spinnaker\n"
+    expect crew("REPAIR", "sail=spinnaker rev=2") == "OK 1 rev=3 hoisted=genoa damaged=\n"
+    expect ask(reach) == "OK 1 rev=3 {set_kite}\n"
+  })
+}
+
+test "unsaved damage counts at every reef, and can't be repaired at any" {
+  with_genoa_up(() => {
+    set_disk_fault(:full)
+    for sail in ["spinnaker", "reefed-main", "main", "spinnaker"] {
+      expect crew("DAMAGE", "sail={sail}") == "ERROR 1 not_saved\n"
+    }
+
+    for fields in ["sail=main rev=1", "sail=reefed-main rev=1", "sail=main rev=0"] {
+      expect crew("REPAIR", fields) == "ERROR 1 unsaved_damage\n"
+    }
+
+    expect ask("REPAIR 1 token=barley sail=main rev=1") == "ERROR 1 wrong_token\n"
+    expect ask(reach)
+      == "OK 1 rev=1 twa=120S tws=10.08 twd=000 course=straight steer=244 angle=116S target=3.81 "
+        + "made_good=3.37 sails=storm change=needed reason=damaged unsaved=spinnaker,main\n"
+    expect ask_at_rest("90S", "0", "set=0 drift=0 brg=0")
+      .ends_with(" course=becalmed unsaved=spinnaker,main\n")
+  })
+}
+
+test "unsaved damage outlasts a repair and a hoist, but not a restart" {
+  with_genoa_up(() => {
+    set_disk_fault(:full)
+    expect crew("DAMAGE", "sail=spinnaker") == "ERROR 1 not_saved\n"
+    set_disk_fault(:ok)
+    expect ask("REPAIR 7 token=sesame sail=spinnaker rev=1") == "ERROR 7 unsaved_damage\n"
+    expect crew("HOIST", "sails=genoa rev=1")
+      == "OK 1 rev=2 hoisted=genoa damaged= unsaved=spinnaker\n"
+    _ = restart_with(sloop)
+    expect ask(reach) == "OK 1 rev=2 {set_kite}\n"
+  })
+}
+
+test "on a failing disk, a hoist or a wrong report of damage counts for nothing" {
+  with_genoa_up(() => {
+    set_disk_fault(:full)
+    expect ask("DAMAGE 1 token=barley sail=spinnaker") == "ERROR 1 wrong_token\n"
+    expect crew("DAMAGE", "sail=mizzen") == "ERROR 1 unknown_sail\n"
+    expect crew("HOIST", "sails=spinnaker rev=1") == "ERROR 1 not_saved\n"
+    expect ask(reach) == "OK 1 rev=1 {set_kite}\n"
+  })
+}
+
+test "a sail that's on the saved list isn't unsaved, and its repair has to be saved" {
+  with_genoa_up(() => {
+    _ = crew("DAMAGE", "sail=spinnaker")
+    set_disk_fault(:full)
+    expect crew("DAMAGE", "sail=spinnaker") == "ERROR 1 not_saved\n"
+    expect crew("REPAIR", "sail=spinnaker rev=2") == "ERROR 1 not_saved\n"
+    expect ask(reach) == "OK 1 rev=2 {keep_genoa}\n"
+    set_disk_fault(:ok)
+    expect crew("REPAIR", "sail=spinnaker rev=2") == "OK 1 rev=3 hoisted=genoa damaged=\n"
+    expect ask(reach) == "OK 1 rev=3 {set_kite}\n"
+  })
+}
+
+test "nor is a sail that's on the saved list under the name of its reef" {
+  with_reef_linked_after_damage(() => {
+    set_disk_fault(:full)
+    expect crew("DAMAGE", "sail=main") == "ERROR 1 not_saved\n"
+    expect crew("STATUS") == "OK 1 rev=1 hoisted= damaged=reefed-main\n"
+    set_disk_fault(:ok)
+    expect crew("REPAIR", "sail=reefed-main rev=1") == "OK 1 rev=2 hoisted= damaged=\n"
+    expect field(ask(broad_reach), "sails") == "spinnaker"
   })
 }
 
