@@ -1,30 +1,11 @@
 # Notes
 
 ## Open questions about the spec
-- **Should damage count even if it can't be saved?** The crew are told `not_saved`, and the sail stays
-  in the advice. It could be held in memory, but then one `rev` could mean two lists of damage.
-- **Does the current carry the boat during a change?** If the mark can be reached, a change costs its
-  `change_seconds` in any current. If those are seconds of sailing through the water, they cost more
-  in a foul tide and less in a fair one. Against 2 knots, the sample boat is told that leaving her
-  storm sails saves 16 seconds, where by that reckoning it would lose 97.
-- **How far is the mark?** Whether a sail change repays its time depends on that, and the spec's
-  displays send only a bearing. A display may add a distance. Without one, the change is judged over
-  the usual leg that the boat file gives.
-- **How does the server learn what's up and what's damaged?** The spec doesn't say. The crew tell
-  it, with a shared token, and it saves what they said. Displays can't each send their own view,
-  since they have to agree.
-- **Is a sail's limit in true or apparent wind?** It's taken as true wind over the water, which is
-  what the tables use. A sail may be flown at exactly its limit.
-- **What's the mirror image of wind from dead ahead?** A boat that's head to wind has to be sent off
-  on one tack, which can't be its own mirror image. So a wind angle always names a side, as in NMEA's
-  VWR sentence: `0S` mirrors to `0P`, and `180S` to `180P`.
-- **What if the safe sails that are up won't move the boat, but others would?** The change is judged
-  against drifting with the current, by rule 4. If it wouldn't repay its time, the answer is `becalmed`,
-  whatever the wind. The alternative is a new word in the protocol.
-- **Should the zigzag margin count when sails are compared?** It's only used within a combination.
-  So a change to sails that zigzag can pay by less than the margin, as long as it also beats every
-  zigzag under the present sails. A change to sails that go straight only has to beat the course
-  that would be advised.
+- **Should damage count while it waits for the disk?** It counts once it's answered. A disk that
+  hangs, and doesn't fail, gives no answer, so the sail stays in the advice meanwhile.
+- **Should damage that isn't saved make an earlier repair stale?** It doesn't move `rev`. So if a sail
+  on the saved list is mended and tears again, and that report isn't saved, a repair that was delayed
+  until after it is still confirmed.
 
 ## Rules that must always hold
 1. I'm never told to fly a damaged sail, or one that's beyond its wind limit.
@@ -35,8 +16,10 @@
 5. A target speed is one that the tables support, and never more than the boat has been measured at.
 6. Once the server has confirmed that a sail is damaged, it stays damaged until the crew say that
    it's repaired, whatever restarts or arrives late.
-7. Displays that send the same readings get the same advice.
+7. Displays that send the same readings get the same advice, unless a report is handled between them.
 8. The server never gives advice while its saved damage names a sail that the boat file lacks.
+9. Once the server has answered my report of a torn sail with `OK`, `not_saved` or `maybe_saved`, it
+   doesn't advise that sail for as long as it runs, unless a repair is confirmed.
 
 ## Other rules
 - A table is interpolated linearly, in wind and in angle. Below its first wind, the speed falls to
@@ -58,6 +41,8 @@
   If an edit to it leaves one sail on the list under two names, each takes a repair.
 - A damage report is always believed, so a late copy can mark a repaired sail as damaged again,
   or be saved after the first copy was told `not_saved`.
-- A report counts in the advice only once it's saved. While the disk is failing, displays are
-  answered from what was last saved.
+- Damage to a sail that the boat lacks is answered `unknown_sail`, whatever state the disk is in.
+- A sail that's on the saved list under a reef's name isn't unsaved.
+- A repair that's already waiting for the disk when its sail's damage fails to be saved may be
+  confirmed, but it leaves the sail unsaved.
 - The crew may report hoisting sails that are damaged. The advice is then to change them.

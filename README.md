@@ -47,14 +47,15 @@ degrees from the bow and then a side, from `0P` to `180P` or from `0S` to `180S`
 
 | The reply has | |
 |-|-|
-| `rev` | how many of the crew's reports the advice takes into account |
+| `rev` | how many of the crew's reports have been saved |
 | `twa`, `tws`, `twd` | the true wind over the water: its angle, speed and direction |
-| `course` | `straight`, `zigzag`, or `unreachable` if no safe sails can hold the line to the mark and gain on it. With `becalmed` or `no_safe_sails`, the reply ends here |
+| `course` | `straight`, `zigzag`, or `unreachable` if no safe sails can hold the line to the mark and gain on it. With `becalmed` or `no_safe_sails`, only `unsaved` can follow |
 | `steer`, `angle`, `target` | the heading to steer, its true wind angle, and the target speed through the water |
 | `share`, `next_steer`, `next_angle`, `next_target` | for a zigzag: the percentage of the time to spend on that heading, and then the other leg |
 | `made_good` | the speed over the ground toward the mark |
 | `sails` | the combination to fly, which the headings and speeds are for |
 | `change` | `no`; `pays`, with the seconds that it `saves` if the present sails also reach the mark; or `needed`, with the `reason` `damaged`, `over_limit`, or `unknown` if nobody has said what's up |
+| `unsaved` | any sails whose damage counts, but couldn't be saved (see below) |
 
 ### Reporting on the sails
 
@@ -74,6 +75,17 @@ has to name the latest `rev`, so that a late copy can't undo a newer report.
 | `unknown_field`, `unknown_sail`, `unknown_combination`, `wrong_token` | |
 | `stale` | `rev` has moved on, perhaps by your own first try. Look at `STATUS` before you repeat it |
 | `not_saved`, `maybe_saved` | the disk failed, so send the report again |
+| `unsaved_damage` | a repair of a sail that's unsaved, whatever its `rev`. Report the damage again first |
+
+### If the disk fails
+
+Damage that's answered `not_saved` or `maybe_saved` counts in the advice all the same, at every reef.
+Unless the sail is on the saved list already, it's *unsaved* until the crew send the report again and
+that's confirmed. Meanwhile every `OK` reply ends with `unsaved`, which lists such sails in the order
+reported, named as in `damaged`. `rev` and `damaged` only tell of saved reports.
+
+**A restart forgets unsaved damage,** so report it again after one. A hoist or a repair that isn't
+saved counts for nothing.
 
 ## The boat file
 
@@ -127,8 +139,8 @@ Proved of the advice, for any boat, reports and readings:
 These go by the true wind as it's reported, by whole degrees and seconds, and by sines to four places.
 
 Proved of the server:
-- The reply to a display is the advice for its readings and for the reports that are saved when it
-  asks. So displays with the same readings agree, unless a report is saved between them.
+- The reply to a display is the advice for its readings, and for the saved reports and unsaved damage
+  when it asks. So displays with the same readings agree, unless a report is handled between them.
 - A sail only comes off the saved list of damage by a repair of that sail which names the latest
   revision. Each change takes the next revision, and only a report can make one.
 - A sail only goes on that list by a report that it's damaged.
@@ -169,5 +181,6 @@ and every knot, it took 14 ms, and the server used 140 MB.
 | wind, polar, course, choice | the true wind, a table's speed, the fastest course and the best sails |
 | boat, boat_file, units | the yacht, how she's loaded, and the quantities |
 | locker, state | the crew's reports, and how they're saved |
+| held | damage that the disk wouldn't take |
 | advice_rules, course_rules, choice_rules | what the right answer is, stated apart from the code |
 | proofs/ | the rule about mirrored readings, and lemmas |

@@ -3,7 +3,8 @@ import error
 import ./advice
 import ./boat { Boat }
 import ./command { CrewToken, WrongToken }
-import ./locker { Refusal }
+import ./held { Held }
+import ./locker { Locker, Refusal }
 import ./reply
 import ./request { Invalid, Request }
 import ./state
@@ -46,15 +47,23 @@ fn run(setup: Setup, asked: Request) -> Text {
     boat == setup.boat and command.permit(setup.token, asked) returned :report(report)
   }
 
-  // Advice depends only on the boat, the readings and the reports that are saved when it's asked
-  // for. A report is only confirmed once it's recorded.
+  // Advice depends only on the boat, the readings, and the reports that are saved and the sails
+  // that are held when it's asked for. A report is only confirmed once it's recorded.
   claim if succeeds {
-    match command.permit(setup.token, asked) {
-      :target(reading) => any state.saved_locker() returned saved {
-        result == reply.target_fields(saved.revision, advice.advise(setup.boat, saved, reading))
+    any Held.sails() returned torn {
+      match command.permit(setup.token, asked) {
+        :target(reading) => any state.saved_locker() returned saved {
+          given = advice.advise(setup.boat, saved.with_damage(torn), reading)
+          result
+            == reply.target_fields(saved.revision, given, held.unsaved(setup.boat, saved, torn))
+        }
+        :status => any state.saved_locker() returned saved {
+          result == reply.locker_fields(saved, held.unsaved(setup.boat, saved, torn))
+        }
+        :report(_) => any state.record(_, _) returned saved {
+          result == reply.locker_fields(saved, held.unsaved(setup.boat, saved, torn))
+        }
       }
-      :status => any state.saved_locker() returned saved { result == reply.locker_fields(saved) }
-      :report(_) => any state.record(_, _) returned saved { result == reply.locker_fields(saved) }
     }
   }
 
@@ -63,10 +72,15 @@ fn run(setup: Setup, asked: Request) -> Text {
 
   match command.permit(setup.token, asked) {
     :target(reading) => {
-      locker = state.saved_locker()
-      reply.target_fields(locker.revision, advice.advise(setup.boat, locker, reading))
+      (saved, torn) = (state.saved_locker(), Held.sails())
+      given = advice.advise(setup.boat, saved.with_damage(torn), reading)
+      reply.target_fields(saved.revision, given, held.unsaved(setup.boat, saved, torn))
     }
-    :status => reply.locker_fields(state.saved_locker())
-    :report(report) => reply.locker_fields(state.record(setup.boat, report))
+    :status => status_fields(setup.boat, state.saved_locker())
+    :report(report) => status_fields(setup.boat, held.record_or_hold(setup.boat, report))
   }
+}
+
+fn status_fields(boat: Boat, saved: Locker) -> Text {
+  reply.locker_fields(saved, held.unsaved(boat, saved, Held.sails()))
 }

@@ -16,7 +16,7 @@ pub type Report =
   | hoist(combination: Name, seen: Int)
 
 // `stale` has the present revision.
-pub type Refusal = unknown_sail | unknown_combination | stale(Int)
+pub type Refusal = unknown_sail | unknown_combination | stale(Int) | unsaved_damage
 
 pub fn Locker.is_damaged(self, sail: Sail) -> Bool {
   @damaged.has(sail.name) or @damaged.has(sail.cloth())
@@ -33,6 +33,15 @@ pub fn Locker.with_whole_sails(self, boat: Boat) -> Locker {
   }
 
   Locker { ..self, damaged: @damaged + @listed_sails(boat).map(sail => sail.cloth()) }
+}
+
+// The list has that sail, under its own name or a reef's.
+pub fn Locker.lists_cloth(self, boat: Boat, cloth: Name) -> Bool {
+  @with_whole_sails(boat).damaged.has(cloth)
+}
+
+pub fn Locker.with_damage(self, torn: [Name]) -> Locker {
+  Locker { ..self, damaged: @damaged + torn }
 }
 
 fn Locker.listed_sails(self, boat: Boat) -> List<Sail> {
@@ -146,6 +155,6 @@ fn Locker.listed_name(self, boat: Boat, name: Name) -> Name? fails Refusal {
   @listed_sails(boat).first_where(sail => sail.cloth() == cloth)?.name
 }
 
-fn cloth_of(boat: Boat, name: Name) -> Name fails Refusal {
+pub fn cloth_of(boat: Boat, name: Name) -> Name fails Refusal {
   (boat.sail(name) else fail :unknown_sail).cloth()
 }

@@ -18,6 +18,7 @@ import ./answer { Setup }
 import ./boat { Name }
 import ./boat_file
 import ./command { CrewToken }
+import ./held { Held, HeldSails }
 import ./locker
 import ./state { database }
 
@@ -122,7 +123,7 @@ fn main() -> u8 {
   Log.line("the boat has {boat.sails.size} sails, in {boat.combinations.size} combinations")
   setup = Setup { boat, token: crew_token() }
   _serving = serving.begin()
-  with saved_state.Store = database.open() {
+  with saved_state.Store = database.open(), Held = HeldSails {} {
     unknown = state.saved_locker().unknown_damage(setup.boat)
     if not unknown.is_empty() {
       return io.report(2, "target-speed: {unknown_damage_message(unknown)}")

@@ -328,10 +328,21 @@ test "whatever fails, damage that was confirmed stays out of the advice" {
   })
 }
 
+// A display asks again if no reply comes.
+fn ask_until_answered(request: Str) -> Text {
+  loop {
+    reply = ask(request)
+    if reply != "" { return reply }
+  }
+}
+
+// After a failed sync, `simulate` ends by restarting the server, so the display asks before that.
 test "whatever fails while the server runs, damage that was answered stays out of the advice" {
   with_server(() => {
-    replies = simulate(except: [:crash, :power_loss], () => report_torn_sails())
-    advised = ask(broad_reach)
+    (replies, advised) = simulate(
+      except: [:crash, :power_loss],
+      () => (report_torn_sails(), ask_until_answered(broad_reach)),
+    )
     expect advised.contains(" sails=")
     for at, sail in torn_sails {
       if replies[at] != "" { expect field(advised, "sails") != sail }
@@ -470,6 +481,15 @@ test "on a failing disk, a hoist or a wrong report of damage counts for nothing"
   })
 }
 
+test "a misspelled sail isn't taken for unsaved damage, even once the store refuses every change" {
+  with_genoa_up(() => {
+    set_disk_fault(:error)
+    expect crew("HOIST", "sails=spinnaker rev=1") == "ERROR 1 maybe_saved\n"
+    expect crew("DAMAGE", "sail=spinaker") == "ERROR 1 unknown_sail\n"
+    expect ask(reach) == "OK 1 rev=1 {set_kite}\n"
+  })
+}
+
 test "a sail that's on the saved list isn't unsaved, and its repair has to be saved" {
   with_genoa_up(() => {
     _ = crew("DAMAGE", "sail=spinnaker")
@@ -491,6 +511,36 @@ test "nor is a sail that's on the saved list under the name of its reef" {
     set_disk_fault(:ok)
     expect crew("REPAIR", "sail=reefed-main rev=1") == "OK 1 rev=2 hoisted= damaged=\n"
     expect field(ask(broad_reach), "sails") == "spinnaker"
+  })
+}
+
+test "whatever fails, a repair that was sent first doesn't clear the damage that crosses it" {
+  reports = [("REPAIR", "sail=spinnaker rev=2"), ("DAMAGE", "sail=spinnaker")]
+  with_genoa_up(() => {
+    _ = crew("DAMAGE", "sail=spinnaker")
+    set_disk_fault(:slow(200ms))
+    advised = simulate(only: [:error], () => {
+      replies = tasks.map_index(2, at => {
+        wait(50ms * at)
+        crew(reports[at].0, reports[at].1, reports[at].0)
+      })
+
+      expect not replies.has("")
+      ask(reach)
+    })
+
+    expect field(advised, "sails") == "genoa"
+  })
+}
+
+test "damage that several of the crew report at once on a failing disk is all listed, once each" {
+  fault = each(scenarios.DiskFault.full, scenarios.DiskFault.error)
+  sails = ["jib", "spinnaker", "jib", "trysail"]
+  with_genoa_up(() => {
+    set_disk_fault(fault)
+    _ = tasks.map_index(4, at => crew("DAMAGE", "sail={sails[at]}", "crew{at}"))
+    expect tasks.map_index(4, i => ask(reach, "display{i}"))
+      == List.filled(4, "OK 1 rev=1 {keep_genoa} unsaved=jib,spinnaker,trysail\n")
   })
 }
 

@@ -1,5 +1,6 @@
 // Writes the text of a reply.
 import ./advice { Advice, Plan, Steering }
+import ./boat { Name }
 import ./choice { Change }
 import ./locker { Locker, Refusal }
 import ./request { Invalid }
@@ -22,22 +23,27 @@ pub fn refusal(reason: Refusal) -> Text {
     :unknown_sail => "unknown_sail"
     :unknown_combination => "unknown_combination"
     :stale(revision) => "stale rev={revision}"
+    :unsaved_damage => "unsaved_damage"
   }
 }
 
-pub fn locker_fields(saved: Locker) -> Text {
+pub fn locker_fields(saved: Locker, unsaved: [Name]) -> Text {
   hoisted: Text = if saved.hoisted is some(name) { name } else { "" }
-  "rev={saved.revision} hoisted={hoisted} damaged={saved.damaged.join(",")}"
+  "rev={saved.revision} hoisted={hoisted} damaged={saved.damaged.join(",")}{unsaved_field(unsaved)}"
 }
 
-pub fn target_fields(revision: Int, given: Advice) -> Text {
+pub fn target_fields(revision: Int, given: Advice, unsaved: [Name]) -> Text {
   outcome = match given.outcome {
     :sail(plan) => plan_fields(plan)
     :no_safe_sails => "course=no_safe_sails"
     :becalmed => "course=becalmed"
   }
 
-  "rev={revision} {wind_fields(given.wind)} {outcome}"
+  "rev={revision} {wind_fields(given.wind)} {outcome}{unsaved_field(unsaved)}"
+}
+
+fn unsaved_field(sails: [Name]) -> Text {
+  if sails.is_empty() { "" } else { " unsaved={sails.join(",")}" }
 }
 
 fn wind_fields(true_wind: TrueWind) -> Text {

@@ -13,7 +13,7 @@ fn zigzag_text(change: Change) -> Text {
   }
 
   wind = TrueWind { speed: 12, angle: WindAngle { degrees: 55, side: :starboard }, direction: 50 }
-  target_fields(3, Advice { wind, outcome: :sail(plan) })
+  target_fields(3, Advice { wind, outcome: :sail(plan) }, unsaved: [])
 }
 
 test "each value goes into its own field" {

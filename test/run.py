@@ -1,9 +1,10 @@
 #!/usr/bin/env python3
-"""Tries the built server on real sockets, with the largest boat, a flood and a kill."""
+"""Tries the built server on real sockets, with the largest boat, a flood, a bad disk and a kill."""
 import contextlib
 import json
 import os
 import random
+import resource
 import socket
 import subprocess
 import time
@@ -100,8 +101,20 @@ def check_flood_passes():
     assert ask_until_answered(BEAT) == before
 
 
+def check_unsaved_damage(server):
+    """The longest advice names all but one sail as unsaved, and has to fit in one Ethernet frame."""
+    limits = resource.prlimit(server.pid, resource.RLIMIT_FSIZE)
+    resource.prlimit(server.pid, resource.RLIMIT_FSIZE, (0, limits[1]))
+    for sail in SAILS[:-1]:
+        assert ask(f"DAMAGE 1 token={TOKEN} sail={sail}") == "ERROR 1 not_saved\n"
+    resource.prlimit(server.pid, resource.RLIMIT_FSIZE, limits)
+    reply = ask(BEAT.replace("TARGET 1", f"TARGET {WIDEST_ID}"))
+    assert " course=zigzag " in reply and f" sails={COMBINATIONS[95]} " in reply, reply
+    assert reply.endswith(f" unsaved={','.join(SAILS[:-1])}\n") and len(reply) <= 1452
+
+
 def damage_everything():
-    """Returns the longest reply that there can be, which has to fit in one Ethernet frame."""
+    """Returns the longest list of damage, which has to fit in one Ethernet frame too."""
     for sail in SAILS:
         reply = ask(f"DAMAGE {WIDEST_ID} token={TOKEN} sail={sail}")
     assert reply.endswith(f" damaged={','.join(SAILS)}\n") and len(reply) <= 1452
@@ -117,10 +130,11 @@ def check_renamed_sails_are_all_named():
 
 
 write_largest_boat()
-with running_server():
+with running_server() as first:
     check_extreme_readings()
     check_displays_agree()
     check_flood_passes()
+    check_unsaved_damage(first)
     confirmed = damage_everything()
 
 check_renamed_sails_are_all_named()
