@@ -148,6 +148,10 @@ Proved of the server:
   adds a name that the file lacks.
 - A report is only confirmed once the store says that it's saved. Confirmed damage is on the list, a
   name that's confirmed as repaired isn't, and a confirmed hoist is what's up.
+- Damage to one of the boat's sails that the store fails to take is held in memory, and nothing else
+  is. The advice counts a held sail as damaged, and the unsaved sails are just the held ones that the
+  saved list lacks. A sail is only let go by a repair of it, at a time when it's on the saved list,
+  and a repair that finds its sail unsaved never reaches the store.
 - No report or `STATUS` is carried out unless its token has the hash of the crew's. Whether and
   why any other request is refused doesn't depend on their token. That says nothing of timing.
 - The boat has the limits and tables that were read from her file. No two sails or combinations share
@@ -162,8 +166,10 @@ Only tested:
 - Reading the text of requests and of the boat file, and writing the text of a reply.
 - The exit status and the message when a damaged sail is missing from the boat file.
 - That a valid boat file is loaded, that a valid report gets through, and that a reply is sent.
+- The order of the names in `unsaved`, and how a repair and damage that cross on a failing disk end up.
 - That what the store has saved outlasts crashes, power loss and disk faults, and that reports
-  which arrive at once take turns. The proofs take the store's word for that.
+  which arrive at once take turns. The proofs take the store's word for that, and for a repair
+  that it fails to save changing nothing while the server runs.
 
 The routes and the crew's reports are also compared with plain models, in case a claim is wrong.
 

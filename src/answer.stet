@@ -47,6 +47,10 @@ fn run(setup: Setup, asked: Request) -> Text {
     boat == setup.boat and command.permit(setup.token, asked) returned :report(report)
   }
 
+  claim before held.record_or_hold(boat, report) {
+    boat == setup.boat and command.permit(setup.token, asked) returned :report(report)
+  }
+
   // Advice depends only on the boat, the readings, and the reports that are saved and the sails
   // that are held when it's asked for. A report is only confirmed once it's recorded.
   claim if succeeds {
@@ -66,6 +70,9 @@ fn run(setup: Setup, asked: Request) -> Text {
       }
     }
   }
+
+  // The store is only reached by way of the function that holds damage if it fails.
+  claim never uses state.record except [held.record_or_hold]
 
   // A display with good readings is never refused.
   claim if command.permit(setup.token, asked) returns :target(_) { succeeds }

@@ -41,6 +41,11 @@ pub fn Locker.lists_cloth(self, boat: Boat, cloth: Name) -> Bool {
 }
 
 pub fn Locker.with_damage(self, torn: [Name]) -> Locker {
+  claim result.hoisted == @hoisted
+  claim every name: Name {
+    result.damaged.has(name) == (@damaged.has(name) or torn.has(name))
+  }
+
   Locker { ..self, damaged: @damaged + torn }
 }
 

@@ -26,6 +26,11 @@ import ./state { database }
 claim never uses saved_state.Database.change except [state.record]
 claim never uses state.record except [answer.run]
 
+// The same goes for the sails that are held in memory.
+claim never uses Held.hold except [held.record_or_hold]
+claim never uses Held.release except [held.record_or_hold]
+claim never uses held.record_or_hold except [answer.run]
+
 // Damage goes by name, so nothing is answered unless the boat has every sail on the saved list.
 // `state.record` claims that no report can undo that.
 claim before answer.answer(setup, _) {
