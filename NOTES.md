@@ -26,14 +26,21 @@
   nothing in a calm, and above its last it stays level. Sails aren't flown at an angle outside their rows.
 - The true wind is rounded to a degree and a hundredth of a knot before anything is judged by it.
   Leeway and heel aren't allowed for.
+- A sail's limit is in true wind over the water, and it may be flown at exactly its limit.
+- Wind from dead ahead or astern has a side too, so `0S` mirrors to `0P`, and `180S` to `180P`.
 - A zigzag is sailed under one combination, and begins with the leg that takes the smaller turn.
   Both legs may be on one tack, where the table has a hollow. A tack or a gybe costs no time, beyond
   the margin in `zigzag_gain_percent`.
 - A zigzag's `share` is rounded up, so it's 100 if the second leg takes less than 1% of the time.
 - Dead downwind may be sailed on either gybe, each by its own table. The present one wins a tie.
 - For an unreachable mark, the advised heading is the one that gains the most toward it, or loses the least.
-- A change costs the `change_seconds` of each sail that comes down or goes up.
+- A change costs the `change_seconds` of each sail that comes down or goes up, in any current.
   The sails that are up win a tie, to the whole second, and otherwise the faster ones do.
+- The zigzag margin only applies within a combination. A change to sails that zigzag can pay by less,
+  if it also beats every zigzag under the present sails. A change to sails that go straight only has
+  to beat the course that would be advised.
+- If the safe sails that are up won't move the boat, a change is judged against drifting with the
+  current. If it wouldn't repay its time, the answer is `becalmed`, whatever the wind.
 - Sails that reach the mark always pay against ones that don't, even at a distance of 0.
 - Where no sails reach the mark, a change loses all that the new sails would have sailed through
   the water meanwhile.
