@@ -1,11 +1,9 @@
 # Notes
 
 ## Open questions about the spec
-- **Should damage count while it waits for the disk?** It counts once it's answered. A disk that
-  hangs, and doesn't fail, gives no answer, so the sail stays in the advice meanwhile.
-- **Should damage that isn't saved make an earlier repair stale?** It doesn't move `rev`. So if a sail
-  on the saved list is mended and tears again, and that report isn't saved, a repair that was delayed
-  until after it is still confirmed.
+- **Should a late copy of a sample count as a reset?** Once the feed has been silent for 10 seconds,
+  any earlier `t` is taken for one, as the ticket says. So a datagram that was delayed that long
+  forgets the gusts, and its old wind is served until the next sample, or for 10 seconds.
 
 ## Rules that must always hold
 1. I'm never told to fly a damaged sail, or one that's beyond its wind limit.
@@ -20,6 +18,11 @@
 8. The server never gives advice while its saved damage names a sail that the boat file lacks.
 9. Once the server has answered my report of a torn sail with `OK`, `not_saved` or `maybe_saved`, it
    doesn't advise that sail for as long as it runs, unless a repair is confirmed.
+10. `STEADY` never advises a sail whose limit is below any wind in the gust window, or a heading in the
+    no-go zone of either the mean wind or the latest. A latest wind of 0.00 knots has no such zone.
+11. With symmetric tables, mirrored samples and marks get me mirrored angles, in whole degrees.
+12. While the feed is live, displays that ask `STEADY` about the same mark get the same advice, unless
+    a sample or a report is handled between them.
 
 ## Other rules
 - A table is interpolated linearly, in wind and in angle. Below its first wind, the speed falls to
@@ -28,6 +31,11 @@
   Leeway and heel aren't allowed for.
 - A sail's limit is in true wind over the water, and it may be flown at exactly its limit.
 - Wind from dead ahead or astern has a side too, so `0S` mirrors to `0P`, and `180S` to `180P`.
+- The feed is still live exactly 10 seconds after a sample. Setting the server's date doesn't affect it.
+- A mean direction that's exactly between two degrees goes either way, but the opposite way in its
+  mirror image. A vector average of exactly 0.005 knots rounds up, so it has a direction of its own.
+- For `STEADY`, the tack that she's on is the side that the mean wind is on.
+- A `FEED` or a `STEADY` with a wrong field is told so, and not `old_sample` or `no_wind`.
 - A zigzag is sailed under one combination, and begins with the leg that takes the smaller turn.
   Both legs may be on one tack, where the table has a hollow. A tack or a gybe costs no time, beyond
   the margin in `zigzag_gain_percent`.
@@ -48,6 +56,8 @@
   If an edit to it leaves one sail on the list under two names, each takes a repair.
 - A damage report is always believed, so a late copy can mark a repaired sail as damaged again,
   or be saved after the first copy was told `not_saved`.
+- Damage counts once it's answered, and not while it waits for the disk.
+- Damage that isn't saved doesn't make an earlier repair stale.
 - Damage to a sail that the boat lacks is answered `unknown_sail`, whatever state the disk is in.
 - A sail that's on the saved list under a reef's name isn't unsaved.
 - A repair that's already waiting for the disk when its sail's damage fails to be saved may be

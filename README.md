@@ -85,7 +85,12 @@ that's confirmed. Meanwhile every `OK` reply ends with `unsaved`, which lists su
 reported, named as in `damaged`. `rev` and `damaged` only tell of saved reports.
 
 **A restart forgets unsaved damage,** so report it again after one. A hoist or a repair that isn't
-saved counts for nothing.
+saved counts for nothing. There are two more limits:
+- **Damage only counts once it's answered.** A disk that hangs, and doesn't fail, gives no answer, so
+  the sail stays in the advice meanwhile.
+- **Unsaved damage doesn't make an earlier repair stale,** since it doesn't move `rev`. If a sail on the
+  saved list is mended and tears again, and that report isn't saved, a repair that was delayed until
+  after it is still confirmed.
 
 ## The boat file
 
