@@ -101,6 +101,7 @@ boats/sloop.json is a sample, with made-up speeds. The file is read once, at the
 | `no_go_degrees` | she can't sail at this true wind angle, or any closer |
 | `zigzag_gain_percent` | a zigzag has to beat sailing straight by more than this, which is 1 if it's left out |
 | `usual_leg_miles` | the distance that's assumed if a display sends none |
+| `mean_seconds`, `gust_seconds` | the windows for `STEADY`, which are 60 and 600 if they're left out. Each is a whole number from 1 to 3600, and the mean's may not be the larger |
 | `sails` | up to 48. Each has a `name`, a `max_wind`, and the `change_seconds` that are lost in setting it or in taking it down. A reef is listed as a sail, with `reef_of` |
 | `combinations` | 1 to 128. Each has a `name`, its `sails` and a `polar`, and a `port_polar` if port tack differs |
 

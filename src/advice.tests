@@ -13,6 +13,8 @@ fn dinghy(port_speed: Knots = 6) -> Boat {
     no_go_degrees: 40,
     zigzag_gain_percent: 1,
     usual_leg_miles: 1,
+    mean_seconds: 60,
+    gust_seconds: 600,
     sails,
     combinations: [combination],
   }

@@ -11,6 +11,7 @@ pub type Name = Text where is_name(it), "must be 1 to 24 letters, digits or hyph
 pub type NoGoDegrees = Int where 0 <= it < 90
 pub type Percent = Int where 0 <= it <= 100
 pub type ChangeSeconds = Int where 0 <= it <= 86_400
+pub type WindowSeconds = Int where 1 <= it <= 3600
 
 // A reefed sail has a wind limit of its own, and so counts as another sail.
 pub data Sail {
@@ -27,6 +28,8 @@ pub data Boat {
   no_go_degrees: NoGoDegrees,    // She can't sail this close to the true wind, or any closer.
   zigzag_gain_percent: Percent,  // A zigzag has to beat sailing straight by more than this.
   usual_leg_miles: Miles,        // how far the mark is taken to be, if a display doesn't say
+  mean_seconds: WindowSeconds,   // how long the wind that's fed is averaged over
+  gust_seconds: WindowSeconds,   // how long a gust is remembered
   sails: List<Sail>,
   combinations: List<Combination>,
 }

@@ -1,7 +1,9 @@
 // Reads the navigator's description of the boat, and refuses one that doesn't hold together.
 import json { Json }
 import settings
-import ./boat { Boat, Combination, Name, NoGoDegrees, Percent, Sail, has_whole_sails, max_sails }
+import ./boat {
+  Boat, Combination, Name, NoGoDegrees, Percent, Sail, WindowSeconds, has_whole_sails, max_sails,
+}
 import ./polar { Polar }
 import ./units { Miles }
 
@@ -12,6 +14,8 @@ data BoatFile {
   no_go_degrees: NoGoDegrees,
   zigzag_gain_percent: Percent = 1,
   usual_leg_miles: Miles,
+  mean_seconds: WindowSeconds = 60,
+  gust_seconds: WindowSeconds = 600,
   sails: List<Sail>,
   combinations: List<CombinationEntry>,
 }
@@ -28,6 +32,7 @@ pub type Mistake =
   | unknown_sail(Name)
   | bad_reef(Name)
   | bad_sail_list(Name)
+  | mean_outlasts_gusts(mean: Int, gust: Int)
 
 pub Mistake is Shown {
   fn text(self) -> LogLine {
@@ -38,6 +43,8 @@ pub Mistake is Shown {
       :unknown_sail(name) => "there's no sail called {name}"
       :bad_reef(name) => "{name} has to be a reef of a sail that isn't itself a reef"
       :bad_sail_list(name) => "the combination {name} needs at least one sail, and none twice"
+      :mean_outlasts_gusts(mean, gust) =>
+        "mean_seconds ({mean}) may not be more than gust_seconds ({gust})"
     }
   }
 }
@@ -59,6 +66,8 @@ fn resolve(file: BoatFile) -> Boat fails Mistake {
     result.no_go_degrees == file.no_go_degrees
       and result.zigzag_gain_percent == file.zigzag_gain_percent
       and result.usual_leg_miles == file.usual_leg_miles
+      and result.mean_seconds == file.mean_seconds
+      and result.gust_seconds == file.gust_seconds
       and result.sails == file.sails
       and result.combinations.size == file.combinations.size
       and every i, entry in file.combinations {
@@ -85,6 +94,13 @@ fn resolve(file: BoatFile) -> Boat fails Mistake {
   // Damage to a reef is saved under its sail's name, which the next start has to find.
   claim if succeeds { has_whole_sails(result) }
 
+  // Only the gust window's samples are kept, so the mean's have to be among them.
+  claim if succeeds { result.mean_seconds <= result.gust_seconds }
+
+  if file.mean_seconds > file.gust_seconds {
+    fail :mean_outlasts_gusts(file.mean_seconds, file.gust_seconds)
+  }
+
   if file.sails.size > max_sails { fail :too_many_sails }
   if not (1 <= file.combinations.size <= max_combinations) { fail :wrong_number_of_combinations }
   if first_repeat(file.sails.map(sail => sail.name)) is some(name) { fail :repeated_name(name) }
@@ -102,6 +118,8 @@ fn resolve(file: BoatFile) -> Boat fails Mistake {
     no_go_degrees: file.no_go_degrees,
     zigzag_gain_percent: file.zigzag_gain_percent,
     usual_leg_miles: file.usual_leg_miles,
+    mean_seconds: file.mean_seconds,
+    gust_seconds: file.gust_seconds,
     sails: file.sails,
     combinations: file.combinations.map(entry => resolve_combination(entry, file.sails)),
   }

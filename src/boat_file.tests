@@ -57,3 +57,14 @@ test "a boat with too much or too little is refused" {
   combinations = List.filled(each(0, 129), file.combinations[0])
   expect resolve(BoatFile { ..file, combinations }) fails :wrong_number_of_combinations
 }
+
+fn windows_with(fields: Str) -> (Int, Int) {
+  boat = read_with(`"no_go_degrees"`, "{fields} \"no_go_degrees\"")
+  (boat.mean_seconds, boat.gust_seconds)
+}
+
+test windows_with {
+  ""                                         => (60, 600)
+  `"gust_seconds": 60,`                      => (60, 60)
+  `"mean_seconds": 1, "gust_seconds": 3600,` => (1, 3600)
+}

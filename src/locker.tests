@@ -10,6 +10,8 @@ fn catboat() -> Boat {
     no_go_degrees: 40,
     zigzag_gain_percent: 1,
     usual_leg_miles: 1,
+    mean_seconds: 60,
+    gust_seconds: 600,
     sails: [mainsail, reef],
     combinations: [Combination { name: "full", sails: [mainsail], starboard: polar, port: polar }],
   }

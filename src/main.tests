@@ -100,6 +100,23 @@ test "the server won't start with a boat file that's missing or wrong" {
   })
 }
 
+fn sloop_with(fields: Str) -> List<u8> { concat(["\{{fields},", sloop[1..]]) }
+
+test "the server won't start with a window that's out of range, or a mean that outlasts the gusts" {
+  (fields, complaint) = each(
+    (`"mean_seconds": 0`, "mean_seconds"),
+    (`"mean_seconds": 1.5`, "mean_seconds"),
+    (`"gust_seconds": 3601`, "gust_seconds"),
+    (`"gust_seconds": 59`, "mean_seconds (60) may not be more than gust_seconds (59)"),
+  )
+  file = sloop_with(fields)
+  scenarios.run(main, autostart: false, settings: arguments, files: [("boat.json", file)], () => {
+    since = checkpoint()
+    _ = start([])
+    expect since.exit_codes() == [2] and since.was_logged(complaint)
+  })
+}
+
 test "the server won't start with a token that the crew couldn't send" {
   token = each("", "open sesame", "a".repeat(257))
   scenarios.run(main, autostart: false, settings: arguments, files: [("boat.json", sloop)], () => {
