@@ -13,7 +13,14 @@ import ./wind { TrueKnots }
 // Up to 180 is the present tack, and beyond that is the other one.
 pub type Offset = Int where 0 <= it < 360
 
-pub data Situation { wind: TrueKnots, heading: Offset, mark: Offset, set: Offset, drift: Knots }
+pub data Situation {
+  wind: TrueKnots,
+  heading: Offset,
+  mark: Offset,
+  set: Offset,
+  drift: Knots,
+  shifted_to: Offset? = none,  // the middle of a second no-go zone
+}
 
 // The side that the wind is on now, or the opposite one.
 pub type Tack = present | other
@@ -125,9 +132,9 @@ fn sailable_tracks(
     angle = min(step, 361 - step)
     polar = if tack is :present { present_tack } else { other_tack }
     target = polar.speed(angle, situation.wind) else continue
-    if target > 0 {
-      tracks.push(over_ground(Leg { tack, angle, target }, situation))
-    }
+    leg = Leg { tack, angle, target }
+    if situation.shifted_to is some(eye) and turn_to(leg, eye) <= no_go { continue }
+    if target > 0 { tracks.push(over_ground(leg, situation)) }
   }
 
   tracks
@@ -234,6 +241,10 @@ fn zigzag(pair: Pair, heading: Offset) -> Course {
 
 // Of two equal turns, the one that stays on the present tack costs less.
 fn turn_cost(leg: Leg, heading: Offset) -> (Angle, Bool, Offset) {
-  turn = (leg.offset() - heading).abs()
-  (min(turn, 360 - turn), leg.tack is :other, leg.offset())
+  (turn_to(leg, heading), leg.tack is :other, leg.offset())
+}
+
+fn turn_to(leg: Leg, from: Offset) -> Angle {
+  turn = (leg.offset() - from).abs()
+  min(turn, 360 - turn)
 }

@@ -46,6 +46,23 @@ test "the no-go zone holds even where the table has speeds, and includes its edg
   expect offsets(solve(polar, toward(each(0, 40, 320)), no_go: 40)) == [41, 319]
 }
 
+test "a wind that has shifted rules out a second zone, edges and all" {
+  polar = polar_of([(0, 6), (180, 6)])
+  expect offsets(solve(polar, Situation { ..toward(0), shifted_to: 10 })) == [46, 324]
+  expect offsets(solve(polar, Situation { ..toward(0), shifted_to: 350 })) == [36, 314]
+  expect offsets(solve(polar, Situation { ..toward(180), shifted_to: 180 })) == [144, 216]
+}
+
+test "a straight course doesn't pass through a second zone, however narrow" {
+  situation = Situation { ..toward(100), shifted_to: 100 }
+  expect offsets(solve(round_polar(), situation, no_go: 0)) == [99, 101]
+}
+
+test "there's no course if the second zone takes every heading that's left" {
+  polar = polar_of([(145, 6), (180, 6)])
+  expect best_course(polar, polar, Situation { ..toward(180), shifted_to: 180 }, 35, 1) is none
+}
+
 test "downwind, a zigzag is advised only if it gains more than the margin" {
   // At 120 degrees, 10.2 knots makes good 5.1, which is 2% more than running square.
   polar = polar_of([(120, 10.2), (121, 5), (180, 5)])

@@ -6,12 +6,19 @@ import ./polar { Polar }
 // All that a course under one combination of sails depends on.
 pub data Conditions { present_tack: Polar, other_tack: Polar, situation: Situation, no_go: Int }
 
-// The leg is outside the no-go zone, and has the speed that its table gives, which moves the boat.
+// The leg is outside each no-go zone, and has the speed that its table gives, which moves the boat.
 pub spec fn can_sail(conditions: Conditions, leg: Leg) -> Bool {
   polar = if leg.tack is :present { conditions.present_tack } else { conditions.other_tack }
   leg.angle > conditions.no_go
+    and is_clear_of_shift(conditions, leg)
     and leg.target > 0
     and polar.speed(leg.angle, conditions.situation.wind) == leg.target
+}
+
+spec fn is_clear_of_shift(conditions: Conditions, leg: Leg) -> Bool {
+  eye = conditions.situation.shifted_to else return true
+  around = ((if leg.tack is :present { leg.angle } else { -leg.angle }) - eye).floor_mod(360)
+  conditions.no_go < around < 360 - conditions.no_go
 }
 
 pub spec fn sine(degrees: Int) -> Int { sines[degrees.floor_mod(360)] }
