@@ -1,4 +1,4 @@
-// Turns a display's readings into advice. This is the only place where port and starboard matter.
+// Turns a display's readings into advice. Port and starboard matter here, and not to the search.
 part advice_rules, proofs/advice, proofs/mirror
 
 import ./boat { Boat, Combination, Name, Percent, is_one_cloth }
@@ -8,7 +8,7 @@ import ./course { Course, Leg, Offset, Route, Situation, Zigzag }
 import ./course_rules { Conditions, cosine, sine }
 import ./locker { Locker }
 import ./units { Bearing, Knots, Miles, Side, Speed, WindAngle }
-import ./wind { TrueWind }
+import ./wind { TrueKnots, TrueWind }
 
 pub data Reading {
   apparent_angle: WindAngle,
@@ -19,6 +19,17 @@ pub data Reading {
   drift: Knots,  // the current's speed
   mark: Bearing,
   distance: Miles? = none,
+}
+
+// What advice is worked out from, whether that's one reading or many samples.
+pub data Outlook {
+  wind: TrueWind,        // Tables, angles and savings go by this,
+  gust: TrueKnots,       // and the sails' limits by this.
+  shifted_to: Bearing?,  // The no-go zone of a wind from here is ruled out too.
+  set: Bearing,
+  drift: Knots,
+  mark: Bearing,
+  distance: Miles?,
 }
 
 // `angle` is the true wind angle on that heading, and `target` the speed through the water.
@@ -33,25 +44,46 @@ pub type Outcome = sail(Plan) | no_safe_sails | becalmed
 
 pub data Advice { wind: TrueWind, outcome: Outcome }
 
+// Judges one reading by itself.
 pub fn advise(boat: Boat, locker: Locker, reading: Reading) -> Advice uses nothing {
-  // The other claims say nothing of a call that panics.
   claim never panics except [wind.without_headwind]
+  claim result.wind == reading.true_wind() and result.wind.angle.side == reading.apparent_angle.side
+  claim feels_wind_at(reading.heading, result.wind.angle, result.wind.direction)
 
-  // No sail that's advised is damaged or beyond its limit, and each target is what the table for
-  // those sails gives at the advised angle.
-  claim if result.outcome is :sail(plan) {
+  // So all of `outcome_for`'s claims hold of it, with no gust and no second no-go zone.
+  claim result.outcome == outcome_for(boat, locker, Outlook {
+    wind: result.wind,
+    gust: result.wind.speed,
+    shifted_to: none,
+    set: reading.set,
+    drift: reading.drift,
+    mark: reading.mark,
+    distance: reading.distance,
+  })
+
+  outlook = reading.outlook()
+  Advice { wind: outlook.wind, outcome: outcome_for(boat, locker, outlook) }
+}
+
+pub fn outcome_for(boat: Boat, locker: Locker, outlook: Outlook) -> Outcome uses nothing {
+  // The other claims say nothing of a call that panics.
+  claim never panics
+
+  // No sail that's advised is damaged or beyond its limit in a gust, and each target is what the
+  // table for those sails gives at the advised angle.
+  claim if result is :sail(plan) {
     any combination in boat.combinations {
       combination.name == plan.combination
-        and may_fly(combination, locker, result.wind.speed)
+        and may_fly(combination, locker, outlook.gust)
         and every leg in course.legs_of(plan.route) {
-          combination.polar(leg.angle.side).speed(leg.angle.degrees, result.wind.speed)
+          combination.polar(leg.angle.side).speed(leg.angle.degrees, outlook.wind.speed)
             == leg.target
         }
     }
   }
 
   // Nor is any of it cloth that's torn, whichever of its reefs the list of damage names.
-  claim if result.outcome is :sail(plan) {
+  claim if result is :sail(plan) {
     any combination in boat.combinations {
       combination.name == plan.combination and every sail in combination.sails {
         every torn in boat.sails {
@@ -61,54 +93,51 @@ pub fn advise(boat: Boat, locker: Locker, reading: Reading) -> Advice uses nothi
     }
   }
 
-  // No heading that's advised is in the no-go zone.
-  claim if result.outcome is :sail(plan) {
+  // No heading that's advised is in either no-go zone.
+  claim if result is :sail(plan) {
     every leg in course.legs_of(plan.route) {
-      separation(leg.heading, result.wind.direction) > boat.no_go_degrees
+      separation(leg.heading, outlook.wind.direction) > boat.no_go_degrees
+        and is_clear_of_shift(leg.heading, boat, outlook)
     }
   }
 
   spec reported = locker.with_whole_sails(boat)
-  claim (result.outcome is :no_safe_sails) == every combination in boat.combinations {
-    not may_fly(combination, reported, result.wind.speed)
-  }
+  claim (result is :no_safe_sails)
+    == every combination in boat.combinations { not may_fly(combination, reported, outlook.gust) }
 
-  // Steering a heading that's advised puts the wind at the angle that's given with it, just as the
-  // present heading has it at the present angle.
-  claim feels_wind_at(reading.heading, result.wind.angle, result.wind.direction)
-  claim if result.outcome is :sail(plan) {
+  // Steering a heading that's advised puts the wind at the angle that's given with it.
+  claim if result is :sail(plan) {
     every leg in course.legs_of(plan.route) {
-      feels_wind_at(leg.heading, leg.angle, result.wind.direction)
+      feels_wind_at(leg.heading, leg.angle, outlook.wind.direction)
     }
   }
 
-  spec tack = reading.apparent_angle.side
-  spec miles = reading.distance else boat.usual_leg_miles
-  claim result.wind == reading.true_wind() and result.wind.angle.side == tack
+  spec tack = outlook.wind.angle.side
+  spec miles = outlook.distance else boat.usual_leg_miles
 
   // The plan is the best course under the best sails, and says rightly whether to change to them.
   // `best_courses`, `adrift` and `soonest_unchanged` have claims of their own.
   claim {
-    now = situation(reading, result.wind)
+    now = situation(outlook)
     options = Options {
       combinations: boat.combinations,
       courses: best_courses(boat, tack, now),
       adrift: course.adrift(now),
-      soonest: soonest_unchanged(boat, reported, tack, now, miles),
+      soonest: soonest_unchanged(boat, reported, tack, now, outlook.gust, miles),
       locker: reported,
-      wind: result.wind.speed,
+      wind: outlook.gust,
       distance: miles,
     }
 
-    match result.outcome {
+    match result {
       :sail(plan) => is_right_plan(plan, options, tack)
       :becalmed | :no_safe_sails => choice_rules.is_becalmed(options)
     }
   }
 
   // The crew never change safe sails and zigzag, if any course would do as well with no change.
-  claim if result.outcome is :sail(plan) and plan.change is :pays(_) and plan.route is :zigzag(_) {
-    now = situation(reading, result.wind)
+  claim if result is :sail(plan) and plan.change is :pays(_) and plan.route is :zigzag(_) {
+    now = situation(outlook)
     courses = best_courses(boat, tack, now)
     any up, present in boat.combinations {
       choice_rules.is_up(boat.combinations, locker, up) and any i, new in boat.combinations {
@@ -126,58 +155,55 @@ pub fn advise(boat: Boat, locker: Locker, reading: Reading) -> Advice uses nothi
   }
 
   // A boat that can sail is given a course, unless she has safe sails up that can't move her.
-  claim result.outcome is :sail(_)
+  claim result is :sail(_)
     or (every sails in boat.combinations {
-      not (may_fly(sails, reported, result.wind.speed) and can_move(sails, boat, result.wind))
+      not (may_fly(sails, reported, outlook.gust) and can_move(sails, boat, outlook))
     })
     or any sails in boat.combinations {
       locker.hoisted == sails.name
-        and may_fly(sails, reported, result.wind.speed)
-        and not can_move(sails, boat, result.wind)
+        and may_fly(sails, reported, outlook.gust)
+        and not can_move(sails, boat, outlook)
     }
 
   // A mark is only called unreachable if no safe sails reach it, on any one or two headings.
-  claim if result.outcome is :sail(plan) and plan.route is :unreachable(_) {
+  claim if result is :sail(plan) and plan.route is :unreachable(_) {
     every sails in boat.combinations {
-      if may_fly(sails, reported, result.wind.speed) {
-        course_rules.is_out_of_reach(
-          conditions_under(sails, boat, tack, situation(reading, result.wind))
-        )
+      if may_fly(sails, reported, outlook.gust) {
+        course_rules.is_out_of_reach(conditions_under(sails, boat, tack, situation(outlook)))
       }
     }
   }
 
-  true_wind = reading.true_wind()
-  now = situation(reading, true_wind)
-  courses = best_courses(boat, true_wind.angle.side, now)
+  now = situation(outlook)
+  courses = best_courses(boat, outlook.wind.angle.side, now)
   prove every i, sails in boat.combinations {
-    (courses[i] is not none) == can_move(sails, boat, true_wind)
+    (courses[i] is not none) == can_move(sails, boat, outlook)
       and (courses[i] is some(best) and choice_rules.reaches_mark(best)
         or course_rules.is_out_of_reach(conditions_under(sails, boat, tack, now)))
   } by {
-    what_a_course_shows(sails, boat, true_wind, now, courses[i])
+    what_a_course_shows(sails, boat, outlook, now, courses[i])
   }
 
-  distance = reading.distance else boat.usual_leg_miles
+  distance = outlook.distance else boat.usual_leg_miles
   aboard = locker.with_whole_sails(boat)
-  soonest = soonest_unchanged(boat, aboard, true_wind.angle.side, now, distance)
+  soonest = soonest_unchanged(boat, aboard, outlook.wind.angle.side, now, outlook.gust, distance)
   found = choice.choose(
     boat.combinations,
     courses,
     course.adrift(now),
     soonest,
     aboard,
-    now.wind,
+    outlook.gust,
     distance,
   )
-  outcome: Outcome = if found is some(chosen) {
+  if found is some(chosen) {
     spec options = Options {
       combinations: boat.combinations,
       courses,
       adrift: course.adrift(now),
       soonest,
       locker: aboard,
-      wind: now.wind,
+      wind: outlook.gust,
       distance,
     }
 
@@ -185,31 +211,42 @@ pub fn advise(boat: Boat, locker: Locker, reading: Reading) -> Advice uses nothi
     :sail(Plan {
       combination: boat.combinations[chosen.index].name,
       change: chosen.change,
-      route: on_compass(chosen.course.route, true_wind),
+      route: on_compass(chosen.course.route, outlook.wind),
       made_good: Speed.units((chosen.course.made_good + course.scale / 2).floor_div(course.scale)),
     })
-  } else if boat.combinations.all(
-    sails => choice.hazard(sails, aboard, true_wind.speed) is not none
-  ) {
+  } else if boat.combinations.all(sails => choice.hazard(sails, aboard, outlook.gust) is not none) {
     :no_safe_sails
   } else {
     :becalmed
   }
-
-  Advice { wind: true_wind, outcome }
 }
 
 fn Reading.true_wind(self) -> TrueWind {
   wind.true_wind(@apparent_angle, @apparent_speed, @boat_speed, @heading)
 }
 
-fn situation(reading: Reading, true_wind: TrueWind) -> Situation {
+fn Reading.outlook(self) -> Outlook {
+  true_wind = @true_wind()
+  Outlook {
+    wind: true_wind,
+    gust: true_wind.speed,
+    shifted_to: none,
+    set: @set,
+    drift: @drift,
+    mark: @mark,
+    distance: @distance,
+  }
+}
+
+fn situation(outlook: Outlook) -> Situation {
+  true_wind = outlook.wind
   Situation {
     wind: true_wind.speed,
     heading: true_wind.angle.degrees,
-    mark: offset_of(reading.mark, true_wind),
-    set: offset_of(reading.set, true_wind),
-    drift: reading.drift,
+    mark: offset_of(outlook.mark, true_wind),
+    set: offset_of(outlook.set, true_wind),
+    drift: outlook.drift,
+    shifted_to: if outlook.shifted_to is some(eye) { offset_of(eye, true_wind) } else { none },
   }
 }
 
@@ -238,20 +275,21 @@ fn soonest_unchanged(
   locker: Locker,
   tack: Side,
   now: Situation,
+  gust: TrueKnots,
   distance: Miles,
 ) -> Int? {
   claim every up, sails in boat.combinations {
-    if choice_rules.is_up(boat.combinations, locker, up) and may_fly(sails, locker, now.wind) {
+    if choice_rules.is_up(boat.combinations, locker, up) and may_fly(sails, locker, gust) {
       is_soonest(conditions_under(sails, boat, tack, now), distance, result)
     }
   }
 
   claim result is none or any up, sails in boat.combinations {
-    choice_rules.is_up(boat.combinations, locker, up) and may_fly(sails, locker, now.wind)
+    choice_rules.is_up(boat.combinations, locker, up) and may_fly(sails, locker, gust)
   }
 
   present = boat.combinations[try choice.hoisted_index(boat.combinations, locker)]
-  if choice.hazard(present, locker, now.wind) is not none { return none }
+  if choice.hazard(present, locker, gust) is not none { return none }
   fastest = course_under(present, boat, tack, now, zigzag_gain: 0)
   proof fastest_is_soonest(conditions_under(present, boat, tack, now), fastest, distance)
   choice.sailing_seconds(try fastest, distance)

@@ -210,6 +210,22 @@ test "torn sails are changed, however well they'd zigzag" {
   expect plan.combination == "kite" and plan.change == :needed(:damaged)
 }
 
+test "a sail's limit goes by the gust, and its speed by the wind" {
+  var boat = dinghy()
+  boat.combinations[0].starboard = Polar { winds: [20], rows: [Row { angle: 90, speeds: [8] }] }
+  reach = at_rest(90, :starboard, 0).outlook()
+  expect outcome_for(boat, Locker {}, Outlook { ..reach, gust: 60 }) is :sail(plan)
+    and plan.made_good == 4
+  expect outcome_for(boat, Locker {}, Outlook { ..reach, gust: 60.01 }) == :no_safe_sails
+}
+
+test "a shifted wind's no-go zone is on the compass, whichever tack the boat is on" {
+  beat = Outlook { ..at_rest(0, each(:starboard, :port), 0).outlook(), shifted_to: 10 }
+  expect outcome_for(dinghy(), Locker {}, beat) is :sail(plan)
+    and plan.route is :zigzag(legs)
+    and [legs.first.heading, legs.second.heading].sorted() == [51, 319]
+}
+
 // A plain model of the route, which works on the compass and knows nothing of offsets or the
 // present tack. It has sines to four places, as the server does, so the two have to agree exactly.
 type Verdict = straight | straight_by_margin | zigzag | unreachable | becalmed

@@ -1,13 +1,18 @@
-// The terms that the claims on `advise` are stated in.
+// The terms that the claims on the advice are stated in.
 part of advice
 
 // The angle between two directions, the short way around.
-spec fn separation(a: Int, b: Int) -> Int { min((a - b).abs(), 360 - (a - b).abs()) }
+pub spec fn separation(a: Int, b: Int) -> Int { min((a - b).abs(), 360 - (a - b).abs()) }
 
 // On this heading, wind from the given direction comes over that side at that angle.
-spec fn feels_wind_at(heading: Bearing, angle: WindAngle, direction: Bearing) -> Bool {
+pub spec fn feels_wind_at(heading: Bearing, angle: WindAngle, direction: Bearing) -> Bool {
   clockwise = if angle.side is :starboard { angle.degrees } else { -angle.degrees }
   (heading + clockwise).floor_mod(360) == direction
+}
+
+spec fn is_clear_of_shift(heading: Bearing, boat: Boat, outlook: Outlook) -> Bool {
+  eye = outlook.shifted_to else return true
+  separation(heading, eye) > boat.no_go_degrees
 }
 
 // `speeds_hold_on_the_compass` shows that these are the conditions that the display described.
@@ -48,12 +53,14 @@ spec fn is_right_plan(plan: Plan, options: Options, tack: Side) -> Bool {
   }
 }
 
-// The sails' tables have some speed in this wind, at some angle that's outside the no-go zone.
-spec fn can_move(sails: Combination, boat: Boat, true_wind: TrueWind) -> Bool {
+// The sails' tables have some speed in this wind, at some angle that's outside each no-go zone.
+spec fn can_move(sails: Combination, boat: Boat, outlook: Outlook) -> Bool {
   opaque
   any angle: WindAngle {
+    heading = (outlook.wind.direction - angle.side.sign * angle.degrees).floor_mod(360)
     angle.degrees > boat.no_go_degrees
-      and sails.polar(angle.side).speed(angle.degrees, true_wind.speed) is some(speed)
+      and is_clear_of_shift(heading, boat, outlook)
+      and sails.polar(angle.side).speed(angle.degrees, outlook.wind.speed) is some(speed)
       and speed > 0
   }
 }

@@ -3,23 +3,20 @@ part of advice
 
 // The search goes by offsets from the wind. The speeds that it judges a leg by are the ones that
 // its compass heading makes with the display's current, along the display's bearing and across it.
-pub proof fn speeds_hold_on_the_compass(
-  reading: Reading,
-  true_wind: TrueWind,
-  leg: Leg,
-  advised: Steering,
-) {
+pub proof fn speeds_hold_on_the_compass(outlook: Outlook, leg: Leg, advised: Steering) {
+  spec true_wind = outlook.wind
+
   require is_leg(advised, leg, true_wind.angle.side)
   require feels_wind_at(advised.heading, advised.angle, true_wind.direction)
 
-  spec now = situation(reading, true_wind)
-  spec bow = advised.heading - reading.mark
-  spec current = reading.set - reading.mark
+  spec now = situation(outlook)
+  spec bow = advised.heading - outlook.mark
+  spec current = outlook.set - outlook.mark
   claim now.wind == true_wind.speed
   claim course_rules.along(now, leg)
-    == advised.target.units * cosine(bow) + reading.drift.units * cosine(current)
+    == advised.target.units * cosine(bow) + outlook.drift.units * cosine(current)
   claim course_rules.across(now, leg) * -true_wind.angle.side.sign
-    == advised.target.units * sine(bow) + reading.drift.units * sine(current)
+    == advised.target.units * sine(bow) + outlook.drift.units * sine(current)
 
   turns_alike(course_rules.degrees_off_line(now, leg), bow, true_wind.angle.side)
   turns_alike(now.set - now.mark, current, true_wind.angle.side)
@@ -45,17 +42,18 @@ proof fn turns_alike(offset: Int, degrees: Int, tack: Side) {
 proof fn what_a_course_shows(
   sails: Combination,
   boat: Boat,
-  true_wind: TrueWind,
+  outlook: Outlook,
   now: Situation,
   found: Course?,
 ) {
+  spec true_wind = outlook.wind
   spec tack = true_wind.angle.side
   spec conditions = conditions_under(sails, boat, tack, now)
 
-  require now.wind == true_wind.speed
+  require now == situation(outlook)
   require course_rules.is_best(conditions, boat.zigzag_gain_percent, found)
 
-  claim (found is not none) == can_move(sails, boat, true_wind)
+  claim (found is not none) == can_move(sails, boat, outlook)
   claim (found is some(best) and choice_rules.reaches_mark(best))
     or course_rules.is_out_of_reach(conditions)
 

@@ -25,6 +25,19 @@ spec fn winds_mirror(a: TrueWind, b: TrueWind, axis: Int) -> Bool {
     and reflects(a.direction, b.direction, axis)
 }
 
+spec fn outlooks_mirror(a: Outlook, b: Outlook, axis: Int) -> Bool {
+  winds_mirror(a.wind, b.wind, axis)
+    and reflects(a.set, b.set, axis)
+    and reflects(a.mark, b.mark, axis)
+    and a.gust == b.gust
+    and a.drift == b.drift
+    and a.distance == b.distance
+    and match (a.shifted_to, b.shifted_to) {
+      (some(x), some(y)) => reflects(x, y, axis)
+      else => a.shifted_to == b.shifted_to
+    }
+}
+
 spec fn steerings_mirror(a: Steering, b: Steering, axis: Int) -> Bool {
   a.target == b.target and angles_mirror(a.angle, b.angle) and reflects(a.heading, b.heading, axis)
 }
@@ -58,28 +71,33 @@ pub proof fn advice_mirrors(boat: Boat, locker: Locker, a: Reading, b: Reading, 
     winds_mirror(x.wind, y.wind, axis) and outcomes_mirror(x.outcome, y.outcome, axis)
   }
 
-  if advise(boat, locker, a) returns x and advise(boat, locker, b) returns y {
-    // Seen from the tack that the boat is on, the two readings are the same situation.
-    same_situation(a, b, axis)
-    now = situation(a, x.wind)
+  if a.outlook() returns x and b.outlook() returns y { outcome_mirrors(boat, locker, x, y, axis) }
+}
 
-    // The tables are symmetric, so it has the same courses on either tack.
-    same_courses(boat, now)
+pub proof fn outcome_mirrors(boat: Boat, locker: Locker, a: Outlook, b: Outlook, axis: Bearing) {
+  require every combination in boat.combinations { combination.port == combination.starboard }
+  require outlooks_mirror(a, b, axis)
+  claim if outcome_for(boat, locker, a) returns x and outcome_for(boat, locker, b) returns y {
+    outcomes_mirror(x, y, axis)
+  }
 
-    // Whichever is chosen, it's put back on the compass in mirrored ways.
-    prove every route: Route<Leg> {
-      routes_mirror(on_compass(route, x.wind), on_compass(route, y.wind), axis)
-    } by {
-      route_mirrors(route, x.wind, y.wind, axis)
-    }
+  // Seen from the tack that the boat is on, the two outlooks are the same situation.
+  same_situation(a, b, axis)
+
+  // The tables are symmetric, so it has the same courses on either tack.
+  same_courses(boat, situation(a))
+
+  // Whichever is chosen, it's put back on the compass in mirrored ways.
+  prove every route: Route<Leg> {
+    routes_mirror(on_compass(route, a.wind), on_compass(route, b.wind), axis)
+  } by {
+    route_mirrors(route, a.wind, b.wind, axis)
   }
 }
 
-proof fn same_situation(a: Reading, b: Reading, axis: Bearing) {
-  require readings_mirror(a, b, axis)
-  claim if a.true_wind() returns x and b.true_wind() returns y {
-    winds_mirror(x, y, axis) and situation(a, x) == situation(b, y)
-  }
+proof fn same_situation(a: Outlook, b: Outlook, axis: Bearing) {
+  require outlooks_mirror(a, b, axis)
+  claim situation(a) == situation(b)
 }
 
 proof fn same_courses(boat: Boat, now: Situation) {
