@@ -3,6 +3,7 @@ import error
 import ./advice
 import ./boat { Boat }
 import ./command { CrewToken, WrongToken }
+import ./feed { Feed, FeedRefusal }
 import ./held { Held }
 import ./locker { Locker, Refusal }
 import ./reply
@@ -28,6 +29,7 @@ pub fn answer(setup: Setup, datagram: [u8]) -> Text? {
     problem: Text = match e {
       Invalid(invalid) => reply.invalid(invalid)
       Refusal(refusal) => reply.refusal(refusal)
+      FeedRefusal(refusal) => refusal.name
       WrongToken(_) => "wrong_token"
       error.Error(cause) => {
         Log.line("a report couldn't be saved: {cause}")
@@ -51,6 +53,11 @@ fn run(setup: Setup, asked: Request) -> Text {
     boat == setup.boat and command.permit(setup.token, asked) returned :report(report)
   }
 
+  // Nor is any sample taken without it.
+  claim before Feed.accept(sample, seconds, _) {
+    command.permit(setup.token, asked) returned :feed(sample) and seconds == setup.boat.gust_seconds
+  }
+
   // Advice depends only on the boat, the readings, and the reports that are saved and the sails
   // that are held when it's asked for. A report is only confirmed once it's recorded.
   claim if succeeds {
@@ -61,6 +68,10 @@ fn run(setup: Setup, asked: Request) -> Text {
           result
             == reply.target_fields(saved.revision, given, held.unsaved(setup.boat, saved, torn))
         }
+        :feed(sample) => Feed.accept(sample, _, _) returned _
+          and any state.saved_locker() returned saved {
+            result == reply.sample_fields(sample.time, held.unsaved(setup.boat, saved, torn))
+          }
         :status => any state.saved_locker() returned saved {
           result == reply.locker_fields(saved, held.unsaved(setup.boat, saved, torn))
         }
@@ -82,6 +93,10 @@ fn run(setup: Setup, asked: Request) -> Text {
       (saved, torn) = (state.saved_locker(), Held.sails())
       given = advice.advise(setup.boat, saved.with_damage(torn), reading)
       reply.target_fields(saved.revision, given, held.unsaved(setup.boat, saved, torn))
+    }
+    :feed(sample) => {
+      Feed.accept(sample, setup.boat.gust_seconds, Clock.monotonic())
+      reply.sample_fields(sample.time, held.unsaved(setup.boat, state.saved_locker(), Held.sails()))
     }
     :status => status_fields(setup.boat, state.saved_locker())
     :report(report) => status_fields(setup.boat, held.record_or_hold(setup.boat, report))

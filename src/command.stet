@@ -1,12 +1,13 @@
 // Decides what a request asks for, and whether its sender may. Nothing else can read the token.
 import sha256
 import ./advice { Reading }
+import ./feed { Sample }
 import ./locker { Report }
 import ./request { Invalid, Request }
 
 pub type CrewToken { hash: [u8; 32] }
 
-pub type Command = target(Reading) | status | report(Report)
+pub type Command = target(Reading) | feed(Sample) | status | report(Report)
 
 pub data WrongToken {}
 
@@ -33,6 +34,7 @@ pub fn permit(token: CrewToken, asked: Request) -> Command fails Invalid | Wrong
     sent = asked.fields()
     match result {
       :target(reading) => asked.verb is :target and sent.reading() == reading
+      :feed(sample) => asked.verb is :feed and sent.sample() == sample
       :status => asked.verb is :status
       :report(:damage(sail)) => asked.verb is :damage and sent.name("sail") == sail
       :report(:repair(sail, seen)) =>
@@ -46,6 +48,7 @@ pub fn permit(token: CrewToken, asked: Request) -> Command fails Invalid | Wrong
   if asked.verb.is_for_crew and not token.matches(fields.token()) { fail WrongToken {} }
   match asked.verb {
     :target => :target(fields.reading())
+    :feed => :feed(fields.sample())
     :status => :status
     :damage => :report(:damage(fields.name("sail")))
     :repair => :report(:repair(fields.name("sail"), fields.revision()))

@@ -3,8 +3,8 @@
 // A UDP server that tells a yacht's deck displays how fast she should be going. Each request is one
 // datagram, and so is its reply. README.md describes them.
 //
-// CREW_TOKEN is the token for reports about the sails, and DATA is the folder that they're saved
-// in.
+// CREW_TOKEN is the token for the instruments' samples and for reports about the sails. DATA is the
+// folder that the reports are saved in.
 
 import cli
 import io
@@ -18,6 +18,7 @@ import ./answer { Setup }
 import ./boat { Name }
 import ./boat_file
 import ./command { CrewToken }
+import ./feed { Feed, GustWindow }
 import ./held { Held, HeldSails }
 import ./locker
 import ./state { database }
@@ -30,6 +31,9 @@ claim never uses state.record except [answer.run]
 claim never uses Held.hold except [held.record_or_hold]
 claim never uses Held.release except [held.record_or_hold]
 claim never uses held.record_or_hold except [answer.run]
+
+// And for the instruments' samples.
+claim never uses Feed.accept except [answer.run]
 
 // Damage goes by name, so nothing is answered unless the boat has every sail on the saved list.
 // `state.record` claims that no report can undo that.
@@ -128,7 +132,7 @@ fn main() -> u8 {
   Log.line("the boat has {boat.sails.size} sails, in {boat.combinations.size} combinations")
   setup = Setup { boat, token: crew_token() }
   _serving = serving.begin()
-  with saved_state.Store = database.open(), Held = HeldSails {} {
+  with saved_state.Store = database.open(), Held = HeldSails {}, Feed = GustWindow() {
     unknown = state.saved_locker().unknown_damage(setup.boat)
     if not unknown.is_empty() {
       return io.report(2, "target-speed: {unknown_damage_message(unknown)}")

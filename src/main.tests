@@ -746,3 +746,35 @@ test "the advice follows a plain logbook, through late copies, power cuts and a 
     }
   })
 }
+
+// The boat is at rest in still water, so the true wind is the one that she feels.
+fn sample(time: Int, angle: Str, knots: Str, heading: Int) -> Text {
+  "t={time} awa={angle} aws={knots} bsp=0 hdg={heading} set=0 drift=0"
+}
+
+fn feed_wind(time: Int, angle: Str, knots: Str, heading: Int) {
+  expect crew("FEED", sample(time, angle, knots, heading)) == "OK 1 t={time}\n"
+}
+
+test "a sample needs the token, good fields and a later time, and doesn't move the revision" {
+  with_genoa_up(() => {
+    feed_wind(100, "90S", "30", 270)
+    later = sample(101, "90S", "10", 270)
+    expect ask("FEED 1 {later}") == "ERROR 1 missing_field field=token\n"
+    expect ask("FEED 1 token=barley {later}") == "ERROR 1 wrong_token\n"
+    expect crew("FEED", "{later} brg=0") == "ERROR 1 unknown_field\n"
+    expect crew("FEED", "t=101") == "ERROR 1 missing_field field=awa\n"
+    expect crew("FEED", sample(-1, "90S", "10", 270)) == "ERROR 1 bad_value field=t\n"
+    expect crew("FEED", sample(100, "90S", "201", 270)) == "ERROR 1 bad_value field=aws\n"
+    expect crew("FEED", sample(100, "90S", "10", 270)) == "ERROR 1 old_sample\n"
+    expect crew("FEED", later) == "OK 1 t=101\n"
+    expect crew("STATUS") == "OK 1 rev=1 hoisted=genoa damaged=\n"
+  })
+}
+
+test "of the instruments that send the same second at once, just one is believed" {
+  with_server(() => {
+    replies = tasks.map_index(3, i => crew("FEED", sample(7, "90S", "1{i}", 0), "mast{i}"))
+    expect replies.sorted() == ["ERROR 1 old_sample\n", "ERROR 1 old_sample\n", "OK 1 t=7\n"]
+  })
+}

@@ -2,6 +2,7 @@
 import ./advice { Advice, Plan, Steering }
 import ./boat { Name }
 import ./choice { Change }
+import ./feed { SampleTime }
 import ./locker { Locker, Refusal }
 import ./request { Invalid }
 import ./units { WindAngle }
@@ -30,6 +31,10 @@ pub fn refusal(reason: Refusal) -> Text {
 pub fn locker_fields(saved: Locker, unsaved: [Name]) -> Text {
   hoisted: Text = if saved.hoisted is some(name) { name } else { "" }
   "rev={saved.revision} hoisted={hoisted} damaged={saved.damaged.join(",")}{unsaved_field(unsaved)}"
+}
+
+pub fn sample_fields(time: SampleTime, unsaved: [Name]) -> Text {
+  "t={time}{unsaved_field(unsaved)}"
 }
 
 pub fn target_fields(revision: Int, given: Advice, unsaved: [Name]) -> Text {

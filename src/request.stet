@@ -1,13 +1,16 @@
 // Reads a datagram, which is one line of the form `VERB ID name=value …`.
 import ./advice { Reading }
 import ./boat { Name }
+import ./feed { Sample, SampleTime }
 import ./units { Angle, Bearing, Distance, Knots, Miles, Side, Speed, WindAngle }
+import ./wind
 
 const max_id_size = 16
 
 // STATUS changes nothing, but its reply can be long, so a stranger mustn't be able to aim it.
 pub table Verb | word: Str | is_for_crew: Bool | fields: [Str] {
   target       | "TARGET"  | false             | ["awa", "aws", "bsp", "hdg", "set", "drift", "brg", "dist"]
+  feed         | "FEED"    | true              | ["token", "t", "awa", "aws", "bsp", "hdg", "set", "drift"]
   status       | "STATUS"  | true              | ["token"]
   damage       | "DAMAGE"  | true              | ["token", "sail"]
   repair       | "REPAIR"  | true              | ["token", "sail", "rev"]
@@ -57,6 +60,19 @@ pub fn Fields.reading(self) -> Reading fails Invalid {
   }
 }
 
+pub fn Fields.sample(self) -> Sample fails Invalid {
+  time = @get("t", parse_time)
+  (angle, speed) = (@get("awa", parse_wind_angle), @get("aws", parse_knots))
+  (boat_speed, heading) = (@get("bsp", parse_knots), @get("hdg", parse_bearing))
+  Sample {
+    time,
+    wind: wind.true_wind(angle, speed, boat_speed, heading),
+    heading,
+    set: @get("set", parse_bearing),
+    drift: @get("drift", parse_knots),
+  }
+}
+
 pub fn Fields.token(self) -> Text fails Invalid { @values.get("token") else fail :missing("token") }
 
 pub fn Fields.name(self, field: Str) -> Name fails Invalid { @get(field, text => Name.of(text)) }
@@ -72,6 +88,8 @@ fn Fields.get<T: Owned>(self, name: Str, parse_value: fn(Str) -> T?) -> T fails 
 fn parse_knots(text: Str) -> Knots? { Knots.of(try Speed.read(text)) }
 
 fn parse_miles(text: Str) -> Miles? { Miles.of(try Distance.read(text)) }
+
+fn parse_time(text: Str) -> SampleTime? { SampleTime.of(try text.parse_digits(10)) }
 
 // Some compasses call north 360.
 fn parse_bearing(text: Str) -> Bearing? {
@@ -89,6 +107,8 @@ fn parse_wind_angle(text: Str) -> WindAngle? {
 expect parse_knots("7.25") == 7.25 and parse_knots("200") == 200
 expect parse_knots(each("", "-1", "200.01", "7.255", "NaN", "9".repeat(30))) is none
 expect parse_miles("21600") == 21_600 and parse_miles(each("-1", "21600.01")) is none
+expect parse_time("0") == 0 and parse_time("9999999999") == 9_999_999_999
+expect parse_time(each("", "-1", "1.5", "10000000000", "9".repeat(30))) is none
 expect parse_bearing("045") == 45 and parse_bearing("360") == 0
 expect parse_bearing(each("", "-1", "361", "4.5", "9".repeat(30))) is none
 expect parse_wind_angle("180P") == WindAngle { degrees: 180, side: :port }

@@ -1,0 +1,67 @@
+// Keeps the instruments' samples for as long as they're in the gust window. A restart forgets them.
+import ./boat { WindowSeconds }
+import ./units { Bearing, Knots }
+import ./wind { TrueWind }
+
+// The feed is live for this long after a sample is accepted.
+const live_for = 10s
+
+// Whole seconds on the instruments' clock, which has nothing to do with the server's.
+pub type SampleTime = Int where 0 <= it <= 9_999_999_999
+
+pub data Sample { time: SampleTime, wind: TrueWind, heading: Bearing, set: Bearing, drift: Knots }
+
+pub type FeedRefusal = old_sample
+
+pub shared port Feed = GustWindow { accept }
+
+// `accepted_at` is when the last of the samples was accepted, by the server's clock.
+pub type GustWindow { samples: List<Sample>, accepted_at: MonotonicTime }
+  claim every i in 1..@samples.size { @samples[i - 1].time < @samples[i].time }
+
+pub fn GustWindow.new() -> GustWindow {
+  GustWindow { samples: [], accepted_at: MonotonicTime.distant_past() }
+}
+
+fn GustWindow.is_live(self, now: MonotonicTime) -> Bool {
+  claim result == (@samples.size > 0 and now - @accepted_at <= 10s)
+
+  not @samples.is_empty() and now - @accepted_at <= live_for
+}
+
+fn GustWindow.accept(edit self, sample: Sample, seconds: WindowSeconds, now: MonotonicTime)
+    fails FeedRefusal {
+  // A panic here would end the server.
+  claim never panics
+
+  claim fails
+    == ((old @samples).last() is some(latest)
+      and (sample.time == latest.time or (sample.time < latest.time and (old self).is_live(now))))
+  claim if fails { self == old self } else { @samples.last() == sample and @accepted_at == now }
+
+  // No gust is forgotten before its time, unless the instruments' clock has gone back.
+  claim if succeeds {
+    was_reset = (old @samples).last() is some(latest) and sample.time < latest.time
+    every other: Sample {
+      @samples.has(other)
+        == (other == sample
+          or ((old @samples).has(other) and not was_reset and other.time > sample.time - seconds))
+    }
+  }
+
+  // So memory doesn't grow through a long race.
+  claim if succeeds { @samples.size <= seconds }
+
+  if @samples.last()?.time is some(latest) and sample.time <= latest {
+    if sample.time == latest or @is_live(now) { fail :old_sample }
+    @samples.clear()
+  }
+
+  @samples.retain(earlier => earlier.is_within(seconds, sample))
+  @samples.push(sample)
+  @accepted_at = now
+}
+
+pub fn Sample.is_within(self, seconds: WindowSeconds, latest: Sample) -> Bool {
+  latest.time - @time < seconds
+}

@@ -1,0 +1,27 @@
+import ./units { WindAngle }
+
+fn sample_at(time: SampleTime) -> Sample {
+  wind = TrueWind { speed: 10, angle: WindAngle { degrees: 90, side: :starboard }, direction: 90 }
+  Sample { time, wind, heading: 0, set: 0, drift: 0 }
+}
+
+fn GustWindow.times(self) -> List<Int> { @samples.map(sample => Int(sample.time)) }
+
+test "through a long race, only the samples in the window are kept" {
+  var window = GustWindow()
+  for time in 0..10_000 { window.accept(sample_at(time), 3, Clock.monotonic()) }
+  expect window.times() == [9997, 9998, 9999]
+  window.accept(sample_at(9_999_999_999), 3, Clock.monotonic())
+  expect window.times() == [9_999_999_999]
+}
+
+test "an earlier time is only taken for a reset after more than ten seconds" {
+  began = Clock.monotonic()
+  var window = GustWindow()
+  for time in [98, 100] { window.accept(sample_at(time), 600, began) }
+  expect window.accept(sample_at(99), 600, began + 10s) fails :old_sample
+  expect window.accept(sample_at(100), 600, began + 10s + 1us) fails :old_sample
+  expect window.times() == [98, 100]
+  window.accept(sample_at(99), 600, began + 10s + 1us)
+  expect window.times() == [99]
+}
