@@ -9,6 +9,7 @@ import ./locker { Locker, Refusal }
 import ./reply
 import ./request { Invalid, Request }
 import ./state
+import ./steady
 
 // What the server was started with.
 pub data Setup { boat: Boat, token: CrewToken }
@@ -58,8 +59,9 @@ fn run(setup: Setup, asked: Request) -> Text {
     command.permit(setup.token, asked) returned :feed(sample) and seconds == setup.boat.gust_seconds
   }
 
-  // Advice depends only on the boat, the readings, and the reports that are saved and the sails
-  // that are held when it's asked for. A report is only confirmed once it's recorded.
+  // Advice depends only on the boat, the request, and the reports that are saved, the sails that
+  // are held and the samples that are kept when it's asked for. A report or a sample is only
+  // confirmed once it's recorded.
   claim if succeeds {
     any Held.sails() returned torn {
       match command.permit(setup.token, asked) {
@@ -67,6 +69,13 @@ fn run(setup: Setup, asked: Request) -> Text {
           given = advice.advise(setup.boat, saved.with_damage(torn), reading)
           result
             == reply.target_fields(saved.revision, given, held.unsaved(setup.boat, saved, torn))
+        }
+        :steady(mark) => any Feed.live_samples(_) returned live {
+          live is some(samples) and any state.saved_locker() returned saved {
+            given = steady.advise(setup.boat, saved.with_damage(torn), samples, mark)
+            result
+              == reply.steady_fields(saved.revision, given, held.unsaved(setup.boat, saved, torn))
+          }
         }
         :feed(sample) => Feed.accept(sample, _, _) returned _
           and any state.saved_locker() returned saved {
@@ -88,11 +97,22 @@ fn run(setup: Setup, asked: Request) -> Text {
   // A display with good readings is never refused.
   claim if command.permit(setup.token, asked) returns :target(_) { succeeds }
 
+  // One that asks for the steady wind is refused just when the feed isn't live.
+  claim if command.permit(setup.token, asked) returns :steady(_) {
+    fails == Feed.live_samples(_) returned none
+  }
+
   match command.permit(setup.token, asked) {
     :target(reading) => {
       (saved, torn) = (state.saved_locker(), Held.sails())
       given = advice.advise(setup.boat, saved.with_damage(torn), reading)
       reply.target_fields(saved.revision, given, held.unsaved(setup.boat, saved, torn))
+    }
+    :steady(mark) => {
+      samples = Feed.live_samples(Clock.monotonic()) else fail FeedRefusal.no_wind
+      (saved, torn) = (state.saved_locker(), Held.sails())
+      given = steady.advise(setup.boat, saved.with_damage(torn), samples, mark)
+      reply.steady_fields(saved.revision, given, held.unsaved(setup.boat, saved, torn))
     }
     :feed(sample) => {
       Feed.accept(sample, setup.boat.gust_seconds, Clock.monotonic())

@@ -4,10 +4,11 @@ import ./advice { Reading }
 import ./feed { Sample }
 import ./locker { Report }
 import ./request { Invalid, Request }
+import ./steady { Mark }
 
 pub type CrewToken { hash: [u8; 32] }
 
-pub type Command = target(Reading) | feed(Sample) | status | report(Report)
+pub type Command = target(Reading) | steady(Mark) | feed(Sample) | status | report(Report)
 
 pub data WrongToken {}
 
@@ -26,14 +27,17 @@ spec fn carries(asked: Request, token: CrewToken) -> Bool {
 }
 
 pub fn permit(token: CrewToken, asked: Request) -> Command fails Invalid | WrongToken {
-  claim if succeeds { result is :target(_) or carries(asked, token) }
-  claim if fails WrongToken(_) { asked.verb is not :target and not carries(asked, token) }
+  claim if succeeds { result is :target(_) | :steady(_) or carries(asked, token) }
+  claim if fails WrongToken(_) {
+    asked.verb is not :target | :steady and not carries(asked, token)
+  }
 
   // It's what the sender asked for, so a repair has the revision that they saw.
   claim if succeeds {
     sent = asked.fields()
     match result {
       :target(reading) => asked.verb is :target and sent.reading() == reading
+      :steady(mark) => asked.verb is :steady and sent.mark() == mark
       :feed(sample) => asked.verb is :feed and sent.sample() == sample
       :status => asked.verb is :status
       :report(:damage(sail)) => asked.verb is :damage and sent.name("sail") == sail
@@ -48,6 +52,7 @@ pub fn permit(token: CrewToken, asked: Request) -> Command fails Invalid | Wrong
   if asked.verb.is_for_crew and not token.matches(fields.token()) { fail WrongToken {} }
   match asked.verb {
     :target => :target(fields.reading())
+    :steady => :steady(fields.mark())
     :feed => :feed(fields.sample())
     :status => :status
     :damage => :report(:damage(fields.name("sail")))

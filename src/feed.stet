@@ -11,9 +11,12 @@ pub type SampleTime = Int where 0 <= it <= 9_999_999_999
 
 pub data Sample { time: SampleTime, wind: TrueWind, heading: Bearing, set: Bearing, drift: Knots }
 
-pub type FeedRefusal = old_sample
+// The latest comes last.
+pub type Samples = List<Sample> where it.size > 0
 
-pub shared port Feed = GustWindow { accept }
+pub type FeedRefusal = old_sample | no_wind
+
+pub shared port Feed = GustWindow { accept, live_samples }
 
 // `accepted_at` is when the last of the samples was accepted, by the server's clock.
 pub type GustWindow { samples: List<Sample>, accepted_at: MonotonicTime }
@@ -27,6 +30,13 @@ fn GustWindow.is_live(self, now: MonotonicTime) -> Bool {
   claim result == (@samples.size > 0 and now - @accepted_at <= 10s)
 
   not @samples.is_empty() and now - @accepted_at <= live_for
+}
+
+fn GustWindow.live_samples(self, now: MonotonicTime) -> Samples? {
+  claim (result is not none) == @is_live(now)
+  claim if result is some(samples) { samples == @samples }
+
+  if @is_live(now) { @samples } else { none }
 }
 
 fn GustWindow.accept(edit self, sample: Sample, seconds: WindowSeconds, now: MonotonicTime)

@@ -778,3 +778,142 @@ test "of the instruments that send the same second at once, just one is believed
     expect replies.sorted() == ["ERROR 1 old_sample\n", "ERROR 1 old_sample\n", "OK 1 t=7\n"]
   })
 }
+
+// Returns the advice from after the revision, which has to be 1.
+fn ask_steady(mark: Str, display: Str = "helm") -> Text {
+  ask("STEADY 1 {mark}", display).trim_prefix("OK 1 rev=1 ").trim_suffix("\n")
+}
+
+test "there's no steady wind until a sample is fed, or after a restart" {
+  with_genoa_up(() => {
+    expect ask("STEADY 1 brg=240 dist=12") == "ERROR 1 no_wind\n"
+    expect ask("STEADY 1 dist=12") == "ERROR 1 missing_field field=brg\n"
+    expect ask("FEED 2 token=sesame t=100 awa=77S aws=9 bsp=7 hdg=240 set=90 drift=0.5")
+      == "OK 2 t=100\n"
+    expect ask("STEADY 1 brg=240 dist=12")
+      == "OK 1 rev=1 twa=120S tws=10.08 twd=000 gust=10.08 history=0 course=straight steer=242 "
+        + "angle=118S target=7.93 made_good=7.49 sails=spinnaker change=pays saves=539\n"
+    expect ask_steady("brg=240") == ask_steady("brg=240 dist=10")
+    _ = restart_with(sloop)
+    expect ask("STEADY 1 brg=240 dist=12") == "ERROR 1 no_wind\n"
+  })
+}
+
+fn with_old_gust(hoisted: Str, boat_file: [u8], scenario: fn()) {
+  scenarios.run(main, settings: arguments, files: [("boat.json", boat_file)], () => {
+    _ = crew("HOIST", "sails={hoisted} rev=0")
+    feed_wind(0, "140S", "26", 220)
+    feed_wind(599, "140S", "20", 220)
+    scenario()
+  })
+}
+
+const jib_for_gusts = "twa=140S tws=20.00 twd=000 gust=26.00 history=599 course=straight "
+  + "steer=220 angle=140S target=8.60 made_good=8.60 sails=jib"
+
+fn kite_after_gusts(history: Int) -> Text {
+  "twa=140S tws=20.00 twd=000 gust=20.00 history={history} course=straight steer=220 angle=140S "
+    + "target=10.50 made_good=10.50 sails=spinnaker change=pays saves=1395"
+}
+
+test "a gust keeps the spinnaker out of the advice until it leaves the window" {
+  with_old_gust("jib", sloop, () => {
+    expect ask_steady("brg=220 dist=20") == "{jib_for_gusts} change=no"
+    feed_wind(600, "140S", "20", 220)
+    expect ask_steady("brg=220 dist=20") == kite_after_gusts(history: 1)
+  })
+}
+
+test "a gust brings sails down, but not for a display that sends its own readings" {
+  with_old_gust("spinnaker", sloop, () => {
+    expect ask_steady("brg=220 dist=20") == "{jib_for_gusts} change=needed reason=over_limit"
+    expect ask("TARGET 1 awa=140S aws=20 bsp=0 hdg=220 set=0 drift=0 brg=220 dist=20")
+      .ends_with(" sails=spinnaker change=no\n")
+    feed_wind(600, "140S", "66", 220)
+    expect ask_steady("brg=220 dist=20")
+      == "twa=140S tws=43.00 twd=000 gust=66.00 history=1 course=no_safe_sails"
+  })
+}
+
+test "windows of one second hold just the latest sample" {
+  with_old_gust("jib", sloop_with(`"mean_seconds": 1, "gust_seconds": 1`), () => {
+    expect ask_steady("brg=220 dist=20") == kite_after_gusts(history: 0)
+  })
+}
+
+test "the wind is the mean of the last minute" {
+  with_genoa_up(() => {
+    feed_wind(0, "80S", "10", 270)
+    feed_wind(59, "100S", "14.01", 270)
+    expect ask_steady("brg=270 dist=1")
+      == "twa=92S tws=12.01 twd=002 gust=14.01 history=59 course=straight steer=270 angle=92S "
+        + "target=8.02 made_good=8.02 sails=genoa change=no"
+    feed_wind(60, "100S", "14", 270)
+    expect ask_steady("brg=270 dist=1")
+      == "twa=100S tws=14.01 twd=010 gust=14.01 history=60 course=straight steer=270 angle=100S "
+        + "target=8.33 made_good=8.33 sails=genoa change=no"
+  })
+}
+
+test "a header rules out headings that the mean wind would allow" {
+  with_genoa_up(() => {
+    for time in 0..4 { feed_wind(time, "42S", "12", 318) }
+    feed_wind(4, "32S", "12", 318)
+    expect ask_steady("brg=358 dist=5")
+      == "twa=40S tws=12.00 twd=358 gust=12.00 history=4 course=zigzag steer=314 angle=44S "
+        + "target=6.83 share=49 next_steer=040 next_angle=42P next_target=6.70 made_good=4.95 "
+        + "sails=genoa change=no"
+  })
+}
+
+test "a calm rules out none, but the least breath does" {
+  with_genoa_up(() => {
+    feed_wind(0, "90S", "18", 270)
+    feed_wind(1, "0S", "0", 270)
+    expect ask_steady("brg=270").contains(" course=straight steer=270 ")
+    feed_wind(2, "0S", "0.01", 270)
+    expect ask_steady("brg=270").contains(" course=zigzag ")
+  })
+}
+
+fn beam_reach(history: Int) -> Text {
+  "twa=90S tws=10.00 twd=000 gust=10.00 history={history} course=straight steer=270 angle=90S "
+    + "target=7.70 made_good=7.70 sails=genoa change=no"
+}
+
+test "winds that cancel take the latest direction" {
+  with_genoa_up(() => {
+    feed_wind(0, "90P", "10", 270)
+    feed_wind(1, "90S", "10", 270)
+    expect ask_steady("brg=270 dist=1") == beam_reach(history: 1)
+  })
+}
+
+test "a feed that falls silent gives no wind, and may then begin again at an earlier time" {
+  (first, earlier) = (sample(100, "90S", "30", 270), sample(5, "90S", "10", 270))
+  with_genoa_up(() => {
+    expect crew("FEED", first) == "OK 1 t=100\n"
+    expect crew("FEED", first) == "ERROR 1 old_sample\n"
+    expect crew("FEED", earlier) == "ERROR 1 old_sample\n"
+    expect ask("FEED 1 token=barley {sample(101, "90S", "10", 270)}") == "ERROR 1 wrong_token\n"
+    wait(11s)
+    expect ask_steady("brg=270 dist=1") == "ERROR 1 no_wind"
+    expect crew("FEED", first) == "ERROR 1 old_sample\n"
+    expect crew("FEED", earlier) == "OK 1 t=5\n"
+    expect ask_steady("brg=270 dist=1") == beam_reach(history: 0)
+  })
+}
+
+test "damage counts in the steady advice, saved or not, and a failing disk doesn't stop the feed" {
+  with_genoa_up(() => {
+    set_disk_fault(:full)
+    expect crew("DAMAGE", "sail=spinnaker") == "ERROR 1 not_saved\n"
+    expect crew("FEED", sample(0, "120S", "10", 0)) == "OK 1 t=0 unsaved=spinnaker\n"
+    expect ask_steady("brg=0").ends_with(" sails=genoa change=no unsaved=spinnaker")
+    set_disk_fault(:ok)
+    _ = crew("DAMAGE", "sail=genoa")
+    reply = ask("STEADY 1 brg=0")
+    expect reply.starts_with("OK 1 rev=2 ")
+    expect reply.ends_with(" sails=jib change=needed reason=damaged unsaved=spinnaker\n")
+  })
+}

@@ -1,10 +1,11 @@
 // Writes the text of a reply.
-import ./advice { Advice, Plan, Steering }
+import ./advice { Advice, Outcome, Plan, Steering }
 import ./boat { Name }
 import ./choice { Change }
 import ./feed { SampleTime }
 import ./locker { Locker, Refusal }
 import ./request { Invalid }
+import ./steady { SteadyAdvice }
 import ./units { WindAngle }
 import ./wind { TrueWind }
 
@@ -38,13 +39,21 @@ pub fn sample_fields(time: SampleTime, unsaved: [Name]) -> Text {
 }
 
 pub fn target_fields(revision: Int, given: Advice, unsaved: [Name]) -> Text {
-  outcome = match given.outcome {
+  outcome = outcome_fields(given.outcome)
+  "rev={revision} {wind_fields(given.wind)} {outcome}{unsaved_field(unsaved)}"
+}
+
+pub fn steady_fields(revision: Int, given: SteadyAdvice, unsaved: [Name]) -> Text {
+  winds = "{wind_fields(given.wind)} gust={given.gust} history={given.history}"
+  "rev={revision} {winds} {outcome_fields(given.outcome)}{unsaved_field(unsaved)}"
+}
+
+fn outcome_fields(outcome: Outcome) -> Text {
+  match outcome {
     :sail(plan) => plan_fields(plan)
     :no_safe_sails => "course=no_safe_sails"
     :becalmed => "course=becalmed"
   }
-
-  "rev={revision} {wind_fields(given.wind)} {outcome}{unsaved_field(unsaved)}"
 }
 
 fn unsaved_field(sails: [Name]) -> Text {

@@ -2,6 +2,7 @@
 import ./advice { Reading }
 import ./boat { Name }
 import ./feed { Sample, SampleTime }
+import ./steady { Mark }
 import ./units { Angle, Bearing, Distance, Knots, Miles, Side, Speed, WindAngle }
 import ./wind
 
@@ -10,6 +11,7 @@ const max_id_size = 16
 // STATUS changes nothing, but its reply can be long, so a stranger mustn't be able to aim it.
 pub table Verb | word: Str | is_for_crew: Bool | fields: [Str] {
   target       | "TARGET"  | false             | ["awa", "aws", "bsp", "hdg", "set", "drift", "brg", "dist"]
+  steady       | "STEADY"  | false             | ["brg", "dist"]
   feed         | "FEED"    | true              | ["token", "t", "awa", "aws", "bsp", "hdg", "set", "drift"]
   status       | "STATUS"  | true              | ["token"]
   damage       | "DAMAGE"  | true              | ["token", "sail"]
@@ -56,8 +58,16 @@ pub fn Fields.reading(self) -> Reading fails Invalid {
     set: @get("set", parse_bearing),
     drift: @get("drift", parse_knots),
     mark: @get("brg", parse_bearing),
-    distance: if @values.has("dist") { @get("dist", parse_miles) } else { none },
+    distance: @distance(),
   }
+}
+
+pub fn Fields.mark(self) -> Mark fails Invalid {
+  Mark { bearing: @get("brg", parse_bearing), distance: @distance() }
+}
+
+fn Fields.distance(self) -> Miles? fails Invalid {
+  if @values.has("dist") { @get("dist", parse_miles) } else { none }
 }
 
 pub fn Fields.sample(self) -> Sample fails Invalid {

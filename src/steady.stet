@@ -1,0 +1,89 @@
+// Turns the samples in the gust window into the advice that every display shares.
+import ./advice { Outcome, Outlook }
+import ./boat { Boat, WindowSeconds }
+import ./choice_rules { may_fly }
+import ./course
+import ./feed { Sample, Samples }
+import ./locker { Locker }
+import ./mean_wind
+import ./units { Bearing, Miles }
+import ./wind { TrueKnots, TrueWind }
+
+pub data Mark { bearing: Bearing, distance: Miles? }
+
+// `wind` is the mean, and `history` is the seconds from the oldest sample to the latest.
+pub data SteadyAdvice { wind: TrueWind, gust: TrueKnots, history: Int, outcome: Outcome }
+
+pub fn advise(boat: Boat, locker: Locker, samples: Samples, mark: Mark) -> SteadyAdvice
+    uses nothing {
+  claim never panics except [mean_wind.mean_shift]
+
+  // No sail that's advised is damaged, or beyond its limit in the wind of any sample.
+  claim if result.outcome is :sail(plan) {
+    any sails in boat.combinations {
+      sails.name == plan.combination
+        and every sample in samples { may_fly(sails, locker, sample.wind.speed) }
+    }
+  }
+
+  // No heading that's advised is in the no-go zone of the mean wind or of the latest.
+  spec latest = samples[samples.size - 1]
+  claim if result.outcome is :sail(plan) {
+    every leg in course.legs_of(plan.route) {
+      advice.separation(leg.heading, result.wind.direction) > boat.no_go_degrees
+        and (latest.wind.speed == 0
+          or advice.separation(leg.heading, latest.wind.direction) > boat.no_go_degrees)
+    }
+  }
+
+  claim result.wind == mean_wind.of(
+    samples
+      .filter(sample => sample.time > latest.time - boat.mean_seconds)
+      .map(sample => sample.wind),
+    latest.heading,
+  )
+
+  claim any sample in samples { sample.wind.speed == result.gust }
+  claim every sample in samples { sample.wind.speed <= result.gust }
+  claim result.history == latest.time - samples[0].time
+
+  // So all of `outcome_for`'s claims hold of it.
+  claim result.outcome == advice.outcome_for(boat, locker, Outlook {
+    wind: result.wind,
+    gust: result.gust,
+    shifted_to: if latest.wind.speed == 0 { none } else { latest.wind.direction },
+    set: latest.set,
+    drift: latest.drift,
+    mark: mark.bearing,
+    distance: mark.distance,
+  })
+
+  outlook = outlook_of(samples, boat.mean_seconds, mark)
+  SteadyAdvice {
+    wind: outlook.wind,
+    gust: outlook.gust,
+    history: samples[samples.size - 1].time - samples[0].time,
+    outcome: advice.outcome_for(boat, locker, outlook),
+  }
+}
+
+fn outlook_of(samples: Samples, mean_seconds: WindowSeconds, mark: Mark) -> Outlook {
+  latest = samples[samples.size - 1]
+  Outlook {
+    wind: mean_wind.of(winds_within(samples, mean_seconds, latest), latest.heading),
+    gust: highest_wind(samples),
+    shifted_to: if latest.wind.speed > 0 { latest.wind.direction } else { none },
+    set: latest.set,
+    drift: latest.drift,
+    mark: mark.bearing,
+    distance: mark.distance,
+  }
+}
+
+fn winds_within(samples: [Sample], seconds: WindowSeconds, latest: Sample) -> List<TrueWind> {
+  samples.filter(sample => sample.is_within(seconds, latest)).map(sample => sample.wind)
+}
+
+fn highest_wind(samples: Samples) -> TrueKnots {
+  samples.map(sample => sample.wind.speed).max() else panic("there's at least one sample")
+}
