@@ -2,8 +2,8 @@
 import random
 import tasks
 import server/scenarios {
-  checkpoint, power_loss, send_sigterm, set_disk_fault, start, udp_connect_to, wait, write_bytes,
-  write_file,
+  checkpoint, move_clock, power_loss, send_sigterm, set_disk_fault, start, udp_connect_to, wait,
+  write_bytes, write_file,
 }
 
 with scenarios
@@ -915,5 +915,136 @@ test "damage counts in the steady advice, saved or not, and a failing disk doesn
     reply = ask("STEADY 1 brg=0")
     expect reply.starts_with("OK 1 rev=2 ")
     expect reply.ends_with(" sails=jib change=needed reason=damaged unsaved=spinnaker\n")
+  })
+}
+
+test "displays share one steady wind until the feed falls silent, whatever happens to the date" {
+  jump = each(1h, -1h)
+  with_genoa_up(() => {
+    feed_wind(0, "90S", "10", 270)
+    move_clock(jump)
+    for _ in 0..3 {
+      wait(3s)
+      _ = ask_at_rest("90S", "50", "set=0 drift=0 brg=0")
+      expect crew("FEED", sample(0, "90S", "50", 270)) == "ERROR 1 old_sample\n"
+      expect tasks.map_index(4, i => ask_steady("brg=270 dist=1", "display{i}"))
+        == List.filled(4, beam_reach(history: 0))
+    }
+
+    wait(1s)
+    expect ask_steady("brg=270 dist=1") == "ERROR 1 no_wind"
+  })
+}
+
+test "displays that ask as a sample arrives get the advice from before it or after it" {
+  with_genoa_up(() => {
+    feed_wind(0, "90S", "10", 270)
+    before = ask_steady("brg=270")
+    (replies, _) = simulate(
+      only: [],
+      () => tasks.all(
+        () => tasks.map_index(3, i => ask_steady("brg=270", "display{i}")),
+        () => crew("FEED", sample(1, "60P", "30", 90)),
+      ),
+    )
+    after = ask_steady("brg=270")
+    expect field(after, "gust") == "30.00"
+      and replies.all(reply => reply == before or reply == after)
+  })
+}
+
+// Like the same test of TARGET, this and the next go by the text alone.
+test "mirrored samples and marks get the mirrored replies" {
+  var rng = random.new(1), requests = List<Text>(), replies = List<Text>()
+  for time in 0..40 {
+    // Few speeds and headings, and two samples to a mean, make for many halves of a degree.
+    angle = "{[0, 1, 45, 90, 179, 180][rng.below(6)]}{["P", "S"][rng.below(2)]}"
+    felt = "awa={angle} aws={[0, 12, 12, 12, 20][rng.below(5)]} bsp=0 hdg={rng.below(3)}"
+    requests.push(
+      "FEED 1 token=sesame t={time * 30} {felt} set={rng.below(360)} drift={rng.below(3)}"
+    )
+    requests.push("STEADY 1 brg={rng.below(360)}")
+  }
+
+  with_genoa_up(() => {
+    for request in requests { replies.push(ask(request)) }
+    _ = restart_with(sloop)
+    for at, request in requests {
+      expect replies[at].starts_with("OK ") and ask(mirrored(request)) == mirrored(replies[at])
+    }
+  })
+}
+
+// How far the instruments' clock moves between samples. These add up to each window's edges.
+table Tick     | seconds: Int {
+  back         | -1
+  stuck        | 0
+  second       | 1
+  short_minute | 59
+  nine_minutes | 540
+}
+
+type Blow = Int where 0 <= it <= 70
+type Point = Int where 0 <= it < 360
+type Weather = blow(Tick, knots: Blow, from: Point) | silence | power_cut
+type Watch = List<Weather> where it.size <= 20
+
+data Entry { time: Int, knots: Int, from: Int }
+
+// `log` has every sample since the last reset, however old.
+fn expect_follows_log(reply: Str, log: [Entry]) {
+  latest = log[log.size - 1]
+  minute = log.filter(entry => latest.time - entry.time < 60)
+  gusts = log.filter(entry => latest.time - entry.time < 600)
+  gust = gusts.map(entry => entry.knots).max() else panic("the latest is in the window")
+  mean = (F64(minute.sum(entry => entry.knots * 100)) / F64(minute.size)).round() / 100.0
+  expect field(reply, "tws") == mean.to_fixed(2) and field(reply, "gust") == "{gust}.00"
+  expect field(reply, "history") == "{latest.time - gusts[0].time}"
+  expect reply.contains(" sails=") == (mean > 0.0 and gust <= 65)
+  for (sails, limit) in [("genoa", 18), ("spinnaker", 24), ("jib", 28), ("reefed", 35)] {
+    expect field(reply, "sails") != sails or gust <= limit
+  }
+
+  for name in ["steer", "next_steer"] {
+    heading = field(reply, name).to_int() else continue
+    expect 35 < (heading - degrees_in(field(reply, "twd"))).abs() < 325
+    expect latest.knots == 0 or 35 < (heading - latest.from).abs() < 325
+  }
+}
+
+test "the steady advice follows a plain log of the wind, through silences and resets" (
+  watch: Watch,
+) {
+  with_genoa_up(() => {
+    var log = List<Entry>(), is_live = false, time = 100
+    for weather in watch {
+      match weather {
+        :blow(tick, knots, from) => {
+          time += tick.seconds
+          is_back = log.last() is some(latest) and time < latest.time
+          is_old = log.last()?.time == time or (is_back and is_live)
+          expect crew("FEED", sample(time, "0S", "{knots}", from))
+            == if is_old { "ERROR 1 old_sample\n" } else { "OK 1 t={time}\n" }
+          if not is_old {
+            if is_back { log.clear() }
+            log.push(Entry { time, knots, from })
+            is_live = true
+          }
+        }
+        :silence => {
+          wait(11s)
+          is_live = false
+        }
+        :power_cut => {
+          power_loss()
+          _ = start([])
+          log.clear()
+          is_live = false
+        }
+      }
+
+      reply = ask_steady("brg=0")
+      if is_live { expect_follows_log(reply, log) } else { expect reply == "ERROR 1 no_wind" }
+    }
   })
 }
