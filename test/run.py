@@ -16,6 +16,7 @@ WIDEST_ID = "i" * 16
 SAILS = [f"sail-{i:019}" for i in range(48)]
 COMBINATIONS = [f"combination-{i:012}" for i in range(128)]
 BEAT = "TARGET 1 awa=30S aws=18 bsp=7 hdg=0 set=90 drift=1 brg=45"
+LAST_SECOND = 9_999_999_999
 
 
 def write_largest_boat():
@@ -31,6 +32,7 @@ def write_largest_boat():
         combinations.append({"name": name, "sails": SAILS[i % 48:], "polar": polar})
     sails = [{"name": name, "max_wind": 200, "change_seconds": 86400} for name in SAILS]
     boat = {"no_go_degrees": 0, "usual_leg_miles": 10, "sails": sails, "combinations": combinations}
+    boat.update(mean_seconds=3600, gust_seconds=3600)
     with open("boat.json", "w") as file:
         file.write(json.dumps(boat))
 
@@ -82,11 +84,24 @@ def check_extreme_readings():
     assert ask(f"{gale} bsp=200 set=0").endswith(" tws=400.00 twd=179 course=no_safe_sails\n")
 
 
-def check_displays_agree():
+def feed(second):
+    """The wind swings about the one in BEAT, and drops a little every hour."""
+    knots = 18 + (LAST_SECOND - second) // 3600
+    felt = f"awa={25 + second % 11}S aws={knots} bsp=7 hdg=0 set=90 drift=1"
+    return ask(f"FEED {WIDEST_ID} token={TOKEN} t={second} {felt}")
+
+
+def check_fullest_windows():
+    for second in range(LAST_SECOND - 3 * 3600, LAST_SECOND):
+        assert feed(second) == f"OK {WIDEST_ID} t={second}\n"
+    assert " gust=13.67 history=3599 " in ask("STEADY 1 brg=45")
+
+
+def check_displays_agree(request):
     clients = [display() for _ in range(50)]
     began = time.monotonic()
     for client in clients:
-        client.send(BEAT.encode())
+        client.send(request.encode())
     replies = {client.recv(65536).decode() for client in clients}
     print(f"50 displays were answered in {time.monotonic() - began:.2f} s")
     assert len(replies) == 1 and " course=zigzag " in replies.pop()
@@ -108,9 +123,12 @@ def check_unsaved_damage(server):
     for sail in SAILS[:-1]:
         assert ask(f"DAMAGE 1 token={TOKEN} sail={sail}") == "ERROR 1 not_saved\n"
     resource.prlimit(server.pid, resource.RLIMIT_FSIZE, limits)
-    reply = ask(BEAT.replace("TARGET 1", f"TARGET {WIDEST_ID}"))
-    assert " course=zigzag " in reply and f" sails={COMBINATIONS[95]} " in reply, reply
-    assert reply.endswith(f" unsaved={','.join(SAILS[:-1])}\n") and len(reply) <= 1452
+    unsaved = f" unsaved={','.join(SAILS[:-1])}\n"
+    assert feed(LAST_SECOND) == f"OK {WIDEST_ID} t={LAST_SECOND}{unsaved}"
+    for request in [BEAT.replace("TARGET 1", f"TARGET {WIDEST_ID}"), f"STEADY {WIDEST_ID} brg=45"]:
+        reply = ask(request)
+        assert " course=zigzag " in reply and f" sails={COMBINATIONS[95]} " in reply, reply
+        assert reply.endswith(unsaved) and len(reply) <= 1452
 
 
 def damage_everything():
@@ -132,7 +150,9 @@ def check_renamed_sails_are_all_named():
 write_largest_boat()
 with running_server() as first:
     check_extreme_readings()
-    check_displays_agree()
+    check_displays_agree(BEAT)
+    check_fullest_windows()
+    check_displays_agree("STEADY 1 brg=45")
     check_flood_passes()
     check_unsaved_damage(first)
     confirmed = damage_everything()
