@@ -208,6 +208,7 @@ pub fn outcome_for(boat: Boat, locker: Locker, outlook: Outlook) -> Outcome uses
     }
 
     proof zigzag_change_is_sooner(options, chosen, boat, tack, now)
+    proof route_is_clear_of_shift(boat.combinations[chosen.index], boat, outlook, chosen.course)
     :sail(Plan {
       combination: boat.combinations[chosen.index].name,
       change: chosen.change,

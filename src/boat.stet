@@ -11,7 +11,10 @@ pub type Name = Text where is_name(it), "must be 1 to 24 letters, digits or hyph
 pub type NoGoDegrees = Int where 0 <= it < 90
 pub type Percent = Int where 0 <= it <= 100
 pub type ChangeSeconds = Int where 0 <= it <= 86_400
-pub type WindowSeconds = Int where 1 <= it <= 3600
+
+pub const max_window_seconds = 3600
+
+pub type WindowSeconds = Int where 1 <= it <= max_window_seconds
 
 // A reefed sail has a wind limit of its own, and so counts as another sail.
 pub data Sail {

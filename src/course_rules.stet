@@ -15,7 +15,7 @@ pub spec fn can_sail(conditions: Conditions, leg: Leg) -> Bool {
     and polar.speed(leg.angle, conditions.situation.wind) == leg.target
 }
 
-spec fn is_clear_of_shift(conditions: Conditions, leg: Leg) -> Bool {
+pub spec fn is_clear_of_shift(conditions: Conditions, leg: Leg) -> Bool {
   eye = conditions.situation.shifted_to else return true
   around = ((if leg.tack is :present { leg.angle } else { -leg.angle }) - eye).floor_mod(360)
   conditions.no_go < around < 360 - conditions.no_go

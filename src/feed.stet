@@ -1,5 +1,5 @@
 // Keeps the instruments' samples for as long as they're in the gust window. A restart forgets them.
-import ./boat { WindowSeconds }
+import ./boat { WindowSeconds, max_window_seconds }
 import ./units { Bearing, Knots }
 import ./wind { TrueWind }
 
@@ -11,8 +11,8 @@ pub type SampleTime = Int where 0 <= it <= 9_999_999_999
 
 pub data Sample { time: SampleTime, wind: TrueWind, heading: Bearing, set: Bearing, drift: Knots }
 
-// The latest comes last.
-pub type Samples = List<Sample> where it.size > 0
+// There's at most one for each second, and the latest comes last.
+pub type Samples = List<Sample> where 1 <= it.size <= max_window_seconds
 
 pub type FeedRefusal = old_sample | no_wind
 
@@ -20,7 +20,13 @@ pub shared port Feed = GustWindow { accept, live_samples }
 
 // `accepted_at` is when the last of the samples was accepted, by the server's clock.
 pub type GustWindow { samples: List<Sample>, accepted_at: MonotonicTime }
-  claim every i in 1..@samples.size { @samples[i - 1].time < @samples[i].time }
+  claim are_in_order(@samples) and @samples.size <= max_window_seconds
+
+spec fn are_in_order(samples: [Sample]) -> Bool {
+  every i in 0..samples.size {
+    every j in 0..i { samples[j].time < samples[i].time }
+  }
+}
 
 pub fn GustWindow.new() -> GustWindow {
   GustWindow { samples: [], accepted_at: MonotonicTime.distant_past() }
@@ -70,8 +76,16 @@ fn GustWindow.accept(edit self, sample: Sample, seconds: WindowSeconds, now: Mon
   @samples.retain(earlier => earlier.is_within(seconds, sample))
   @samples.push(sample)
   @accepted_at = now
+  proof span_covers_count(@samples, @samples.size - 1)
 }
 
 pub fn Sample.is_within(self, seconds: WindowSeconds, latest: Sample) -> Bool {
   latest.time - @time < seconds
+}
+
+proof fn span_covers_count(samples: [Sample], at: Int) {
+  require are_in_order(samples), 0 <= at < samples.size
+  claim samples[at].time - samples[0].time >= at
+
+  if at > 0 { span_covers_count(samples, at - 1) }
 }

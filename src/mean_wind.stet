@@ -1,4 +1,6 @@
 // Averages a run of true winds.
+import ./advice { feels_wind_at }
+import ./boat { max_window_seconds }
 import ./units { Bearing, Side, Speed, WindAngle }
 import ./wind { TrueKnots, TrueWind }
 
@@ -11,8 +13,10 @@ data Puff { speed: TrueKnots, shift: Bearing }
 
 // The last of the winds is the latest, and `heading` is the boat's at that time.
 pub fn of(winds: [TrueWind], heading: Bearing) -> TrueWind {
-  require winds.size > 0
+  require 1 <= winds.size <= max_window_seconds
   claim is_mean_speed(result.speed, winds)
+  claim feels_wind_at(heading, result.angle, result.direction)
+  claim if result.angle.degrees is 0 | 180 { result.angle.side == winds[winds.size - 1].angle.side }
 
   latest = winds[winds.size - 1]
   tack = latest.angle.side
@@ -21,13 +25,13 @@ pub fn of(winds: [TrueWind], heading: Bearing) -> TrueWind {
 }
 
 // It's their plain mean to a hundredth, with a half rounded up.
-pub spec fn is_mean_speed(speed: TrueKnots, winds: [TrueWind]) -> Bool {
+spec fn is_mean_speed(speed: TrueKnots, winds: [TrueWind]) -> Bool {
   excess = speed.units * winds.size - winds.sum(each_wind => each_wind.speed.units)
   -winds.size < 2 * excess <= winds.size
 }
 
 fn mean_speed(winds: [TrueWind]) -> TrueKnots {
-  require winds.size > 0
+  require 1 <= winds.size <= max_window_seconds
   claim is_mean_speed(result, winds)
 
   total = winds.sum(each_wind => each_wind.speed.units)

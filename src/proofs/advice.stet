@@ -39,6 +39,31 @@ proof fn turns_alike(offset: Int, degrees: Int, tack: Side) {
   prove are_sines_symmetric
 }
 
+// The search keeps out of the second zone by offsets, which is to keep out of it on the compass.
+proof fn shift_is_on_the_compass(sails: Combination, boat: Boat, outlook: Outlook, leg: Leg) {
+  spec conditions = conditions_under(sails, boat, outlook.wind.angle.side, situation(outlook))
+  claim course_rules.is_clear_of_shift(conditions, leg)
+    == is_clear_of_shift(steering(leg, outlook.wind).heading, boat, outlook)
+}
+
+proof fn route_is_clear_of_shift(sails: Combination, boat: Boat, outlook: Outlook, best: Course) {
+  spec conditions = conditions_under(sails, boat, outlook.wind.angle.side, situation(outlook))
+
+  require course_rules.is_best(conditions, boat.zigzag_gain_percent, best)
+
+  claim every leg in course.legs_of(on_compass(best.route, outlook.wind)) {
+    is_clear_of_shift(leg.heading, boat, outlook)
+  }
+
+  match best.route {
+    :straight(leg) | :unreachable(leg) => shift_is_on_the_compass(sails, boat, outlook, leg)
+    :zigzag(legs) => {
+      shift_is_on_the_compass(sails, boat, outlook, legs.first)
+      shift_is_on_the_compass(sails, boat, outlook, legs.second)
+    }
+  }
+}
+
 proof fn what_a_course_shows(
   sails: Combination,
   boat: Boat,
@@ -60,6 +85,7 @@ proof fn what_a_course_shows(
   if found is some(best) {
     leg = course.legs_of(best.route)[0]
     angle = steering(leg, true_wind).angle
+    shift_is_on_the_compass(sails, boat, outlook, leg)
     prove course_rules.can_sail(conditions, leg)
     prove sails.polar(angle.side).speed(angle.degrees, true_wind.speed) == leg.target
   } else {
