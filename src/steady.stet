@@ -1,4 +1,6 @@
 // Turns the samples in the gust window into the advice that every display shares.
+part proofs/steady_mirror
+
 import ./advice { Outcome, Outlook }
 import ./boat { Boat, WindowSeconds }
 import ./choice_rules { may_fly }

@@ -2,7 +2,7 @@
 part of advice
 
 // Two directions are mirror images in a line if they add up to twice its bearing, which is `axis`.
-spec fn reflects(a: Bearing, b: Bearing, axis: Int) -> Bool { (a + b).floor_mod(360) == axis }
+pub spec fn reflects(a: Bearing, b: Bearing, axis: Int) -> Bool { (a + b).floor_mod(360) == axis }
 
 spec fn angles_mirror(a: WindAngle, b: WindAngle) -> Bool {
   a.degrees == b.degrees and a.side != b.side
@@ -19,7 +19,7 @@ spec fn readings_mirror(a: Reading, b: Reading, axis: Int) -> Bool {
     and a.distance == b.distance
 }
 
-spec fn winds_mirror(a: TrueWind, b: TrueWind, axis: Int) -> Bool {
+pub spec fn winds_mirror(a: TrueWind, b: TrueWind, axis: Int) -> Bool {
   a.speed == b.speed
     and angles_mirror(a.angle, b.angle)
     and reflects(a.direction, b.direction, axis)
@@ -53,7 +53,7 @@ spec fn routes_mirror(a: Route<Steering>, b: Route<Steering>, axis: Int) -> Bool
   }
 }
 
-spec fn outcomes_mirror(a: Outcome, b: Outcome, axis: Int) -> Bool {
+pub spec fn outcomes_mirror(a: Outcome, b: Outcome, axis: Int) -> Bool {
   match (a, b) {
     (:sail(x), :sail(y)) => routes_mirror(x.route, y.route, axis)
       and x.combination == y.combination
@@ -72,6 +72,23 @@ pub proof fn advice_mirrors(boat: Boat, locker: Locker, a: Reading, b: Reading, 
   }
 
   if a.outlook() returns x and b.outlook() returns y { outcome_mirrors(boat, locker, x, y, axis) }
+}
+
+pub proof fn true_wind_mirrors(
+  angle: WindAngle,
+  speed: Knots,
+  boat_speed: Knots,
+  a: Bearing,
+  b: Bearing,
+  axis: Bearing,
+) {
+  require reflects(a, b, axis)
+
+  spec mirrored = WindAngle { ..angle, side: angle.side.opposite() }
+  claim if wind.true_wind(angle, speed, boat_speed, a) returns x
+      and wind.true_wind(mirrored, speed, boat_speed, b) returns y {
+    winds_mirror(x, y, axis)
+  }
 }
 
 pub proof fn outcome_mirrors(boat: Boat, locker: Locker, a: Outlook, b: Outlook, axis: Bearing) {

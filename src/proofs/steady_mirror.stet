@@ -1,0 +1,69 @@
+// States and proves the rule about mirrored samples.
+part of steady
+
+// `advice.true_wind_mirrors` shows that mirrored instruments give such samples.
+spec fn samples_mirror(a: [Sample], b: [Sample], axis: Int) -> Bool {
+  a.size == b.size and every i in 0..a.size {
+    a[i].time == b[i].time
+      and advice.winds_mirror(a[i].wind, b[i].wind, axis)
+      and advice.reflects(a[i].heading, b[i].heading, axis)
+      and advice.reflects(a[i].set, b[i].set, axis)
+      and a[i].drift == b[i].drift
+  }
+}
+
+// With symmetric tables, mirrored samples and marks get mirrored angles, and the same sails and
+// speeds.
+pub proof fn advice_mirrors(
+  boat: Boat,
+  locker: Locker,
+  a: Samples,
+  b: Samples,
+  a_mark: Mark,
+  b_mark: Mark,
+  axis: Bearing,
+) {
+  require every combination in boat.combinations { combination.port == combination.starboard }
+  require samples_mirror(a, b, axis)
+  require advice.reflects(a_mark.bearing, b_mark.bearing, axis), a_mark.distance == b_mark.distance
+  claim if advise(boat, locker, a, a_mark) returns x and advise(boat, locker, b, b_mark) returns y {
+    advice.winds_mirror(x.wind, y.wind, axis)
+      and advice.outcomes_mirror(x.outcome, y.outcome, axis)
+      and x.gust == y.gust
+      and x.history == y.history
+  }
+
+  if outlook_of(a, boat.mean_seconds, a_mark) returns x
+      and outlook_of(b, boat.mean_seconds, b_mark) returns y {
+    (a_latest, b_latest) = (a[a.size - 1], b[b.size - 1])
+    window_mirrors(a, b, boat.mean_seconds, a_latest, b_latest, axis)
+    mean_wind.mean_mirrors(
+      winds_within(a, boat.mean_seconds, a_latest),
+      winds_within(b, boat.mean_seconds, b_latest),
+      a_latest.heading,
+      b_latest.heading,
+      axis,
+    )
+    advice.outcome_mirrors(boat, locker, x, y, axis)
+  }
+}
+
+proof fn window_mirrors(
+  a: [Sample],
+  b: [Sample],
+  seconds: WindowSeconds,
+  a_latest: Sample,
+  b_latest: Sample,
+  axis: Bearing,
+) {
+  require samples_mirror(a, b, axis), a_latest.time == b_latest.time
+  claim mean_wind.runs_mirror(
+    a.filter(sample => sample.is_within(seconds, a_latest)).map(sample => sample.wind),
+    b.filter(sample => sample.is_within(seconds, b_latest)).map(sample => sample.wind),
+    axis,
+  )
+
+  if a.size > 0 {
+    window_mirrors(a[..a.size - 1], b[..b.size - 1], seconds, a_latest, b_latest, axis)
+  }
+}
