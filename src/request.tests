@@ -15,3 +15,20 @@ test "each reading is taken from its own field, in any order" (sent: Reading, is
   line = "TARGET 1 {words.join(" ")}"
   expect parse(line) is some(asked) and asked.fields().reading() == sent
 }
+
+test "a sample has the true wind that a reading of the same instruments would" (
+  sent: Reading,
+  time: SampleTime,
+) {
+  felt =
+    "awa={sent.apparent_angle.degrees}{sent.apparent_angle.side.letter} aws={sent.apparent_speed}"
+  line = "FEED 1 drift={sent.drift} set={sent.set} hdg={sent.heading} bsp={sent.boat_speed} {felt} t={time}"
+  expect parse(line) is some(asked)
+    and asked.fields().sample() == Sample {
+      time,
+      wind: wind.true_wind(sent.apparent_angle, sent.apparent_speed, sent.boat_speed, sent.heading),
+      heading: sent.heading,
+      set: sent.set,
+      drift: sent.drift,
+    }
+}
