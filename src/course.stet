@@ -197,6 +197,8 @@ fn best_pair(tracks: [Track]) -> Pair? {
     if left.across >= 0 { continue }
     for tried, right in rights {
       invariant to_beat == (best?.made_good else least_progress - 1)
+
+      // No pair with an earlier left track is faster.
       invariant no_pair_beats(tracks[..done], rights, to_beat)
 
       // No pair that this left track has made so far is faster, either.
