@@ -1,7 +1,8 @@
 # Sailing target speed lookup
 
 A UDP server that tells a yacht's deck displays her target speed, best steering angle and sail
-choice, from her measured performance tables.
+choice, from her measured performance tables. A display can send its own readings, or share one
+steady wind that the instruments feed to the server.
 
 ## Running it
 
@@ -25,6 +26,9 @@ From another bash shell:
     OK 4 rev=2 hoisted=genoa damaged=spinnaker
     $ ask TARGET 5 awa=77S aws=9 bsp=7 hdg=240 set=90 drift=0.5 brg=240 dist=12
     OK 5 rev=2 twa=120S tws=10.08 twd=000 course=straight steer=242 angle=118S target=7.16 made_good=6.72 sails=genoa change=no
+    $ ask FEED 6 token=pick-a-long-random-one t=100 awa=77S aws=9 bsp=7 hdg=240 set=90 drift=0.5; ask STEADY 7 brg=240 dist=12
+    OK 6 t=100
+    OK 7 rev=2 twa=120S tws=10.08 twd=000 gust=10.08 history=0 course=straight steer=242 angle=118S target=7.16 made_good=6.72 sails=genoa change=no
 
 ## The protocol
 
@@ -56,6 +60,38 @@ degrees from the bow and then a side, from `0P` to `180P` or from `0S` to `180S`
 | `sails` | the combination to fly, which the headings and speeds are for |
 | `change` | `no`; `pays`, with the seconds that it `saves` if the present sails also reach the mark; or `needed`, with the `reason` `damaged`, `over_limit`, or `unknown` if nobody has said what's up |
 | `unsaved` | any sails whose damage counts, but couldn't be saved (see below) |
+
+### Sharing a steady wind
+
+| Request | |
+|-|-|
+| `FEED ID token=… t=…` | a sample from the instruments, with `awa`, `aws`, `bsp`, `hdg`, `set` and `drift` as in `TARGET`. `t` is their clock in whole seconds, from 0 to 9999999999. It's answered with `t` |
+| `STEADY ID brg=…` | asks for advice from the samples, with an optional `dist` |
+
+The feed is *live* while a sample has been accepted in the last 10 seconds, by the server's clock.
+Otherwise `STEADY` gets `no_wind`. A sample whose `t` isn't later than the latest gets `old_sample`,
+and changes nothing. But if the feed isn't live, an earlier `t` is taken for a reset of the instruments:
+it's accepted, and all other samples are forgotten. Samples don't move `rev`.
+
+The boat file sets a window for the mean and one for gusts. A window of N seconds holds the samples
+whose `t` is less than N before the latest. `STEADY` is answered like `TARGET`, from the latest sample's
+heading and current, but with this wind:
+
+| The reply has | |
+|-|-|
+| `twa` | `twd` from the latest heading. Dead ahead or astern, it takes the latest sample's side |
+| `tws` | the plain mean of the true wind's speeds in the mean's window, with a half hundredth rounded up |
+| `twd` | the direction of those winds averaged as vectors, or the latest one's if that average rounds to 0.00 knots |
+| `gust` | the highest true wind in the gust window |
+| `history` | the seconds from that window's oldest sample to the latest |
+
+Tables, angles and savings go by the mean wind, and every sail's limit by `gust`. Headings in the no-go
+zone of the latest sample's wind are ruled out too, unless its speed is 0.00. Sails with no heading left
+count as unable to move her.
+
+**A restart, or a jump in the instruments' clock, can forget gusts,** and so put a sail back in the
+advice early. Samples aren't saved, a jump forward pushes them out of the window, and a jump back is a
+reset once the feed has lapsed. A short `history` is the sign of it.
 
 ### Reporting on the sails
 
@@ -119,11 +155,13 @@ damage again after such an edit.
 
 ## What's proved and what's tested
 
-Proved of the advice, for any boat, reports and readings:
+Proved of the advice, for any boat, reports, and readings or samples. For `STEADY`, safe sails are those
+that can take the gust, and the headings are those outside both no-go zones:
 - The advised sails are never damaged or beyond their limit, and the answer is `no_safe_sails` just
   when that rules out every combination. Damage counts at every reef that the boat file gives the sail.
 - No advised heading, on either leg, is in the no-go zone.
-- With symmetric tables, mirrored readings get mirrored angles, and the same sails and speeds.
+- With symmetric tables, mirrored readings, or mirrored samples and marks, get mirrored angles, and
+  the same sails and speeds.
 - Steering an advised heading puts the wind at the angle that's given with it, and its target is
   read from the advised sails' table at that angle. That's a linear interpolation, which stays between
   the four measurements around it, and is never above the table's fastest.
@@ -140,13 +178,22 @@ Proved of the advice, for any boat, reports and readings:
   changes that tie, the fastest is advised.
 - A change is `needed` just when no safe sails are known to be up. Its reason is true, and is
   `damaged` if they're also over their limit.
-- Once the true wind is known, working out the advice never panics.
+- `STEADY` never advises a sail whose limit is below the wind of any sample that's kept. `tws`, `gust`
+  and `history` are as described above, and so is `twa`, given `twd`.
+- Once the true wind and the mean's direction are known, working out the advice never panics.
 
 These go by the true wind as it's reported, by whole degrees and seconds, and by sines to four places.
 
 Proved of the server:
 - The reply to a display is the advice for its readings, and for the saved reports and unsaved damage
   when it asks. So displays with the same readings agree, unless a report is handled between them.
+- The reply to `STEADY` is the advice for its mark, for those reports and that damage, and for the
+  samples that are kept. The time only decides whether the feed is live, and a well-formed request is
+  refused just when it isn't. So displays that ask about one mark agree, unless a sample or a report
+  is handled between them.
+- A sample is only confirmed once it's kept. It's old just when the rules above say so, and then
+  changes nothing. It's only forgotten by leaving the gust window or by a reset, while the server
+  runs, and no more are kept than that window has seconds.
 - A sail only comes off the saved list of damage by a repair of that sail which names the latest
   revision. Each change takes the next revision, and only a report can make one.
 - A sail only goes on that list by a report that it's damaged.
@@ -158,16 +205,17 @@ Proved of the server:
   is. The advice counts a held sail as damaged, and the unsaved sails are just the held ones that the
   saved list lacks. A sail is only let go by a repair of it, at a time when it's on the saved list,
   and a repair that finds its sail unsaved never reaches the store.
-- No report or `STATUS` is carried out unless its token has the hash of the crew's. Whether and
-  why any other request is refused doesn't depend on their token. That says nothing of timing.
-- The boat has the limits and tables that were read from her file. No two sails or combinations share
-  a name, and no sail is a reef of a reef.
+- No report, sample or `STATUS` is carried out unless its token has the hash of the crew's. Whether
+  and why any other request is refused doesn't depend on their token. That says nothing of timing.
+- The boat has the limits, windows and tables that were read from her file. No two sails or
+  combinations share a name, and no sail is a reef of a reef.
 
 Also checked as it runs: the store refuses a change that skips a revision, or clears more than one
 repair would.
 
 Only tested:
-- The true wind's arithmetic, and the values of the sines.
+- The true wind's arithmetic, the direction of the vector average, and the values of the sines.
+- That the feed is given the server's own time, and that a valid sample gets through to it.
 - Which leg of a zigzag comes first, and which gybe wins a tie.
 - Reading the text of requests and of the boat file, and writing the text of a reply.
 - The exit status and the message when a damaged sail is missing from the boat file.
@@ -177,10 +225,11 @@ Only tested:
   which arrive at once take turns. The proofs take the store's word for that, and for a repair
   that it fails to save changing nothing while the server runs.
 
-The routes and the crew's reports are also compared with plain models, in case a claim is wrong.
+The routes, the crew's reports and the feed are also compared with plain models, in case a claim is wrong.
 
 An answer took 0.3 ms with the sample boat. With 128 combinations that are measured at every degree
-and every knot, it took 14 ms, and the server used 140 MB.
+and every knot, it took 14 ms, and the server used 140 MB. An hour of samples adds about 0.2 ms to
+`STEADY`, and memory stayed level through 400,000 of them.
 
 ## The code
 
@@ -190,9 +239,10 @@ and every knot, it took 14 ms, and the server used 140 MB.
 | request, reply | the protocol's text |
 | command | what a request asks for, and the crew's token |
 | advice | from readings to advice, with the rules as claims |
+| feed, mean_wind, steady | the samples that are kept, their average, and the advice from them |
 | wind, polar, course, choice | the true wind, a table's speed, the fastest course and the best sails |
 | boat, boat_file, units | the yacht, how she's loaded, and the quantities |
 | locker, state | the crew's reports, and how they're saved |
 | held | damage that the disk wouldn't take |
 | advice_rules, course_rules, choice_rules | what the right answer is, stated apart from the code |
-| proofs/ | the rule about mirrored readings, and lemmas |
+| proofs/ | the rules about mirrored readings and samples, and lemmas |
