@@ -1,9 +1,11 @@
 # Notes
 
 ## Open questions about the spec
-- **Should a late copy of a sample count as a reset?** Once the feed has been silent for 10 seconds,
-  any earlier `t` is taken for one, as the ticket says. So a datagram that was delayed that long
-  forgets the gusts, and its old wind is served until the next sample, or for 10 seconds.
+- **What should `keep=yes` get when the sails that are up are damaged or over their limit?** The ticket
+  makes no exception for them, but their target with `change=no` would break rule 1. So it's answered
+  as if `keep` were left out, and the helm has no target for those sails until they're changed.
+- **Do rules 7 and 12 only compare displays that make the same choice of `keep`?** They're taken to,
+  since the ticket's first case gives the same readings two answers.
 
 ## Rules that must always hold
 1. I'm never told to fly a damaged sail, or one that's beyond its wind limit.
@@ -14,15 +16,19 @@
 5. A target speed is one that the tables support, and never more than the boat has been measured at.
 6. Once the server has confirmed that a sail is damaged, it stays damaged until the crew say that
    it's repaired, whatever restarts or arrives late.
-7. Displays that send the same readings get the same advice, unless a report is handled between them.
+7. Displays that send the same readings and `keep` get the same advice, unless a report is handled
+   between them.
 8. The server never gives advice while its saved damage names a sail that the boat file lacks.
 9. Once the server has answered my report of a torn sail with `OK`, `not_saved` or `maybe_saved`, it
    doesn't advise that sail for as long as it runs, unless a repair is confirmed.
 10. `STEADY` never advises a sail whose limit is below any wind in the gust window, or a heading in the
     no-go zone of either the mean wind or the latest. A latest wind of 0.00 knots has no such zone.
 11. With symmetric tables, mirrored samples and marks get me mirrored angles, in whole degrees.
-12. While the feed is live, displays that ask `STEADY` about the same mark get the same advice, unless
-    a sample or a report is handled between them.
+12. While the feed is live, displays that ask `STEADY` with the same mark and `keep` get the same
+    advice, unless a sample or a report is handled between them.
+13. A request without `keep` is advised the best sails, whatever any display has asked to keep.
+14. Every target comes from the table of the combination that `sails` names.
+15. When I'm shown `better`, it and any `saves` are just what I'd be advised without `keep`.
 
 ## Other rules
 - A table is interpolated linearly, in wind and in angle. Below its first wind, the speed falls to
@@ -36,6 +42,8 @@
   mirror image. A vector average of exactly 0.005 knots rounds up, so it has a direction of its own.
 - For `STEADY`, the tack that she's on is the side that the mean wind is on.
 - A `FEED` or a `STEADY` with a wrong field is told so, and not `old_sample` or `no_wind`.
+- A `keep` with no `=` has a bad value, so it's reported after any other wrong field. A second `keep`
+  is a `repeated_field`, like any other.
 - A zigzag is sailed under one combination, and begins with the leg that takes the smaller turn.
   Both legs may be on one tack, where the table has a hollow. A tack or a gybe costs no time, beyond
   the margin in `zigzag_gain_percent`.
