@@ -91,7 +91,11 @@ count as unable to move her.
 
 **A restart, or a jump in the instruments' clock, can forget gusts,** and so put a sail back in the
 advice early. Samples aren't saved, a jump forward pushes them out of the window, and a jump back is a
-reset once the feed has lapsed. A short `history` is the sign of it.
+reset once the feed has lapsed. A short `history` is the sign of it. There are two more limits:
+- **Once the feed has lapsed, a late copy of an earlier sample counts as a reset.** The gusts are
+  forgotten, and its old wind is served until the next sample, or for 10 seconds.
+- **One `t` far in the future shuts out good samples for 10 seconds.** They get `old_sample`, and its
+  wind is served, until the feed lapses. The next one then counts as a reset.
 
 ### Reporting on the sails
 

@@ -904,6 +904,18 @@ test "a feed that falls silent gives no wind, and may then begin again at an ear
   })
 }
 
+test "one time far in the future shuts out good samples for ten seconds" {
+  with_genoa_up(() => {
+    feed_wind(9_999_999_999, "90S", "30", 270)
+    wait(9s)
+    expect crew("FEED", sample(109, "90S", "10", 270)) == "ERROR 1 old_sample\n"
+    expect field(ask_steady("brg=270 dist=1"), "tws") == "30.00"
+    wait(1.1s)
+    feed_wind(110, "90S", "10", 270)
+    expect ask_steady("brg=270 dist=1") == beam_reach(history: 0)
+  })
+}
+
 test "damage counts in the steady advice, saved or not, and a failing disk doesn't stop the feed" {
   with_genoa_up(() => {
     set_disk_fault(:full)
