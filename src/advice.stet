@@ -35,8 +35,16 @@ pub data Outlook {
 // `angle` is the true wind angle on that heading, and `target` the speed through the water.
 pub data Steering { heading: Bearing, angle: WindAngle, target: Knots }
 
-// `made_good` is the speed over the ground toward the mark.
-pub data Plan { combination: Name, change: Change, route: Route<Steering>, made_good: Speed }
+// A change that would pay, but is being put off. `saves` is the seconds that `:pays` would have.
+pub data Better { combination: Name, saves: Int? }
+
+pub data Plan {
+  combination: Name,
+  change: Change,
+  route: Route<Steering>,
+  made_good: Speed,  // over the ground toward the mark
+  better: Better? = none,
+}
 
 // With `becalmed`, there are safe sails, but none of them would move the boat. Or those that are
 // up won't, and no change would repay its time.
@@ -45,27 +53,56 @@ pub type Outcome = sail(Plan) | no_safe_sails | becalmed
 pub data Advice { wind: TrueWind, outcome: Outcome }
 
 // Judges one reading by itself.
-pub fn advise(boat: Boat, locker: Locker, reading: Reading) -> Advice uses nothing {
+pub fn advise(boat: Boat, locker: Locker, reading: Reading, keep: Bool = false) -> Advice
+    uses nothing {
   claim never panics except [wind.without_headwind]
   claim result.wind == reading.true_wind() and result.wind.angle.side == reading.apparent_angle.side
   claim feels_wind_at(reading.heading, result.wind.angle, result.wind.direction)
 
   // So all of `outcome_for`'s claims hold of it, with no gust and no second no-go zone.
-  claim result.outcome == outcome_for(boat, locker, Outlook {
-    wind: result.wind,
-    gust: result.wind.speed,
-    shifted_to: none,
-    set: reading.set,
-    drift: reading.drift,
-    mark: reading.mark,
-    distance: reading.distance,
-  })
+  claim result.outcome == outcome_for(
+    boat,
+    locker,
+    Outlook {
+      wind: result.wind,
+      gust: result.wind.speed,
+      shifted_to: none,
+      set: reading.set,
+      drift: reading.drift,
+      mark: reading.mark,
+      distance: reading.distance,
+    },
+    keep,
+  )
 
   outlook = reading.outlook()
-  Advice { wind: outlook.wind, outcome: outcome_for(boat, locker, outlook) }
+  Advice { wind: outlook.wind, outcome: outcome_for(boat, locker, outlook, keep) }
 }
 
-pub fn outcome_for(boat: Boat, locker: Locker, outlook: Outlook) -> Outcome uses nothing {
+// With `keep`, a change that only pays is put off. One that's needed never is, since the sails that
+// are up are then unsafe or unknown.
+pub fn outcome_for(boat: Boat, locker: Locker, outlook: Outlook, keep: Bool) -> Outcome
+    uses nothing {
+  best = best_outcome(boat, locker, outlook)
+  if keep
+      and best is :sail(advised)
+      and advised.change is :pays(saves)
+      and plan_unchanged(boat, locker, outlook) is some(kept) {
+    return :sail(Plan { ..kept, better: Better { combination: advised.combination, saves } })
+  }
+
+  best
+}
+
+// Returns none if nobody has said what's up, or if those sails can't move her. They may be unsafe.
+fn plan_unchanged(boat: Boat, locker: Locker, outlook: Outlook) -> Plan? {
+  present = boat.combinations[try choice.hoisted_index(boat.combinations, locker)]
+  (tack, now) = (outlook.wind.angle.side, situation(outlook))
+  found = course_under(present, boat, tack, now, boat.zigzag_gain_percent)
+  plan_for(present, try found, :keep, outlook.wind)
+}
+
+fn best_outcome(boat: Boat, locker: Locker, outlook: Outlook) -> Outcome uses nothing {
   // The other claims say nothing of a call that panics.
   claim never panics
 
@@ -209,12 +246,7 @@ pub fn outcome_for(boat: Boat, locker: Locker, outlook: Outlook) -> Outcome uses
 
     proof zigzag_change_is_sooner(options, chosen, boat, tack, now)
     proof route_is_clear_of_shift(boat.combinations[chosen.index], boat, outlook, chosen.course)
-    :sail(Plan {
-      combination: boat.combinations[chosen.index].name,
-      change: chosen.change,
-      route: on_compass(chosen.course.route, outlook.wind),
-      made_good: Speed.units((chosen.course.made_good + course.scale / 2).floor_div(course.scale)),
-    })
+    :sail(plan_for(boat.combinations[chosen.index], chosen.course, chosen.change, outlook.wind))
   } else if boat.combinations.all(sails => choice.hazard(sails, aboard, outlook.gust) is not none) {
     :no_safe_sails
   } else {
@@ -310,6 +342,15 @@ fn course_under(
     boat.no_go_degrees,
     zigzag_gain,
   )
+}
+
+fn plan_for(sails: Combination, sailed: Course, change: Change, true_wind: TrueWind) -> Plan {
+  Plan {
+    combination: sails.name,
+    change,
+    route: on_compass(sailed.route, true_wind),
+    made_good: Speed.units((sailed.made_good + course.scale / 2).floor_div(course.scale)),
+  }
 }
 
 fn on_compass(route: Route<Leg>, true_wind: TrueWind) -> Route<Steering> {

@@ -123,7 +123,7 @@ test "a straight course doesn't borrow speed from the other gybe's table" {
 }
 
 // She has a trysail up, which won't move her, and it takes half an hour to set the main instead.
-fn outcome_under_trysail(main_polar: Polar, reading: Reading) -> Outcome {
+fn outcome_under_trysail(main_polar: Polar, reading: Reading, keep: Bool = false) -> Outcome {
   trysail = Sail { name: "trysail", max_wind: 60, change_seconds: 1800 }
   var boat = dinghy()
   boat.combinations[0] = Combination {
@@ -140,7 +140,7 @@ fn outcome_under_trysail(main_polar: Polar, reading: Reading) -> Outcome {
     port: level(0),
   })
 
-  advise(boat, Locker { hoisted: "storm" }, reading).outcome
+  advise(boat, Locker { hoisted: "storm" }, reading, keep).outcome
 }
 
 test "safe sails that won't move the boat are changed for any that repay it" {
@@ -163,9 +163,15 @@ test "nor are they changed if the tide gets her there first" {
     and plan.change == :pays(3600)
 }
 
+test "asking to keep sails that won't move her makes no difference" {
+  fair_tide = Reading { ..at_rest(90, :starboard, 0), set: 0, drift: 2, distance: each(0.5, 4) }
+  expect outcome_under_trysail(level(6), fair_tide, keep: true)
+    == outcome_under_trysail(level(6), fair_tide)
+}
+
 // Her main is up, and runs square at 5 knots. Zigzagging under it would make good 5.2, which is
 // within her margin. It takes a minute to set the kite instead.
-fn plan_for_a_run(kite_row: Row, damaged: [Name] = []) -> Plan {
+fn plan_for_a_run(kite_row: Row, damaged: [Name] = [], keep: Bool = false) -> Plan {
   main_polar = Polar {
     winds: [1],
     rows: [
@@ -188,7 +194,7 @@ fn plan_for_a_run(kite_row: Row, damaged: [Name] = []) -> Plan {
     ],
   }
 
-  given = advise(boat, Locker { hoisted: "main", damaged }, at_rest(180, :starboard, 0))
+  given = advise(boat, Locker { hoisted: "main", damaged }, at_rest(180, :starboard, 0), keep)
   :sail(plan) = given.outcome else panic("she can sail")
   plan
 }
@@ -210,18 +216,35 @@ test "torn sails are changed, however well they'd zigzag" {
   expect plan.combination == "kite" and plan.change == :needed(:damaged)
 }
 
+test "sails that are kept get their own course, with the usual margin for a zigzag" {
+  run = Steering { heading: 0, angle: WindAngle { degrees: 180, side: :starboard }, target: 5 }
+  expect plan_for_a_run(Row { angle: 120, speeds: [10.46] }, keep: true) == Plan {
+    combination: "main",
+    change: :keep,
+    route: :straight(run),
+    made_good: 5,
+    better: Better { combination: "kite", saves: 14_400 - 13_766 - 60 },
+  }
+}
+
+test "torn sails aren't kept" {
+  plan = plan_for_a_run(Row { angle: 120, speeds: [10.46] }, damaged: ["main"], keep: true)
+  expect plan.combination == "kite" and plan.change == :needed(:damaged) and plan.better is none
+}
+
 test "a sail's limit goes by the gust, and its speed by the wind" {
   var boat = dinghy()
   boat.combinations[0].starboard = Polar { winds: [20], rows: [Row { angle: 90, speeds: [8] }] }
   reach = at_rest(90, :starboard, 0).outlook()
-  expect outcome_for(boat, Locker {}, Outlook { ..reach, gust: 60 }) is :sail(plan)
+  expect outcome_for(boat, Locker {}, Outlook { ..reach, gust: 60 }, keep: false) is :sail(plan)
     and plan.made_good == 4
-  expect outcome_for(boat, Locker {}, Outlook { ..reach, gust: 60.01 }) == :no_safe_sails
+  expect outcome_for(boat, Locker {}, Outlook { ..reach, gust: 60.01 }, keep: false)
+    == :no_safe_sails
 }
 
 test "a shifted wind's no-go zone is on the compass, whichever tack the boat is on" {
   beat = Outlook { ..at_rest(0, each(:starboard, :port), 0).outlook(), shifted_to: 10 }
-  expect outcome_for(dinghy(), Locker {}, beat) is :sail(plan)
+  expect outcome_for(dinghy(), Locker {}, beat, keep: false) is :sail(plan)
     and plan.route is :zigzag(legs)
     and [legs.first.heading, legs.second.heading].sorted() == [51, 319]
 }

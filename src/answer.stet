@@ -72,7 +72,7 @@ fn run(setup: Setup, asked: Request) -> Text {
         }
         :steady(mark) => any Feed.live_samples(_) returned live {
           live is some(samples) and any state.saved_locker() returned saved {
-            given = steady.advise(setup.boat, saved.with_damage(torn), samples, mark)
+            given = steady.advise(setup.boat, saved.with_damage(torn), samples, mark, keep: false)
             result
               == reply.steady_fields(saved.revision, given, held.unsaved(setup.boat, saved, torn))
           }
@@ -111,7 +111,7 @@ fn run(setup: Setup, asked: Request) -> Text {
     :steady(mark) => {
       samples = Feed.live_samples(Clock.monotonic()) else fail FeedRefusal.no_wind
       (saved, torn) = (state.saved_locker(), Held.sails())
-      given = steady.advise(setup.boat, saved.with_damage(torn), samples, mark)
+      given = steady.advise(setup.boat, saved.with_damage(torn), samples, mark, keep: false)
       reply.steady_fields(saved.revision, given, held.unsaved(setup.boat, saved, torn))
     }
     :feed(sample) => {

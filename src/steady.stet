@@ -16,7 +16,7 @@ pub data Mark { bearing: Bearing, distance: Miles? }
 // `wind` is the mean, and `history` is the seconds from the oldest sample to the latest.
 pub data SteadyAdvice { wind: TrueWind, gust: TrueKnots, history: Int, outcome: Outcome }
 
-pub fn advise(boat: Boat, locker: Locker, samples: Samples, mark: Mark) -> SteadyAdvice
+pub fn advise(boat: Boat, locker: Locker, samples: Samples, mark: Mark, keep: Bool) -> SteadyAdvice
     uses nothing {
   claim never panics except [mean_wind.mean_shift]
 
@@ -50,22 +50,27 @@ pub fn advise(boat: Boat, locker: Locker, samples: Samples, mark: Mark) -> Stead
   claim result.history == latest.time - samples[0].time
 
   // So all of `outcome_for`'s claims hold of it.
-  claim result.outcome == advice.outcome_for(boat, locker, Outlook {
-    wind: result.wind,
-    gust: result.gust,
-    shifted_to: if latest.wind.speed == 0 { none } else { latest.wind.direction },
-    set: latest.set,
-    drift: latest.drift,
-    mark: mark.bearing,
-    distance: mark.distance,
-  })
+  claim result.outcome == advice.outcome_for(
+    boat,
+    locker,
+    Outlook {
+      wind: result.wind,
+      gust: result.gust,
+      shifted_to: if latest.wind.speed == 0 { none } else { latest.wind.direction },
+      set: latest.set,
+      drift: latest.drift,
+      mark: mark.bearing,
+      distance: mark.distance,
+    },
+    keep,
+  )
 
   outlook = outlook_of(samples, boat.mean_seconds, mark)
   SteadyAdvice {
     wind: outlook.wind,
     gust: outlook.gust,
     history: samples[samples.size - 1].time - samples[0].time,
-    outcome: advice.outcome_for(boat, locker, outlook),
+    outcome: advice.outcome_for(boat, locker, outlook, keep),
   }
 }
 

@@ -58,20 +58,30 @@ pub spec fn outcomes_mirror(a: Outcome, b: Outcome, axis: Int) -> Bool {
     (:sail(x), :sail(y)) => routes_mirror(x.route, y.route, axis)
       and x.combination == y.combination
       and x.change == y.change
+      and x.better == y.better
       and x.made_good == y.made_good
     else => a == b
   }
 }
 
 // With symmetric tables, mirrored readings get mirrored angles, and the same sails and speeds.
-pub proof fn advice_mirrors(boat: Boat, locker: Locker, a: Reading, b: Reading, axis: Bearing) {
+pub proof fn advice_mirrors(
+  boat: Boat,
+  locker: Locker,
+  a: Reading,
+  b: Reading,
+  keep: Bool,
+  axis: Bearing,
+) {
   require every combination in boat.combinations { combination.port == combination.starboard }
   require readings_mirror(a, b, axis)
-  claim if advise(boat, locker, a) returns x and advise(boat, locker, b) returns y {
+  claim if advise(boat, locker, a, keep) returns x and advise(boat, locker, b, keep) returns y {
     winds_mirror(x.wind, y.wind, axis) and outcomes_mirror(x.outcome, y.outcome, axis)
   }
 
-  if a.outlook() returns x and b.outlook() returns y { outcome_mirrors(boat, locker, x, y, axis) }
+  if a.outlook() returns x and b.outlook() returns y {
+    outcome_mirrors(boat, locker, x, y, keep, axis)
+  }
 }
 
 pub proof fn true_wind_mirrors(
@@ -91,10 +101,18 @@ pub proof fn true_wind_mirrors(
   }
 }
 
-pub proof fn outcome_mirrors(boat: Boat, locker: Locker, a: Outlook, b: Outlook, axis: Bearing) {
+pub proof fn outcome_mirrors(
+  boat: Boat,
+  locker: Locker,
+  a: Outlook,
+  b: Outlook,
+  keep: Bool,
+  axis: Bearing,
+) {
   require every combination in boat.combinations { combination.port == combination.starboard }
   require outlooks_mirror(a, b, axis)
-  claim if outcome_for(boat, locker, a) returns x and outcome_for(boat, locker, b) returns y {
+  claim if outcome_for(boat, locker, a, keep) returns x
+      and outcome_for(boat, locker, b, keep) returns y {
     outcomes_mirror(x, y, axis)
   }
 

@@ -21,12 +21,14 @@ pub proof fn advice_mirrors(
   b: Samples,
   a_mark: Mark,
   b_mark: Mark,
+  keep: Bool,
   axis: Bearing,
 ) {
   require every combination in boat.combinations { combination.port == combination.starboard }
   require samples_mirror(a, b, axis)
   require advice.reflects(a_mark.bearing, b_mark.bearing, axis), a_mark.distance == b_mark.distance
-  claim if advise(boat, locker, a, a_mark) returns x and advise(boat, locker, b, b_mark) returns y {
+  claim if advise(boat, locker, a, a_mark, keep) returns x
+      and advise(boat, locker, b, b_mark, keep) returns y {
     advice.winds_mirror(x.wind, y.wind, axis)
       and advice.outcomes_mirror(x.outcome, y.outcome, axis)
       and x.gust == y.gust
@@ -44,7 +46,7 @@ pub proof fn advice_mirrors(
       b_latest.heading,
       axis,
     )
-    advice.outcome_mirrors(boat, locker, x, y, axis)
+    advice.outcome_mirrors(boat, locker, x, y, keep, axis)
   }
 }
 
