@@ -65,14 +65,14 @@ fn run(setup: Setup, asked: Request) -> Text {
   claim if succeeds {
     any Held.sails() returned torn {
       match command.permit(setup.token, asked) {
-        :target(reading) => any state.saved_locker() returned saved {
-          given = advice.advise(setup.boat, saved.with_damage(torn), reading)
+        :target(reading, keep) => any state.saved_locker() returned saved {
+          given = advice.advise(setup.boat, saved.with_damage(torn), reading, keep)
           result
             == reply.target_fields(saved.revision, given, held.unsaved(setup.boat, saved, torn))
         }
-        :steady(mark) => any Feed.live_samples(_) returned live {
+        :steady(mark, keep) => any Feed.live_samples(_) returned live {
           live is some(samples) and any state.saved_locker() returned saved {
-            given = steady.advise(setup.boat, saved.with_damage(torn), samples, mark, keep: false)
+            given = steady.advise(setup.boat, saved.with_damage(torn), samples, mark, keep)
             result
               == reply.steady_fields(saved.revision, given, held.unsaved(setup.boat, saved, torn))
           }
@@ -95,23 +95,23 @@ fn run(setup: Setup, asked: Request) -> Text {
   claim never uses state.record except [held.record_or_hold]
 
   // A display with good readings is never refused.
-  claim if command.permit(setup.token, asked) returns :target(_) { succeeds }
+  claim if command.permit(setup.token, asked) returns :target(_, _) { succeeds }
 
   // One that asks for the steady wind is refused just when the feed isn't live.
-  claim if command.permit(setup.token, asked) returns :steady(_) {
+  claim if command.permit(setup.token, asked) returns :steady(_, _) {
     fails == Feed.live_samples(_) returned none
   }
 
   match command.permit(setup.token, asked) {
-    :target(reading) => {
+    :target(reading, keep) => {
       (saved, torn) = (state.saved_locker(), Held.sails())
-      given = advice.advise(setup.boat, saved.with_damage(torn), reading)
+      given = advice.advise(setup.boat, saved.with_damage(torn), reading, keep)
       reply.target_fields(saved.revision, given, held.unsaved(setup.boat, saved, torn))
     }
-    :steady(mark) => {
+    :steady(mark, keep) => {
       samples = Feed.live_samples(Clock.monotonic()) else fail FeedRefusal.no_wind
       (saved, torn) = (state.saved_locker(), Held.sails())
-      given = steady.advise(setup.boat, saved.with_damage(torn), samples, mark, keep: false)
+      given = steady.advise(setup.boat, saved.with_damage(torn), samples, mark, keep)
       reply.steady_fields(saved.revision, given, held.unsaved(setup.boat, saved, torn))
     }
     :feed(sample) => {

@@ -8,7 +8,13 @@ import ./steady { Mark }
 
 pub type CrewToken { hash: [u8; 32] }
 
-pub type Command = target(Reading) | steady(Mark) | feed(Sample) | status | report(Report)
+// `keep` asks for the course under the sails that are up.
+pub type Command =
+  | target(reading: Reading, keep: Bool)
+  | steady(mark: Mark, keep: Bool)
+  | feed(Sample)
+  | status
+  | report(Report)
 
 pub data WrongToken {}
 
@@ -27,7 +33,10 @@ spec fn carries(asked: Request, token: CrewToken) -> Bool {
 }
 
 pub fn permit(token: CrewToken, asked: Request) -> Command fails Invalid | WrongToken {
-  claim if succeeds { result is :target(_) | :steady(_) or carries(asked, token) }
+  claim if succeeds {
+    result is :target(_, _) | :steady(_, _) or carries(asked, token)
+  }
+
   claim if fails WrongToken(_) {
     asked.verb is not :target | :steady and not carries(asked, token)
   }
@@ -36,8 +45,9 @@ pub fn permit(token: CrewToken, asked: Request) -> Command fails Invalid | Wrong
   claim if succeeds {
     sent = asked.fields()
     match result {
-      :target(reading) => asked.verb is :target and sent.reading() == reading
-      :steady(mark) => asked.verb is :steady and sent.mark() == mark
+      :target(reading, keep) =>
+        asked.verb is :target and sent.reading() == reading and sent.keep() == keep
+      :steady(mark, keep) => asked.verb is :steady and sent.mark() == mark and sent.keep() == keep
       :feed(sample) => asked.verb is :feed and sent.sample() == sample
       :status => asked.verb is :status
       :report(:damage(sail)) => asked.verb is :damage and sent.name("sail") == sail
@@ -51,8 +61,8 @@ pub fn permit(token: CrewToken, asked: Request) -> Command fails Invalid | Wrong
   fields = asked.fields()
   if asked.verb.is_for_crew and not token.matches(fields.token()) { fail WrongToken {} }
   match asked.verb {
-    :target => :target(fields.reading())
-    :steady => :steady(fields.mark())
+    :target => :target(fields.reading(), fields.keep())
+    :steady => :steady(fields.mark(), fields.keep())
     :feed => :feed(fields.sample())
     :status => :status
     :damage => :report(:damage(fields.name("sail")))

@@ -1,5 +1,5 @@
 // Writes the text of a reply.
-import ./advice { Advice, Outcome, Plan, Steering }
+import ./advice { Advice, Better, Outcome, Plan, Steering }
 import ./boat { Name }
 import ./choice { Change }
 import ./feed { SampleTime }
@@ -74,7 +74,8 @@ fn plan_fields(plan: Plan) -> Text {
     }
   }
 
-  "course={route} made_good={plan.made_good} sails={plan.combination} {change_fields(plan.change)}"
+  sails = "sails={plan.combination} {change_fields(plan.change)}{better_fields(plan.better)}"
+  "course={route} made_good={plan.made_good} {sails}"
 }
 
 fn steering_fields(leg: Steering, prefix: Str = "") -> Text {
@@ -85,10 +86,17 @@ fn steering_fields(leg: Steering, prefix: Str = "") -> Text {
 fn change_fields(change: Change) -> Text {
   match change {
     :keep => "change=no"
-    :pays(some(seconds)) => "change=pays saves={seconds}"
-    :pays(none) => "change=pays"
+    :pays(saves) => "change=pays{saves_field(saves)}"
     :needed(reason) => "change=needed reason={reason.name}"
   }
+}
+
+fn better_fields(better: Better?) -> Text {
+  if better is some(other) { " better={other.combination}{saves_field(other.saves)}" } else { "" }
+}
+
+fn saves_field(saves: Int?) -> Text {
+  if saves is some(seconds) { " saves={seconds}" } else { "" }
 }
 
 fn angle_text(angle: WindAngle) -> Text { "{angle.degrees}{angle.side.letter}" }

@@ -10,8 +10,8 @@ const max_id_size = 16
 
 // STATUS changes nothing, but its reply can be long, so a stranger mustn't be able to aim it.
 pub table Verb | word: Str | is_for_crew: Bool | fields: [Str] {
-  target       | "TARGET"  | false             | ["awa", "aws", "bsp", "hdg", "set", "drift", "brg", "dist"]
-  steady       | "STEADY"  | false             | ["brg", "dist"]
+  target       | "TARGET"  | false             | ["awa", "aws", "bsp", "hdg", "set", "drift", "brg", "dist", "keep"]
+  steady       | "STEADY"  | false             | ["brg", "dist", "keep"]
   feed         | "FEED"    | true              | ["token", "t", "awa", "aws", "bsp", "hdg", "set", "drift"]
   status       | "STATUS"  | true              | ["token"]
   damage       | "DAMAGE"  | true              | ["token", "sail"]
@@ -43,7 +43,10 @@ pub fn Request.fields(self) -> Fields fails Invalid {
     (name, value) = word.cut('=')
     if not @verb.fields.has(name) { fail :unknown_field }
     if values.has(name) { fail :repeated(name) }
-    values[name] = value else fail :bad(name)
+
+    // A bad `keep` is reported after any other wrong field, even if it has no value at all.
+    if value is none and name != "keep" { fail :bad(name) }
+    values[name] = value else ""
   }
 
   Fields { values }
@@ -68,6 +71,10 @@ pub fn Fields.mark(self) -> Mark fails Invalid {
 
 fn Fields.distance(self) -> Miles? fails Invalid {
   if @values.has("dist") { @get("dist", parse_miles) } else { none }
+}
+
+pub fn Fields.keep(self) -> Bool fails Invalid {
+  @values.has("keep") and @get("keep", parse_yes_or_no)
 }
 
 pub fn Fields.sample(self) -> Sample fails Invalid {
@@ -100,6 +107,12 @@ fn parse_knots(text: Str) -> Knots? { Knots.of(try Speed.read(text)) }
 fn parse_miles(text: Str) -> Miles? { Miles.of(try Distance.read(text)) }
 
 fn parse_time(text: Str) -> SampleTime? { SampleTime.of(try text.parse_digits(10)) }
+
+table parse_yes_or_no(text: Str) -> Bool? {
+  "yes" => true
+  "no"  => false
+  else  => none
+}
 
 // Some compasses call north 360.
 fn parse_bearing(text: Str) -> Bearing? {
