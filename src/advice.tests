@@ -358,3 +358,24 @@ test "that comparison meets every kind of route" {
   for _ in 0..200 { seen.push_unique(expect_model_agrees(edit rng)) }
   expect Verdict.all.all(verdict => seen.has(verdict))
 }
+
+test "sails that are kept get the course that they would if she had no others" (
+  seed: u32,
+  reading: Reading,
+  drift: Slow,
+) {
+  var rng = random.new(seed), boat = dinghy()
+  boat.combinations[0].port = odd_polar(edit rng)
+  boat.combinations[0].starboard = odd_polar(edit rng)
+  now = Reading { ..reading, apparent_speed: 10, boat_speed: 2, drift }
+  alone = advise(boat, Locker { hoisted: "main" }, now).outcome
+
+  foils = Combination { name: "foils", sails: boat.sails, starboard: level(20), port: level(20) }
+  boat.combinations.insert(0, foils)
+  kept = advise(boat, Locker { hoisted: "main" }, now, keep: true).outcome
+  if alone is :sail(expected) {
+    expect kept is :sail(plan) and Plan { ..plan, better: none } == expected
+  } else {
+    expect kept == advise(boat, Locker { hoisted: "main" }, now).outcome
+  }
+}

@@ -605,11 +605,11 @@ fn varied_requests() -> List<Text> {
   requests
 }
 
-// The claims stop short of the datagrams, so this and the next test go by their text alone.
+// The claims stop short of the datagrams, so this and the next two tests go by their text alone.
 test "a mirrored request gets the mirrored reply" {
   with_server(() => {
     _ = crew("HOIST", "sails=jib rev=0")
-    for request in varied_requests() {
+    for request in varied_requests().flat_map(plain => [plain, "{plain} keep=yes"]) {
       reply = ask(request)
       expect reply.starts_with("OK ") and ask(mirrored(request)) == mirrored(reply)
     }
@@ -622,7 +622,7 @@ test "no reply names a torn or overpowered sail, or a heading in the no-go zone"
   with_server(() => {
     _ = crew("HOIST", "sails=jib rev=0")
     _ = crew("DAMAGE", "sail=jib")
-    for request in varied_requests() {
+    for request in varied_requests().flat_map(plain => [plain, "{plain} keep=yes"]) {
       reply = ask(request)
       wind = field(reply, "tws").to_float() else panic("every answer has the true wind")
       expect reply.contains(" sails=") == (0.0 < wind <= 65.0)
@@ -633,6 +633,27 @@ test "no reply names a torn or overpowered sail, or a heading in the no-go zone"
         expect 35 < (degrees_in(field(reply, name)) - degrees_in(field(reply, "twd"))).abs() < 325
       }
     }
+  })
+}
+
+test "keep only alters a reply that says a change pays, and then passes that advice on" {
+  hoisted = each("genoa", "jib", "spinnaker", "reefed", "storm")
+  with_server(() => {
+    _ = crew("HOIST", "sails={hoisted} rev=0")
+    var put_off = 0
+    for request in varied_requests() {
+      (kept, usual) = (ask("{request} keep=yes"), ask(request))
+      if field(usual, "change") == "pays" {
+        expect field(kept, "sails") == hoisted and field(kept, "change") == "no"
+        expect field(kept, "better") == field(usual, "sails")
+        expect field(kept, "saves") == field(usual, "saves")
+        put_off += 1
+      } else {
+        expect kept == usual
+      }
+    }
+
+    expect put_off > 0
   })
 }
 
@@ -975,7 +996,8 @@ test "mirrored samples and marks get the mirrored replies" {
     requests.push(
       "FEED 1 token=sesame t={time * 30} {felt} set={rng.below(360)} drift={rng.below(3)}"
     )
-    requests.push("STEADY 1 brg={rng.below(360)}")
+    mark = rng.below(360)
+    requests.append(["STEADY 1 brg={mark}", "STEADY 1 brg={mark} keep=yes"])
   }
 
   with_genoa_up(() => {
@@ -1055,8 +1077,9 @@ test "the steady advice follows a plain log of the wind, through silences and re
         }
       }
 
-      reply = ask_steady("brg=0")
-      if is_live { expect_follows_log(reply, log) } else { expect reply == "ERROR 1 no_wind" }
+      for reply in [ask_steady("brg=0"), ask_steady("brg=0 keep=yes")] {
+        if is_live { expect_follows_log(reply, log) } else { expect reply == "ERROR 1 no_wind" }
+      }
     }
   })
 }
