@@ -131,6 +131,17 @@ def check_unsaved_damage(server):
         assert reply.endswith(unsaved) and len(reply) <= 1452
 
 
+def check_kept_sails():
+    """With `better` as well, that advice needn't fit in one frame, but has to arrive whole."""
+    assert ask(f"HOIST 1 token={TOKEN} sails={COMBINATIONS[47]} rev=1").startswith("OK 1 rev=2 ")
+    for request in [BEAT.replace("TARGET 1", f"TARGET {WIDEST_ID}"), f"STEADY {WIDEST_ID} brg=45"]:
+        _, ending = ask(f"{request} dist=21600").split(f" sails={COMBINATIONS[95]} change=pays ")
+        assert ending.startswith("saves=") and ending.endswith(f" unsaved={','.join(SAILS[:-1])}\n")
+        reply = ask(f"{request} dist=21600 keep=yes")
+        assert reply.endswith(f" sails={COMBINATIONS[47]} change=no better={COMBINATIONS[95]} {ending}")
+        check_displays_agree(f"{request} keep=yes")
+
+
 def damage_everything():
     """Returns the longest list of damage, which has to fit in one Ethernet frame too."""
     for sail in SAILS:
@@ -155,6 +166,7 @@ with running_server() as first:
     check_displays_agree("STEADY 1 brg=45")
     check_flood_passes()
     check_unsaved_damage(first)
+    check_kept_sails()
     confirmed = damage_everything()
 
 check_renamed_sails_are_all_named()
