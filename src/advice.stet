@@ -83,26 +83,6 @@ pub fn advise(boat: Boat, locker: Locker, reading: Reading, keep: Bool = false) 
 // are up are then unsafe or unknown.
 pub fn outcome_for(boat: Boat, locker: Locker, outlook: Outlook, keep: Bool) -> Outcome
     uses nothing {
-  best = best_outcome(boat, locker, outlook)
-  if keep
-      and best is :sail(advised)
-      and advised.change is :pays(saves)
-      and plan_unchanged(boat, locker, outlook) is some(kept) {
-    return :sail(Plan { ..kept, better: Better { combination: advised.combination, saves } })
-  }
-
-  best
-}
-
-// Returns none if nobody has said what's up, or if those sails can't move her. They may be unsafe.
-fn plan_unchanged(boat: Boat, locker: Locker, outlook: Outlook) -> Plan? {
-  present = boat.combinations[try choice.hoisted_index(boat.combinations, locker)]
-  (tack, now) = (outlook.wind.angle.side, situation(outlook))
-  found = course_under(present, boat, tack, now, boat.zigzag_gain_percent)
-  plan_for(present, try found, :keep, outlook.wind)
-}
-
-fn best_outcome(boat: Boat, locker: Locker, outlook: Outlook) -> Outcome uses nothing {
   // The other claims say nothing of a call that panics.
   claim never panics
 
@@ -146,6 +126,90 @@ fn best_outcome(boat: Boat, locker: Locker, outlook: Outlook) -> Outcome uses no
   claim if result is :sail(plan) {
     every leg in course.legs_of(plan.route) {
       feels_wind_at(leg.heading, leg.angle, outlook.wind.direction)
+    }
+  }
+
+  // Without `keep`, she's advised the best sails. With it, the only other answer is one that puts
+  // off a change which pays, and says just what that change would have been.
+  spec usual = best_outcome(boat, locker, outlook)
+  claim if result is :sail(plan) and plan.better is some(better) {
+    keep
+      and plan.change is :keep
+      and locker.hoisted == plan.combination
+      and usual is :sail(advised)
+      and advised.combination == better.combination
+      and advised.change == :pays(better.saves)
+  } else {
+    result == usual
+  }
+
+  // Safe sails that can move her are always kept on request, and get their own best course.
+  // No others are.
+  claim every up, sails in boat.combinations {
+    if keep and choice_rules.is_up(boat.combinations, locker, up) {
+      if may_fly(sails, reported, outlook.gust) and can_move(sails, boat, outlook) {
+        result is :sail(plan)
+          and is_unchanged_plan(plan, sails, boat, outlook)
+          and (plan.better is not none) == (usual is :sail(advised) and advised.change is :pays(_))
+      } else {
+        result == usual
+      }
+    }
+  }
+
+  proof whole_sails_cover_damage(boat, locker, outlook.gust)
+  best = best_outcome(boat, locker, outlook)
+  if keep
+      and best is :sail(advised)
+      and advised.change is :pays(saves)
+      and plan_unchanged(boat, locker, outlook) is some(kept) {
+    return :sail(Plan { ..kept, better: Better { combination: advised.combination, saves } })
+  }
+
+  best
+}
+
+// Returns none if nobody has said what's up, or if those sails can't move her. They may be unsafe.
+fn plan_unchanged(boat: Boat, locker: Locker, outlook: Outlook) -> Plan? {
+  claim never panics
+  claim (result is not none) == any up, sails in boat.combinations {
+    choice_rules.is_up(boat.combinations, locker, up) and can_move(sails, boat, outlook)
+  }
+
+  claim every up, sails in boat.combinations {
+    if choice_rules.is_up(boat.combinations, locker, up) and result is some(plan) {
+      is_unchanged_plan(plan, sails, boat, outlook) and can_steer(plan, sails, boat, outlook)
+    }
+  }
+
+  present = boat.combinations[try choice.hoisted_index(boat.combinations, locker)]
+  (tack, now) = (outlook.wind.angle.side, situation(outlook))
+  found = course_under(present, boat, tack, now, boat.zigzag_gain_percent)
+  proof what_a_course_shows(present, boat, outlook, now, found)
+  best = try found
+  proof route_is_clear_of_shift(present, boat, outlook, best)
+  plan_for(present, best, :keep, outlook.wind)
+}
+
+// Advises the best sails, whether or not they're up.
+fn best_outcome(boat: Boat, locker: Locker, outlook: Outlook) -> Outcome uses nothing {
+  claim never panics
+  claim if result is :sail(plan) { plan.better is none }
+
+  // `outcome_for`'s claims about safety rest on these three.
+  spec reported = locker.with_whole_sails(boat)
+  claim if result is :sail(plan) {
+    any sails in boat.combinations {
+      may_fly(sails, reported, outlook.gust) and can_steer(plan, sails, boat, outlook)
+    }
+  }
+
+  claim (result is :no_safe_sails)
+    == every combination in boat.combinations { not may_fly(combination, reported, outlook.gust) }
+
+  claim if result is :sail(plan) and plan.change is not :needed(_) {
+    any up, sails in boat.combinations {
+      choice_rules.is_up(boat.combinations, locker, up) and may_fly(sails, reported, outlook.gust)
     }
   }
 

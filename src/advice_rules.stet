@@ -53,6 +53,26 @@ spec fn is_right_plan(plan: Plan, options: Options, tack: Side) -> Bool {
   }
 }
 
+// The plan is to carry on under these sails, on the best course that they have.
+spec fn is_unchanged_plan(plan: Plan, sails: Combination, boat: Boat, outlook: Outlook) -> Bool {
+  tack = outlook.wind.angle.side
+  conditions = conditions_under(sails, boat, tack, situation(outlook))
+  plan.combination == sails.name and plan.change is :keep and any best: Course {
+    course_rules.is_best(conditions, boat.zigzag_gain_percent, best) and follows(plan, best, tack)
+  }
+}
+
+// The plan names these sails. Each leg has their table's speed, at the angle that its heading makes
+// with the wind, and is outside each no-go zone.
+spec fn can_steer(plan: Plan, sails: Combination, boat: Boat, outlook: Outlook) -> Bool {
+  plan.combination == sails.name and every leg in course.legs_of(plan.route) {
+    sails.polar(leg.angle.side).speed(leg.angle.degrees, outlook.wind.speed) == leg.target
+      and feels_wind_at(leg.heading, leg.angle, outlook.wind.direction)
+      and separation(leg.heading, outlook.wind.direction) > boat.no_go_degrees
+      and is_clear_of_shift(leg.heading, boat, outlook)
+  }
+}
+
 // The sails' tables have some speed in this wind, at some angle that's outside each no-go zone.
 spec fn can_move(sails: Combination, boat: Boat, outlook: Outlook) -> Bool {
   opaque
