@@ -22,13 +22,15 @@ From another bash shell:
     OK 2 rev=1 twa=45S tws=10.70 twd=000 course=zigzag steer=318 angle=42S target=6.51 share=56 next_steer=042 next_angle=42P next_target=6.51 made_good=4.84 sails=genoa change=no
     $ ask TARGET 3 awa=77S aws=9 bsp=7 hdg=240 set=90 drift=0.5 brg=240 dist=12
     OK 3 rev=1 twa=120S tws=10.08 twd=000 course=straight steer=242 angle=118S target=7.93 made_good=7.49 sails=spinnaker change=pays saves=539
-    $ ask DAMAGE 4 token=pick-a-long-random-one sail=spinnaker
-    OK 4 rev=2 hoisted=genoa damaged=spinnaker
-    $ ask TARGET 5 awa=77S aws=9 bsp=7 hdg=240 set=90 drift=0.5 brg=240 dist=12
-    OK 5 rev=2 twa=120S tws=10.08 twd=000 course=straight steer=242 angle=118S target=7.16 made_good=6.72 sails=genoa change=no
-    $ ask FEED 6 token=pick-a-long-random-one t=100 awa=77S aws=9 bsp=7 hdg=240 set=90 drift=0.5; ask STEADY 7 brg=240 dist=12
-    OK 6 t=100
-    OK 7 rev=2 twa=120S tws=10.08 twd=000 gust=10.08 history=0 course=straight steer=242 angle=118S target=7.16 made_good=6.72 sails=genoa change=no
+    $ ask TARGET 4 awa=77S aws=9 bsp=7 hdg=240 set=90 drift=0.5 brg=240 dist=12 keep=yes
+    OK 4 rev=1 twa=120S tws=10.08 twd=000 course=straight steer=242 angle=118S target=7.16 made_good=6.72 sails=genoa change=no better=spinnaker saves=539
+    $ ask DAMAGE 5 token=pick-a-long-random-one sail=spinnaker
+    OK 5 rev=2 hoisted=genoa damaged=spinnaker
+    $ ask TARGET 6 awa=77S aws=9 bsp=7 hdg=240 set=90 drift=0.5 brg=240 dist=12
+    OK 6 rev=2 twa=120S tws=10.08 twd=000 course=straight steer=242 angle=118S target=7.16 made_good=6.72 sails=genoa change=no
+    $ ask FEED 7 token=pick-a-long-random-one t=100 awa=77S aws=9 bsp=7 hdg=240 set=90 drift=0.5; ask STEADY 8 brg=240 dist=12
+    OK 7 t=100
+    OK 8 rev=2 twa=120S tws=10.08 twd=000 gust=10.08 history=0 course=straight steer=242 angle=118S target=7.16 made_good=6.72 sails=genoa change=no
 
 ## The protocol
 
@@ -48,6 +50,7 @@ degrees from the bow and then a side, from `0P` to `180P` or from `0S` to `180S`
 | `bsp`, `hdg` | the boat's speed through the water, and her heading |
 | `set`, `drift` | where the current flows to, and how fast |
 | `brg`, `dist` | the mark's bearing and, optionally, its distance |
+| `keep` | optionally, `yes` for the course under the sails that are up (see below), or `no`, which is the same as leaving it out |
 
 | The reply has | |
 |-|-|
@@ -59,14 +62,30 @@ degrees from the bow and then a side, from `0P` to `180P` or from `0S` to `180S`
 | `made_good` | the speed over the ground toward the mark |
 | `sails` | the combination to fly, which the headings and speeds are for |
 | `change` | `no`; `pays`, with the seconds that it `saves` if the present sails also reach the mark; or `needed`, with the `reason` `damaged`, `over_limit`, or `unknown` if nobody has said what's up |
+| `better` | with `keep=yes`, the combination that it would pay to change to, and then any `saves` |
 | `unsaved` | any sails whose damage counts, but couldn't be saved (see below) |
+
+### Putting off a sail change
+
+With `keep=yes`, `TARGET` and `STEADY` give the course under the combination that the crew last reported
+up, with `change=no`. It's `unreachable` if those sails can't reach the mark, even if others could. If
+the same request without `keep` would say `change=pays`, then `better` and any `saves` give that advice.
+It needs no token, and the server remembers nothing of it.
+
+**Sails that are damaged or over their limit are never kept.** Such a request is answered as if `keep`
+were left out. So is one when nobody has said what's up, or when those sails can't move her. A display
+should therefore still show `sails` and `change`.
+
+Any value but `yes` or `no` gets `bad_value field=keep`, after any other wrong field and before `no_wind`.
+With `better`, and nearly all of 48 long names in `unsaved`, a reply can be a little over one Ethernet
+frame, so give it a buffer of 2 KB.
 
 ### Sharing a steady wind
 
 | Request | |
 |-|-|
 | `FEED ID token=… t=…` | a sample from the instruments, with `awa`, `aws`, `bsp`, `hdg`, `set` and `drift` as in `TARGET`. `t` is their clock in whole seconds, from 0 to 9999999999. It's answered with `t` |
-| `STEADY ID brg=…` | asks for advice from the samples, with an optional `dist` |
+| `STEADY ID brg=…` | asks for advice from the samples, with an optional `dist` and `keep` |
 
 The feed is *live* while a sample has been accepted in the last 10 seconds, by the server's clock.
 Otherwise `STEADY` gets `no_wind`. A sample whose `t` isn't later than the latest gets `old_sample`,
@@ -159,8 +178,9 @@ damage again after such an edit.
 
 ## What's proved and what's tested
 
-Proved of the advice, for any boat, reports, and readings or samples. For `STEADY`, safe sails are those
-that can take the gust, and the headings are those outside both no-go zones:
+Proved of the advice, for any boat, reports, and readings or samples, with `keep` or without. For
+`STEADY`, safe sails are those that can take the gust, and the headings are those outside both
+no-go zones:
 - The advised sails are never damaged or beyond their limit, and the answer is `no_safe_sails` just
   when that rules out every combination. Damage counts at every reef that the boat file gives the sail.
 - No advised heading, on either leg, is in the no-go zone.
@@ -174,12 +194,15 @@ that can take the gust, and the headings are those outside both no-go zones:
 - Under the advised sails, a zigzag is advised just when it beats every straight course by more than
   the margin, and either is the fastest of its kind. `made_good` and `share` are that course's.
 - A mark is `unreachable` only if no safe sails, on any one or two headings, hold the line to it and
-  gain a hundredth of a knot.
-- Safe sails are changed just when that gets her to the mark sooner or, where no sails reach it,
-  further on in an hour, counting the change. `saves` is that saving, and no other safe sails do
-  better. Each combination is judged by the course that would be advised under it. The one exception
-  is that safe sails are never changed for a zigzag, if any course under them would be as soon. Of
-  changes that tie, the fastest is advised.
+  gain a hundredth of a knot. Where the sails are kept, it only goes by those.
+- Unless they're kept, safe sails are changed just when that gets her to the mark sooner or, where no
+  sails reach it, further on in an hour, counting the change. `saves` is that saving, and no other
+  safe sails do better. Each combination is judged by the course that would be advised under it. The
+  one exception is that safe sails are never changed for a zigzag, if any course under them would be
+  as soon. Of changes that tie, the fastest is advised.
+- With `keep=yes`, the sails that are up are kept just when they're safe and can move her. `better` is
+  shown just when they're kept and a change would pay, and it and `saves` are what would be advised
+  without `keep`. An answer with no `better` is the very one that's given without `keep`.
 - A change is `needed` just when no safe sails are known to be up. Its reason is true, and is
   `damaged` if they're also over their limit.
 - `STEADY` never advises a sail whose limit is below the wind of any sample that's kept. `tws`, `gust`
@@ -189,12 +212,12 @@ that can take the gust, and the headings are those outside both no-go zones:
 These go by the true wind as it's reported, by whole degrees and seconds, and by sines to four places.
 
 Proved of the server:
-- The reply to a display is the advice for its readings, and for the saved reports and unsaved damage
-  when it asks. So displays with the same readings agree, unless a report is handled between them.
-- The reply to `STEADY` is the advice for its mark, for those reports and that damage, and for the
-  samples that are kept. The time only decides whether the feed is live, and a well-formed request is
-  refused just when it isn't. So displays that ask about one mark agree, unless a sample or a report
-  is handled between them.
+- The reply to a display is the advice for its readings and `keep`, and for the saved reports and unsaved
+  damage when it asks. So displays that send the same agree, unless a report is handled between them.
+- The reply to `STEADY` is the advice for its mark and `keep`, for those reports and that damage, and for
+  the samples that are kept. The time only decides whether the feed is live, and a well-formed request is
+  refused just when it isn't. So displays that send the same mark and `keep` agree, unless a sample or a
+  report is handled between them.
 - A sample is only confirmed once it's kept. It's old just when the rules above say so, and then
   changes nothing. It's only forgotten by leaving the gust window or by a reset, while the server
   runs, and no more are kept than that window has seconds.
