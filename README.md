@@ -178,62 +178,64 @@ damage again after such an edit.
 
 ## What's proved and what's tested
 
-Proved of the advice, for any boat, reports, and readings or samples, with `keep` or without. For
-`STEADY`, safe sails are those that can take the gust, and the headings are those outside both
-no-go zones:
-- The advised sails are never damaged or beyond their limit, and the answer is `no_safe_sails` just
-  when that rules out every combination. Damage counts at every reef that the boat file gives the sail.
+The proofs go by the true wind as it's reported, by whole degrees and seconds, and by sines to four
+places. Times to the mark assume that the wind and current hold, that a tack costs nothing, and that a
+change costs just its `change_seconds`.
+
+*Safe* sails are neither damaged nor beyond their limit. For `STEADY`, that limit goes by the gust, and
+the no-go zone is both the mean wind's and the latest sample's.
+
+Proved of the advice, for any boat, reports, and readings or samples, with `keep` or without:
+- The advised sails are always safe, and the answer is `no_safe_sails` just when no combination is.
+  Damage counts at every reef that the boat file gives the sail.
 - No advised heading, on either leg, is in the no-go zone.
 - With symmetric tables, mirrored readings, or mirrored samples and marks, get mirrored angles, and
   the same sails and speeds.
-- Steering an advised heading puts the wind at the angle that's given with it, and its target is
-  read from the advised sails' table at that angle. That's a linear interpolation, which stays between
-  the four measurements around it, and is never above the table's fastest.
+- Steering an advised heading puts the wind at the angle that's given with it.
+- Each target is interpolated from the advised sails' table, at that angle, and is never above the
+  table's fastest. Within the table's winds, it's between the four measurements around it.
 - If any safe sails can move the boat, she's given a course. The one exception is when the safe
   sails that are up can't move her, and no change would beat drifting.
 - Under the advised sails, a zigzag is advised just when it beats every straight course by more than
   the margin, and either is the fastest of its kind. `made_good` and `share` are that course's.
 - A mark is `unreachable` only if no safe sails, on any one or two headings, hold the line to it and
-  gain a hundredth of a knot. Where the sails are kept, it only goes by those.
-- Unless they're kept, safe sails are changed just when that gets her to the mark sooner or, where no
-  sails reach it, further on in an hour, counting the change. `saves` is that saving, and no other
-  safe sails do better. Each combination is judged by the course that would be advised under it. The
-  one exception is that safe sails are never changed for a zigzag, if any course under them would be
-  as soon. Of changes that tie, the fastest is advised.
+  gain a hundredth of a knot. If the sails that are up are kept, only they count.
+- Without `keep`, safe sails are changed just when that gets her to the mark sooner, counting the
+  change. Where no sails reach the mark, it has to leave her further on in an hour. `saves` is the time
+  saved, no other safe sails do better, and of changes that tie, the fastest is advised.
+  - Each combination is judged by the course that would be advised under it. So a change to a straight
+    course may be slower than a zigzag under the present sails that's too slight to be advised.
+  - A change to a zigzag is the exception: it has to beat every course under the present sails.
 - With `keep=yes`, the sails that are up are kept just when they're safe and can move her. `better` is
   shown just when they're kept and a change would pay, and it and `saves` are what would be advised
   without `keep`. An answer with no `better` is the very one that's given without `keep`.
-- A change is `needed` just when no safe sails are known to be up. Its reason is true, and is
-  `damaged` if they're also over their limit.
-- `STEADY` never advises a sail whose limit is below the wind of any sample that's kept. `tws`, `gust`
-  and `history` are as described above, and so is `twa`, given `twd`.
-- Once the true wind and the mean's direction are known, working out the advice never panics.
-
-These go by the true wind as it's reported, by whole degrees and seconds, and by sines to four places.
+- When she's given a course, a change is `needed` just when no safe sails are known to be up. Its reason
+  is true, and `damaged` comes before `over_limit`. A `becalmed` answer gives no such warning.
+- `STEADY` never advises a sail whose limit is below the wind of any sample that the server remembers.
+  A gust that got `old_sample`, as when it arrives out of order, isn't one of them.
+- `tws`, `gust` and `history` are as described above, and so is `twa`, given `twd`.
+- Once the true wind and the mean's direction are known, working out the advice never crashes.
 
 Proved of the server:
-- The reply to a display is the advice for its readings and `keep`, and for the saved reports and unsaved
-  damage when it asks. So displays that send the same agree, unless a report is handled between them.
-- The reply to `STEADY` is the advice for its mark and `keep`, for those reports and that damage, and for
-  the samples that are kept. The time only decides whether the feed is live, and a well-formed request is
-  refused just when it isn't. So displays that send the same mark and `keep` agree, unless a sample or a
-  report is handled between them.
-- A sample is only confirmed once it's kept. It's old just when the rules above say so, and then
-  changes nothing. It's only forgotten by leaving the gust window or by a reset, while the server
-  runs, and no more are kept than that window has seconds.
-- A sail only comes off the saved list of damage by a repair of that sail which names the latest
-  revision. Each change takes the next revision, and only a report can make one.
-- A sail only goes on that list by a report that it's damaged.
+- A display gets the advice for what it sent, and for the saved reports and unsaved damage at that time.
+  So displays that send the same `TARGET` agree, unless a report is handled between them.
+- A well-formed `STEADY` is refused just when the feed isn't live. While it's live, displays that send
+  the same `STEADY` agree, unless a sample or a report is handled between them.
+- A sample is only confirmed once it's remembered. It's old just when the rules above say so, and then
+  changes nothing. While the server runs, it's only forgotten by leaving the gust window or by a reset.
+  The server remembers no more samples than that window has seconds.
+- A sail only goes on the saved list of damage by a report that it's damaged. It only comes off by a
+  repair of that sail which names the latest `rev`. Only a report changes what's saved, and each change
+  takes the next `rev`.
 - Nothing is answered unless the boat file had every sail on that list at the start, and no report
   adds a name that the file lacks.
 - A report is only confirmed once the store says that it's saved. Confirmed damage is on the list, a
   name that's confirmed as repaired isn't, and a confirmed hoist is what's up.
-- Damage to one of the boat's sails that the store fails to take is held in memory, and nothing else
-  is. The advice counts a held sail as damaged, and the unsaved sails are just the held ones that the
-  saved list lacks. A sail is only let go by a repair of it, at a time when it's on the saved list,
-  and a repair that finds its sail unsaved never reaches the store.
-- No report, sample or `STATUS` is carried out unless its token has the hash of the crew's. Whether
-  and why any other request is refused doesn't depend on their token. That says nothing of timing.
+- Damage that can't be saved still counts in the advice while the server runs, and `unsaved` lists just
+  those sails that the saved list lacks. A repair of an unsaved sail is refused, so its damage counts
+  until it has been saved and a repair is sent.
+- No report, sample or `STATUS` is carried out without the crew's token, which is compared by its hash.
+  A stranger is refused in the same way whatever the crew's token is. That says nothing of timing.
 - The boat has the limits, windows and tables that were read from her file. No two sails or
   combinations share a name, and no sail is a reef of a reef.
 
@@ -245,12 +247,16 @@ Only tested:
 - That the feed is given the server's own time, and that a valid sample gets through to it.
 - Which leg of a zigzag comes first, and which gybe wins a tie.
 - Reading the text of requests and of the boat file, and writing the text of a reply.
+- That the crew's token is the one in `CREW_TOKEN`.
 - The exit status and the message when a damaged sail is missing from the boat file.
 - That a valid boat file is loaded, that a valid report gets through, and that a reply is sent.
 - The order of the names in `unsaved`, and how a repair and damage that cross on a failing disk end up.
-- That what the store has saved outlasts crashes, power loss and disk faults, and that reports
+- That what the store has saved outlasts crashes, power loss and failed writes, and that reports
   which arrive at once take turns. The proofs take the store's word for that, and for a repair
   that it fails to save changing nothing while the server runs.
+
+Check `STATUS` after a restart that follows disk trouble. A repair that was answered `maybe_saved` may
+then count after all, and a saved file that was cut short can lose its last reports without warning.
 
 The routes, the crew's reports and the feed are also compared with plain models, in case a claim is wrong.
 
