@@ -1,11 +1,7 @@
 # Notes
 
 ## Open questions about the spec
-- **What should `keep=yes` get when the sails that are up are damaged or over their limit?** The ticket
-  makes no exception for them, but their target with `change=no` would break rule 1. So it's answered
-  as if `keep` were left out, and the helm has no target for those sails until they're changed.
-- **Do rules 7 and 12 only compare displays that make the same choice of `keep`?** They're taken to,
-  since the ticket's first case gives the same readings two answers.
+None.
 
 ## Rules that must always hold
 1. I'm never told to fly a damaged sail, or one that's beyond its wind limit.
