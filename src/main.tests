@@ -862,6 +862,61 @@ test "windows of one second hold just the latest sample" {
   })
 }
 
+fn with_jib_up(scenario: fn()) {
+  with_server(() => {
+    expect crew("HOIST", "sails=jib rev=0") == "OK 1 rev=1 hoisted=jib damaged=\n"
+    scenario()
+  })
+}
+
+fn reef_for_gusts(history: Int) -> Text {
+  "twa=140S tws=20.00 twd=000 gust=30.00 history={history} course=straight steer=220 angle=140S "
+    + "target=8.20 made_good=8.20 sails=reefed change=needed reason=over_limit"
+}
+
+fn feed_run(time: Int, knots: Int) { feed_wind(time, "140S", "{knots}", 220) }
+
+fn ask_run() -> Text { ask_steady("brg=220 dist=20") }
+
+test "a gust counts though it shares its second with other samples" {
+  with_jib_up(() => {
+    for (time, knots) in [(100, 20), (100, 30), (100, 10), (101, 20)] { feed_run(time, knots) }
+    expect ask_run() == reef_for_gusts(history: 1)
+  })
+}
+
+test "a gust that arrives late counts until its own time leaves the window" {
+  with_jib_up(() => {
+    for (time, knots) in [(100, 20), (102, 20), (101, 30)] { feed_run(time, knots) }
+    expect ask_run() == reef_for_gusts(history: 2)
+    feed_run(700, 20)
+    expect ask_run() == reef_for_gusts(history: 598)
+    feed_run(701, 20)
+    expect ask_run() == kite_after_gusts(history: 599)
+    expect crew("FEED", sample(101, "140S", "30", 220)) == "ERROR 1 old_sample\n"
+    expect ask_run() == kite_after_gusts(history: 599)
+    feed_run(102, 30)
+    expect ask_run() == reef_for_gusts(history: 599)
+  })
+}
+
+test "a late sample changes only the gust, which outlasts a lapse but not a reset" {
+  with_jib_up(() => {
+    feed_run(100, 20)
+    wait(6s)
+    expect crew("FEED", "t=99 awa=10P aws=30 bsp=0 hdg=230 set=90 drift=2") == "OK 1 t=99\n"
+    expect ask_run() == reef_for_gusts(history: 0)
+    wait(5s)
+    expect ask_run() == "ERROR 1 no_wind"
+    expect crew("FEED", sample(100, "140S", "40", 220)) == "ERROR 1 old_sample\n"
+    feed_run(101, 20)
+    expect ask_run() == reef_for_gusts(history: 1)
+    wait(11s)
+    feed_run(100, 20)
+    expect ask_run() == kite_after_gusts(history: 0)
+  })
+}
+
 test "the wind is the mean of the last minute" {
   with_genoa_up(() => {
     feed_wind(0, "80S", "10", 270)
