@@ -50,9 +50,11 @@ fn GustWindow.accept(edit self, sample: Sample, seconds: WindowSeconds, now: Mon
   // A panic here would end the server.
   claim never panics
 
+  // While the feed is live, no wind that belongs in the gust window is turned away.
+  spec was_live = (old self).is_live(now)
   claim fails
     == ((old @samples).last() is some(latest)
-      and (sample.time == latest.time or (sample.time < latest.time and (old self).is_live(now))))
+      and if was_live { sample.time <= latest.time - seconds } else { sample.time == latest.time })
   claim if fails { self == old self } else { @samples.last() == sample and @accepted_at == now }
 
   // No gust is forgotten before its time, unless the instruments' clock has gone back.

@@ -1064,31 +1064,65 @@ test "mirrored samples and marks get the mirrored replies" {
   })
 }
 
-// How far the instruments' clock moves between samples. These add up to each window's edges.
-table Tick     | seconds: Int {
-  back         | -1
-  stuck        | 0
-  second       | 1
-  short_minute | 59
-  nine_minutes | 540
+// How far a sample's time is from the latest. These add up to each window's edges.
+table Tick          | seconds: Int {
+  window_back       | -600
+  short_window_back | -599
+  short_minute_back | -59
+  back              | -1
+  stuck             | 0
+  second            | 1
+  short_minute      | 59
+  nine_minutes      | 540
 }
 
 type Blow = Int where 0 <= it <= 70
 type Point = Int where 0 <= it < 360
-type Weather = blow(Tick, knots: Blow, from: Point) | silence | power_cut
+
+// The feed lapses in a `silence`, or in two of a `pause`.
+type Weather = blow(Tick, knots: Blow, from: Point) | pause | silence | power_cut
 type Watch = List<Weather> where it.size <= 20
 
 data Entry { time: Int, knots: Int, from: Int }
 
-// `log` has every sample since the last reset, however old.
-fn expect_follows_log(reply: Str, log: [Entry]) {
-  latest = log[log.size - 1]
-  minute = log.filter(entry => latest.time - entry.time < 60)
-  gusts = log.filter(entry => latest.time - entry.time < 600)
+// Between them, `in_order` and `late` have every sample that got OK since the last reset, however
+// old. `quiet` is how long it's been since the last one that was in order.
+data WindLog { in_order: List<Entry> = [], late: List<Entry> = [], quiet: Duration = 0s }
+
+fn WindLog.is_live(self) -> Bool { not @in_order.is_empty() and @quiet <= 10s }
+
+// Returns the reply that's due to the sample.
+fn WindLog.enter(edit self, entry: Entry) -> Text {
+  if @in_order.last()?.time is some(latest) and entry.time <= latest {
+    if @is_live() {
+      if latest - entry.time >= 600 { return "ERROR 1 old_sample\n" }
+      @late.push(entry)
+      return "OK 1 t={entry.time}\n"
+    }
+
+    if entry.time == latest { return "ERROR 1 old_sample\n" }
+    self = WindLog {}
+  }
+
+  @in_order.push(entry)
+  @quiet = 0s
+  "OK 1 t={entry.time}\n"
+}
+
+fn WindLog.wait_out(edit self, length: Duration) {
+  wait(length)
+  @quiet += length
+}
+
+fn expect_follows_log(reply: Str, log: WindLog) {
+  latest = log.in_order[log.in_order.size - 1]
+  minute = log.in_order.filter(entry => latest.time - entry.time < 60)
+  window = log.in_order.filter(entry => latest.time - entry.time < 600)
+  gusts = window + log.late.filter(entry => latest.time - entry.time < 600)
   gust = gusts.map(entry => entry.knots).max() else panic("the latest is in the window")
   mean = (F64(minute.sum(entry => entry.knots * 100)) / F64(minute.size)).round() / 100.0
   expect field(reply, "tws") == mean.to_fixed(2) and field(reply, "gust") == "{gust}.00"
-  expect field(reply, "history") == "{latest.time - gusts[0].time}"
+  expect field(reply, "history") == "{latest.time - window[0].time}"
   expect reply.contains(" sails=") == (mean > 0.0 and gust <= 65)
   for (sails, limit) in [("genoa", 18), ("spinnaker", 24), ("jib", 28), ("reefed", 35)] {
     expect field(reply, "sails") != sails or gust <= limit
@@ -1101,42 +1135,51 @@ fn expect_follows_log(reply: Str, log: [Entry]) {
   }
 }
 
-test "the steady advice follows a plain log of the wind, through silences and resets" (
-  watch: Watch,
-) {
+fn expect_watch_follows_log(watch: [Weather]) {
   with_genoa_up(() => {
-    var log = List<Entry>(), is_live = false, time = 100
+    var log = WindLog {}
     for weather in watch {
       match weather {
         :blow(tick, knots, from) => {
-          time += tick.seconds
-          is_back = log.last() is some(latest) and time < latest.time
-          is_old = log.last()?.time == time or (is_back and is_live)
+          time = (log.in_order.last()?.time else 1_000_000) + tick.seconds
           expect crew("FEED", sample(time, "0S", "{knots}", from))
-            == if is_old { "ERROR 1 old_sample\n" } else { "OK 1 t={time}\n" }
-          if not is_old {
-            if is_back { log.clear() }
-            log.push(Entry { time, knots, from })
-            is_live = true
-          }
+            == log.enter(Entry { time, knots, from })
         }
-        :silence => {
-          wait(11s)
-          is_live = false
-        }
+        :pause => log.wait_out(5.5s)
+        :silence => log.wait_out(11s)
         :power_cut => {
           power_loss()
           _ = start([])
-          log.clear()
-          is_live = false
+          log = WindLog {}
         }
       }
 
       for reply in [ask_steady("brg=0"), ask_steady("brg=0 keep=yes")] {
-        if is_live { expect_follows_log(reply, log) } else { expect reply == "ERROR 1 no_wind" }
+        if log.is_live() {
+          expect_follows_log(reply, log)
+        } else {
+          expect reply == "ERROR 1 no_wind"
+        }
       }
     }
   })
+}
+
+test "the steady advice follows a plain log of the wind, through silences and resets" (
+  watch: Watch,
+) {
+  expect_watch_follows_log(watch)
+}
+
+// A generated watch is short, and seldom keeps the feed live while a gust leaves the window.
+test "so it does through a long watch that's mostly samples, in any order" (seed: u32) {
+  var rng = random.new(seed), watch = List<Weather>()
+  for _ in 0..40 {
+    watch.push(:blow(Tick.all[rng.below(Tick.all.size)], rng.below(40), rng.below(360)))
+    if rng.below(5) == 0 { watch.push(:pause) }
+  }
+
+  expect_watch_follows_log(watch)
 }
 
 test "a display that keeps the sails gets their target, and is told what a change would save" {
