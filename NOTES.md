@@ -17,7 +17,8 @@ None.
 8. The server never gives advice while its saved damage names a sail that the boat file lacks.
 9. Once the server has answered my report of a torn sail with `OK`, `not_saved` or `maybe_saved`, it
    doesn't advise that sail for as long as it runs, unless a repair is confirmed.
-10. `STEADY` never advises a sail whose limit is below any wind in the gust window, or a heading in the
+10. `STEADY` never advises a sail whose limit is below the wind of any sample that got `OK` and is in
+    the gust window, unless a reset or a restart has come since. Nor does it advise a heading in the
     no-go zone of either the mean wind or the latest. A latest wind of 0.00 knots has no such zone.
 11. With symmetric tables, mirrored samples and marks get me mirrored angles, in whole degrees.
 12. While the feed is live, displays that ask `STEADY` with the same mark and `keep` get the same
@@ -33,7 +34,8 @@ None.
   Leeway and heel aren't allowed for.
 - A sail's limit is in true wind over the water, and it may be flown at exactly its limit.
 - Wind from dead ahead or astern has a side too, so `0S` mirrors to `0P`, and `180S` to `180P`.
-- The feed is still live exactly 10 seconds after a sample. Setting the server's date doesn't affect it.
+- The feed is still live exactly 10 seconds after the latest sample. Setting the server's date doesn't
+  affect it.
 - A mean direction that's exactly between two degrees goes either way, but the opposite way in its
   mirror image. A vector average of exactly 0.005 knots rounds up, so it has a direction of its own.
 - For `STEADY`, the tack that she's on is the side that the mean wind is on.

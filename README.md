@@ -87,10 +87,15 @@ frame, so give it a buffer of 2 KB.
 | `FEED ID token=… t=…` | a sample from the instruments, with `awa`, `aws`, `bsp`, `hdg`, `set` and `drift` as in `TARGET`. `t` is their clock in whole seconds, from 0 to 9999999999. It's answered with `t` |
 | `STEADY ID brg=…` | asks for advice from the samples, with an optional `dist` and `keep` |
 
-The feed is *live* while a sample has been accepted in the last 10 seconds, by the server's clock.
-Otherwise `STEADY` gets `no_wind`. A sample whose `t` isn't later than the latest gets `old_sample`,
-and changes nothing. But if the feed isn't live, an earlier `t` is taken for a reset of the instruments:
-it's accepted, and all other samples are forgotten. Samples don't move `rev`.
+The feed is *live* for 10 seconds after the latest sample was accepted, by the server's clock.
+Otherwise `STEADY` gets `no_wind`. Samples don't move `rev`. One whose `t` is later than the latest
+takes its place. For any other:
+- While the feed is live, it's *late* if its `t` is in the gust window, even if that equals the latest.
+  It gets `OK`, and its wind counts in `gust` until that `t` leaves the window. It changes nothing else:
+  not the mean, `history`, which sample is the latest, or how long the feed stays live.
+- Once the feed has lapsed, an earlier `t` is taken for a reset of the instruments: it's accepted, and
+  all other samples are forgotten.
+- Otherwise it gets `old_sample`, and changes nothing.
 
 The boat file sets a window for the mean and one for gusts. A window of N seconds holds the samples
 whose `t` is less than N before the latest. `STEADY` is answered like `TARGET`, from the latest sample's
@@ -101,7 +106,7 @@ heading and current, but with this wind:
 | `twa` | `twd` from the latest heading. Dead ahead or astern, it takes the latest sample's side |
 | `tws` | the plain mean of the true wind's speeds in the mean's window, with a half hundredth rounded up |
 | `twd` | the direction of those winds averaged as vectors, or the latest one's if that average rounds to 0.00 knots |
-| `gust` | the highest true wind in the gust window |
+| `gust` | the highest true wind in the gust window, counting late samples |
 | `history` | the seconds from that window's oldest sample to the latest |
 
 Tables, angles and savings go by the mean wind, and every sail's limit by `gust`. Headings in the no-go
@@ -113,8 +118,9 @@ advice early. Samples aren't saved, a jump forward pushes them out of the window
 reset once the feed has lapsed. A short `history` is the sign of it. There are two more limits:
 - **Once the feed has lapsed, a late copy of an earlier sample counts as a reset.** The gusts are
   forgotten, and its old wind is served until the next sample, or for 10 seconds.
-- **One `t` far in the future shuts out good samples for 10 seconds.** They get `old_sample`, and its
-  wind is served, until the feed lapses. The next one then counts as a reset.
+- **One `t` far in the future shuts out good samples for 10 seconds.** They get `old_sample`, or
+  only count as late if they're in its gust window, and its wind is served until the feed lapses. The
+  next one then counts as a reset.
 
 ### Reporting on the sails
 
@@ -211,8 +217,8 @@ Proved of the advice, for any boat, reports, and readings or samples, with `keep
   without `keep`. An answer with no `better` is the very one that's given without `keep`.
 - When she's given a course, a change is `needed` just when no safe sails are known to be up. Its reason
   is true, and `damaged` comes before `over_limit`. A `becalmed` answer gives no such warning.
-- `STEADY` never advises a sail whose limit is below the wind of any sample that the server remembers.
-  A gust that got `old_sample`, as when it arrives out of order, isn't one of them.
+- `STEADY` never advises a sail whose limit is below the wind of any sample that the server remembers,
+  late or not.
 - `tws`, `gust` and `history` are as described above, and so is `twa`, given `twd`.
 - Once the true wind and the mean's direction are known, working out the advice never crashes.
 
@@ -221,9 +227,10 @@ Proved of the server:
   So displays that send the same `TARGET` agree, unless a report is handled between them.
 - A well-formed `STEADY` is refused just when the feed isn't live. While it's live, displays that send
   the same `STEADY` agree, unless a sample or a report is handled between them.
-- A sample is only confirmed once it's remembered. It's old just when the rules above say so, and then
-  changes nothing. While the server runs, it's only forgotten by leaving the gust window or by a reset.
-  The server remembers no more samples than that window has seconds.
+- A sample is only confirmed once its wind is remembered. It's old or late just when the rules above say
+  so. An old one changes nothing, and a late one only the gusts. While the server runs, a wind is only
+  forgotten by leaving the gust window or by a reset. The server remembers at most one sample and one
+  late gust, the highest, for each second of that window.
 - A sail only goes on the saved list of damage by a report that it's damaged. It only comes off by a
   repair of that sail which names the latest `rev`. Only a report changes what's saved, and each change
   takes the next `rev`.

@@ -70,9 +70,9 @@ fn run(setup: Setup, asked: Request) -> Text {
           result
             == reply.target_fields(saved.revision, given, held.unsaved(setup.boat, saved, torn))
         }
-        :steady(mark, keep) => any Feed.live_samples(_) returned live {
-          live is some(samples) and any state.saved_locker() returned saved {
-            given = steady.advise(setup.boat, saved.with_damage(torn), samples, mark, keep)
+        :steady(mark, keep) => any Feed.live_wind(_) returned live {
+          live is some(recent) and any state.saved_locker() returned saved {
+            given = steady.advise(setup.boat, saved.with_damage(torn), recent, mark, keep)
             result
               == reply.steady_fields(saved.revision, given, held.unsaved(setup.boat, saved, torn))
           }
@@ -99,7 +99,7 @@ fn run(setup: Setup, asked: Request) -> Text {
 
   // One that asks for the steady wind is refused just when the feed isn't live.
   claim if command.permit(setup.token, asked) returns :steady(_, _) {
-    fails == Feed.live_samples(_) returned none
+    fails == Feed.live_wind(_) returned none
   }
 
   match command.permit(setup.token, asked) {
@@ -109,9 +109,9 @@ fn run(setup: Setup, asked: Request) -> Text {
       reply.target_fields(saved.revision, given, held.unsaved(setup.boat, saved, torn))
     }
     :steady(mark, keep) => {
-      samples = Feed.live_samples(Clock.monotonic()) else fail FeedRefusal.no_wind
+      recent = Feed.live_wind(Clock.monotonic()) else fail FeedRefusal.no_wind
       (saved, torn) = (state.saved_locker(), Held.sails())
-      given = steady.advise(setup.boat, saved.with_damage(torn), samples, mark, keep)
+      given = steady.advise(setup.boat, saved.with_damage(torn), recent, mark, keep)
       reply.steady_fields(saved.revision, given, held.unsaved(setup.boat, saved, torn))
     }
     :feed(sample) => {

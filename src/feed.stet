@@ -1,7 +1,7 @@
 // Keeps the instruments' samples for as long as they're in the gust window. A restart forgets them.
 import ./boat { WindowSeconds, max_window_seconds }
 import ./units { Bearing, Knots }
-import ./wind { TrueWind }
+import ./wind { TrueKnots, TrueWind }
 
 // The feed is live for this long after a sample is accepted.
 const live_for = 10s
@@ -14,12 +14,19 @@ pub data Sample { time: SampleTime, wind: TrueWind, heading: Bearing, set: Beari
 // There's at most one for each second, and the latest comes last.
 pub type Samples = List<Sample> where 1 <= it.size <= max_window_seconds
 
+// A *late* sample is one that arrives while the feed is live, and is no later than the latest. All
+// that's kept of those is the highest wind for each second.
+pub type LateGusts = Map<SampleTime, TrueKnots>
+
+// What the steady wind is worked out from.
+pub data RecentWind { samples: Samples, late_gusts: LateGusts }
+
 pub type FeedRefusal = old_sample | no_wind
 
-pub shared port Feed = GustWindow { accept, live_samples }
+pub shared port Feed = GustWindow { accept, live_wind }
 
-// `accepted_at` is when the last of the samples was accepted, by the server's clock.
-pub type GustWindow { samples: List<Sample>, accepted_at: MonotonicTime }
+// `accepted_at` is when the last of `samples` was accepted, by the server's clock.
+pub type GustWindow { samples: List<Sample>, late_gusts: LateGusts, accepted_at: MonotonicTime }
   claim are_in_order(@samples) and @samples.size <= max_window_seconds
 
 spec fn are_in_order(samples: [Sample]) -> Bool {
@@ -28,8 +35,14 @@ spec fn are_in_order(samples: [Sample]) -> Bool {
   }
 }
 
+spec fn GustWindow.has_gusts_within(self, seconds: WindowSeconds) -> Bool {
+  every time, _ in @late_gusts {
+    @samples.last() is some(latest) and latest.time - seconds < time <= latest.time
+  }
+}
+
 pub fn GustWindow.new() -> GustWindow {
-  GustWindow { samples: [], accepted_at: MonotonicTime.distant_past() }
+  GustWindow { samples: [], late_gusts: Map(), accepted_at: MonotonicTime.distant_past() }
 }
 
 fn GustWindow.is_live(self, now: MonotonicTime) -> Bool {
@@ -38,11 +51,13 @@ fn GustWindow.is_live(self, now: MonotonicTime) -> Bool {
   not @samples.is_empty() and now - @accepted_at <= live_for
 }
 
-fn GustWindow.live_samples(self, now: MonotonicTime) -> Samples? {
+fn GustWindow.live_wind(self, now: MonotonicTime) -> RecentWind? {
   claim (result is not none) == @is_live(now)
-  claim if result is some(samples) { samples == @samples }
+  claim if result is some(recent) {
+    recent.samples == @samples and recent.late_gusts == @late_gusts
+  }
 
-  if @is_live(now) { @samples } else { none }
+  if @is_live(now) { RecentWind { samples: @samples, late_gusts: @late_gusts } } else { none }
 }
 
 fn GustWindow.accept(edit self, sample: Sample, seconds: WindowSeconds, now: MonotonicTime)
@@ -55,27 +70,62 @@ fn GustWindow.accept(edit self, sample: Sample, seconds: WindowSeconds, now: Mon
   claim fails
     == ((old @samples).last() is some(latest)
       and if was_live { sample.time <= latest.time - seconds } else { sample.time == latest.time })
-  claim if fails { self == old self } else { @samples.last() == sample and @accepted_at == now }
+  claim if fails { self == old self }
+
+  // A late sample changes nothing but the gusts, and any other becomes the latest.
+  spec is_behind = (old @samples).last() is some(latest) and sample.time <= latest.time
+  spec is_late = is_behind and was_live
+  spec is_reset = is_behind and not was_live
+  claim if is_late {
+    @samples == old @samples and @accepted_at == old @accepted_at
+  }
+
+  claim if succeeds and not is_late { @samples.last() == sample and @accepted_at == now }
 
   // No gust is forgotten before its time, unless the instruments' clock has gone back.
-  claim if succeeds {
-    was_reset = (old @samples).last() is some(latest) and sample.time < latest.time
+  claim if succeeds and not is_late {
     every other: Sample {
       @samples.has(other)
         == (other == sample
-          or ((old @samples).has(other) and not was_reset and other.time > sample.time - seconds))
+          or ((old @samples).has(other) and not is_reset and other.time > sample.time - seconds))
     }
   }
 
-  // So memory doesn't grow through a long race.
-  claim if succeeds { @samples.size <= seconds }
+  // Nor is a late one, and a lull in the same second doesn't hide it.
+  claim if succeeds {
+    every time: SampleTime {
+      known = (old @late_gusts).get(time)
+      if is_reset or (not is_late and time <= sample.time - seconds) {
+        not @late_gusts.has(time)
+      } else if is_late and time == sample.time {
+        @late_gusts.get(time) == max(sample.wind.speed, known else 0)
+      } else {
+        @late_gusts.get(time) == known
+      }
+    }
+  }
 
-  if @samples.last()?.time is some(latest) and sample.time <= latest {
-    if sample.time == latest or @is_live(now) { fail :old_sample }
-    @samples.clear()
+  // So memory doesn't grow through a long race, however many samples share a second.
+  claim if succeeds and not is_late { @samples.size <= seconds }
+  claim if (old self).has_gusts_within(seconds) {
+    @has_gusts_within(seconds) and @late_gusts.size <= seconds
+  } by {
+    gusts_are_few(self, seconds)
+  }
+
+  if @samples.last() is some(latest) and sample.time <= latest.time {
+    if @is_live(now) {
+      if not sample.is_within(seconds, latest) { fail :old_sample }
+      @late_gusts[sample.time] = max(sample.wind.speed, @late_gusts.get(sample.time) else 0)
+      return
+    }
+
+    if sample.time == latest.time { fail :old_sample }
+    self = GustWindow()
   }
 
   @samples.retain(earlier => earlier.is_within(seconds, sample))
+  @late_gusts.retain((time, _) => sample.time - time < seconds)
   @samples.push(sample)
   @accepted_at = now
   proof span_covers_count(@samples, @samples.size - 1)
@@ -90,4 +140,12 @@ proof fn span_covers_count(samples: [Sample], at: Int) {
   claim samples[at].time - samples[0].time >= at
 
   if at > 0 { span_covers_count(samples, at - 1) }
+}
+
+proof fn gusts_are_few(window: GustWindow, seconds: WindowSeconds) {
+  require window.has_gusts_within(seconds)
+  claim window.late_gusts.size <= seconds
+
+  end = (window.samples.last()?.time else 0) + 1
+  pigeonhole_in_range(window.late_gusts.keys(), time => time, end - seconds, end)
 }

@@ -15,13 +15,19 @@ test "through a long race, only the samples in the window are kept" {
   expect window.times() == [9_999_999_999]
 }
 
+test "however many samples share a second, just one and its highest gust are kept" {
+  var window = GustWindow()
+  for count in 0..10_000 { window.accept(sample_at(count / 100), 3, Clock.monotonic()) }
+  expect window.times() == [97, 98, 99] and window.late_gusts.keys() == [97, 98, 99]
+}
+
 test "an earlier time is only taken for a reset after more than ten seconds" {
   began = Clock.monotonic()
   var window = GustWindow()
   for time in [98, 100] { window.accept(sample_at(time), 600, began) }
-  expect window.accept(sample_at(99), 600, began + 10s) fails :old_sample
+  window.accept(sample_at(99), 600, began + 10s)
   expect window.accept(sample_at(100), 600, began + 10s + 1us) fails :old_sample
   expect window.times() == [98, 100]
   window.accept(sample_at(99), 600, began + 10s + 1us)
-  expect window.times() == [99]
+  expect window.times() == [99] and window.late_gusts.is_empty()
 }

@@ -777,10 +777,10 @@ fn feed_wind(time: Int, angle: Str, knots: Str, heading: Int) {
   expect crew("FEED", sample(time, angle, knots, heading)) == "OK 1 t={time}\n"
 }
 
-test "a sample needs the token, good fields and a later time, and doesn't move the revision" {
+test "a sample needs the token, good fields and a recent time, and doesn't move the revision" {
   with_genoa_up(() => {
-    feed_wind(100, "90S", "30", 270)
-    later = sample(101, "90S", "10", 270)
+    feed_wind(700, "90S", "30", 270)
+    later = sample(701, "90S", "10", 270)
     expect ask("FEED 1 {later}") == "ERROR 1 missing_field field=token\n"
     expect ask("FEED 1 token=barley {later}") == "ERROR 1 wrong_token\n"
     expect crew("FEED", "{later} brg=0") == "ERROR 1 unknown_field\n"
@@ -788,15 +788,23 @@ test "a sample needs the token, good fields and a later time, and doesn't move t
     expect crew("FEED", sample(-1, "90S", "10", 270)) == "ERROR 1 bad_value field=t\n"
     expect crew("FEED", sample(100, "90S", "201", 270)) == "ERROR 1 bad_value field=aws\n"
     expect crew("FEED", sample(100, "90S", "10", 270)) == "ERROR 1 old_sample\n"
-    expect crew("FEED", later) == "OK 1 t=101\n"
+    expect crew("FEED", later) == "OK 1 t=701\n"
     expect crew("STATUS") == "OK 1 rev=1 hoisted=genoa damaged=\n"
   })
 }
 
-test "of the instruments that send the same second at once, just one is believed" {
-  with_server(() => {
-    replies = tasks.map_index(3, i => crew("FEED", sample(7, "90S", "1{i}", 0), "mast{i}"))
-    expect replies.sorted() == ["ERROR 1 old_sample\n", "ERROR 1 old_sample\n", "OK 1 t=7\n"]
+test "of the instruments that send the same second at once, one sets the mean and all the gust" {
+  with_genoa_up(() => {
+    replies = simulate(
+      only: [],
+      () => tasks.map(
+        ["10", "30", "14"],
+        knots => crew("FEED", sample(7, "90S", knots, 0), "mast{knots}"),
+      ),
+    )
+    expect replies == List.filled(3, "OK 1 t=7\n")
+    reply = ask_steady("brg=0")
+    expect field(reply, "tws") is "10.00" | "30.00" | "14.00" and field(reply, "gust") == "30.00"
   })
 }
 
@@ -969,8 +977,8 @@ test "a feed that falls silent gives no wind, and may then begin again at an ear
   (first, earlier) = (sample(100, "90S", "30", 270), sample(5, "90S", "10", 270))
   with_genoa_up(() => {
     expect crew("FEED", first) == "OK 1 t=100\n"
-    expect crew("FEED", first) == "ERROR 1 old_sample\n"
-    expect crew("FEED", earlier) == "ERROR 1 old_sample\n"
+    expect crew("FEED", first) == "OK 1 t=100\n"
+    expect crew("FEED", earlier) == "OK 1 t=5\n"
     expect ask("FEED 1 token=barley {sample(101, "90S", "10", 270)}") == "ERROR 1 wrong_token\n"
     wait(11s)
     expect ask_steady("brg=270 dist=1") == "ERROR 1 no_wind"
@@ -1009,12 +1017,13 @@ test "damage counts in the steady advice, saved or not, and a failing disk doesn
 test "displays share one steady wind until the feed falls silent, whatever happens to the date" {
   jump = each(1h, -1h)
   with_genoa_up(() => {
-    feed_wind(0, "90S", "10", 270)
+    feed_wind(600, "90S", "10", 270)
     move_clock(jump)
     for _ in 0..3 {
       wait(3s)
       _ = ask_at_rest("90S", "50", "set=0 drift=0 brg=0")
       expect crew("FEED", sample(0, "90S", "50", 270)) == "ERROR 1 old_sample\n"
+      feed_wind(600, "60P", "5", 90)
       expect tasks.map_index(4, i => ask_steady("brg=270 dist=1", "display{i}"))
         == List.filled(4, beam_reach(history: 0))
     }

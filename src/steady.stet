@@ -5,7 +5,7 @@ import ./advice { Outcome, Outlook }
 import ./boat { Boat, WindowSeconds }
 import ./choice_rules { may_fly }
 import ./course
-import ./feed { Sample, Samples }
+import ./feed { RecentWind, Sample }
 import ./locker { Locker }
 import ./mean_wind
 import ./units { Bearing, Miles }
@@ -16,20 +16,26 @@ pub data Mark { bearing: Bearing, distance: Miles? }
 // `wind` is the mean, and `history` is the seconds from the oldest sample to the latest.
 pub data SteadyAdvice { wind: TrueWind, gust: TrueKnots, history: Int, outcome: Outcome }
 
-pub fn advise(boat: Boat, locker: Locker, samples: Samples, mark: Mark, keep: Bool) -> SteadyAdvice
-    uses nothing {
+pub fn advise(
+  boat: Boat,
+  locker: Locker,
+  recent: RecentWind,
+  mark: Mark,
+  keep: Bool,
+) -> SteadyAdvice uses nothing {
   claim never panics except [mean_wind.mean_shift]
 
-  // No sail that's advised is damaged, or beyond its limit in the wind of any sample.
+  // No sail that's advised is damaged, or beyond its limit in the wind of any sample, late or not.
   claim if result.outcome is :sail(plan) {
     any sails in boat.combinations {
       sails.name == plan.combination
-        and every sample in samples { may_fly(sails, locker, sample.wind.speed) }
+        and (every sample in recent.samples { may_fly(sails, locker, sample.wind.speed) })
+        and every _, speed in recent.late_gusts { may_fly(sails, locker, speed) }
     }
   }
 
   // No heading that's advised is in the no-go zone of the mean wind or of the latest.
-  spec latest = samples[samples.size - 1]
+  spec latest = recent.samples[recent.samples.size - 1]
   claim if result.outcome is :sail(plan) {
     every leg in course.legs_of(plan.route) {
       advice.separation(leg.heading, result.wind.direction) > boat.no_go_degrees
@@ -39,15 +45,17 @@ pub fn advise(boat: Boat, locker: Locker, samples: Samples, mark: Mark, keep: Bo
   }
 
   claim result.wind == mean_wind.of(
-    samples
+    recent.samples
       .filter(sample => sample.time > latest.time - boat.mean_seconds)
       .map(sample => sample.wind),
     latest.heading,
   )
 
-  claim any sample in samples { sample.wind.speed == result.gust }
-  claim every sample in samples { sample.wind.speed <= result.gust }
-  claim result.history == latest.time - samples[0].time
+  claim (any sample in recent.samples { sample.wind.speed == result.gust })
+    or any _, speed in recent.late_gusts { speed == result.gust }
+  claim every sample in recent.samples { sample.wind.speed <= result.gust }
+  claim every _, speed in recent.late_gusts { speed <= result.gust }
+  claim result.history == latest.time - recent.samples[0].time
 
   // So all of `outcome_for`'s claims hold of it.
   claim result.outcome == advice.outcome_for(
@@ -65,7 +73,8 @@ pub fn advise(boat: Boat, locker: Locker, samples: Samples, mark: Mark, keep: Bo
     keep,
   )
 
-  outlook = outlook_of(samples, boat.mean_seconds, mark)
+  samples = recent.samples
+  outlook = outlook_of(recent, boat.mean_seconds, mark)
   SteadyAdvice {
     wind: outlook.wind,
     gust: outlook.gust,
@@ -74,11 +83,12 @@ pub fn advise(boat: Boat, locker: Locker, samples: Samples, mark: Mark, keep: Bo
   }
 }
 
-fn outlook_of(samples: Samples, mean_seconds: WindowSeconds, mark: Mark) -> Outlook {
+fn outlook_of(recent: RecentWind, mean_seconds: WindowSeconds, mark: Mark) -> Outlook {
+  samples = recent.samples
   latest = samples[samples.size - 1]
   Outlook {
     wind: mean_wind.of(winds_within(samples, mean_seconds, latest), latest.heading),
-    gust: highest_wind(samples),
+    gust: highest_wind(recent),
     shifted_to: if latest.wind.speed > 0 { latest.wind.direction } else { none },
     set: latest.set,
     drift: latest.drift,
@@ -91,6 +101,7 @@ fn winds_within(samples: [Sample], seconds: WindowSeconds, latest: Sample) -> Li
   samples.filter(sample => sample.is_within(seconds, latest)).map(sample => sample.wind)
 }
 
-fn highest_wind(samples: Samples) -> TrueKnots {
-  samples.map(sample => sample.wind.speed).max() else panic("there's at least one sample")
+fn highest_wind(recent: RecentWind) -> TrueKnots {
+  speeds = recent.samples.map(sample => sample.wind.speed) + recent.late_gusts.values()
+  speeds.max() else panic("there's at least one sample")
 }

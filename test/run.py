@@ -84,9 +84,9 @@ def check_extreme_readings():
     assert ask(f"{gale} bsp=200 set=0").endswith(" tws=400.00 twd=179 course=no_safe_sails\n")
 
 
-def feed(second):
+def feed(second, gust=0):
     """The wind swings about the one in BEAT, and drops a little every hour."""
-    knots = 18 + (LAST_SECOND - second) // 3600
+    knots = 18 + gust + (LAST_SECOND - second) // 3600
     felt = f"awa={25 + second % 11}S aws={knots} bsp=7 hdg=0 set=90 drift=1"
     return ask(f"FEED {WIDEST_ID} token={TOKEN} t={second} {felt}")
 
@@ -94,7 +94,15 @@ def feed(second):
 def check_fullest_windows():
     for second in range(LAST_SECOND - 3 * 3600, LAST_SECOND):
         assert feed(second) == f"OK {WIDEST_ID} t={second}\n"
-    assert " gust=13.67 history=3599 " in ask("STEADY 1 brg=45")
+    before = ask("STEADY 1 brg=45")
+    assert " gust=13.67 history=3599 " in before
+
+    # Every second of the window then gets a late gust, and the oldest gets the highest.
+    oldest = LAST_SECOND - 3600
+    for second in reversed(range(oldest, LAST_SECOND)):
+        assert feed(second, gust=10 if second == oldest else 1) == f"OK {WIDEST_ID} t={second}\n"
+    assert feed(oldest - 1, gust=20) == f"ERROR {WIDEST_ID} old_sample\n"
+    assert ask("STEADY 1 brg=45") == before.replace(" gust=13.67 ", " gust=23.44 ")
 
 
 def check_displays_agree(request):

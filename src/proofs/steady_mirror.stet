@@ -17,15 +17,15 @@ spec fn samples_mirror(a: [Sample], b: [Sample], axis: Int) -> Bool {
 pub proof fn advice_mirrors(
   boat: Boat,
   locker: Locker,
-  a: Samples,
-  b: Samples,
+  a: RecentWind,
+  b: RecentWind,
   a_mark: Mark,
   b_mark: Mark,
   keep: Bool,
   axis: Bearing,
 ) {
   require every combination in boat.combinations { combination.port == combination.starboard }
-  require samples_mirror(a, b, axis)
+  require samples_mirror(a.samples, b.samples, axis), identical(a.late_gusts, b.late_gusts)
   require advice.reflects(a_mark.bearing, b_mark.bearing, axis), a_mark.distance == b_mark.distance
   claim if advise(boat, locker, a, a_mark, keep) returns x
       and advise(boat, locker, b, b_mark, keep) returns y {
@@ -37,11 +37,11 @@ pub proof fn advice_mirrors(
 
   if outlook_of(a, boat.mean_seconds, a_mark) returns x
       and outlook_of(b, boat.mean_seconds, b_mark) returns y {
-    (a_latest, b_latest) = (a[a.size - 1], b[b.size - 1])
-    window_mirrors(a, b, boat.mean_seconds, a_latest, b_latest, axis)
+    (a_latest, b_latest) = (a.samples[a.samples.size - 1], b.samples[b.samples.size - 1])
+    window_mirrors(a.samples, b.samples, boat.mean_seconds, a_latest, b_latest, axis)
     mean_wind.mean_mirrors(
-      winds_within(a, boat.mean_seconds, a_latest),
-      winds_within(b, boat.mean_seconds, b_latest),
+      winds_within(a.samples, boat.mean_seconds, a_latest),
+      winds_within(b.samples, boat.mean_seconds, b_latest),
       a_latest.heading,
       b_latest.heading,
       axis,
