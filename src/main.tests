@@ -531,6 +531,36 @@ test "nor is a sail that's on the saved list under the name of its reef" {
   })
 }
 
+test "a sail that tears again after a repair that may be saved is unsaved, until that's confirmed" {
+  with_genoa_up(() => {
+    _ = crew("DAMAGE", "sail=spinnaker")
+    set_disk_fault(:error)
+    expect crew("REPAIR", "sail=spinnaker rev=2") == "ERROR 1 maybe_saved\n"
+    expect crew("DAMAGE", "sail=spinnaker") == "ERROR 1 not_saved\n"
+    expect crew("STATUS") == "OK 1 rev=2 hoisted=genoa damaged=spinnaker unsaved=spinnaker\n"
+    set_disk_fault(:ok)
+    wait(1m)
+    expect crew("DAMAGE", "sail=spinnaker") == "OK 1 rev=3 hoisted=genoa damaged=spinnaker\n"
+    scenarios.kill()
+    _ = start([])
+    expect crew("STATUS") == "OK 1 rev=3 hoisted=genoa damaged=spinnaker\n"
+  })
+}
+
+test "unsaved damage to a sail on the saved list bars its repair, until it's confirmed at any reef" {
+  with_genoa_up(() => {
+    _ = crew("DAMAGE", "sail=main")
+    set_disk_fault(:full)
+    expect crew("DAMAGE", "sail=reefed-main") == "ERROR 1 not_saved\n"
+    set_disk_fault(:ok)
+    expect crew("REPAIR", "sail=main rev=2") == "ERROR 1 unsaved_damage\n"
+    expect crew("HOIST", "sails=storm rev=2")
+      == "OK 1 rev=3 hoisted=storm damaged=main unsaved=main\n"
+    expect crew("DAMAGE", "sail=main") == "OK 1 rev=4 hoisted=storm damaged=main\n"
+    expect crew("REPAIR", "sail=main rev=4") == "OK 1 rev=5 hoisted=storm damaged=\n"
+  })
+}
+
 test "whatever fails, a repair that was sent first doesn't clear the damage that crosses it" {
   reports = [("REPAIR", "sail=spinnaker rev=2"), ("DAMAGE", "sail=spinnaker")]
   with_genoa_up(() => {
