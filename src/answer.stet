@@ -61,31 +61,27 @@ fn run(setup: Setup, asked: Request) -> Text {
 
   // Advice depends only on the boat, the request, and the reports that are saved, the sails that
   // are held and the samples that are kept when it's asked for. A report or a sample is only
-  // confirmed once it's recorded.
+  // confirmed once it's recorded. Every sail that's held is shown as unsaved.
   claim if succeeds {
     any Held.sails() returned torn {
       match command.permit(setup.token, asked) {
         :target(reading, keep) => any state.saved_locker() returned saved {
           given = advice.advise(setup.boat, saved.with_damage(torn), reading, keep)
-          result
-            == reply.target_fields(saved.revision, given, held.unsaved(setup.boat, saved, torn))
+          result == reply.target_fields(saved.revision, given, torn)
         }
         :steady(mark, keep) => any Feed.live_wind(_) returned live {
           live is some(recent) and any state.saved_locker() returned saved {
             given = steady.advise(setup.boat, saved.with_damage(torn), recent, mark, keep)
-            result
-              == reply.steady_fields(saved.revision, given, held.unsaved(setup.boat, saved, torn))
+            result == reply.steady_fields(saved.revision, given, torn)
           }
         }
-        :feed(sample) => Feed.accept(sample, _, _) returned _
-          and any state.saved_locker() returned saved {
-            result == reply.sample_fields(sample.time, held.unsaved(setup.boat, saved, torn))
-          }
+        :feed(sample) =>
+          Feed.accept(sample, _, _) returned _ and result == reply.sample_fields(sample.time, torn)
         :status => any state.saved_locker() returned saved {
-          result == reply.locker_fields(saved, held.unsaved(setup.boat, saved, torn))
+          result == reply.locker_fields(saved, torn)
         }
         :report(_) => any state.record(_, _) returned saved {
-          result == reply.locker_fields(saved, held.unsaved(setup.boat, saved, torn))
+          result == reply.locker_fields(saved, torn)
         }
       }
     }

@@ -580,6 +580,26 @@ test "whatever fails, a repair that was sent first doesn't clear the damage that
   })
 }
 
+test "whatever fails, of reports of one sail's damage that overlap, the latest says if it's unsaved" {
+  gap = each(50ms, 150ms)
+  sails = ["main", "reefed-main", "main"]
+  with_genoa_up(() => {
+    _ = crew("DAMAGE", "sail=main")
+    set_disk_fault(:slow(200ms))
+    (replies, status) = simulate(only: [:error], () => {
+      answers = tasks.map_index(3, at => {
+        wait(gap * at)
+        crew("DAMAGE", "sail={sails[at]}", "crew{at}")
+      })
+
+      (answers, crew("STATUS"))
+    })
+
+    expect not replies.has("")
+    expect field(status, "unsaved") == if replies[2].starts_with("OK ") { "" } else { "main" }
+  })
+}
+
 test "damage that several of the crew report at once on a failing disk is all listed, once each" {
   fault = each(scenarios.DiskFault.full, scenarios.DiskFault.error)
   sails = ["jib", "spinnaker", "jib", "trysail"]
@@ -718,7 +738,7 @@ fn Logbook.enter(edit self, event: Event, seen: Int, is_disk_full: Bool) -> Text
   if event is :repair(sail) and @unsaved.has(sail) { return "ERROR 1 unsaved_damage\n" }
   if event is not :damage(_) and seen != @revision { return "ERROR 1 stale rev={@revision}\n" }
   if is_disk_full {
-    if event is :damage(sail) and not @torn.has(sail) { @unsaved.push_unique(sail) }
+    if event is :damage(sail) { @unsaved.push_unique(sail) }
     return "ERROR 1 not_saved\n"
   }
 
