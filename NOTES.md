@@ -26,6 +26,8 @@ None.
 13. A request without `keep` is advised the best sails, whatever any display has asked to keep.
 14. Every target comes from the table of the combination that `sails` names.
 15. When I'm shown `better`, it and any `saves` are just what I'd be advised without `keep`.
+16. A sail whose latest damage report couldn't be saved is shown as `unsaved` for as long as the server
+    runs.
 
 ## Other rules
 - A table is interpolated linearly, in wind and in angle. Below its first wind, the speed falls to
@@ -65,7 +67,8 @@ None.
 - Damage counts once it's answered, and not while it waits for the disk.
 - Damage that isn't saved doesn't make an earlier repair stale.
 - Damage to a sail that the boat lacks is answered `unknown_sail`, whatever state the disk is in.
-- A sail that's on the saved list under a reef's name isn't unsaved.
+- A report of damage that's still waiting for the disk when a newer one for that sail fails may be
+  confirmed, but it leaves the sail unsaved.
 - A repair that's already waiting for the disk when its sail's damage fails to be saved may be
   confirmed, but it leaves the sail unsaved.
 - The crew may report hoisting sails that are damaged. The advice is then to change them.

@@ -15,7 +15,7 @@ network: anyone there may ask for advice, and the token travels in the clear.
 
 From another bash shell:
 
-    $ ask() { (exec 3<>/dev/udp/127.0.0.1/8090; echo "$*" >&3; timeout 1 dd count=1 bs=2k status=none <&3); }
+    $ ask() { (exec 3<>/dev/udp/127.0.0.1/8090; echo "$*" >&3; timeout 1 dd count=1 bs=3k status=none <&3); }
     $ ask HOIST 1 token=pick-a-long-random-one sails=genoa rev=0
     OK 1 rev=1 hoisted=genoa damaged=
     $ ask TARGET 2 awa=28S aws=16 bsp=6.5 hdg=315 set=90 drift=0.5 brg=0
@@ -36,7 +36,8 @@ From another bash shell:
 
 A request is one datagram of at most 512 bytes: `VERB ID name=value …`. The ID is 1 to 16 letters or
 digits. The reply is `OK ID name=value …` or `ERROR ID problem`. Any other datagram is ignored. If
-no reply comes, ask again.
+no reply comes, ask again. One that has `unsaved` can be longer than an Ethernet frame, if the boat has
+dozens of sails with long names, so give it a buffer of 3 KB.
 
 Speeds are in knots, up to 200, and distances in nautical miles, up to 21600, each with at most two
 decimals. Bearings are whole degrees from 0 to 360, all true or all magnetic. A wind angle is whole
@@ -77,8 +78,6 @@ were left out. So is one when nobody has said what's up, or when those sails can
 should therefore still show `sails` and `change`.
 
 Any value but `yes` or `no` gets `bad_value field=keep`, after any other wrong field and before `no_wind`.
-With `better`, and nearly all of 48 long names in `unsaved`, a reply can be a little over one Ethernet
-frame, so give it a buffer of 2 KB.
 
 ### Sharing a steady wind
 
@@ -145,17 +144,16 @@ has to name the latest `rev`, so that a late copy can't undo a newer report.
 ### If the disk fails
 
 Damage that's answered `not_saved` or `maybe_saved` counts in the advice all the same, at every reef.
-Unless the sail is on the saved list already, it's *unsaved* until the crew send the report again and
-that's confirmed. Meanwhile every `OK` reply ends with `unsaved`, which lists such sails in the order
-reported, named as in `damaged`. `rev` and `damaged` only tell of saved reports.
+The sail is *unsaved*, even if it's also in `damaged`, until the crew report that damage again, at any
+reef, and it's confirmed. Meanwhile every `OK` reply ends with `unsaved`, which lists such sails in the
+order reported, each by the whole sail's name. `rev` and `damaged` only tell of saved reports.
 
 **A restart forgets unsaved damage,** so report it again after one. A hoist or a repair that isn't
 saved counts for nothing. There are two more limits:
 - **Damage only counts once it's answered.** A disk that hangs, and doesn't fail, gives no answer, so
   the sail stays in the advice meanwhile.
-- **Unsaved damage doesn't make an earlier repair stale,** since it doesn't move `rev`. If a sail on the
-  saved list is mended and tears again, and that report isn't saved, a repair that was delayed until
-  after it is still confirmed.
+- **Unsaved damage doesn't make an earlier repair stale,** since it doesn't move `rev`. A delayed repair
+  gets `unsaved_damage` while the server runs, but can still be confirmed after a restart.
 
 ## The boat file
 
@@ -238,9 +236,9 @@ Proved of the server:
   adds a name that the file lacks.
 - A report is only confirmed once the store says that it's saved. Confirmed damage is on the list, a
   name that's confirmed as repaired isn't, and a confirmed hoist is what's up.
-- Damage that can't be saved still counts in the advice while the server runs, and `unsaved` lists just
-  those sails that the saved list lacks. A repair of an unsaved sail is refused, so its damage counts
-  until it has been saved and a repair is sent.
+- Damage that can't be saved makes its sail unsaved, whatever the saved list has. Such a sail counts as
+  damaged in the advice, every `OK` reply lists it, and a repair that arrives for it is refused. While the
+  server runs, it stays so until a later report of its damage is confirmed.
 - No report, sample or `STATUS` is carried out without the crew's token, which is compared by its hash.
   A stranger is refused in the same way whatever the crew's token is. That says nothing of timing.
 - The boat has the limits, windows and tables that were read from her file. No two sails or

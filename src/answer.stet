@@ -102,23 +102,22 @@ fn run(setup: Setup, asked: Request) -> Text {
     :target(reading, keep) => {
       (saved, torn) = (state.saved_locker(), Held.sails())
       given = advice.advise(setup.boat, saved.with_damage(torn), reading, keep)
-      reply.target_fields(saved.revision, given, held.unsaved(setup.boat, saved, torn))
+      reply.target_fields(saved.revision, given, torn)
     }
     :steady(mark, keep) => {
       recent = Feed.live_wind(Clock.monotonic()) else fail FeedRefusal.no_wind
       (saved, torn) = (state.saved_locker(), Held.sails())
       given = steady.advise(setup.boat, saved.with_damage(torn), recent, mark, keep)
-      reply.steady_fields(saved.revision, given, held.unsaved(setup.boat, saved, torn))
+      reply.steady_fields(saved.revision, given, torn)
     }
     :feed(sample) => {
       Feed.accept(sample, setup.boat.gust_seconds, Clock.monotonic())
-      reply.sample_fields(sample.time, held.unsaved(setup.boat, state.saved_locker(), Held.sails()))
+      reply.sample_fields(sample.time, Held.sails())
     }
-    :status => status_fields(setup.boat, state.saved_locker())
-    :report(report) => status_fields(setup.boat, held.record_or_hold(setup.boat, report))
+    :status => reply.locker_fields(state.saved_locker(), Held.sails())
+    :report(report) => {
+      saved = held.record_or_hold(setup.boat, report)
+      reply.locker_fields(saved, Held.sails())
+    }
   }
-}
-
-fn status_fields(boat: Boat, saved: Locker) -> Text {
-  reply.locker_fields(saved, held.unsaved(boat, saved, Held.sails()))
 }

@@ -2,7 +2,7 @@
 import ./polar { Polar }
 import ./units { Knots, Miles, Side }
 
-// This keeps a reply within one Ethernet frame, unless it has `better` and nearly all are unsaved.
+// This keeps a reply within one Ethernet frame, unless it lists unsaved sails.
 pub const max_sails = 48
 
 // Names go into replies, so they're short and can't hold a space, a comma or an equals sign.

@@ -4,35 +4,59 @@ import ./boat { Boat, Name }
 import ./locker { Locker, Refusal, Report }
 import ./state
 
-pub shared port Held = HeldSails { sails, hold, release }
+pub shared port Held = HeldSails { sails, next_turn, hold, release }
 
-// Each is named by its cloth, in the order reported. A sail stays here even once it's saved, until
-// its repair is sent, so one is only *unsaved* while the saved list lacks it.
-pub data HeldSails { cloths: List<Name> = [] }
+// Reports of damage are numbered as they arrive, since they needn't be answered in that order.
+pub type Turn = Int
+
+// `cloths` has the unsaved sails in the order reported, each with its latest report that failed.
+// The saved list has no say in this: after a repair that may have been saved, the disk can differ.
+pub data HeldSails { cloths: Map<Name, Turn> = Map(), last_turn: Turn = 0 }
 
 fn HeldSails.sails(self) -> List<Name> {
-  claim result == @cloths
+  claim result == @cloths.keys()
 
-  @cloths
+  @cloths.keys()
 }
 
-fn HeldSails.hold(edit self, cloth: Name) {
-  claim @cloths == if (old @cloths).has(cloth) { old @cloths } else { old @cloths + [cloth] }
+fn HeldSails.next_turn(edit self) -> Turn {
+  claim result > old @last_turn and @last_turn == result and identical(@cloths, old @cloths)
 
-  @cloths.push_unique(cloth)
+  @last_turn += 1
+  @last_turn
 }
 
-fn HeldSails.release(edit self, cloth: Name) {
+fn HeldSails.hold(edit self, cloth: Name, turn: Turn) {
+  spec before = old @cloths
+  claim @cloths.keys() == if before.has(cloth) { before.keys() } else { before.keys() + [cloth] }
   claim every name: Name {
-    @cloths.has(name) == ((old @cloths).has(name) and name != cloth)
+    if name == cloth {
+      @cloths.get(name) == max(turn, before.get(name) else turn)
+    } else {
+      @cloths.get(name) == before.get(name)
+    }
   }
 
-  @cloths.retain(other => other != cloth)
+  claim @last_turn == old @last_turn
+
+  edit failed = @cloths.get_or_insert(cloth, turn)
+  failed = max(failed, turn)
 }
 
-spec fn is_saved(boat: Boat, saved: Locker, cloth: Name) -> Bool {
-  saved.damaged.has(cloth)
-    or any reef in boat.sails { saved.damaged.has(reef.name) and reef.reef_of == cloth }
+// A report that's confirmed only makes up for those that came before it.
+fn HeldSails.release(edit self, cloth: Name, turn: Turn) {
+  claim every name: Name {
+    known = (old @cloths).get(name)
+    if name == cloth and known is some(failed) and failed < turn {
+      not @cloths.has(name)
+    } else {
+      @cloths.get(name) == known
+    }
+  }
+
+  claim @last_turn == old @last_turn
+
+  @cloths.retain((other, failed) => other != cloth or failed >= turn)
 }
 
 // The name is that of the cloth, or of one of its reefs.
@@ -40,40 +64,39 @@ spec fn is_of_cloth(boat: Boat, name: Name, cloth: Name) -> Bool {
   boat.sail(name) is some(sail) and (sail.reef_of else name) == cloth
 }
 
-// Returns the held sails that aren't on the saved list, at any reef.
-pub fn unsaved(boat: Boat, saved: Locker, held: [Name]) -> List<Name> {
-  claim every name: Name {
-    result.has(name) == (held.has(name) and not is_saved(boat, saved, name))
-  }
-
-  held.filter(cloth => not saved.lists_cloth(boat, cloth))
-}
-
 // Saves the report, and returns the new locker. If damage can't be saved, its sail is held.
 pub fn record_or_hold(boat: Boat, report: Report) -> Locker {
   // A sail is held just when the store has failed to take a report of its damage.
   claim if report is :damage(name) and fails error.Error(_) {
-    any Held.hold(cloth) returned _ { is_of_cloth(boat, name, cloth) }
+    any Held.hold(cloth, _) returned _ { is_of_cloth(boat, name, cloth) }
   }
 
-  claim before Held.hold(cloth) {
-    report is :damage(name) and is_of_cloth(boat, name, cloth) and state.record failed
-  }
-
-  // It's only let go by its own repair, and while the saved list keeps it out of the advice.
-  claim before Held.release(cloth) {
-    report is :repair(name, _)
+  claim before Held.hold(cloth, turn) {
+    report is :damage(name)
       and is_of_cloth(boat, name, cloth)
-      and state.record never called
-      and last state.saved_locker() returned saved
-      and is_saved(boat, saved, cloth)
+      and state.record failed
+      and Held.next_turn() returned turn
   }
+
+  // It's let go just when the store has confirmed one.
+  claim if report is :damage(name) and succeeds {
+    any Held.release(cloth, _) returned _ { is_of_cloth(boat, name, cloth) }
+  }
+
+  claim before Held.release(cloth, turn) {
+    report is :damage(name)
+      and is_of_cloth(boat, name, cloth)
+      and state.record returned _
+      and Held.next_turn() returned turn
+  }
+
+  // A report takes its turn before it waits for the disk.
+  claim before Held.next_turn() { state.record never called }
 
   // A repair of a sail that's unsaved never reaches the store.
   claim before state.record(_, _) {
     if report is :repair(name, _) and boat.sail(name) is some(sail) {
-      cloth = sail.reef_of else name
-      Held.release(cloth) called or (last Held.sails() returned held and not held.has(cloth))
+      last Held.sails() returned held and not held.has(sail.reef_of else name)
     }
   }
 
@@ -81,25 +104,22 @@ pub fn record_or_hold(boat: Boat, report: Report) -> Locker {
     :damage(name) => {
       // A broken store fails without reading the report, so an unknown sail is refused here.
       cloth = locker.cloth_of(boat, name)
-      state.record(boat, report) catch e {
-        Held.hold(cloth)
+      turn = Held.next_turn()
+      saved = state.record(boat, report) catch e {
+        Held.hold(cloth, turn)
         fail e
       }
+
+      Held.release(cloth, turn)
+      saved
     }
     :repair(name, _) => {
-      if boat.sail(name) is some(sail) { begin_repair(boat, sail.cloth()) }
+      if boat.sail(name) is some(sail) and Held.sails().has(sail.cloth()) {
+        fail Refusal.unsaved_damage
+      }
+
       state.record(boat, report)
     }
     :hoist(_, _) => state.record(boat, report)
-  }
-}
-
-// The sail is released before its repair is saved, while the saved list still keeps it out of the
-// advice. Releasing it afterward could lose damage that was reported meanwhile.
-fn begin_repair(boat: Boat, cloth: Name) {
-  if state.saved_locker().lists_cloth(boat, cloth) {
-    Held.release(cloth)
-  } else if Held.sails().has(cloth) {
-    fail Refusal.unsaved_damage
   }
 }

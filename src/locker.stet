@@ -35,11 +35,6 @@ pub fn Locker.with_whole_sails(self, boat: Boat) -> Locker {
   Locker { ..self, damaged: @damaged + @listed_sails(boat).map(sail => sail.cloth()) }
 }
 
-// The list has that sail, under its own name or a reef's.
-pub fn Locker.lists_cloth(self, boat: Boat, cloth: Name) -> Bool {
-  @with_whole_sails(boat).damaged.has(cloth)
-}
-
 pub fn Locker.with_damage(self, torn: [Name]) -> Locker {
   claim result.hoisted == @hoisted
   claim every name: Name {

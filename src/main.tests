@@ -507,11 +507,10 @@ test "a misspelled sail isn't taken for unsaved damage, even once the store refu
   })
 }
 
-test "a sail that's on the saved list isn't unsaved, and its repair has to be saved" {
+test "a repair has to be saved, and one that isn't doesn't make its sail unsaved" {
   with_genoa_up(() => {
     _ = crew("DAMAGE", "sail=spinnaker")
     set_disk_fault(:full)
-    expect crew("DAMAGE", "sail=spinnaker") == "ERROR 1 not_saved\n"
     expect crew("REPAIR", "sail=spinnaker rev=2") == "ERROR 1 not_saved\n"
     expect ask(reach) == "OK 1 rev=2 {keep_genoa}\n"
     set_disk_fault(:ok)
@@ -520,13 +519,16 @@ test "a sail that's on the saved list isn't unsaved, and its repair has to be sa
   })
 }
 
-test "nor is a sail that's on the saved list under the name of its reef" {
+test "a sail that's on the saved list under the name of its reef can be unsaved too" {
   with_reef_linked_after_damage(() => {
     set_disk_fault(:full)
     expect crew("DAMAGE", "sail=main") == "ERROR 1 not_saved\n"
-    expect crew("STATUS") == "OK 1 rev=1 hoisted= damaged=reefed-main\n"
+    expect crew("STATUS") == "OK 1 rev=1 hoisted= damaged=reefed-main unsaved=main\n"
     set_disk_fault(:ok)
-    expect crew("REPAIR", "sail=reefed-main rev=1") == "OK 1 rev=2 hoisted= damaged=\n"
+    expect crew("REPAIR", "sail=reefed-main rev=1") == "ERROR 1 unsaved_damage\n"
+    expect crew("DAMAGE", "sail=reefed-main") == "OK 1 rev=2 hoisted= damaged=reefed-main,main\n"
+    _ = crew("REPAIR", "sail=reefed-main rev=2")
+    expect crew("REPAIR", "sail=reefed-main rev=3") == "OK 1 rev=4 hoisted= damaged=\n"
     expect field(ask(broad_reach), "sails") == "spinnaker"
   })
 }
@@ -539,7 +541,6 @@ test "a sail that tears again after a repair that may be saved is unsaved, until
     expect crew("DAMAGE", "sail=spinnaker") == "ERROR 1 not_saved\n"
     expect crew("STATUS") == "OK 1 rev=2 hoisted=genoa damaged=spinnaker unsaved=spinnaker\n"
     set_disk_fault(:ok)
-    wait(1m)
     expect crew("DAMAGE", "sail=spinnaker") == "OK 1 rev=3 hoisted=genoa damaged=spinnaker\n"
     scenarios.kill()
     _ = start([])
@@ -577,6 +578,18 @@ test "whatever fails, a repair that was sent first doesn't clear the damage that
     })
 
     expect field(advised, "sails") == "genoa"
+  })
+}
+
+test "a report that's confirmed after a newer one has failed leaves the sail unsaved" {
+  with_genoa_up(() => {
+    set_disk_fault(:slow(3s))
+    expect crew("DAMAGE", "sail=spinnaker", "bow") == ""
+    set_disk_fault(:full)
+    expect crew("DAMAGE", "sail=spinnaker") == "ERROR 1 not_saved\n"
+    set_disk_fault(:ok)
+    wait(10s)
+    expect crew("STATUS") == "OK 1 rev=2 hoisted=genoa damaged=spinnaker unsaved=spinnaker\n"
   })
 }
 

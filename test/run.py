@@ -124,13 +124,17 @@ def check_flood_passes():
     assert ask_until_answered(BEAT) == before
 
 
-def check_unsaved_damage(server):
-    """The longest advice names all but one sail as unsaved, and has to fit in one Ethernet frame."""
+def damage_on_a_bad_disk(server, sails):
     limits = resource.prlimit(server.pid, resource.RLIMIT_FSIZE)
     resource.prlimit(server.pid, resource.RLIMIT_FSIZE, (0, limits[1]))
-    for sail in SAILS[:-1]:
+    for sail in sails:
         assert ask(f"DAMAGE 1 token={TOKEN} sail={sail}") == "ERROR 1 not_saved\n"
     resource.prlimit(server.pid, resource.RLIMIT_FSIZE, limits)
+
+
+def check_unsaved_damage(server):
+    """The longest advice names all but one sail as unsaved, and has to fit in one Ethernet frame."""
+    damage_on_a_bad_disk(server, SAILS[:-1])
     unsaved = f" unsaved={','.join(SAILS[:-1])}\n"
     assert feed(LAST_SECOND) == f"OK {WIDEST_ID} t={LAST_SECOND}{unsaved}"
     for request in [BEAT.replace("TARGET 1", f"TARGET {WIDEST_ID}"), f"STEADY {WIDEST_ID} brg=45"]:
@@ -158,6 +162,13 @@ def damage_everything():
     return reply
 
 
+def check_longest_status(server, confirmed):
+    """It lists every sail as both damaged and unsaved, and has to arrive whole."""
+    damage_on_a_bad_disk(server, SAILS)
+    reply = ask(f"STATUS {WIDEST_ID} token={TOKEN}")
+    assert reply == f"{confirmed.rstrip()} unsaved={','.join(SAILS)}\n" and len(reply) <= 3000
+
+
 def check_renamed_sails_are_all_named():
     with open("boat.json") as file, open("renamed.json", "w") as renamed:
         renamed.write(file.read().replace("sail-", "kite-"))
@@ -176,6 +187,7 @@ with running_server() as first:
     check_unsaved_damage(first)
     check_kept_sails()
     confirmed = damage_everything()
+    check_longest_status(first, confirmed)
 
 check_renamed_sails_are_all_named()
 
