@@ -1382,3 +1382,44 @@ test "displays that ask at once each get their own choice of keep" {
     expect tasks.map_index(4, i => ask(requests[i], "display{i}")) == [kept, changed, kept, changed]
   })
 }
+
+// Running on starboard in 40 knots, the current calls for a third of a degree onto port.
+const gale_run = "awa=180S aws=32 bsp=8 hdg=180 set=270 drift=0.05"
+
+fn with_storm_sails_up(boat_file: [u8], scenario: fn()) {
+  scenarios.run(main, settings: arguments, files: [("boat.json", boat_file)], () => {
+    expect crew("HOIST", "sails=storm rev=0") == "OK 1 rev=1 hoisted=storm damaged=\n"
+    scenario()
+  })
+}
+
+test "dead downwind, a slight current doesn't call for a gybe" {
+  request = "TARGET 1 {gale_run} brg=180"
+  course = "course=straight steer=180 angle=180S target=8.20 made_good=8.21 sails=storm change=no"
+  with_storm_sails_up(sloop, () => {
+    expect ask(request) == "OK 1 rev=1 twa=180S tws=40.00 twd=000 {course}\n"
+    expect ask(mirrored(request)) == mirrored(ask(request))
+    expect crew("FEED", "t=0 {gale_run}") == "OK 1 t=0\n"
+    expect ask_steady("brg=180 keep=yes")
+      == "twa=180S tws=40.00 twd=000 gust=40.00 history=0 {course}"
+    expect ask(request.replace("drift=0.05", "drift=0.1"))
+      .contains(" steer=179 angle=179P target=8.22 made_good=8.21 ")
+  })
+}
+
+test "dead downwind, she only gybes to a table with a higher target" {
+  (port_speed, course) = each(
+    ("8.19", "angle=180S target=8.20 made_good=8.20"),
+    ("8.24", "angle=180P target=8.24 made_good=8.25"),
+  )
+  storm = `"name": "storm", "port_polar": {"winds": [10, 25, 40, 60], "rows": [`
+    + `{"angle": 48, "speeds": [2.8, 5.0, 5.6, 4.5]},`
+    + `{"angle": 60, "speeds": [3.6, 6.0, 6.8, 5.8]},`
+    + `{"angle": 90, "speeds": [4.2, 7.0, 8.3, 8.0]},`
+    + `{"angle": 135, "speeds": [3.5, 6.8, 9.0, 10.0]},`
+    + `{"angle": 180, "speeds": [2.7, 5.9, SPEED, 9.5]}]},`
+  file = sloop.replace(`"name": "storm",`, storm.replace("SPEED", port_speed))
+  with_storm_sails_up(file, () => {
+    expect ask("TARGET 1 {gale_run} brg=180").contains(" course=straight steer=180 {course} ")
+  })
+}
