@@ -129,6 +129,13 @@ pub fn outcome_for(boat: Boat, locker: Locker, outlook: Outlook, keep: Bool) -> 
     }
   }
 
+  // A straight course dead downwind never has her gybe for a target that's no higher.
+  claim if result is :sail(plan) {
+    any sails in boat.combinations {
+      sails.name == plan.combination and not gybes_for_nothing(plan, sails, outlook.wind)
+    }
+  }
+
   // Without `keep`, she's advised the best sails. With it, the only other answer is one that puts
   // off a change which pays, and says just what that change would have been.
   spec usual = best_outcome(boat, locker, outlook)

@@ -73,6 +73,16 @@ spec fn can_steer(plan: Plan, sails: Combination, boat: Boat, outlook: Outlook) 
   }
 }
 
+// It's straight downwind on the other gybe, though these sails are as fast there on the present
+// one.
+spec fn gybes_for_nothing(plan: Plan, sails: Combination, true_wind: TrueWind) -> Bool {
+  plan.route is :straight(leg)
+    and leg.angle.degrees == 180
+    and leg.angle.side != true_wind.angle.side
+    and sails.polar(true_wind.angle.side).speed(180, true_wind.speed) is some(present)
+    and present >= leg.target
+}
+
 // The sails' tables have some speed in this wind, at some angle that's outside each no-go zone.
 spec fn can_move(sails: Combination, boat: Boat, outlook: Outlook) -> Bool {
   opaque
