@@ -28,6 +28,7 @@ None.
 15. When I'm shown `better`, it and any `saves` are just what I'd be advised without `keep`.
 16. A sail whose latest damage report couldn't be saved is shown as `unsaved` for as long as the server
     runs.
+17. A straight course dead downwind never has me gybe for a target that's no higher.
 
 ## Other rules
 - A table is interpolated linearly, in wind and in angle. Below its first wind, the speed falls to
@@ -48,7 +49,8 @@ None.
   Both legs may be on one tack, where the table has a hollow. A tack or a gybe costs no time, beyond
   the margin in `zigzag_gain_percent`.
 - A zigzag's `share` is rounded up, so it's 100 if the second leg takes less than 1% of the time.
-- Dead downwind may be sailed on either gybe, each by its own table. The present one wins a tie.
+- Dead downwind may be sailed on either gybe, each by its own table. For a leg of a zigzag or an
+  unreachable mark, that goes by the speed made good, and not by the target.
 - For an unreachable mark, the advised heading is the one that gains the most toward it, or loses the least.
 - A change costs the `change_seconds` of each sail that comes down or goes up, in any current.
   The sails that are up win a tie, to the whole second, and otherwise the faster ones do.

@@ -66,6 +66,10 @@ degrees from the bow and then a side, from `0P` to `180P` or from `0S` to `180S`
 | `better` | with `keep=yes`, the combination that it would pay to change to, and then any `saves` |
 | `unsaved` | any sails whose damage counts, but couldn't be saved (see below) |
 
+A straight course dead downwind stays on the side of `twa`, with that gybe's `target`, unless the other
+gybe's table is faster there. `made_good` is still that of the exact heading, which may be a fraction of
+a degree onto the other gybe.
+
 ### Putting off a sail change
 
 With `keep=yes`, `TARGET` and `STEADY` give the course under the combination that the crew last reported
@@ -202,6 +206,7 @@ Proved of the advice, for any boat, reports, and readings or samples, with `keep
   sails that are up can't move her, and no change would beat drifting.
 - Under the advised sails, a zigzag is advised just when it beats every straight course by more than
   the margin, and either is the fastest of its kind. `made_good` and `share` are that course's.
+- A straight course dead downwind never has her gybe for a target that's no higher.
 - A mark is `unreachable` only if no safe sails, on any one or two headings, hold the line to it and
   gain a hundredth of a knot. If the sails that are up are kept, only they count.
 - Without `keep`, safe sails are changed just when that gets her to the mark sooner, counting the
@@ -250,7 +255,7 @@ repair would.
 Only tested:
 - The true wind's arithmetic, the direction of the vector average, and the values of the sines.
 - That the feed is given the server's own time, and that a valid sample gets through to it.
-- Which leg of a zigzag comes first, and which gybe wins a tie.
+- Which leg of a zigzag comes first, and which gybe wins a tie for a mark that's unreachable.
 - Reading the text of requests and of the boat file, and writing the text of a reply.
 - That the crew's token is the one in `CREW_TOKEN`.
 - The exit status and the message when a damaged sail is missing from the boat file.

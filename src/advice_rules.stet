@@ -63,14 +63,16 @@ spec fn is_unchanged_plan(plan: Plan, sails: Combination, boat: Boat, outlook: O
 }
 
 // The plan names these sails. Each leg has their table's speed, at the angle that its heading makes
-// with the wind, and is outside each no-go zone.
+// with the wind, and is outside each no-go zone. She isn't told to gybe for nothing.
 spec fn can_steer(plan: Plan, sails: Combination, boat: Boat, outlook: Outlook) -> Bool {
-  plan.combination == sails.name and every leg in course.legs_of(plan.route) {
-    sails.polar(leg.angle.side).speed(leg.angle.degrees, outlook.wind.speed) == leg.target
-      and feels_wind_at(leg.heading, leg.angle, outlook.wind.direction)
-      and separation(leg.heading, outlook.wind.direction) > boat.no_go_degrees
-      and is_clear_of_shift(leg.heading, boat, outlook)
-  }
+  plan.combination == sails.name
+    and not gybes_for_nothing(plan, sails, outlook.wind)
+    and every leg in course.legs_of(plan.route) {
+      sails.polar(leg.angle.side).speed(leg.angle.degrees, outlook.wind.speed) == leg.target
+        and feels_wind_at(leg.heading, leg.angle, outlook.wind.direction)
+        and separation(leg.heading, outlook.wind.direction) > boat.no_go_degrees
+        and is_clear_of_shift(leg.heading, boat, outlook)
+    }
 }
 
 // It's straight downwind on the other gybe, though these sails are as fast there on the present

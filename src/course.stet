@@ -97,7 +97,25 @@ pub fn best_course(
     return zigzag(pair, situation.heading)
   }
 
-  straight else Course { route: :unreachable(furthest.leg), made_good: furthest.along }
+  if straight is some(course) {
+    return without_needless_gybe(course, present_tack, situation.wind)
+  }
+
+  Course { route: :unreachable(furthest.leg), made_good: furthest.along }
+}
+
+// A heading that's a fraction of a degree onto the other gybe is steered as dead downwind, which
+// she can do on the present one. The speed made good is still that of the exact heading.
+fn without_needless_gybe(course: Course, present_tack: Polar, wind: TrueKnots) -> Course {
+  if course.route is :straight(leg)
+      and leg.tack is :other
+      and leg.angle == 180
+      and present_tack.speed(180, wind) is some(target)
+      and target >= leg.target {
+    return Course { ..course, route: :straight(Leg { tack: :present, angle: 180, target }) }
+  }
+
+  course
 }
 
 // Returns what the current alone does, to a boat whose sails won't move her. Its leg only stands

@@ -86,6 +86,20 @@ pub spec fn is_straight(conditions: Conditions, leg: Leg, speed: Int) -> Bool {
   }
 }
 
+// She steers the nearest leg, or else runs dead downwind on the present gybe and loses no speed.
+spec fn stands_in_for(leg: Leg, nearest: Leg) -> Bool {
+  leg == nearest
+    or (leg.tack is :present
+      and leg.angle == 180
+      and nearest.angle == 180
+      and leg.target >= nearest.target)
+}
+
+spec fn is_needless_gybe(conditions: Conditions, leg: Leg) -> Bool {
+  present = conditions.present_tack.speed(180, conditions.situation.wind) else return false
+  leg.tack is :other and leg.angle == 180 and leg.target <= present
+}
+
 pub spec fn is_zigzag(conditions: Conditions, first: Leg, second: Leg, speed: Int) -> Bool {
   reaches_mark(conditions, first, second)
     and made_good(conditions.situation, first, second) == speed
@@ -100,12 +114,17 @@ pub spec fn is_share(percent: Int, first_across: Int, second_across: Int) -> Boo
 
 // It's the fastest straight course, and no zigzag beats it by more than `margin` percent.
 spec fn is_best_straight(conditions: Conditions, margin: Int, leg: Leg, speed: Int) -> Bool {
-  is_straight(conditions, leg, speed) and every a: Leg, b: Leg {
-    if reaches_mark(conditions, a, b) {
-      other = made_good(conditions.situation, a, b)
-      if is_one_heading(a, b) { other <= speed } else { other * 100 <= speed * (100 + margin) }
+  can_sail(conditions, leg)
+    and not is_needless_gybe(conditions, leg)
+    and (any nearest: Leg {
+      is_straight(conditions, nearest, speed) and stands_in_for(leg, nearest)
+    })
+    and every a: Leg, b: Leg {
+      if reaches_mark(conditions, a, b) {
+        other = made_good(conditions.situation, a, b)
+        if is_one_heading(a, b) { other <= speed } else { other * 100 <= speed * (100 + margin) }
+      }
     }
-  }
 }
 
 // It's the fastest zigzag, and beats every straight course by more than `margin` percent.
