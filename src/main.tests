@@ -1051,6 +1051,34 @@ test "a feed that falls silent gives no wind, and may then begin again at an ear
   })
 }
 
+// The wind goes from north to south while the instruments are off, and their clock hardly moves.
+fn with_shift_in_outage(length: Duration, scenario: fn()) {
+  with_genoa_up(() => {
+    for time in 5..=40 { feed_wind(time, "90P", "10", 90) }
+    wait(length)
+    feed_wind(45, "90S", "16", 90)
+    scenario()
+  })
+}
+
+test "the mean starts afresh after an outage that's longer than its window" {
+  wind = "twa=90S tws=16.00 twd=180 gust=16.00"
+  course = "course=straight steer=090 angle=90S target=8.57 made_good=8.57 sails=genoa change=no"
+  with_shift_in_outage(70s, () => {
+    expect ask_steady("brg=90") == "{wind} history=40 {course}"
+    feed_wind(46, "90S", "16", 90)
+    expect ask_steady("brg=90") == "{wind} history=41 {course}"
+  })
+}
+
+test "a shorter outage goes by the instruments' clock alone" {
+  with_shift_in_outage(11s, () => {
+    expect ask_steady("brg=90")
+      == "twa=90P tws=10.16 twd=000 gust=16.00 history=40 course=straight steer=090 angle=90P "
+        + "target=7.73 made_good=7.73 sails=genoa change=no"
+  })
+}
+
 test "one time far in the future shuts out good samples for ten seconds" {
   with_genoa_up(() => {
     feed_wind(9_999_999_999, "90S", "30", 270)
