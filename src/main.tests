@@ -1179,15 +1179,22 @@ table Tick          | seconds: Int {
 type Blow = Int where 0 <= it <= 70
 type Point = Int where 0 <= it < 360
 
-// The feed lapses in a `silence`, or in two of a `pause`.
-type Weather = blow(Tick, knots: Blow, from: Point) | pause | silence | power_cut
+// The feed lapses in a `silence`, or in two of a `pause`. An `outage` is just under a minute, and
+// with a `pause` it's just over.
+type Weather = blow(Tick, knots: Blow, from: Point) | pause | silence | outage | power_cut
 type Watch = List<Weather> where it.size <= 20
 
 data Entry { time: Int, knots: Int, from: Int }
 
 // Between them, `in_order` and `late` have every sample that got OK since the last reset, however
-// old. `quiet` is how long it's been since the last one that was in order.
-data WindLog { in_order: List<Entry> = [], late: List<Entry> = [], quiet: Duration = 0s }
+// old. `unbroken` has those in order since the last break of over a minute, and `quiet` is how long
+// it's been since the last of them.
+data WindLog {
+  in_order: List<Entry> = [],
+  late: List<Entry> = [],
+  unbroken: List<Entry> = [],
+  quiet: Duration = 0s,
+}
 
 fn WindLog.is_live(self) -> Bool { not @in_order.is_empty() and @quiet <= 10s }
 
@@ -1204,6 +1211,8 @@ fn WindLog.enter(edit self, entry: Entry) -> Text {
     self = WindLog {}
   }
 
+  if @quiet > 1m { @unbroken.clear() }
+  @unbroken.push(entry)
   @in_order.push(entry)
   @quiet = 0s
   "OK 1 t={entry.time}\n"
@@ -1216,13 +1225,14 @@ fn WindLog.wait_out(edit self, length: Duration) {
 
 fn expect_follows_log(reply: Str, log: WindLog) {
   latest = log.in_order[log.in_order.size - 1]
-  minute = log.in_order.filter(entry => latest.time - entry.time < 60)
+  minute = log.unbroken.filter(entry => latest.time - entry.time < 60)
   window = log.in_order.filter(entry => latest.time - entry.time < 600)
   gusts = window + log.late.filter(entry => latest.time - entry.time < 600)
   gust = gusts.map(entry => entry.knots).max() else panic("the latest is in the window")
   mean = (F64(minute.sum(entry => entry.knots * 100)) / F64(minute.size)).round() / 100.0
   expect field(reply, "tws") == mean.to_fixed(2) and field(reply, "gust") == "{gust}.00"
   expect field(reply, "history") == "{latest.time - window[0].time}"
+  if minute.size == 1 { expect degrees_in(field(reply, "twd")) == latest.from }
   expect reply.contains(" sails=") == (mean > 0.0 and gust <= 65)
   for (sails, limit) in [("genoa", 18), ("spinnaker", 24), ("jib", 28), ("reefed", 35)] {
     expect field(reply, "sails") != sails or gust <= limit
@@ -1247,6 +1257,7 @@ fn expect_watch_follows_log(watch: [Weather]) {
         }
         :pause => log.wait_out(5.5s)
         :silence => log.wait_out(11s)
+        :outage => log.wait_out(55s)
         :power_cut => {
           power_loss()
           _ = start([])
@@ -1276,7 +1287,8 @@ test "so it does through a long watch that's mostly samples, in any order" (seed
   var rng = random.new(seed), watch = List<Weather>()
   for _ in 0..40 {
     watch.push(:blow(Tick.all[rng.below(Tick.all.size)], rng.below(40), rng.below(360)))
-    if rng.below(5) == 0 { watch.push(:pause) }
+    if rng.below(3) == 0 { watch.push(:pause) }
+    if rng.below(6) == 0 { watch.push(:outage) }
   }
 
   expect_watch_follows_log(watch)
