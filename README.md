@@ -112,6 +112,12 @@ heading and current, but with this wind:
 | `gust` | the highest true wind in the gust window, counting late samples |
 | `history` | the seconds from that window's oldest sample to the latest |
 
+If the feed has lapsed, and more than `mean_seconds` have passed on the server's clock since the latest
+sample was accepted, the next one that's accepted starts the mean afresh. Those before it never again count
+in `tws` or `twd`. Unless it's a reset, they still count in `gust` and `history`, by their `t`.
+**A shorter outage goes by `t` alone,** so if the instruments' clock restarts in one and has passed its
+old `t`, the wind from before it is averaged in until that `t` leaves the mean's window.
+
 Tables, angles and savings go by the mean wind, and every sail's limit by `gust`. Headings in the no-go
 zone of the latest sample's wind are ruled out too, unless its speed is 0.00. Sails with no heading left
 count as unable to move her.
@@ -222,7 +228,8 @@ Proved of the advice, for any boat, reports, and readings or samples, with `keep
   is true, and `damaged` comes before `over_limit`. A `becalmed` answer gives no such warning.
 - `STEADY` never advises a sail whose limit is below the wind of any sample that the server remembers,
   late or not.
-- `tws`, `gust` and `history` are as described above, and so is `twa`, given `twd`.
+- `tws`, `gust` and `history` are as described above, and so is `twa`, given `twd`. No late sample, and
+  none from before the mean started afresh, counts in `tws` or `twd`.
 - Once the true wind and the mean's direction are known, working out the advice never crashes.
 
 Proved of the server:
@@ -233,7 +240,7 @@ Proved of the server:
 - A sample is only confirmed once its wind is remembered. It's old or late just when the rules above say
   so. An old one changes nothing, and a late one only the gusts. While the server runs, a wind is only
   forgotten by leaving the gust window or by a reset. The server remembers at most one sample and one
-  late gust, the highest, for each second of that window.
+  late gust, the highest, for each second of that window. The mean starts afresh just when the rules say so.
 - A sail only goes on the saved list of damage by a report that it's damaged. It only comes off by a
   repair of that sail which names the latest `rev`. Only a report changes what's saved, and each change
   takes the next `rev`.

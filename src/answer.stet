@@ -55,8 +55,10 @@ fn run(setup: Setup, asked: Request) -> Text {
   }
 
   // Nor is any sample taken without it.
-  claim before Feed.accept(sample, seconds, _) {
-    command.permit(setup.token, asked) returned :feed(sample) and seconds == setup.boat.gust_seconds
+  claim before Feed.accept(sample, mean_seconds, gust_seconds, _) {
+    command.permit(setup.token, asked) returned :feed(sample)
+      and mean_seconds == setup.boat.mean_seconds
+      and gust_seconds == setup.boat.gust_seconds
   }
 
   // Advice depends only on the boat, the request, and the reports that are saved, the sails that
@@ -75,8 +77,8 @@ fn run(setup: Setup, asked: Request) -> Text {
             result == reply.steady_fields(saved.revision, given, torn)
           }
         }
-        :feed(sample) =>
-          Feed.accept(sample, _, _) returned _ and result == reply.sample_fields(sample.time, torn)
+        :feed(sample) => Feed.accept(sample, _, _, _) returned _
+          and result == reply.sample_fields(sample.time, torn)
         :status => any state.saved_locker() returned saved {
           result == reply.locker_fields(saved, torn)
         }
@@ -111,7 +113,7 @@ fn run(setup: Setup, asked: Request) -> Text {
       reply.steady_fields(saved.revision, given, torn)
     }
     :feed(sample) => {
-      Feed.accept(sample, setup.boat.gust_seconds, Clock.monotonic())
+      Feed.accept(sample, setup.boat.mean_seconds, setup.boat.gust_seconds, Clock.monotonic())
       reply.sample_fields(sample.time, Held.sails())
     }
     :status => reply.locker_fields(state.saved_locker(), Held.sails())

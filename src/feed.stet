@@ -18,16 +18,23 @@ pub type Samples = List<Sample> where 1 <= it.size <= max_window_seconds
 // that's kept of those is the highest wind for each second.
 pub type LateGusts = Map<SampleTime, TrueKnots>
 
-// What the steady wind is worked out from.
-pub data RecentWind { samples: Samples, late_gusts: LateGusts }
+// What the steady wind is worked out from. Samples from before `mean_from` don't count in the mean.
+pub data RecentWind { samples: Samples, late_gusts: LateGusts, mean_from: SampleTime }
+  where mean_from <= samples[samples.size - 1].time
 
 pub type FeedRefusal = old_sample | no_wind
 
 pub shared port Feed = GustWindow { accept, live_wind }
 
 // `accepted_at` is when the last of `samples` was accepted, by the server's clock.
-pub type GustWindow { samples: List<Sample>, late_gusts: LateGusts, accepted_at: MonotonicTime }
+pub type GustWindow {
+  samples: List<Sample>,
+  late_gusts: LateGusts,
+  mean_from: SampleTime,
+  accepted_at: MonotonicTime,
+}
   claim are_in_order(@samples) and @samples.size <= max_window_seconds
+  claim @mean_from <= (@samples.last()?.time else 0)
 
 spec fn are_in_order(samples: [Sample]) -> Bool {
   every i in 0..samples.size {
@@ -42,7 +49,12 @@ spec fn GustWindow.has_gusts_within(self, seconds: WindowSeconds) -> Bool {
 }
 
 pub fn GustWindow.new() -> GustWindow {
-  GustWindow { samples: [], late_gusts: Map(), accepted_at: MonotonicTime.distant_past() }
+  GustWindow {
+    samples: [],
+    late_gusts: Map(),
+    mean_from: 0,
+    accepted_at: MonotonicTime.distant_past(),
+  }
 }
 
 fn GustWindow.is_live(self, now: MonotonicTime) -> Bool {
@@ -54,14 +66,22 @@ fn GustWindow.is_live(self, now: MonotonicTime) -> Bool {
 fn GustWindow.live_wind(self, now: MonotonicTime) -> RecentWind? {
   claim (result is not none) == @is_live(now)
   claim if result is some(recent) {
-    recent.samples == @samples and recent.late_gusts == @late_gusts
+    recent.samples == @samples
+      and recent.late_gusts == @late_gusts
+      and recent.mean_from == @mean_from
   }
 
-  if @is_live(now) { RecentWind { samples: @samples, late_gusts: @late_gusts } } else { none }
+  if not @is_live(now) { return none }
+  RecentWind { samples: @samples, late_gusts: @late_gusts, mean_from: @mean_from }
 }
 
-fn GustWindow.accept(edit self, sample: Sample, seconds: WindowSeconds, now: MonotonicTime)
-    fails FeedRefusal {
+fn GustWindow.accept(
+  edit self,
+  sample: Sample,
+  mean_seconds: WindowSeconds,
+  gust_seconds: WindowSeconds,
+  now: MonotonicTime,
+) fails FeedRefusal {
   // A panic here would end the server.
   claim never panics
 
@@ -69,7 +89,12 @@ fn GustWindow.accept(edit self, sample: Sample, seconds: WindowSeconds, now: Mon
   spec was_live = (old self).is_live(now)
   claim fails
     == ((old @samples).last() is some(latest)
-      and if was_live { sample.time <= latest.time - seconds } else { sample.time == latest.time })
+      and if was_live {
+        sample.time <= latest.time - gust_seconds
+      } else {
+        sample.time == latest.time
+      })
+
   claim if fails { self == old self }
 
   // A late sample changes nothing but the gusts, and any other becomes the latest.
@@ -87,7 +112,9 @@ fn GustWindow.accept(edit self, sample: Sample, seconds: WindowSeconds, now: Mon
     every other: Sample {
       @samples.has(other)
         == (other == sample
-          or ((old @samples).has(other) and not is_reset and other.time > sample.time - seconds))
+          or ((old @samples).has(other)
+            and not is_reset
+            and other.time > sample.time - gust_seconds))
     }
   }
 
@@ -95,7 +122,7 @@ fn GustWindow.accept(edit self, sample: Sample, seconds: WindowSeconds, now: Mon
   claim if succeeds {
     every time: SampleTime {
       known = (old @late_gusts).get(time)
-      if is_reset or (not is_late and time <= sample.time - seconds) {
+      if is_reset or (not is_late and time <= sample.time - gust_seconds) {
         not @late_gusts.has(time)
       } else if is_late and time == sample.time {
         @late_gusts.get(time) == max(sample.wind.speed, known else 0)
@@ -105,27 +132,38 @@ fn GustWindow.accept(edit self, sample: Sample, seconds: WindowSeconds, now: Mon
     }
   }
 
-  // So memory doesn't grow through a long race, however many samples share a second.
-  claim if succeeds and not is_late { @samples.size <= seconds }
-  claim if (old self).has_gusts_within(seconds) {
-    @has_gusts_within(seconds) and @late_gusts.size <= seconds
-  } by {
-    gusts_are_few(self, seconds)
+  // The instruments' clock may have stood still or restarted in an outage, so the server's says
+  // whether the wind from before it is too old for the mean.
+  spec was_long_outage = not was_live and now - old @accepted_at > 1s * mean_seconds
+  claim if succeeds {
+    @mean_from == if is_reset or was_long_outage { sample.time } else { old @mean_from }
   }
 
+  // So memory doesn't grow through a long race, however many samples share a second.
+  claim if succeeds and not is_late { @samples.size <= gust_seconds }
+  claim if (old self).has_gusts_within(gust_seconds) {
+    @has_gusts_within(gust_seconds) and @late_gusts.size <= gust_seconds
+  } by {
+    gusts_are_few(self, gust_seconds)
+  }
+
+  is_live = @is_live(now)
   if @samples.last() is some(latest) and sample.time <= latest.time {
-    if @is_live(now) {
-      if not sample.is_within(seconds, latest) { fail :old_sample }
+    if is_live {
+      if not sample.is_within(gust_seconds, latest) { fail :old_sample }
       @late_gusts[sample.time] = max(sample.wind.speed, @late_gusts.get(sample.time) else 0)
       return
     }
 
     if sample.time == latest.time { fail :old_sample }
-    self = GustWindow()
+    @samples.clear()
+    @late_gusts.clear()
+    @mean_from = sample.time
   }
 
-  @samples.retain(earlier => earlier.is_within(seconds, sample))
-  @late_gusts.retain((time, _) => sample.time - time < seconds)
+  if not is_live and now - @accepted_at > 1s * mean_seconds { @mean_from = sample.time }
+  @samples.retain(earlier => earlier.is_within(gust_seconds, sample))
+  @late_gusts.retain((time, _) => sample.time - time < gust_seconds)
   @samples.push(sample)
   @accepted_at = now
   proof span_covers_count(@samples, @samples.size - 1)

@@ -5,7 +5,7 @@ import ./advice { Outcome, Outlook }
 import ./boat { Boat, WindowSeconds }
 import ./choice_rules { may_fly }
 import ./course
-import ./feed { RecentWind, Sample }
+import ./feed { RecentWind, Sample, SampleTime }
 import ./locker { Locker }
 import ./mean_wind
 import ./units { Bearing, Miles }
@@ -46,7 +46,9 @@ pub fn advise(
 
   claim result.wind == mean_wind.of(
     recent.samples
-      .filter(sample => sample.time > latest.time - boat.mean_seconds)
+      .filter(
+        sample => sample.time >= recent.mean_from and sample.time > latest.time - boat.mean_seconds
+      )
       .map(sample => sample.wind),
     latest.heading,
   )
@@ -86,8 +88,9 @@ pub fn advise(
 fn outlook_of(recent: RecentWind, mean_seconds: WindowSeconds, mark: Mark) -> Outlook {
   samples = recent.samples
   latest = samples[samples.size - 1]
+  winds = winds_within(samples, recent.mean_from, mean_seconds, latest)
   Outlook {
-    wind: mean_wind.of(winds_within(samples, mean_seconds, latest), latest.heading),
+    wind: mean_wind.of(winds, latest.heading),
     gust: highest_wind(recent),
     shifted_to: if latest.wind.speed > 0 { latest.wind.direction } else { none },
     set: latest.set,
@@ -97,8 +100,15 @@ fn outlook_of(recent: RecentWind, mean_seconds: WindowSeconds, mark: Mark) -> Ou
   }
 }
 
-fn winds_within(samples: [Sample], seconds: WindowSeconds, latest: Sample) -> List<TrueWind> {
-  samples.filter(sample => sample.is_within(seconds, latest)).map(sample => sample.wind)
+fn winds_within(
+  samples: [Sample],
+  from: SampleTime,
+  seconds: WindowSeconds,
+  latest: Sample,
+) -> List<TrueWind> {
+  samples
+    .filter(sample => sample.time >= from and sample.is_within(seconds, latest))
+    .map(sample => sample.wind)
 }
 
 fn highest_wind(recent: RecentWind) -> TrueKnots {

@@ -26,6 +26,7 @@ pub proof fn advice_mirrors(
 ) {
   require every combination in boat.combinations { combination.port == combination.starboard }
   require samples_mirror(a.samples, b.samples, axis), identical(a.late_gusts, b.late_gusts)
+  require a.mean_from == b.mean_from
   require advice.reflects(a_mark.bearing, b_mark.bearing, axis), a_mark.distance == b_mark.distance
   claim if advise(boat, locker, a, a_mark, keep) returns x
       and advise(boat, locker, b, b_mark, keep) returns y {
@@ -38,10 +39,10 @@ pub proof fn advice_mirrors(
   if outlook_of(a, boat.mean_seconds, a_mark) returns x
       and outlook_of(b, boat.mean_seconds, b_mark) returns y {
     (a_latest, b_latest) = (a.samples[a.samples.size - 1], b.samples[b.samples.size - 1])
-    window_mirrors(a.samples, b.samples, boat.mean_seconds, a_latest, b_latest, axis)
+    window_mirrors(a.samples, b.samples, a.mean_from, boat.mean_seconds, a_latest, b_latest, axis)
     mean_wind.mean_mirrors(
-      winds_within(a.samples, boat.mean_seconds, a_latest),
-      winds_within(b.samples, boat.mean_seconds, b_latest),
+      winds_within(a.samples, a.mean_from, boat.mean_seconds, a_latest),
+      winds_within(b.samples, b.mean_from, boat.mean_seconds, b_latest),
       a_latest.heading,
       b_latest.heading,
       axis,
@@ -53,6 +54,7 @@ pub proof fn advice_mirrors(
 proof fn window_mirrors(
   a: [Sample],
   b: [Sample],
+  from: SampleTime,
   seconds: WindowSeconds,
   a_latest: Sample,
   b_latest: Sample,
@@ -60,12 +62,16 @@ proof fn window_mirrors(
 ) {
   require samples_mirror(a, b, axis), a_latest.time == b_latest.time
   claim mean_wind.runs_mirror(
-    a.filter(sample => sample.is_within(seconds, a_latest)).map(sample => sample.wind),
-    b.filter(sample => sample.is_within(seconds, b_latest)).map(sample => sample.wind),
+    a
+      .filter(sample => sample.time >= from and sample.is_within(seconds, a_latest))
+      .map(sample => sample.wind),
+    b
+      .filter(sample => sample.time >= from and sample.is_within(seconds, b_latest))
+      .map(sample => sample.wind),
     axis,
   )
 
   if a.size > 0 {
-    window_mirrors(a[..a.size - 1], b[..b.size - 1], seconds, a_latest, b_latest, axis)
+    window_mirrors(a[..a.size - 1], b[..b.size - 1], from, seconds, a_latest, b_latest, axis)
   }
 }
