@@ -66,6 +66,10 @@ degrees from the bow and then a side, from `0P` to `180P` or from `0S` to `180S`
 | `better` | with `keep=yes`, the combination that it would pay to change to, and then any `saves` |
 | `unsaved` | any sails whose damage counts, but couldn't be saved (see below) |
 
+**With `unreachable`, `made_good` only counts progress along the line to the mark, however far off it
+she's carried.** In 3 knots of wind and 3.5 of cross current, it can be 3.15 on a track that's some
+50 degrees off.
+
 A straight course dead downwind stays on the side of `twa`, with that gybe's `target`, unless the other
 gybe's table is faster there. `made_good` is still that of the exact heading, which may be a fraction of
 a degree onto the other gybe.

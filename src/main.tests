@@ -53,6 +53,13 @@ test "a display is told when there's no way to the mark" {
   })
 }
 
+test "for an unreachable mark, only progress along the line counts, however far off she's carried" {
+  with_genoa_up(() => {
+    reply = ask("TARGET 1 awa=90S aws=3 bsp=0 hdg=270 set=180 drift=3.5 brg=270 dist=10")
+    expect reply.contains(" course=unreachable steer=260 ") and field(reply, "made_good") == "3.15"
+  })
+}
+
 test "a bad request is told what's wrong" {
   with_server(() => {
     expect ask("TARGET a awa=60S aws=12") == "ERROR a missing_field field=bsp\n"
