@@ -50,7 +50,8 @@ None.
   the margin in `zigzag_gain_percent`.
 - A zigzag's `share` is rounded up, so it's 100 if the second leg takes less than 1% of the time.
 - Dead downwind may be sailed on either gybe, each by its own table. For a leg of a zigzag or an
-  unreachable mark, that goes by the speed made good, and not by the target.
+  unreachable mark, that goes by the speed made good, and not by the target. For an unreachable mark,
+  the present gybe wins a tie.
 - For an unreachable mark, the advised heading is the one that gains the most toward it, or loses the least.
 - A change costs the `change_seconds` of each sail that comes down or goes up, in any current.
   The sails that are up win a tie, to the whole second, and otherwise the faster ones do.

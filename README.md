@@ -117,8 +117,8 @@ heading and current, but with this wind:
 | `history` | the seconds from that window's oldest sample to the latest |
 
 If the feed has lapsed, and more than `mean_seconds` have passed on the server's clock since the latest
-sample was accepted, the next one that's accepted starts the mean afresh. Those before it never again count
-in `tws` or `twd`. Unless it's a reset, they still count in `gust` and `history`, by their `t`.
+sample was accepted, the next one that's accepted starts the mean afresh. Those before it never again
+count in `tws` or `twd`. Unless it's a reset, they still count in `gust` and `history`, by their `t`.
 **A shorter outage goes by `t` alone,** so if the instruments' clock restarts in one and has passed its
 old `t`, the wind from before it is averaged in until that `t` leaves the mean's window.
 
@@ -167,7 +167,7 @@ saved counts for nothing. There are two more limits:
 - **Damage only counts once it's answered.** A disk that hangs, and doesn't fail, gives no answer, so
   the sail stays in the advice meanwhile.
 - **Unsaved damage doesn't make an earlier repair stale,** since it doesn't move `rev`. A delayed repair
-  gets `unsaved_damage` while the server runs, but can still be confirmed after a restart.
+  gets `unsaved_damage` while the sail is unsaved, but can still be confirmed after a restart.
 
 ## The boat file
 
@@ -244,7 +244,8 @@ Proved of the server:
 - A sample is only confirmed once its wind is remembered. It's old or late just when the rules above say
   so. An old one changes nothing, and a late one only the gusts. While the server runs, a wind is only
   forgotten by leaving the gust window or by a reset. The server remembers at most one sample and one
-  late gust, the highest, for each second of that window. The mean starts afresh just when the rules say so.
+  late gust, the highest, for each second of that window.
+- The mean starts afresh just at a reset, or after an outage that's as long as described above.
 - A sail only goes on the saved list of damage by a report that it's damaged. It only comes off by a
   repair of that sail which names the latest `rev`. Only a report changes what's saved, and each change
   takes the next `rev`.

@@ -3,7 +3,7 @@ import ./boat { WindowSeconds, max_window_seconds }
 import ./units { Bearing, Knots }
 import ./wind { TrueKnots, TrueWind }
 
-// The feed is live for this long after a sample is accepted.
+// The feed is live for this long after the latest sample was accepted.
 const live_for = 10s
 
 // Whole seconds on the instruments' clock, which has nothing to do with the server's.
@@ -14,7 +14,7 @@ pub data Sample { time: SampleTime, wind: TrueWind, heading: Bearing, set: Beari
 // There's at most one for each second, and the latest comes last.
 pub type Samples = List<Sample> where 1 <= it.size <= max_window_seconds
 
-// A *late* sample is one that arrives while the feed is live, and is no later than the latest. All
+// A *late* sample is one that arrives while the feed is live, with a time that isn't new. All
 // that's kept of those is the highest wind for each second.
 pub type LateGusts = Map<SampleTime, TrueKnots>
 
@@ -49,6 +49,8 @@ spec fn GustWindow.has_gusts_within(self, seconds: WindowSeconds) -> Bool {
 }
 
 pub fn GustWindow.new() -> GustWindow {
+  claim every seconds: WindowSeconds { result.has_gusts_within(seconds) }
+
   GustWindow {
     samples: [],
     late_gusts: Map(),
