@@ -315,6 +315,13 @@ fn best_outcome(boat: Boat, locker: Locker, outlook: Outlook) -> Outcome uses no
       distance,
     }
 
+    // If any safe sails reach the mark, so do those that were chosen.
+    prove every i, sails in boat.combinations {
+      if may_fly(sails, aboard, outlook.gust) and courses[i] is some(other) {
+        choice_rules.reaches_mark(chosen.course) or not choice_rules.reaches_mark(other)
+      }
+    }
+
     proof zigzag_change_is_sooner(options, chosen, boat, tack, now)
     proof route_is_clear_of_shift(boat.combinations[chosen.index], boat, outlook, chosen.course)
     :sail(plan_for(boat.combinations[chosen.index], chosen.course, chosen.change, outlook.wind))

@@ -94,6 +94,7 @@ pub fn best_course(
   proof searches_are_complete(conditions, tracks, straight, fastest_pair)
   to_beat = straight?.made_good else 0
   if fastest_pair is some(pair) and pair.made_good * 100 > to_beat * (100 + zigzag_gain) {
+    prove is_true_track(pair.left, situation) and is_true_track(pair.right, situation)
     return zigzag(pair, situation.heading)
   }
 
