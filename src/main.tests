@@ -11,8 +11,22 @@ with scenarios
 const sloop: [u8] = embed "../boats/sloop.json"
 const arguments: [Str] = ["--listen", "127.0.0.1:8090", "--boat", "boat.json", "CREW_TOKEN=sesame"]
 
-fn with_server(scenario: fn()) {
-  scenarios.run(main, settings: arguments, files: [("boat.json", sloop)], scenario)
+fn with_server(boat_file: [u8] = sloop, autostart: Bool = true, scenario: fn()) {
+  scenarios.run(
+    main,
+    autostart: autostart,
+    settings: arguments,
+    files: [("boat.json", boat_file)],
+    scenario,
+  )
+}
+
+// The scenario begins with one confirmed hoist, so `rev` is 1.
+fn with_hoisted(sails: Str, boat_file: [u8] = sloop, scenario: fn()) {
+  with_server(boat_file, () => {
+    expect crew("HOIST", "sails={sails} rev=0") == "OK 1 rev=1 hoisted={sails} damaged=\n"
+    scenario()
+  })
 }
 
 // Sends one datagram from the named display, and returns the reply, or "" if there's none.
@@ -54,7 +68,7 @@ test "a display is told when there's no way to the mark" {
 }
 
 test "for an unreachable mark, only progress along the line counts, however far off she's carried" {
-  with_genoa_up(() => {
+  with_hoisted("genoa", () => {
     reply = ask("TARGET 1 awa=90S aws=3 bsp=0 hdg=270 set=180 drift=3.5 brg=270 dist=10")
     expect reply.contains(" course=unreachable steer=260 ") and field(reply, "made_good") == "3.15"
   })
@@ -116,8 +130,7 @@ test "the server won't start with a window that's out of range, or a mean that o
     (`"gust_seconds": 3601`, "gust_seconds"),
     (`"gust_seconds": 59`, "mean_seconds (60) may not be more than gust_seconds (59)"),
   )
-  file = sloop_with(fields)
-  scenarios.run(main, autostart: false, settings: arguments, files: [("boat.json", file)], () => {
+  with_server(sloop_with(fields), autostart: false, () => {
     since = checkpoint()
     _ = start([])
     expect since.exit_codes() == [2] and since.was_logged(complaint)
@@ -126,7 +139,7 @@ test "the server won't start with a window that's out of range, or a mean that o
 
 test "the server won't start with a token that the crew couldn't send" {
   token = each("", "open sesame", "a".repeat(257))
-  scenarios.run(main, autostart: false, settings: arguments, files: [("boat.json", sloop)], () => {
+  with_server(autostart: false, () => {
     since = checkpoint()
     _ = start(["CREW_TOKEN={token}"])
     expect since.exit_codes() == [2]
@@ -144,9 +157,7 @@ fn crew(verb: Str, fields: Str = "", display: Str = "navigator") -> Text {
 const broad_reach = "TARGET 1 awa=120S aws=10 bsp=0 hdg=0 set=0 drift=0 brg=0"
 
 test "a change is judged over the distance that's sent, or else the usual leg" {
-  with_server(() => {
-    expect crew("HOIST", "sails=genoa rev=0") == "OK 1 rev=1 hoisted=genoa damaged=\n"
-
+  with_hoisted("genoa", () => {
     // Ten miles take 5070 seconds or 4556, and the change takes 120.
     expect ask(broad_reach).ends_with(" sails=spinnaker change=pays saves=394\n")
     expect ask("{broad_reach} dist=2").ends_with(" made_good=7.10 sails=genoa change=no\n")
@@ -155,9 +166,7 @@ test "a change is judged over the distance that's sent, or else the usual leg" {
 
 test "a change isn't credited with what a zigzag would gain under the sails that are up" {
   running = "TARGET 1 awa=178S aws=7 bsp=0 hdg=0 set=322 drift=3 brg=335"
-  with_server(() => {
-    _ = crew("HOIST", "sails=genoa rev=0")
-
+  with_hoisted("genoa", () => {
     // Zigzagging, two miles take 1084 seconds under the genoa, or 967 and 120 for the spinnaker.
     expect ask("{running} dist=2").ends_with(" sails=genoa change=no\n")
     expect ask("{running} dist=2.1").contains(" sails=spinnaker change=pays ")
@@ -165,8 +174,7 @@ test "a change isn't credited with what a zigzag would gain under the sails that
 }
 
 test "a sail leaves the advice when it's damaged, and returns when it's repaired" {
-  with_server(() => {
-    _ = crew("HOIST", "sails=spinnaker rev=0")
+  with_hoisted("spinnaker", () => {
     expect crew("DAMAGE", "sail=spinnaker") == "OK 1 rev=2 hoisted=spinnaker damaged=spinnaker\n"
     expect ask(broad_reach).ends_with(" sails=genoa change=needed reason=damaged\n")
     expect crew("REPAIR", "sail=spinnaker rev=1") == "ERROR 1 stale rev=2\n"
@@ -176,8 +184,7 @@ test "a sail leaves the advice when it's damaged, and returns when it's repaired
 }
 
 test "the limit goes by the true wind, and not by what's felt running before it" {
-  with_server(() => {
-    _ = crew("HOIST", "sails=spinnaker rev=0")
+  with_hoisted("spinnaker", () => {
     running = "TARGET 1 awa=180P bsp=10 hdg=0 set=0 drift=0 brg=0"
     expect ask("{running} aws=14").ends_with(" sails=spinnaker change=no\n")
     expect ask("{running} aws=14.01").ends_with(" sails=jib change=needed reason=over_limit\n")
@@ -207,7 +214,7 @@ test "a report that's wrong, or lacks the token, changes nothing" {
 
 test "a stranger gets the same replies whatever the token is, however close the guess" {
   token = each("sesame", "sesamo", "a-token-of-another-length")
-  scenarios.run(main, autostart: false, settings: arguments, files: [("boat.json", sloop)], () => {
+  with_server(autostart: false, () => {
     _ = start(["CREW_TOKEN={token}"])
     for guess in ["s", "sesam", "sesame1", "Sesame", "esame"] {
       for text in [
@@ -243,11 +250,9 @@ test "damage outlasts a power loss" {
 // the file right, and restarts the server.
 fn with_reef_linked_after_damage(scenario: fn()) {
   unlinked = sloop.replace(`"reef_of": "main",`, "")
-  scenarios.run(main, settings: arguments, files: [("boat.json", unlinked)], () => {
+  with_server(unlinked, () => {
     expect crew("DAMAGE", "sail=reefed-main") == "OK 1 rev=1 hoisted= damaged=reefed-main\n"
-    send_sigterm()
-    write_file("boat.json", sloop)
-    _ = start([])
+    _ = restart_with(sloop)
     scenario()
   })
 }
@@ -270,13 +275,6 @@ const reach_course = "twa=120S tws=10.08 twd=000 course=straight steer=242 angle
 const keep_genoa = "{reach_course} target=7.16 made_good=6.72 sails=genoa change=no"
 const set_kite = "{reach_course} target=7.93 made_good=7.49 sails=spinnaker change=pays saves=539"
 
-fn with_genoa_up(scenario: fn()) {
-  with_server(() => {
-    expect crew("HOIST", "sails=genoa rev=0") == "OK 1 rev=1 hoisted=genoa damaged=\n"
-    scenario()
-  })
-}
-
 // Returns a checkpoint from just before the new start.
 fn restart_with(boat_file: [u8]) -> scenarios.Checkpoint {
   send_sigterm()
@@ -287,7 +285,7 @@ fn restart_with(boat_file: [u8]) -> scenarios.Checkpoint {
 }
 
 test "the server won't start if a torn sail has been renamed, and keeps the reports" {
-  with_genoa_up(() => {
+  with_hoisted("genoa", () => {
     _ = crew("DAMAGE", "sail=spinnaker")
     _ = crew("DAMAGE", "sail=jib")
     since = restart_with(sloop.replace(`"spinnaker"`, `"A2"`).replace(`"jib"`, `"J3"`))
@@ -314,7 +312,7 @@ fn without_entry(boat_file: [u8], text: Str, ending: Str) -> List<u8> {
 
 test "a torn sail can be thrown away, once it's been reported repaired" {
   unused = without_entry(sloop, "\"name\": \"spinnaker\",\n", "\n    }")
-  with_genoa_up(() => {
+  with_hoisted("genoa", () => {
     _ = crew("DAMAGE", "sail=spinnaker")
     expect restart_with(unused).exit_codes().is_empty()
     expect crew("REPAIR", "sail=spinnaker rev=2") == "OK 1 rev=3 hoisted=genoa damaged=\n"
@@ -443,7 +441,7 @@ test "a report that can't be saved isn't confirmed, and displays are still answe
 
 test "damage that can't be saved stays out of the advice, until it's saved and repaired" {
   is_full = each(true, false)
-  with_genoa_up(() => {
+  with_hoisted("genoa", () => {
     set_disk_fault(if is_full { :full } else { :error })
     problem = if is_full { "not_saved" } else { "maybe_saved" }
     for reply in [problem, "not_saved"] {
@@ -463,7 +461,7 @@ test "damage that can't be saved stays out of the advice, until it's saved and r
 }
 
 test "unsaved damage counts at every reef, and can't be repaired at any" {
-  with_genoa_up(() => {
+  with_hoisted("genoa", () => {
     set_disk_fault(:full)
     for sail in ["spinnaker", "reefed-main", "main", "spinnaker"] {
       expect crew("DAMAGE", "sail={sail}") == "ERROR 1 not_saved\n"
@@ -483,7 +481,7 @@ test "unsaved damage counts at every reef, and can't be repaired at any" {
 }
 
 test "unsaved damage outlasts a repair and a hoist, but not a restart" {
-  with_genoa_up(() => {
+  with_hoisted("genoa", () => {
     set_disk_fault(:full)
     expect crew("DAMAGE", "sail=spinnaker") == "ERROR 1 not_saved\n"
     set_disk_fault(:ok)
@@ -496,7 +494,7 @@ test "unsaved damage outlasts a repair and a hoist, but not a restart" {
 }
 
 test "on a failing disk, a hoist or a wrong report of damage counts for nothing" {
-  with_genoa_up(() => {
+  with_hoisted("genoa", () => {
     set_disk_fault(:full)
     expect ask("DAMAGE 1 token=barley sail=spinnaker") == "ERROR 1 wrong_token\n"
     expect crew("DAMAGE", "sail=mizzen") == "ERROR 1 unknown_sail\n"
@@ -506,7 +504,7 @@ test "on a failing disk, a hoist or a wrong report of damage counts for nothing"
 }
 
 test "a misspelled sail isn't taken for unsaved damage, even once the store refuses every change" {
-  with_genoa_up(() => {
+  with_hoisted("genoa", () => {
     set_disk_fault(:error)
     expect crew("HOIST", "sails=spinnaker rev=1") == "ERROR 1 maybe_saved\n"
     expect crew("DAMAGE", "sail=spinaker") == "ERROR 1 unknown_sail\n"
@@ -515,7 +513,7 @@ test "a misspelled sail isn't taken for unsaved damage, even once the store refu
 }
 
 test "a repair has to be saved, and one that isn't doesn't make its sail unsaved" {
-  with_genoa_up(() => {
+  with_hoisted("genoa", () => {
     _ = crew("DAMAGE", "sail=spinnaker")
     set_disk_fault(:full)
     expect crew("REPAIR", "sail=spinnaker rev=2") == "ERROR 1 not_saved\n"
@@ -541,7 +539,7 @@ test "a sail that's on the saved list under the name of its reef can be unsaved 
 }
 
 test "a sail that tears again after a repair that may be saved is unsaved, until that's confirmed" {
-  with_genoa_up(() => {
+  with_hoisted("genoa", () => {
     _ = crew("DAMAGE", "sail=spinnaker")
     set_disk_fault(:error)
     expect crew("REPAIR", "sail=spinnaker rev=2") == "ERROR 1 maybe_saved\n"
@@ -556,7 +554,7 @@ test "a sail that tears again after a repair that may be saved is unsaved, until
 }
 
 test "unsaved damage to a sail on the saved list bars its repair, until it's confirmed at any reef" {
-  with_genoa_up(() => {
+  with_hoisted("genoa", () => {
     _ = crew("DAMAGE", "sail=main")
     set_disk_fault(:full)
     expect crew("DAMAGE", "sail=reefed-main") == "ERROR 1 not_saved\n"
@@ -571,7 +569,7 @@ test "unsaved damage to a sail on the saved list bars its repair, until it's con
 
 test "whatever fails, a repair that was sent first doesn't clear the damage that crosses it" {
   reports = [("REPAIR", "sail=spinnaker rev=2"), ("DAMAGE", "sail=spinnaker")]
-  with_genoa_up(() => {
+  with_hoisted("genoa", () => {
     _ = crew("DAMAGE", "sail=spinnaker")
     set_disk_fault(:slow(200ms))
     advised = simulate(only: [:error], () => {
@@ -589,7 +587,7 @@ test "whatever fails, a repair that was sent first doesn't clear the damage that
 }
 
 test "a report that's confirmed after a newer one has failed leaves the sail unsaved" {
-  with_genoa_up(() => {
+  with_hoisted("genoa", () => {
     set_disk_fault(:slow(3s))
     expect crew("DAMAGE", "sail=spinnaker", "bow") == ""
     set_disk_fault(:full)
@@ -603,7 +601,7 @@ test "a report that's confirmed after a newer one has failed leaves the sail uns
 test "whatever fails, of reports of one sail's damage that overlap, the latest says if it's unsaved" {
   gap = each(50ms, 150ms)
   sails = ["main", "reefed-main", "main"]
-  with_genoa_up(() => {
+  with_hoisted("genoa", () => {
     _ = crew("DAMAGE", "sail=main")
     set_disk_fault(:slow(200ms))
     (replies, status) = simulate(only: [:error], () => {
@@ -623,7 +621,7 @@ test "whatever fails, of reports of one sail's damage that overlap, the latest s
 test "damage that several of the crew report at once on a failing disk is all listed, once each" {
   fault = each(scenarios.DiskFault.full, scenarios.DiskFault.error)
   sails = ["jib", "spinnaker", "jib", "trysail"]
-  with_genoa_up(() => {
+  with_hoisted("genoa", () => {
     set_disk_fault(fault)
     _ = tasks.map_index(4, at => crew("DAMAGE", "sail={sails[at]}", "crew{at}"))
     expect tasks.map_index(4, i => ask(reach, "display{i}"))
@@ -677,8 +675,7 @@ fn varied_requests() -> List<Text> {
 
 // The claims stop short of the datagrams, so this and the next two tests go by their text alone.
 test "a mirrored request gets the mirrored reply" {
-  with_server(() => {
-    _ = crew("HOIST", "sails=jib rev=0")
+  with_hoisted("jib", () => {
     for request in varied_requests().flat_map(plain => [plain, "{plain} keep=yes"]) {
       reply = ask(request)
       expect reply.starts_with("OK ") and ask(mirrored(request)) == mirrored(reply)
@@ -689,8 +686,7 @@ test "a mirrored request gets the mirrored reply" {
 test "no reply names a torn or overpowered sail, or a heading in the no-go zone" {
   // With the jib torn, these are left, each with the limit of its weakest sail.
   limits = Map<Text, F64>.of_pairs([("genoa", 18.0), ("spinnaker", 24.0), ("storm", 65.0)])
-  with_server(() => {
-    _ = crew("HOIST", "sails=jib rev=0")
+  with_hoisted("jib", () => {
     _ = crew("DAMAGE", "sail=jib")
     for request in varied_requests().flat_map(plain => [plain, "{plain} keep=yes"]) {
       reply = ask(request)
@@ -708,8 +704,7 @@ test "no reply names a torn or overpowered sail, or a heading in the no-go zone"
 
 test "keep only alters a reply that says a change pays, and then passes that advice on" {
   hoisted = each("genoa", "jib", "spinnaker", "reefed", "storm")
-  with_server(() => {
-    _ = crew("HOIST", "sails={hoisted} rev=0")
+  with_hoisted(hoisted, () => {
     var put_off = 0
     for request in varied_requests() {
       (kept, usual) = (ask("{request} keep=yes"), ask(request))
@@ -848,7 +843,7 @@ fn feed_wind(time: Int, angle: Str, knots: Str, heading: Int) {
 }
 
 test "a sample needs the token, good fields and a recent time, and doesn't move the revision" {
-  with_genoa_up(() => {
+  with_hoisted("genoa", () => {
     feed_wind(700, "90S", "30", 270)
     later = sample(701, "90S", "10", 270)
     expect ask("FEED 1 {later}") == "ERROR 1 missing_field field=token\n"
@@ -864,7 +859,7 @@ test "a sample needs the token, good fields and a recent time, and doesn't move 
 }
 
 test "of the instruments that send the same second at once, one sets the mean and all the gust" {
-  with_genoa_up(() => {
+  with_hoisted("genoa", () => {
     replies = simulate(
       only: [],
       () => tasks.map(
@@ -884,7 +879,7 @@ fn ask_steady(mark: Str, display: Str = "helm") -> Text {
 }
 
 test "there's no steady wind until a sample is fed, or after a restart" {
-  with_genoa_up(() => {
+  with_hoisted("genoa", () => {
     expect ask("STEADY 1 brg=240 dist=12") == "ERROR 1 no_wind\n"
     expect ask("STEADY 1 dist=12") == "ERROR 1 missing_field field=brg\n"
     expect ask("FEED 2 token=sesame t=100 awa=77S aws=9 bsp=7 hdg=240 set=90 drift=0.5")
@@ -898,13 +893,10 @@ test "there's no steady wind until a sample is fed, or after a restart" {
   })
 }
 
-fn with_old_gust(hoisted: Str, boat_file: [u8], scenario: fn()) {
-  scenarios.run(main, settings: arguments, files: [("boat.json", boat_file)], () => {
-    _ = crew("HOIST", "sails={hoisted} rev=0")
-    feed_wind(0, "140S", "26", 220)
-    feed_wind(599, "140S", "20", 220)
-    scenario()
-  })
+// Leaves 20 knots on the run, and a gust of 26 in the last second that the usual window holds.
+fn feed_old_gust() {
+  feed_run(0, "26")
+  feed_run(599, "20")
 }
 
 const jib_for_gusts = "twa=140S tws=20.00 twd=000 gust=26.00 history=599 course=straight "
@@ -916,34 +908,29 @@ fn kite_after_gusts(history: Int) -> Text {
 }
 
 test "a gust keeps the spinnaker out of the advice until it leaves the window" {
-  with_old_gust("jib", sloop, () => {
-    expect ask_steady("brg=220 dist=20") == "{jib_for_gusts} change=no"
-    feed_wind(600, "140S", "20", 220)
-    expect ask_steady("brg=220 dist=20") == kite_after_gusts(history: 1)
+  with_hoisted("jib", () => {
+    feed_old_gust()
+    expect ask_run() == "{jib_for_gusts} change=no"
+    feed_run(600, "20")
+    expect ask_run() == kite_after_gusts(history: 1)
   })
 }
 
 test "a gust brings sails down, but not for a display that sends its own readings" {
-  with_old_gust("spinnaker", sloop, () => {
-    expect ask_steady("brg=220 dist=20") == "{jib_for_gusts} change=needed reason=over_limit"
+  with_hoisted("spinnaker", () => {
+    feed_old_gust()
+    expect ask_run() == "{jib_for_gusts} change=needed reason=over_limit"
     expect ask("TARGET 1 awa=140S aws=20 bsp=0 hdg=220 set=0 drift=0 brg=220 dist=20")
       .ends_with(" sails=spinnaker change=no\n")
-    feed_wind(600, "140S", "66", 220)
-    expect ask_steady("brg=220 dist=20")
-      == "twa=140S tws=43.00 twd=000 gust=66.00 history=1 course=no_safe_sails"
+    feed_run(600, "66")
+    expect ask_run() == "twa=140S tws=43.00 twd=000 gust=66.00 history=1 course=no_safe_sails"
   })
 }
 
 test "windows of one second hold just the latest sample" {
-  with_old_gust("jib", sloop_with(`"mean_seconds": 1, "gust_seconds": 1`), () => {
-    expect ask_steady("brg=220 dist=20") == kite_after_gusts(history: 0)
-  })
-}
-
-fn with_jib_up(scenario: fn()) {
-  with_server(() => {
-    expect crew("HOIST", "sails=jib rev=0") == "OK 1 rev=1 hoisted=jib damaged=\n"
-    scenario()
+  with_hoisted("jib", sloop_with(`"mean_seconds": 1, "gust_seconds": 1`), () => {
+    feed_old_gust()
+    expect ask_run() == kite_after_gusts(history: 0)
   })
 }
 
@@ -952,51 +939,59 @@ fn reef_for_gusts(history: Int) -> Text {
     + "target=8.20 made_good=8.20 sails=reefed change=needed reason=over_limit"
 }
 
-fn feed_run(time: Int, knots: Int) { feed_wind(time, "140S", "{knots}", 220) }
+// On the run, a northerly wind is 140 degrees off the bow, and the mark is 20 miles dead ahead.
+fn run_sample(time: Int, knots: Str) -> Text { sample(time, "140S", knots, 220) }
 
-fn ask_run() -> Text { ask_steady("brg=220 dist=20") }
+fn feed_run(time: Int, knots: Str) {
+  expect crew("FEED", run_sample(time, knots)) == "OK 1 t={time}\n"
+}
+
+fn ask_run(fields: Str = "") -> Text { ask_steady("brg=220 dist=20 {fields}") }
 
 test "a gust counts though it shares its second with other samples" {
-  with_jib_up(() => {
-    for (time, knots) in [(100, 20), (100, 30), (100, 10), (101, 20)] { feed_run(time, knots) }
+  with_hoisted("jib", () => {
+    for (time, knots) in [(100, "20"), (100, "30"), (100, "10"), (101, "20")] {
+      feed_run(time, knots)
+    }
+
     expect ask_run() == reef_for_gusts(history: 1)
   })
 }
 
 test "a gust that arrives late counts until its own time leaves the window" {
-  with_jib_up(() => {
-    for (time, knots) in [(100, 20), (102, 20), (101, 30)] { feed_run(time, knots) }
+  with_hoisted("jib", () => {
+    for (time, knots) in [(100, "20"), (102, "20"), (101, "30")] { feed_run(time, knots) }
     expect ask_run() == reef_for_gusts(history: 2)
-    feed_run(700, 20)
+    feed_run(700, "20")
     expect ask_run() == reef_for_gusts(history: 598)
-    feed_run(701, 20)
+    feed_run(701, "20")
     expect ask_run() == kite_after_gusts(history: 599)
-    expect crew("FEED", sample(101, "140S", "30", 220)) == "ERROR 1 old_sample\n"
+    expect crew("FEED", run_sample(101, "30")) == "ERROR 1 old_sample\n"
     expect ask_run() == kite_after_gusts(history: 599)
-    feed_run(102, 30)
+    feed_run(102, "30")
     expect ask_run() == reef_for_gusts(history: 599)
   })
 }
 
 test "a late sample changes only the gust, which outlasts a lapse but not a reset" {
-  with_jib_up(() => {
-    feed_run(100, 20)
+  with_hoisted("jib", () => {
+    feed_run(100, "20")
     wait(6s)
     expect crew("FEED", "t=99 awa=10P aws=30 bsp=0 hdg=230 set=90 drift=2") == "OK 1 t=99\n"
     expect ask_run() == reef_for_gusts(history: 0)
     wait(5s)
     expect ask_run() == "ERROR 1 no_wind"
-    expect crew("FEED", sample(100, "140S", "40", 220)) == "ERROR 1 old_sample\n"
-    feed_run(101, 20)
+    expect crew("FEED", run_sample(100, "40")) == "ERROR 1 old_sample\n"
+    feed_run(101, "20")
     expect ask_run() == reef_for_gusts(history: 1)
     wait(11s)
-    feed_run(100, 20)
+    feed_run(100, "20")
     expect ask_run() == kite_after_gusts(history: 0)
   })
 }
 
 test "the wind is the mean of the last minute" {
-  with_genoa_up(() => {
+  with_hoisted("genoa", () => {
     feed_wind(0, "80S", "10", 270)
     feed_wind(59, "100S", "14.01", 270)
     expect ask_steady("brg=270 dist=1")
@@ -1010,7 +1005,7 @@ test "the wind is the mean of the last minute" {
 }
 
 test "a header rules out headings that the mean wind would allow" {
-  with_genoa_up(() => {
+  with_hoisted("genoa", () => {
     for time in 0..4 { feed_wind(time, "42S", "12", 318) }
     feed_wind(4, "32S", "12", 318)
     expect ask_steady("brg=358 dist=5")
@@ -1021,7 +1016,7 @@ test "a header rules out headings that the mean wind would allow" {
 }
 
 test "a calm rules out none, but the least breath does" {
-  with_genoa_up(() => {
+  with_hoisted("genoa", () => {
     feed_wind(0, "90S", "18", 270)
     feed_wind(1, "0S", "0", 270)
     expect ask_steady("brg=270").contains(" course=straight steer=270 ")
@@ -1036,7 +1031,7 @@ fn beam_reach(history: Int) -> Text {
 }
 
 test "winds that cancel take the latest direction" {
-  with_genoa_up(() => {
+  with_hoisted("genoa", () => {
     feed_wind(0, "90P", "10", 270)
     feed_wind(1, "90S", "10", 270)
     expect ask_steady("brg=270 dist=1") == beam_reach(history: 1)
@@ -1045,7 +1040,7 @@ test "winds that cancel take the latest direction" {
 
 test "a feed that falls silent gives no wind, and may then begin again at an earlier time" {
   (first, earlier) = (sample(100, "90S", "30", 270), sample(5, "90S", "10", 270))
-  with_genoa_up(() => {
+  with_hoisted("genoa", () => {
     expect crew("FEED", first) == "OK 1 t=100\n"
     expect crew("FEED", first) == "OK 1 t=100\n"
     expect crew("FEED", earlier) == "OK 1 t=5\n"
@@ -1060,7 +1055,7 @@ test "a feed that falls silent gives no wind, and may then begin again at an ear
 
 // The wind goes from north to south while the instruments are off, and their clock hardly moves.
 fn with_shift_in_outage(length: Duration, scenario: fn()) {
-  with_genoa_up(() => {
+  with_hoisted("genoa", () => {
     for time in 5..=40 { feed_wind(time, "90P", "10", 90) }
     wait(length)
     feed_wind(45, "90S", "16", 90)
@@ -1087,7 +1082,7 @@ test "a shorter outage goes by the instruments' clock alone" {
 }
 
 test "one time far in the future shuts out good samples for ten seconds" {
-  with_genoa_up(() => {
+  with_hoisted("genoa", () => {
     feed_wind(9_999_999_999, "90S", "30", 270)
     wait(9s)
     expect crew("FEED", sample(109, "90S", "10", 270)) == "ERROR 1 old_sample\n"
@@ -1099,7 +1094,7 @@ test "one time far in the future shuts out good samples for ten seconds" {
 }
 
 test "damage counts in the steady advice, saved or not, and a failing disk doesn't stop the feed" {
-  with_genoa_up(() => {
+  with_hoisted("genoa", () => {
     set_disk_fault(:full)
     expect crew("DAMAGE", "sail=spinnaker") == "ERROR 1 not_saved\n"
     expect crew("FEED", sample(0, "120S", "10", 0)) == "OK 1 t=0 unsaved=spinnaker\n"
@@ -1114,7 +1109,7 @@ test "damage counts in the steady advice, saved or not, and a failing disk doesn
 
 test "displays share one steady wind until the feed falls silent, whatever happens to the date" {
   jump = each(1h, -1h)
-  with_genoa_up(() => {
+  with_hoisted("genoa", () => {
     feed_wind(600, "90S", "10", 270)
     move_clock(jump)
     for _ in 0..3 {
@@ -1132,7 +1127,7 @@ test "displays share one steady wind until the feed falls silent, whatever happe
 }
 
 test "displays that ask as a sample arrives get the advice from before it or after it" {
-  with_genoa_up(() => {
+  with_hoisted("genoa", () => {
     feed_wind(0, "90S", "10", 270)
     before = ask_steady("brg=270")
     (replies, _) = simulate(
@@ -1162,7 +1157,7 @@ test "mirrored samples and marks get the mirrored replies" {
     requests.append(["STEADY 1 brg={mark}", "STEADY 1 brg={mark} keep=yes"])
   }
 
-  with_genoa_up(() => {
+  with_hoisted("genoa", () => {
     for request in requests { replies.push(ask(request)) }
     _ = restart_with(sloop)
     for at, request in requests {
@@ -1253,7 +1248,7 @@ fn expect_follows_log(reply: Str, log: WindLog) {
 }
 
 fn expect_watch_follows_log(watch: [Weather]) {
-  with_genoa_up(() => {
+  with_hoisted("genoa", () => {
     var log = WindLog {}
     for weather in watch {
       match weather {
@@ -1302,7 +1297,7 @@ test "so it does through a long watch that's mostly samples, in any order" (seed
 }
 
 test "a display that keeps the sails gets their target, and is told what a change would save" {
-  with_genoa_up(() => {
+  with_hoisted("genoa", () => {
     expect ask("{reach} keep=yes") == "OK 1 rev=1 {keep_genoa} better=spinnaker saves=539\n"
     expect ask("{reach} keep=no") == "OK 1 rev=1 {set_kite}\n"
     expect ask(reach) == "OK 1 rev=1 {set_kite}\n"
@@ -1310,24 +1305,22 @@ test "a display that keeps the sails gets their target, and is told what a chang
 }
 
 test "no sails are better if no change would pay" {
-  with_genoa_up(() => {
+  with_hoisted("genoa", () => {
     expect ask(reach.replace("dist=12", "dist=1 keep=yes")) == "OK 1 rev=1 {keep_genoa}\n"
   })
 }
 
 test "the sails can be kept in the steady wind" {
-  with_server(() => {
-    _ = crew("HOIST", "sails=jib rev=0")
-    feed_wind(0, "140S", "20", 220)
-    expect ask_steady("brg=220 dist=20 keep=yes")
+  with_hoisted("jib", () => {
+    feed_run(0, "20")
+    expect ask_run("keep=yes")
       == "twa=140S tws=20.00 twd=000 gust=20.00 history=0 course=straight steer=220 angle=140S "
         + "target=8.60 made_good=8.60 sails=jib change=no better=spinnaker saves=1395"
   })
 }
 
 test "both legs of a zigzag are for the sails that are kept" {
-  with_server(() => {
-    _ = crew("HOIST", "sails=jib rev=0")
+  with_hoisted("jib", () => {
     expect ask("TARGET 1 awa=42S aws=10 bsp=0 hdg=318 set=0 drift=0 brg=0 dist=10 keep=yes")
       == "OK 1 rev=1 twa=42S tws=10.00 twd=000 course=zigzag steer=318 angle=42S target=5.90 "
         + "share=50 next_steer=042 next_angle=42P next_target=5.90 made_good=4.38 sails=jib "
@@ -1336,8 +1329,7 @@ test "both legs of a zigzag are for the sails that are kept" {
 }
 
 test "a mark is unreachable under the sails that are kept, though others would reach it" {
-  with_server(() => {
-    _ = crew("HOIST", "sails=spinnaker rev=0")
+  with_hoisted("spinnaker", () => {
     expect ask("TARGET 1 awa=90S aws=10 bsp=0 hdg=270 set=180 drift=2 brg=358 dist=10 keep=yes")
       == "OK 1 rev=1 twa=90S tws=10.00 twd=000 course=unreachable steer=280 angle=80S target=7.40 "
         + "made_good=-0.46 sails=spinnaker change=no better=genoa\n"
@@ -1365,8 +1357,7 @@ test "sails that can't move her aren't kept" {
     limp = limp.replace(speeds, "0, 0, 0, 0, 0")
   }
 
-  scenarios.run(main, settings: arguments, files: [("boat.json", limp)], () => {
-    _ = crew("HOIST", "sails=spinnaker rev=0")
+  with_hoisted("spinnaker", limp, () => {
     expect ask("{reach} keep=yes")
       == "OK 1 rev=1 {reach_course} target=7.16 made_good=6.72 sails=genoa change=pays\n"
   })
@@ -1374,7 +1365,7 @@ test "sails that can't move her aren't kept" {
 
 test "nor are torn sails, whether or not their damage is saved" {
   is_saved = each(true, false)
-  with_genoa_up(() => {
+  with_hoisted("genoa", () => {
     if not is_saved { set_disk_fault(:full) }
     _ = crew("DAMAGE", "sail=reefed-main")
     reply = ask("{reach} keep=yes")
@@ -1383,9 +1374,9 @@ test "nor are torn sails, whether or not their damage is saved" {
 }
 
 test "nor are sails that are over their limit, if only in a gust" {
-  with_old_gust("spinnaker", sloop, () => {
-    expect ask_steady("brg=220 dist=20 keep=yes")
-      == "{jib_for_gusts} change=needed reason=over_limit"
+  with_hoisted("spinnaker", () => {
+    feed_old_gust()
+    expect ask_run("keep=yes") == "{jib_for_gusts} change=needed reason=over_limit"
     expect ask_at_rest("140S", "24.01", "set=0 drift=0 brg=0 keep=yes")
       .ends_with(" sails=jib change=needed reason=over_limit\n")
     expect ask_at_rest("140S", "65.01", "set=0 drift=0 brg=0 keep=yes")
@@ -1394,8 +1385,7 @@ test "nor are sails that are over their limit, if only in a gust" {
 }
 
 test "unsaved damage isn't among the better sails, and is still listed last" {
-  with_server(() => {
-    _ = crew("HOIST", "sails=jib rev=0")
+  with_hoisted("jib", () => {
     set_disk_fault(:full)
     _ = crew("DAMAGE", "sail=spinnaker")
 
@@ -1406,7 +1396,7 @@ test "unsaved damage isn't among the better sails, and is still listed last" {
 }
 
 test "a wrong keep is reported after any other wrong field, and before the lack of wind" {
-  with_genoa_up(() => {
+  with_hoisted("genoa", () => {
     for wrong in ["keep=maybe", "keep=YES", "keep=", "keep"] {
       expect ask("STEADY 1 brg=240 {wrong}") == "ERROR 1 bad_value field=keep\n"
       expect ask("STEADY 2 {wrong} brg=361") == "ERROR 2 bad_value field=brg\n"
@@ -1422,7 +1412,7 @@ test "a wrong keep is reported after any other wrong field, and before the lack 
 }
 
 test "displays that ask at once each get their own choice of keep" {
-  with_genoa_up(() => {
+  with_hoisted("genoa", () => {
     requests: List<Text> = ["{reach} keep=yes", reach, "{reach} keep=yes", "{reach} keep=no"]
     kept = "OK 1 rev=1 {keep_genoa} better=spinnaker saves=539\n"
     changed = "OK 1 rev=1 {set_kite}\n"
@@ -1433,17 +1423,10 @@ test "displays that ask at once each get their own choice of keep" {
 // Running on starboard in 40 knots, the current calls for a third of a degree onto port.
 const gale_run = "awa=180S aws=32 bsp=8 hdg=180 set=270 drift=0.05"
 
-fn with_storm_sails_up(boat_file: [u8], scenario: fn()) {
-  scenarios.run(main, settings: arguments, files: [("boat.json", boat_file)], () => {
-    expect crew("HOIST", "sails=storm rev=0") == "OK 1 rev=1 hoisted=storm damaged=\n"
-    scenario()
-  })
-}
-
 test "dead downwind, a slight current doesn't call for a gybe" {
   request = "TARGET 1 {gale_run} brg=180"
   course = "course=straight steer=180 angle=180S target=8.20 made_good=8.21 sails=storm change=no"
-  with_storm_sails_up(sloop, () => {
+  with_hoisted("storm", () => {
     expect ask(request) == "OK 1 rev=1 twa=180S tws=40.00 twd=000 {course}\n"
     expect ask(mirrored(request)) == mirrored(ask(request))
     expect crew("FEED", "t=0 {gale_run}") == "OK 1 t=0\n"
@@ -1466,7 +1449,7 @@ test "dead downwind, she only gybes to a table with a higher target" {
     + `{"angle": 135, "speeds": [3.5, 6.8, 9.0, 10.0]},`
     + `{"angle": 180, "speeds": [2.7, 5.9, SPEED, 9.5]}]},`
   file = sloop.replace(`"name": "storm",`, storm.replace("SPEED", port_speed))
-  with_storm_sails_up(file, () => {
+  with_hoisted("storm", file, () => {
     expect ask("TARGET 1 {gale_run} brg=180").contains(" course=straight steer=180 {course} ")
   })
 }
