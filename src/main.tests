@@ -2,43 +2,18 @@
 import random
 import tasks
 import server/scenarios {
-  checkpoint, move_clock, power_loss, send_sigterm, set_disk_fault, start, udp_connect_to, wait,
-  write_bytes, write_file,
+  checkpoint, move_clock, power_loss, send_sigterm, set_disk_fault, start, wait, write_file,
+}
+import ./scenarios/helpers {
+  arguments, ask, ask_at_rest, ask_steady, crew, degrees_in, feed_wind, field, mirrored,
+  restart_with, sample, sloop, sloop_with, with_hoisted, with_reef_linked_after_damage, with_server,
+}
+import ./scenarios/situations {
+  ask_run, beam_reach, broad_reach, feed_old_gust, feed_run, jib_for_gusts, keep_genoa,
+  kite_after_gusts, reach, reach_course, reef_for_gusts, run_sample, set_kite,
 }
 
 with scenarios
-
-const sloop: [u8] = embed "../boats/sloop.json"
-const arguments: [Str] = ["--listen", "127.0.0.1:8090", "--boat", "boat.json", "CREW_TOKEN=sesame"]
-
-fn with_server(boat_file: [u8] = sloop, autostart: Bool = true, scenario: fn()) {
-  scenarios.run(
-    main,
-    autostart: autostart,
-    settings: arguments,
-    files: [("boat.json", boat_file)],
-    scenario,
-  )
-}
-
-// The scenario begins with one confirmed hoist, so `rev` is 1.
-fn with_hoisted(sails: Str, boat_file: [u8] = sloop, scenario: fn()) {
-  with_server(boat_file, () => {
-    expect crew("HOIST", "sails={sails} rev=0") == "OK 1 rev=1 hoisted={sails} damaged=\n"
-    scenario()
-  })
-}
-
-// Sends one datagram from the named display, and returns the reply, or "" if there's none.
-fn ask(datagram: [u8], display: Str = "helm") -> Text {
-  udp_connect_to(display, 8090)
-  write_bytes(display, datagram, 1s).bytes().utf8_lossy()
-}
-
-// Each of these has the boat at rest and heading north, so she feels the true wind.
-fn ask_at_rest(angle: Str, knots: Str, rest: Str) -> Text {
-  ask("TARGET 1 awa={angle} aws={knots} bsp=0 hdg=0 {rest}")
-}
 
 test "on a reach, a display is told the true wind and the table's speed" {
   with_server(() => {
@@ -121,8 +96,6 @@ test "the server won't start with a boat file that's missing or wrong" {
   })
 }
 
-fn sloop_with(fields: Str) -> List<u8> { concat(["\{{fields},", sloop[1..]]) }
-
 test "the server won't start with a window that's out of range, or a mean that outlasts the gusts" {
   (fields, complaint) = each(
     (`"mean_seconds": 0`, "mean_seconds"),
@@ -148,13 +121,6 @@ test "the server won't start with a token that the crew couldn't send" {
     expect ask("DAMAGE 1 token={longest} sail=jib") == "OK 1 rev=1 hoisted= damaged=jib\n"
   })
 }
-
-fn crew(verb: Str, fields: Str = "", display: Str = "navigator") -> Text {
-  ask("{verb} 1 token=sesame {fields}", display)
-}
-
-// A broad reach, where the spinnaker makes 7.9 knots, the genoa 7.1 and the jib 6.6.
-const broad_reach = "TARGET 1 awa=120S aws=10 bsp=0 hdg=0 set=0 drift=0 brg=0"
 
 test "a change is judged over the distance that's sent, or else the usual leg" {
   with_hoisted("genoa", () => {
@@ -246,17 +212,6 @@ test "damage outlasts a power loss" {
   })
 }
 
-// The reefed main tears while the boat file lists it as a sail of its own. The navigator then puts
-// the file right, and restarts the server.
-fn with_reef_linked_after_damage(scenario: fn()) {
-  unlinked = sloop.replace(`"reef_of": "main",`, "")
-  with_server(unlinked, () => {
-    expect crew("DAMAGE", "sail=reefed-main") == "OK 1 rev=1 hoisted= damaged=reefed-main\n"
-    _ = restart_with(sloop)
-    scenario()
-  })
-}
-
 test "a torn reef counts for the whole sail, though the boat file only linked them later" {
   with_reef_linked_after_damage(() => { expect field(ask(broad_reach), "sails") == "storm" })
 }
@@ -267,21 +222,6 @@ test "so does its repair" {
     expect crew("REPAIR", "sail={sail} rev=1") == "OK 1 rev=2 hoisted= damaged=\n"
     expect field(ask(broad_reach), "sails") == "spinnaker"
   })
-}
-
-// Over these twelve miles, the spinnaker repays a change from the genoa.
-const reach = "TARGET 1 awa=77S aws=9 bsp=7 hdg=240 set=90 drift=0.5 brg=240 dist=12"
-const reach_course = "twa=120S tws=10.08 twd=000 course=straight steer=242 angle=118S"
-const keep_genoa = "{reach_course} target=7.16 made_good=6.72 sails=genoa change=no"
-const set_kite = "{reach_course} target=7.93 made_good=7.49 sails=spinnaker change=pays saves=539"
-
-// Returns a checkpoint from just before the new start.
-fn restart_with(boat_file: [u8]) -> scenarios.Checkpoint {
-  send_sigterm()
-  write_file("boat.json", boat_file)
-  since = checkpoint()
-  _ = start([])
-  since
 }
 
 test "the server won't start if a torn sail has been renamed, and keeps the reports" {
@@ -629,36 +569,6 @@ test "damage that several of the crew report at once on a failing disk is all li
   })
 }
 
-// Returns a field of a reply, or "" if it has none of that name.
-fn field(reply: Str, name: Str) -> Text {
-  for word in reply.words() {
-    if word.strip_prefix("{name}=") is some(value) { return value }
-  }
-
-  ""
-}
-
-// Reflects a request or a reply in the line from north to south.
-fn mirrored(line: Str) -> Text {
-  line.words().map(word => mirrored_word(word)).join(" ") + "\n"
-}
-
-fn mirrored_word(word: Str) -> Text {
-  (name, some(value)) = word.cut('=') else return word
-  match name {
-    "awa" | "twa" | "angle" | "next_angle" => if value.ends_with("P") {
-      word.replace("P", "S")
-    } else {
-      word.replace("S", "P")
-    }
-    "hdg" | "set" | "brg" | "twd" | "steer" | "next_steer" =>
-      "{name}={((360 - degrees_in(value)) % 360).zero_pad(3)}"
-    else => word
-  }
-}
-
-fn degrees_in(text: Str) -> Int { text.to_int() else panic("a bearing is in whole degrees") }
-
 // Readings from all around the compass, in anything from a calm to a hurricane.
 fn varied_requests() -> List<Text> {
   var rng = random.new(1), requests = List<Text>()
@@ -833,15 +743,6 @@ test "the advice follows a plain logbook, through late copies, power cuts and a 
   })
 }
 
-// The boat is at rest in still water, so the true wind is the one that she feels.
-fn sample(time: Int, angle: Str, knots: Str, heading: Int) -> Text {
-  "t={time} awa={angle} aws={knots} bsp=0 hdg={heading} set=0 drift=0"
-}
-
-fn feed_wind(time: Int, angle: Str, knots: Str, heading: Int) {
-  expect crew("FEED", sample(time, angle, knots, heading)) == "OK 1 t={time}\n"
-}
-
 test "a sample needs the token, good fields and a recent time, and doesn't move the revision" {
   with_hoisted("genoa", () => {
     feed_wind(700, "90S", "30", 270)
@@ -873,11 +774,6 @@ test "of the instruments that send the same second at once, one sets the mean an
   })
 }
 
-// Returns the advice from after the revision, which has to be 1.
-fn ask_steady(mark: Str, display: Str = "helm") -> Text {
-  ask("STEADY 1 {mark}", display).trim_prefix("OK 1 rev=1 ").trim_suffix("\n")
-}
-
 test "there's no steady wind until a sample is fed, or after a restart" {
   with_hoisted("genoa", () => {
     expect ask("STEADY 1 brg=240 dist=12") == "ERROR 1 no_wind\n"
@@ -891,20 +787,6 @@ test "there's no steady wind until a sample is fed, or after a restart" {
     _ = restart_with(sloop)
     expect ask("STEADY 1 brg=240 dist=12") == "ERROR 1 no_wind\n"
   })
-}
-
-// Leaves 20 knots on the run, and a gust of 26 in the last second that the usual window holds.
-fn feed_old_gust() {
-  feed_run(0, "26")
-  feed_run(599, "20")
-}
-
-const jib_for_gusts = "twa=140S tws=20.00 twd=000 gust=26.00 history=599 course=straight "
-  + "steer=220 angle=140S target=8.60 made_good=8.60 sails=jib"
-
-fn kite_after_gusts(history: Int) -> Text {
-  "twa=140S tws=20.00 twd=000 gust=20.00 history={history} course=straight steer=220 angle=140S "
-    + "target=10.50 made_good=10.50 sails=spinnaker change=pays saves=1395"
 }
 
 test "a gust keeps the spinnaker out of the advice until it leaves the window" {
@@ -933,20 +815,6 @@ test "windows of one second hold just the latest sample" {
     expect ask_run() == kite_after_gusts(history: 0)
   })
 }
-
-fn reef_for_gusts(history: Int) -> Text {
-  "twa=140S tws=20.00 twd=000 gust=30.00 history={history} course=straight steer=220 angle=140S "
-    + "target=8.20 made_good=8.20 sails=reefed change=needed reason=over_limit"
-}
-
-// On the run, a northerly wind is 140 degrees off the bow, and the mark is 20 miles dead ahead.
-fn run_sample(time: Int, knots: Str) -> Text { sample(time, "140S", knots, 220) }
-
-fn feed_run(time: Int, knots: Str) {
-  expect crew("FEED", run_sample(time, knots)) == "OK 1 t={time}\n"
-}
-
-fn ask_run(fields: Str = "") -> Text { ask_steady("brg=220 dist=20 {fields}") }
 
 test "a gust counts though it shares its second with other samples" {
   with_hoisted("jib", () => {
@@ -1023,11 +891,6 @@ test "a calm rules out none, but the least breath does" {
     feed_wind(2, "0S", "0.01", 270)
     expect ask_steady("brg=270").contains(" course=zigzag ")
   })
-}
-
-fn beam_reach(history: Int) -> Text {
-  "twa=90S tws=10.00 twd=000 gust=10.00 history={history} course=straight steer=270 angle=90S "
-    + "target=7.70 made_good=7.70 sails=genoa change=no"
 }
 
 test "winds that cancel take the latest direction" {
