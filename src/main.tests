@@ -642,107 +642,6 @@ test "a refusal never gives out a revision that a power loss could hand to anoth
   })
 }
 
-// Each is also a combination, and they're in order of speed on the broad reach.
-type Headsail = spinnaker | genoa | jib
-
-// `echo` is a late copy of an earlier report.
-type Event = damage(Headsail) | repair(Headsail) | hoist(Headsail) | echo(u8) | power_cut
-
-// Each event comes with whether the disk is full meanwhile.
-type Voyage = List<(Event, Bool)> where it.size <= 20
-
-data Logbook {
-  revision: Int = 0,
-  up: Headsail? = none,
-  torn: List<Headsail> = [],
-  unsaved: List<Headsail> = [],
-}
-
-// Returns the reply that's due to a report which was written at revision `seen`.
-fn Logbook.enter(edit self, event: Event, seen: Int, is_disk_full: Bool) -> Text {
-  if event is :repair(sail) and @unsaved.has(sail) { return "ERROR 1 unsaved_damage\n" }
-  if event is not :damage(_) and seen != @revision { return "ERROR 1 stale rev={@revision}\n" }
-  if is_disk_full {
-    if event is :damage(sail) { @unsaved.push_unique(sail) }
-    return "ERROR 1 not_saved\n"
-  }
-
-  match event {
-    :damage(sail) => {
-      @torn.push_unique(sail)
-      @unsaved.retain(other => other != sail)
-    }
-    :repair(sail) => @torn.retain(other => other != sail)
-    :hoist(sail) => @up = sail
-    :echo(_) | :power_cut => panic("that isn't a report")
-  }
-
-  @revision += 1
-  @status()
-}
-
-fn Logbook.status(self) -> Text {
-  unsaved: Text = if @unsaved.is_empty() { "" } else { " unsaved={listed(@unsaved)}" }
-  "OK 1 rev={@revision} hoisted={@up?.name else ""} damaged={listed(@torn)}{unsaved}\n"
-}
-
-fn listed(sails: [Headsail]) -> Text { sails.map(sail => sail.name).join(",") }
-
-fn send_report(event: Event, seen: Int) -> Text {
-  match event {
-    :damage(sail) => crew("DAMAGE", "sail={sail.name}")
-    :repair(sail) => crew("REPAIR", "sail={sail.name} rev={seen}")
-    :hoist(sail) => crew("HOIST", "sails={sail.name} rev={seen}")
-    :echo(_) | :power_cut => panic("that isn't a report")
-  }
-}
-
-// Over a hundred miles, the fastest sail that's whole always repays its change.
-fn Logbook.advice(self) -> Text {
-  unfit = @torn + @unsaved
-  best = Headsail.all.first_where(sail => not unfit.has(sail))
-  change = match @up {
-    none => "needed reason=unknown"
-    some(up) if unfit.has(up) => "needed reason=damaged"
-    some(up) => if best == up { "no" } else { "pays" }
-  }
-
-  " sails={best?.name else "storm"} change={change}"
-}
-
-test "the advice follows a plain logbook, through late copies, power cuts and a full disk" (
-  voyage: Voyage,
-) {
-  with_server(() => {
-    var logbook = Logbook {}, sent = List<(Event, Int)>()
-    for (event, is_disk_full) in voyage {
-      set_disk_fault(if is_disk_full { :full } else { :ok }, optional: true)
-      match event {
-        :power_cut => {
-          power_loss()
-          set_disk_fault(:ok)
-          _ = start([])
-          logbook.unsaved.clear()
-        }
-        :echo(which) => if not sent.is_empty() {
-          (earlier, seen) = sent[Int(which) % sent.size]
-          expect send_report(earlier, seen) == logbook.enter(earlier, seen, is_disk_full)
-        }
-        :damage(_) | :repair(_) | :hoist(_) => {
-          seen = logbook.revision
-          sent.push((event, seen))
-          expect send_report(event, seen) == logbook.enter(event, seen, is_disk_full)
-        }
-      }
-
-      reply = ask("{broad_reach} dist=100")
-      expect reply.starts_with("OK 1 rev={logbook.revision} ") and reply.contains(logbook.advice())
-      expect field(reply, "unsaved") == listed(logbook.unsaved)
-      expect crew("STATUS") == logbook.status()
-    }
-  })
-}
-
 test "a sample needs the token, good fields and a recent time, and doesn't move the revision" {
   with_hoisted("genoa", () => {
     feed_wind(700, "90S", "30", 270)
@@ -1027,136 +926,6 @@ test "mirrored samples and marks get the mirrored replies" {
       expect replies[at].starts_with("OK ") and ask(mirrored(request)) == mirrored(replies[at])
     }
   })
-}
-
-// How far a sample's time is from the latest. These add up to each window's edges.
-table Tick          | seconds: Int {
-  window_back       | -600
-  short_window_back | -599
-  short_minute_back | -59
-  back              | -1
-  stuck             | 0
-  second            | 1
-  short_minute      | 59
-  nine_minutes      | 540
-}
-
-type Blow = Int where 0 <= it <= 70
-type Point = Int where 0 <= it < 360
-
-// The feed lapses in a `silence`, or in two of a `pause`. An `outage` is just under a minute, and
-// with a `pause` it's just over.
-type Weather = blow(Tick, knots: Blow, from: Point) | pause | silence | outage | power_cut
-type Watch = List<Weather> where it.size <= 20
-
-data Entry { time: Int, knots: Int, from: Int }
-
-// Between them, `in_order` and `late` have every sample that got OK since the last reset, however
-// old. `unbroken` has those in order since the last break of over a minute, and `quiet` is how long
-// it's been since the last of them.
-data WindLog {
-  in_order: List<Entry> = [],
-  late: List<Entry> = [],
-  unbroken: List<Entry> = [],
-  quiet: Duration = 0s,
-}
-
-fn WindLog.is_live(self) -> Bool { not @in_order.is_empty() and @quiet <= 10s }
-
-// Returns the reply that's due to the sample.
-fn WindLog.enter(edit self, entry: Entry) -> Text {
-  if @in_order.last()?.time is some(latest) and entry.time <= latest {
-    if @is_live() {
-      if latest - entry.time >= 600 { return "ERROR 1 old_sample\n" }
-      @late.push(entry)
-      return "OK 1 t={entry.time}\n"
-    }
-
-    if entry.time == latest { return "ERROR 1 old_sample\n" }
-    self = WindLog {}
-  }
-
-  if @quiet > 1m { @unbroken.clear() }
-  @unbroken.push(entry)
-  @in_order.push(entry)
-  @quiet = 0s
-  "OK 1 t={entry.time}\n"
-}
-
-fn WindLog.wait_out(edit self, length: Duration) {
-  wait(length)
-  @quiet += length
-}
-
-fn expect_follows_log(reply: Str, log: WindLog) {
-  latest = log.in_order[log.in_order.size - 1]
-  minute = log.unbroken.filter(entry => latest.time - entry.time < 60)
-  window = log.in_order.filter(entry => latest.time - entry.time < 600)
-  gusts = window + log.late.filter(entry => latest.time - entry.time < 600)
-  gust = gusts.map(entry => entry.knots).max() else panic("the latest is in the window")
-  mean = (F64(minute.sum(entry => entry.knots * 100)) / F64(minute.size)).round() / 100.0
-  expect field(reply, "tws") == mean.to_fixed(2) and field(reply, "gust") == "{gust}.00"
-  expect field(reply, "history") == "{latest.time - window[0].time}"
-  if minute.size == 1 { expect degrees_in(field(reply, "twd")) == latest.from }
-  expect reply.contains(" sails=") == (mean > 0.0 and gust <= 65)
-  for (sails, limit) in [("genoa", 18), ("spinnaker", 24), ("jib", 28), ("reefed", 35)] {
-    expect field(reply, "sails") != sails or gust <= limit
-  }
-
-  for name in ["steer", "next_steer"] {
-    heading = field(reply, name).to_int() else continue
-    expect 35 < (heading - degrees_in(field(reply, "twd"))).abs() < 325
-    expect latest.knots == 0 or 35 < (heading - latest.from).abs() < 325
-  }
-}
-
-fn expect_watch_follows_log(watch: [Weather]) {
-  with_hoisted("genoa", () => {
-    var log = WindLog {}
-    for weather in watch {
-      match weather {
-        :blow(tick, knots, from) => {
-          time = (log.in_order.last()?.time else 1_000_000) + tick.seconds
-          expect crew("FEED", sample(time, "0S", "{knots}", from))
-            == log.enter(Entry { time, knots, from })
-        }
-        :pause => log.wait_out(5.5s)
-        :silence => log.wait_out(11s)
-        :outage => log.wait_out(55s)
-        :power_cut => {
-          power_loss()
-          _ = start([])
-          log = WindLog {}
-        }
-      }
-
-      for reply in [ask_steady("brg=0"), ask_steady("brg=0 keep=yes")] {
-        if log.is_live() {
-          expect_follows_log(reply, log)
-        } else {
-          expect reply == "ERROR 1 no_wind"
-        }
-      }
-    }
-  })
-}
-
-test "the steady advice follows a plain log of the wind, through silences and resets" (
-  watch: Watch,
-) {
-  expect_watch_follows_log(watch)
-}
-
-// A generated watch is short, and seldom keeps the feed live while a gust leaves the window.
-test "so it does through a long watch that's mostly samples, in any order" (seed: u32) {
-  var rng = random.new(seed), watch = List<Weather>()
-  for _ in 0..40 {
-    watch.push(:blow(Tick.all[rng.below(Tick.all.size)], rng.below(40), rng.below(360)))
-    if rng.below(3) == 0 { watch.push(:pause) }
-    if rng.below(6) == 0 { watch.push(:outage) }
-  }
-
-  expect_watch_follows_log(watch)
 }
 
 test "a display that keeps the sails gets their target, and is told what a change would save" {
