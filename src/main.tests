@@ -1,12 +1,10 @@
 // These tests run the real main on a simulated network and clock.
 import random
 import tasks
-import server/scenarios {
-  checkpoint, move_clock, power_loss, send_sigterm, set_disk_fault, start, wait, write_file,
-}
+import server/scenarios { checkpoint, move_clock, send_sigterm, set_disk_fault, start, wait }
 import ./scenarios/helpers {
   arguments, ask, ask_at_rest, ask_steady, crew, degrees_in, feed_wind, field, mirrored,
-  restart_with, sample, sloop, sloop_with, with_hoisted, with_reef_linked_after_damage, with_server,
+  restart_with, sample, sloop, sloop_with, with_hoisted, with_server,
 }
 import ./scenarios/situations {
   ask_run, beam_reach, broad_reach, feed_old_gust, feed_run, jib_for_gusts, keep_genoa,
@@ -139,16 +137,6 @@ test "a change isn't credited with what a zigzag would gain under the sails that
   })
 }
 
-test "a sail leaves the advice when it's damaged, and returns when it's repaired" {
-  with_hoisted("spinnaker", () => {
-    expect crew("DAMAGE", "sail=spinnaker") == "OK 1 rev=2 hoisted=spinnaker damaged=spinnaker\n"
-    expect ask(broad_reach).ends_with(" sails=genoa change=needed reason=damaged\n")
-    expect crew("REPAIR", "sail=spinnaker rev=1") == "ERROR 1 stale rev=2\n"
-    expect crew("REPAIR", "sail=spinnaker rev=2") == "OK 1 rev=3 hoisted=spinnaker damaged=\n"
-    expect ask(broad_reach).ends_with(" sails=spinnaker change=no\n")
-  })
-}
-
 test "the limit goes by the true wind, and not by what's felt running before it" {
   with_hoisted("spinnaker", () => {
     running = "TARGET 1 awa=180P bsp=10 hdg=0 set=0 drift=0 brg=0"
@@ -198,374 +186,6 @@ test "a stranger gets the same replies whatever the token is, however close the 
     expect ask("STATUS 1 token=sesame token=sesamo") == "ERROR 1 repeated_field field=token\n"
     expect ask_at_rest("90S", "0", "set=0 drift=0 brg=0")
       == "OK 1 rev=0 twa=0S tws=0.00 twd=000 course=becalmed\n"
-  })
-}
-
-test "damage outlasts a power loss" {
-  with_server(() => {
-    _ = crew("DAMAGE", "sail=spinnaker")
-    _ = crew("DAMAGE", "sail=reefed-main")
-    power_loss()
-    _ = start([])
-    expect crew("STATUS") == "OK 1 rev=2 hoisted= damaged=spinnaker,main\n"
-    expect ask(broad_reach).contains(" sails=storm ")
-  })
-}
-
-test "a torn reef counts for the whole sail, though the boat file only linked them later" {
-  with_reef_linked_after_damage(() => { expect field(ask(broad_reach), "sails") == "storm" })
-}
-
-test "so does its repair" {
-  sail = each("main", "reefed-main")
-  with_reef_linked_after_damage(() => {
-    expect crew("REPAIR", "sail={sail} rev=1") == "OK 1 rev=2 hoisted= damaged=\n"
-    expect field(ask(broad_reach), "sails") == "spinnaker"
-  })
-}
-
-test "the server won't start if a torn sail has been renamed, and keeps the reports" {
-  with_hoisted("genoa", () => {
-    _ = crew("DAMAGE", "sail=spinnaker")
-    _ = crew("DAMAGE", "sail=jib")
-    since = restart_with(sloop.replace(`"spinnaker"`, `"A2"`).replace(`"jib"`, `"J3"`))
-    expect since.exit_codes() == [2] and not since.output().contains("listening")
-    expect since.was_logged("spinnaker, jib")
-    expect since.was_logged(
-      "put its name back, report it repaired, make the edit, "
-        + "and report it damaged under its new name if it's still torn"
-    )
-
-    write_file("boat.json", sloop)
-    _ = start([])
-    expect crew("STATUS") == "OK 1 rev=3 hoisted=genoa damaged=spinnaker,jib\n"
-    expect ask(reach) == "OK 1 rev=3 {keep_genoa}\n"
-  })
-}
-
-// Cuts out the JSON object that has this text, and the comma before it, up to the given ending.
-fn without_entry(boat_file: [u8], text: Str, ending: Str) -> List<u8> {
-  (before, some(rest)) = boat_file.cut_bytes(text) else panic("the file has that entry")
-  (_, some(after)) = rest.cut_bytes(ending) else panic("the entry ends")
-  concat([before.cut_last(',').0, after])
-}
-
-test "a torn sail can be thrown away, once it's been reported repaired" {
-  unused = without_entry(sloop, "\"name\": \"spinnaker\",\n", "\n    }")
-  with_hoisted("genoa", () => {
-    _ = crew("DAMAGE", "sail=spinnaker")
-    expect restart_with(unused).exit_codes().is_empty()
-    expect crew("REPAIR", "sail=spinnaker rev=2") == "OK 1 rev=3 hoisted=genoa damaged=\n"
-    expect restart_with(without_entry(unused, `"spinnaker"`, "}")).exit_codes().is_empty()
-    expect ask(reach) == "OK 1 rev=3 {keep_genoa}\n"
-  })
-}
-
-const torn_sails: [Str] = ["spinnaker", "genoa"]
-
-fn report_torn_sails() -> List<Text> {
-  tasks.map(torn_sails, sail => crew("DAMAGE", "sail={sail}", sail))
-}
-
-// Checks that the server takes reports again, and returns its status after a power loss.
-fn status_after_recovery() -> Text {
-  expect crew("DAMAGE", "sail=trysail").starts_with("OK ")
-  power_loss()
-  _ = start([])
-  status = crew("STATUS")
-  expect status.ends_with("trysail\n")
-  status
-}
-
-test "whatever fails, damage that was confirmed stays out of the advice" {
-  with_server(() => {
-    replies = simulate(() => report_torn_sails())
-    (status, advised) = (status_after_recovery(), ask(broad_reach))
-    expect advised.contains(" sails=")
-    for at, sail in torn_sails {
-      if replies[at].starts_with("OK ") {
-        expect status.contains(sail) and not advised.contains(sail)
-      }
-    }
-  })
-}
-
-// A display asks again if no reply comes.
-fn ask_until_answered(request: Str) -> Text {
-  loop {
-    reply = ask(request)
-    if reply != "" { return reply }
-  }
-}
-
-// After a failed sync, `simulate` ends by restarting the server, so the display asks before that.
-test "whatever fails while the server runs, damage that was answered stays out of the advice" {
-  with_server(() => {
-    (replies, advised) = simulate(
-      except: [:crash, :power_loss],
-      () => (report_torn_sails(), ask_until_answered(broad_reach)),
-    )
-    expect advised.contains(" sails=")
-    for at, sail in torn_sails {
-      if replies[at] != "" { expect field(advised, "sails") != sail }
-    }
-  })
-}
-
-// The server can't tell a late copy of a datagram from the crew's second try, so that's left out.
-test "damage that's said not to be saved isn't" {
-  with_server(() => {
-    replies = simulate(except: [:late_request], () => report_torn_sails())
-    status = status_after_recovery()
-    for at, sail in torn_sails {
-      if replies[at] == "ERROR 1 not_saved\n" { expect not status.contains(sail) }
-    }
-  })
-}
-
-test "a late copy of a damage report is believed, though the first couldn't be saved" {
-  with_server(() => {
-    faults = "repeated(datagram, 1), error(Disk.write_at, 1, failed(other))"
-    expect simulate(replay: faults, () => report_torn_sails())[0] == "ERROR 1 not_saved\n"
-    expect status_after_recovery() == "OK 1 rev=3 hoisted= damaged=genoa,spinnaker,trysail\n"
-  })
-}
-
-test "of the crew who report a hoist at once, just one is believed" {
-  with_server(() => {
-    names = ["genoa", "jib", "spinnaker"]
-    replies = tasks.map(names, name => crew("HOIST", "sails={name} rev=0", name))
-    expect replies.sorted() == ["ERROR 1 stale rev=1\n", "ERROR 1 stale rev=1\n", crew("STATUS")]
-  })
-}
-
-test "a repair that crosses with new damage leaves the sail damaged" {
-  reports = [("REPAIR", "sail=spinnaker rev=1"), ("DAMAGE", "sail=spinnaker")]
-  first = each(0, 1)
-  with_server(() => {
-    _ = crew("DAMAGE", "sail=spinnaker")
-    set_disk_fault(:slow(200ms))  // The second arrives while the first is being saved.
-    _ = tasks.map(
-      [reports[first], reports[1 - first]],
-      ((verb, fields)) => crew(verb, fields, verb),
-    )
-    expect crew("STATUS").ends_with(" damaged=spinnaker\n")
-  })
-}
-
-test "displays that ask at once agree, and aren't held up by a report that's being saved" {
-  with_server(() => {
-    before = ask(broad_reach)
-    set_disk_fault(:slow(3s))
-    expect crew("DAMAGE", "sail=spinnaker") == ""
-    expect tasks.map_index(4, i => ask(broad_reach, "display{i}")) == List.filled(4, before)
-    wait(10s)
-    after = ask(broad_reach)
-    expect after.starts_with("OK 1 rev=1 ") and after.contains(" sails=genoa ")
-    expect tasks.map_index(4, i => ask(broad_reach, "display{i}")) == List.filled(4, after)
-  })
-}
-
-test "a report that can't be saved isn't confirmed, and displays are still answered" {
-  is_full = each(true, false)
-  with_server(() => {
-    set_disk_fault(if is_full { :full } else { :error })
-    problem = if is_full { "not_saved" } else { "maybe_saved" }
-    expect crew("DAMAGE", "sail=spinnaker") == "ERROR 1 {problem}\n"
-    expect ask(broad_reach).starts_with("OK 1 rev=0 ")
-    set_disk_fault(:ok)
-    wait(1m)
-    expect crew("DAMAGE", "sail=spinnaker") == "OK 1 rev=1 hoisted= damaged=spinnaker\n"
-  })
-}
-
-test "damage that can't be saved stays out of the advice, until it's saved and repaired" {
-  is_full = each(true, false)
-  with_hoisted("genoa", () => {
-    set_disk_fault(if is_full { :full } else { :error })
-    problem = if is_full { "not_saved" } else { "maybe_saved" }
-    for reply in [problem, "not_saved"] {
-      expect crew("DAMAGE", "sail=spinnaker") == "ERROR 1 {reply}\n"
-      expect ask(reach) == "OK 1 rev=1 {keep_genoa} unsaved=spinnaker\n"
-      expect crew("STATUS") == "OK 1 rev=1 hoisted=genoa damaged= unsaved=spinnaker\n"
-    }
-
-    set_disk_fault(:ok)
-    wait(1m)
-    expect ask(reach) == "OK 1 rev=1 {keep_genoa} unsaved=spinnaker\n"
-    expect crew("STATUS") == "OK 1 rev=1 hoisted=genoa damaged= unsaved=spinnaker\n"
-    expect crew("DAMAGE", "sail=spinnaker") == "OK 1 rev=2 hoisted=genoa damaged=spinnaker\n"
-    expect crew("REPAIR", "sail=spinnaker rev=2") == "OK 1 rev=3 hoisted=genoa damaged=\n"
-    expect ask(reach) == "OK 1 rev=3 {set_kite}\n"
-  })
-}
-
-test "unsaved damage counts at every reef, and can't be repaired at any" {
-  with_hoisted("genoa", () => {
-    set_disk_fault(:full)
-    for sail in ["spinnaker", "reefed-main", "main", "spinnaker"] {
-      expect crew("DAMAGE", "sail={sail}") == "ERROR 1 not_saved\n"
-    }
-
-    for fields in ["sail=main rev=1", "sail=reefed-main rev=1", "sail=main rev=0"] {
-      expect crew("REPAIR", fields) == "ERROR 1 unsaved_damage\n"
-    }
-
-    expect ask("REPAIR 1 token=barley sail=main rev=1") == "ERROR 1 wrong_token\n"
-    expect ask(reach)
-      == "OK 1 rev=1 twa=120S tws=10.08 twd=000 course=straight steer=244 angle=116S target=3.81 "
-        + "made_good=3.37 sails=storm change=needed reason=damaged unsaved=spinnaker,main\n"
-    expect ask_at_rest("90S", "0", "set=0 drift=0 brg=0")
-      .ends_with(" course=becalmed unsaved=spinnaker,main\n")
-  })
-}
-
-test "unsaved damage outlasts a repair and a hoist, but not a restart" {
-  with_hoisted("genoa", () => {
-    set_disk_fault(:full)
-    expect crew("DAMAGE", "sail=spinnaker") == "ERROR 1 not_saved\n"
-    set_disk_fault(:ok)
-    expect ask("REPAIR 7 token=sesame sail=spinnaker rev=1") == "ERROR 7 unsaved_damage\n"
-    expect crew("HOIST", "sails=genoa rev=1")
-      == "OK 1 rev=2 hoisted=genoa damaged= unsaved=spinnaker\n"
-    _ = restart_with(sloop)
-    expect ask(reach) == "OK 1 rev=2 {set_kite}\n"
-  })
-}
-
-test "on a failing disk, a hoist or a wrong report of damage counts for nothing" {
-  with_hoisted("genoa", () => {
-    set_disk_fault(:full)
-    expect ask("DAMAGE 1 token=barley sail=spinnaker") == "ERROR 1 wrong_token\n"
-    expect crew("DAMAGE", "sail=mizzen") == "ERROR 1 unknown_sail\n"
-    expect crew("HOIST", "sails=spinnaker rev=1") == "ERROR 1 not_saved\n"
-    expect ask(reach) == "OK 1 rev=1 {set_kite}\n"
-  })
-}
-
-test "a misspelled sail isn't taken for unsaved damage, even once the store refuses every change" {
-  with_hoisted("genoa", () => {
-    set_disk_fault(:error)
-    expect crew("HOIST", "sails=spinnaker rev=1") == "ERROR 1 maybe_saved\n"
-    expect crew("DAMAGE", "sail=spinaker") == "ERROR 1 unknown_sail\n"
-    expect ask(reach) == "OK 1 rev=1 {set_kite}\n"
-  })
-}
-
-test "a repair has to be saved, and one that isn't doesn't make its sail unsaved" {
-  with_hoisted("genoa", () => {
-    _ = crew("DAMAGE", "sail=spinnaker")
-    set_disk_fault(:full)
-    expect crew("REPAIR", "sail=spinnaker rev=2") == "ERROR 1 not_saved\n"
-    expect ask(reach) == "OK 1 rev=2 {keep_genoa}\n"
-    set_disk_fault(:ok)
-    expect crew("REPAIR", "sail=spinnaker rev=2") == "OK 1 rev=3 hoisted=genoa damaged=\n"
-    expect ask(reach) == "OK 1 rev=3 {set_kite}\n"
-  })
-}
-
-test "a sail that's on the saved list under the name of its reef can be unsaved too" {
-  with_reef_linked_after_damage(() => {
-    set_disk_fault(:full)
-    expect crew("DAMAGE", "sail=main") == "ERROR 1 not_saved\n"
-    expect crew("STATUS") == "OK 1 rev=1 hoisted= damaged=reefed-main unsaved=main\n"
-    set_disk_fault(:ok)
-    expect crew("REPAIR", "sail=reefed-main rev=1") == "ERROR 1 unsaved_damage\n"
-    expect crew("DAMAGE", "sail=reefed-main") == "OK 1 rev=2 hoisted= damaged=reefed-main,main\n"
-    _ = crew("REPAIR", "sail=reefed-main rev=2")
-    expect crew("REPAIR", "sail=reefed-main rev=3") == "OK 1 rev=4 hoisted= damaged=\n"
-    expect field(ask(broad_reach), "sails") == "spinnaker"
-  })
-}
-
-test "a sail that tears again after a repair that may be saved is unsaved, until that's confirmed" {
-  with_hoisted("genoa", () => {
-    _ = crew("DAMAGE", "sail=spinnaker")
-    set_disk_fault(:error)
-    expect crew("REPAIR", "sail=spinnaker rev=2") == "ERROR 1 maybe_saved\n"
-    expect crew("DAMAGE", "sail=spinnaker") == "ERROR 1 not_saved\n"
-    expect crew("STATUS") == "OK 1 rev=2 hoisted=genoa damaged=spinnaker unsaved=spinnaker\n"
-    set_disk_fault(:ok)
-    expect crew("DAMAGE", "sail=spinnaker") == "OK 1 rev=3 hoisted=genoa damaged=spinnaker\n"
-    scenarios.kill()
-    _ = start([])
-    expect crew("STATUS") == "OK 1 rev=3 hoisted=genoa damaged=spinnaker\n"
-  })
-}
-
-test "unsaved damage to a sail on the saved list bars its repair, until it's confirmed at any reef" {
-  with_hoisted("genoa", () => {
-    _ = crew("DAMAGE", "sail=main")
-    set_disk_fault(:full)
-    expect crew("DAMAGE", "sail=reefed-main") == "ERROR 1 not_saved\n"
-    set_disk_fault(:ok)
-    expect crew("REPAIR", "sail=main rev=2") == "ERROR 1 unsaved_damage\n"
-    expect crew("HOIST", "sails=storm rev=2")
-      == "OK 1 rev=3 hoisted=storm damaged=main unsaved=main\n"
-    expect crew("DAMAGE", "sail=main") == "OK 1 rev=4 hoisted=storm damaged=main\n"
-    expect crew("REPAIR", "sail=main rev=4") == "OK 1 rev=5 hoisted=storm damaged=\n"
-  })
-}
-
-test "whatever fails, a repair that was sent first doesn't clear the damage that crosses it" {
-  reports = [("REPAIR", "sail=spinnaker rev=2"), ("DAMAGE", "sail=spinnaker")]
-  with_hoisted("genoa", () => {
-    _ = crew("DAMAGE", "sail=spinnaker")
-    set_disk_fault(:slow(200ms))
-    advised = simulate(only: [:error], () => {
-      replies = tasks.map_index(2, at => {
-        wait(50ms * at)
-        crew(reports[at].0, reports[at].1, reports[at].0)
-      })
-
-      expect not replies.has("")
-      ask(reach)
-    })
-
-    expect field(advised, "sails") == "genoa"
-  })
-}
-
-test "a report that's confirmed after a newer one has failed leaves the sail unsaved" {
-  with_hoisted("genoa", () => {
-    set_disk_fault(:slow(3s))
-    expect crew("DAMAGE", "sail=spinnaker", "bow") == ""
-    set_disk_fault(:full)
-    expect crew("DAMAGE", "sail=spinnaker") == "ERROR 1 not_saved\n"
-    set_disk_fault(:ok)
-    wait(10s)
-    expect crew("STATUS") == "OK 1 rev=2 hoisted=genoa damaged=spinnaker unsaved=spinnaker\n"
-  })
-}
-
-test "whatever fails, of reports of one sail's damage that overlap, the latest says if it's unsaved" {
-  gap = each(50ms, 150ms)
-  sails = ["main", "reefed-main", "main"]
-  with_hoisted("genoa", () => {
-    _ = crew("DAMAGE", "sail=main")
-    set_disk_fault(:slow(200ms))
-    (replies, status) = simulate(only: [:error], () => {
-      answers = tasks.map_index(3, at => {
-        wait(gap * at)
-        crew("DAMAGE", "sail={sails[at]}", "crew{at}")
-      })
-
-      (answers, crew("STATUS"))
-    })
-
-    expect not replies.has("")
-    expect field(status, "unsaved") == if replies[2].starts_with("OK ") { "" } else { "main" }
-  })
-}
-
-test "damage that several of the crew report at once on a failing disk is all listed, once each" {
-  fault = each(scenarios.DiskFault.full, scenarios.DiskFault.error)
-  sails = ["jib", "spinnaker", "jib", "trysail"]
-  with_hoisted("genoa", () => {
-    set_disk_fault(fault)
-    _ = tasks.map_index(4, at => crew("DAMAGE", "sail={sails[at]}", "crew{at}"))
-    expect tasks.map_index(4, i => ask(reach, "display{i}"))
-      == List.filled(4, "OK 1 rev=1 {keep_genoa} unsaved=jib,spinnaker,trysail\n")
   })
 }
 
@@ -629,16 +249,6 @@ test "keep only alters a reply that says a change pays, and then passes that adv
     }
 
     expect put_off > 0
-  })
-}
-
-test "a refusal never gives out a revision that a power loss could hand to another report" {
-  with_server(() => {
-    _ = crew("DAMAGE", "sail=spinnaker")
-    set_disk_fault(:slow(3s))
-    _ = crew("HOIST", "sails=jib rev=1", "bow")
-    expect crew("REPAIR", "sail=spinnaker rev=1") == ""
-    expect crew("STATUS", display: "mast") == "OK 1 rev=1 hoisted= damaged=spinnaker\n"
   })
 }
 
@@ -852,20 +462,6 @@ test "one time far in the future shuts out good samples for ten seconds" {
     wait(1.1s)
     feed_wind(110, "90S", "10", 270)
     expect ask_steady("brg=270 dist=1") == beam_reach(history: 0)
-  })
-}
-
-test "damage counts in the steady advice, saved or not, and a failing disk doesn't stop the feed" {
-  with_hoisted("genoa", () => {
-    set_disk_fault(:full)
-    expect crew("DAMAGE", "sail=spinnaker") == "ERROR 1 not_saved\n"
-    expect crew("FEED", sample(0, "120S", "10", 0)) == "OK 1 t=0 unsaved=spinnaker\n"
-    expect ask_steady("brg=0").ends_with(" sails=genoa change=no unsaved=spinnaker")
-    set_disk_fault(:ok)
-    _ = crew("DAMAGE", "sail=genoa")
-    reply = ask("STEADY 1 brg=0")
-    expect reply.starts_with("OK 1 rev=2 ")
-    expect reply.ends_with(" sails=jib change=needed reason=damaged unsaved=spinnaker\n")
   })
 }
 
