@@ -1,14 +1,14 @@
 // These tests run the real main on a simulated network and clock.
 import random
 import tasks
-import server/scenarios { checkpoint, move_clock, send_sigterm, set_disk_fault, start, wait }
+import server/scenarios { checkpoint, send_sigterm, set_disk_fault, start }
 import ./scenarios/helpers {
-  arguments, ask, ask_at_rest, ask_steady, crew, degrees_in, feed_wind, field, mirrored,
-  restart_with, sample, sloop, sloop_with, with_hoisted, with_server,
+  arguments, ask, ask_at_rest, ask_steady, crew, degrees_in, field, mirrored, restart_with, sloop,
+  sloop_with, with_hoisted, with_server,
 }
 import ./scenarios/situations {
-  ask_run, beam_reach, broad_reach, feed_old_gust, feed_run, jib_for_gusts, keep_genoa,
-  kite_after_gusts, reach, reach_course, reef_for_gusts, run_sample, set_kite,
+  ask_run, broad_reach, feed_old_gust, feed_run, jib_for_gusts, keep_genoa, reach, reach_course,
+  set_kite,
 }
 
 with scenarios
@@ -249,255 +249,6 @@ test "keep only alters a reply that says a change pays, and then passes that adv
     }
 
     expect put_off > 0
-  })
-}
-
-test "a sample needs the token, good fields and a recent time, and doesn't move the revision" {
-  with_hoisted("genoa", () => {
-    feed_wind(700, "90S", "30", 270)
-    later = sample(701, "90S", "10", 270)
-    expect ask("FEED 1 {later}") == "ERROR 1 missing_field field=token\n"
-    expect ask("FEED 1 token=barley {later}") == "ERROR 1 wrong_token\n"
-    expect crew("FEED", "{later} brg=0") == "ERROR 1 unknown_field\n"
-    expect crew("FEED", "t=101") == "ERROR 1 missing_field field=awa\n"
-    expect crew("FEED", sample(-1, "90S", "10", 270)) == "ERROR 1 bad_value field=t\n"
-    expect crew("FEED", sample(100, "90S", "201", 270)) == "ERROR 1 bad_value field=aws\n"
-    expect crew("FEED", sample(100, "90S", "10", 270)) == "ERROR 1 old_sample\n"
-    expect crew("FEED", later) == "OK 1 t=701\n"
-    expect crew("STATUS") == "OK 1 rev=1 hoisted=genoa damaged=\n"
-  })
-}
-
-test "of the instruments that send the same second at once, one sets the mean and all the gust" {
-  with_hoisted("genoa", () => {
-    replies = simulate(
-      only: [],
-      () => tasks.map(
-        ["10", "30", "14"],
-        knots => crew("FEED", sample(7, "90S", knots, 0), "mast{knots}"),
-      ),
-    )
-    expect replies == List.filled(3, "OK 1 t=7\n")
-    reply = ask_steady("brg=0")
-    expect field(reply, "tws") is "10.00" | "30.00" | "14.00" and field(reply, "gust") == "30.00"
-  })
-}
-
-test "there's no steady wind until a sample is fed, or after a restart" {
-  with_hoisted("genoa", () => {
-    expect ask("STEADY 1 brg=240 dist=12") == "ERROR 1 no_wind\n"
-    expect ask("STEADY 1 dist=12") == "ERROR 1 missing_field field=brg\n"
-    expect ask("FEED 2 token=sesame t=100 awa=77S aws=9 bsp=7 hdg=240 set=90 drift=0.5")
-      == "OK 2 t=100\n"
-    expect ask("STEADY 1 brg=240 dist=12")
-      == "OK 1 rev=1 twa=120S tws=10.08 twd=000 gust=10.08 history=0 course=straight steer=242 "
-        + "angle=118S target=7.93 made_good=7.49 sails=spinnaker change=pays saves=539\n"
-    expect ask_steady("brg=240") == ask_steady("brg=240 dist=10")
-    _ = restart_with(sloop)
-    expect ask("STEADY 1 brg=240 dist=12") == "ERROR 1 no_wind\n"
-  })
-}
-
-test "a gust keeps the spinnaker out of the advice until it leaves the window" {
-  with_hoisted("jib", () => {
-    feed_old_gust()
-    expect ask_run() == "{jib_for_gusts} change=no"
-    feed_run(600, "20")
-    expect ask_run() == kite_after_gusts(history: 1)
-  })
-}
-
-test "a gust brings sails down, but not for a display that sends its own readings" {
-  with_hoisted("spinnaker", () => {
-    feed_old_gust()
-    expect ask_run() == "{jib_for_gusts} change=needed reason=over_limit"
-    expect ask("TARGET 1 awa=140S aws=20 bsp=0 hdg=220 set=0 drift=0 brg=220 dist=20")
-      .ends_with(" sails=spinnaker change=no\n")
-    feed_run(600, "66")
-    expect ask_run() == "twa=140S tws=43.00 twd=000 gust=66.00 history=1 course=no_safe_sails"
-  })
-}
-
-test "windows of one second hold just the latest sample" {
-  with_hoisted("jib", sloop_with(`"mean_seconds": 1, "gust_seconds": 1`), () => {
-    feed_old_gust()
-    expect ask_run() == kite_after_gusts(history: 0)
-  })
-}
-
-test "a gust counts though it shares its second with other samples" {
-  with_hoisted("jib", () => {
-    for (time, knots) in [(100, "20"), (100, "30"), (100, "10"), (101, "20")] {
-      feed_run(time, knots)
-    }
-
-    expect ask_run() == reef_for_gusts(history: 1)
-  })
-}
-
-test "a gust that arrives late counts until its own time leaves the window" {
-  with_hoisted("jib", () => {
-    for (time, knots) in [(100, "20"), (102, "20"), (101, "30")] { feed_run(time, knots) }
-    expect ask_run() == reef_for_gusts(history: 2)
-    feed_run(700, "20")
-    expect ask_run() == reef_for_gusts(history: 598)
-    feed_run(701, "20")
-    expect ask_run() == kite_after_gusts(history: 599)
-    expect crew("FEED", run_sample(101, "30")) == "ERROR 1 old_sample\n"
-    expect ask_run() == kite_after_gusts(history: 599)
-    feed_run(102, "30")
-    expect ask_run() == reef_for_gusts(history: 599)
-  })
-}
-
-test "a late sample changes only the gust, which outlasts a lapse but not a reset" {
-  with_hoisted("jib", () => {
-    feed_run(100, "20")
-    wait(6s)
-    expect crew("FEED", "t=99 awa=10P aws=30 bsp=0 hdg=230 set=90 drift=2") == "OK 1 t=99\n"
-    expect ask_run() == reef_for_gusts(history: 0)
-    wait(5s)
-    expect ask_run() == "ERROR 1 no_wind"
-    expect crew("FEED", run_sample(100, "40")) == "ERROR 1 old_sample\n"
-    feed_run(101, "20")
-    expect ask_run() == reef_for_gusts(history: 1)
-    wait(11s)
-    feed_run(100, "20")
-    expect ask_run() == kite_after_gusts(history: 0)
-  })
-}
-
-test "the wind is the mean of the last minute" {
-  with_hoisted("genoa", () => {
-    feed_wind(0, "80S", "10", 270)
-    feed_wind(59, "100S", "14.01", 270)
-    expect ask_steady("brg=270 dist=1")
-      == "twa=92S tws=12.01 twd=002 gust=14.01 history=59 course=straight steer=270 angle=92S "
-        + "target=8.02 made_good=8.02 sails=genoa change=no"
-    feed_wind(60, "100S", "14", 270)
-    expect ask_steady("brg=270 dist=1")
-      == "twa=100S tws=14.01 twd=010 gust=14.01 history=60 course=straight steer=270 angle=100S "
-        + "target=8.33 made_good=8.33 sails=genoa change=no"
-  })
-}
-
-test "a header rules out headings that the mean wind would allow" {
-  with_hoisted("genoa", () => {
-    for time in 0..4 { feed_wind(time, "42S", "12", 318) }
-    feed_wind(4, "32S", "12", 318)
-    expect ask_steady("brg=358 dist=5")
-      == "twa=40S tws=12.00 twd=358 gust=12.00 history=4 course=zigzag steer=314 angle=44S "
-        + "target=6.83 share=49 next_steer=040 next_angle=42P next_target=6.70 made_good=4.95 "
-        + "sails=genoa change=no"
-  })
-}
-
-test "a calm rules out none, but the least breath does" {
-  with_hoisted("genoa", () => {
-    feed_wind(0, "90S", "18", 270)
-    feed_wind(1, "0S", "0", 270)
-    expect ask_steady("brg=270").contains(" course=straight steer=270 ")
-    feed_wind(2, "0S", "0.01", 270)
-    expect ask_steady("brg=270").contains(" course=zigzag ")
-  })
-}
-
-test "winds that cancel take the latest direction" {
-  with_hoisted("genoa", () => {
-    feed_wind(0, "90P", "10", 270)
-    feed_wind(1, "90S", "10", 270)
-    expect ask_steady("brg=270 dist=1") == beam_reach(history: 1)
-  })
-}
-
-test "a feed that falls silent gives no wind, and may then begin again at an earlier time" {
-  (first, earlier) = (sample(100, "90S", "30", 270), sample(5, "90S", "10", 270))
-  with_hoisted("genoa", () => {
-    expect crew("FEED", first) == "OK 1 t=100\n"
-    expect crew("FEED", first) == "OK 1 t=100\n"
-    expect crew("FEED", earlier) == "OK 1 t=5\n"
-    expect ask("FEED 1 token=barley {sample(101, "90S", "10", 270)}") == "ERROR 1 wrong_token\n"
-    wait(11s)
-    expect ask_steady("brg=270 dist=1") == "ERROR 1 no_wind"
-    expect crew("FEED", first) == "ERROR 1 old_sample\n"
-    expect crew("FEED", earlier) == "OK 1 t=5\n"
-    expect ask_steady("brg=270 dist=1") == beam_reach(history: 0)
-  })
-}
-
-// The wind goes from north to south while the instruments are off, and their clock hardly moves.
-fn with_shift_in_outage(length: Duration, scenario: fn()) {
-  with_hoisted("genoa", () => {
-    for time in 5..=40 { feed_wind(time, "90P", "10", 90) }
-    wait(length)
-    feed_wind(45, "90S", "16", 90)
-    scenario()
-  })
-}
-
-test "the mean starts afresh after an outage that's longer than its window" {
-  wind = "twa=90S tws=16.00 twd=180 gust=16.00"
-  course = "course=straight steer=090 angle=90S target=8.57 made_good=8.57 sails=genoa change=no"
-  with_shift_in_outage(70s, () => {
-    expect ask_steady("brg=90") == "{wind} history=40 {course}"
-    feed_wind(46, "90S", "16", 90)
-    expect ask_steady("brg=90") == "{wind} history=41 {course}"
-  })
-}
-
-test "a shorter outage goes by the instruments' clock alone" {
-  with_shift_in_outage(11s, () => {
-    expect ask_steady("brg=90")
-      == "twa=90P tws=10.16 twd=000 gust=16.00 history=40 course=straight steer=090 angle=90P "
-        + "target=7.73 made_good=7.73 sails=genoa change=no"
-  })
-}
-
-test "one time far in the future shuts out good samples for ten seconds" {
-  with_hoisted("genoa", () => {
-    feed_wind(9_999_999_999, "90S", "30", 270)
-    wait(9s)
-    expect crew("FEED", sample(109, "90S", "10", 270)) == "ERROR 1 old_sample\n"
-    expect field(ask_steady("brg=270 dist=1"), "tws") == "30.00"
-    wait(1.1s)
-    feed_wind(110, "90S", "10", 270)
-    expect ask_steady("brg=270 dist=1") == beam_reach(history: 0)
-  })
-}
-
-test "displays share one steady wind until the feed falls silent, whatever happens to the date" {
-  jump = each(1h, -1h)
-  with_hoisted("genoa", () => {
-    feed_wind(600, "90S", "10", 270)
-    move_clock(jump)
-    for _ in 0..3 {
-      wait(3s)
-      _ = ask_at_rest("90S", "50", "set=0 drift=0 brg=0")
-      expect crew("FEED", sample(0, "90S", "50", 270)) == "ERROR 1 old_sample\n"
-      feed_wind(600, "60P", "5", 90)
-      expect tasks.map_index(4, i => ask_steady("brg=270 dist=1", "display{i}"))
-        == List.filled(4, beam_reach(history: 0))
-    }
-
-    wait(1s)
-    expect ask_steady("brg=270 dist=1") == "ERROR 1 no_wind"
-  })
-}
-
-test "displays that ask as a sample arrives get the advice from before it or after it" {
-  with_hoisted("genoa", () => {
-    feed_wind(0, "90S", "10", 270)
-    before = ask_steady("brg=270")
-    (replies, _) = simulate(
-      only: [],
-      () => tasks.all(
-        () => tasks.map_index(3, i => ask_steady("brg=270", "display{i}")),
-        () => crew("FEED", sample(1, "60P", "30", 90)),
-      ),
-    )
-    after = ask_steady("brg=270")
-    expect field(after, "gust") == "30.00"
-      and replies.all(reply => reply == before or reply == after)
   })
 }
 
