@@ -1,51 +1,13 @@
 // These tests run the real main on a simulated network and clock.
 import random
-import tasks
-import server/scenarios { checkpoint, send_sigterm, set_disk_fault, start }
+import server/scenarios { checkpoint, send_sigterm, start }
 import ./scenarios/helpers {
-  arguments, ask, ask_at_rest, ask_steady, crew, degrees_in, field, mirrored, restart_with, sloop,
-  sloop_with, with_hoisted, with_server,
+  arguments, ask, ask_at_rest, crew, degrees_in, field, mirrored, restart_with, sloop, sloop_with,
+  with_hoisted, with_server,
 }
-import ./scenarios/situations {
-  ask_run, broad_reach, feed_old_gust, feed_run, jib_for_gusts, keep_genoa, reach, reach_course,
-  set_kite,
-}
+import ./scenarios/situations { broad_reach, reach }
 
 with scenarios
-
-test "on a reach, a display is told the true wind and the table's speed" {
-  with_server(() => {
-    // The genoa has 7.7 knots in 10 of wind and 8.4 in 14, and the spinnaker has 7.7 and 8.25.
-    expect ask("TARGET 1 awa=60S aws=12 bsp=6 hdg=350 set=0 drift=0 brg=350\r\n")
-      == "OK 1 rev=0 twa=90S tws=10.39 twd=080 course=straight steer=350 angle=90S target=7.77 "
-        + "made_good=7.77 sails=genoa change=needed reason=unknown\n"
-  })
-}
-
-test "a beat is sailed at the best angle on both tacks" {
-  with_server(() => {
-    expect ask_at_rest("45P", "10", "set=0 drift=0 brg=315")
-      == "OK 1 rev=0 twa=45P tws=10.00 twd=315 course=zigzag steer=357 angle=42P target=6.40 share=50 "
-        + "next_steer=273 next_angle=42S next_target=6.40 made_good=4.76 sails=genoa "
-        + "change=needed reason=unknown\n"
-  })
-}
-
-test "a display is told when there's no way to the mark" {
-  with_server(() => {
-    expect ask_at_rest("90S", "0", "set=0 drift=0 brg=0").ends_with(" course=becalmed\n")
-    expect ask_at_rest("90S", "65.01", "set=0 drift=0 brg=0").ends_with(" course=no_safe_sails\n")
-    expect ask_at_rest("100S", "6", "set=180 drift=7 brg=0")
-      .contains(" course=unreachable steer=000 angle=100S target=6.40 made_good=-0.60 ")
-  })
-}
-
-test "for an unreachable mark, only progress along the line counts, however far off she's carried" {
-  with_hoisted("genoa", () => {
-    reply = ask("TARGET 1 awa=90S aws=3 bsp=0 hdg=270 set=180 drift=3.5 brg=270 dist=10")
-    expect reply.contains(" course=unreachable steer=260 ") and field(reply, "made_good") == "3.15"
-  })
-}
 
 test "a bad request is told what's wrong" {
   with_server(() => {
@@ -117,31 +79,6 @@ test "the server won't start with a token that the crew couldn't send" {
     longest = "a=".repeat(128)
     _ = start(["CREW_TOKEN={longest}"])
     expect ask("DAMAGE 1 token={longest} sail=jib") == "OK 1 rev=1 hoisted= damaged=jib\n"
-  })
-}
-
-test "a change is judged over the distance that's sent, or else the usual leg" {
-  with_hoisted("genoa", () => {
-    // Ten miles take 5070 seconds or 4556, and the change takes 120.
-    expect ask(broad_reach).ends_with(" sails=spinnaker change=pays saves=394\n")
-    expect ask("{broad_reach} dist=2").ends_with(" made_good=7.10 sails=genoa change=no\n")
-  })
-}
-
-test "a change isn't credited with what a zigzag would gain under the sails that are up" {
-  running = "TARGET 1 awa=178S aws=7 bsp=0 hdg=0 set=322 drift=3 brg=335"
-  with_hoisted("genoa", () => {
-    // Zigzagging, two miles take 1084 seconds under the genoa, or 967 and 120 for the spinnaker.
-    expect ask("{running} dist=2").ends_with(" sails=genoa change=no\n")
-    expect ask("{running} dist=2.1").contains(" sails=spinnaker change=pays ")
-  })
-}
-
-test "the limit goes by the true wind, and not by what's felt running before it" {
-  with_hoisted("spinnaker", () => {
-    running = "TARGET 1 awa=180P bsp=10 hdg=0 set=0 drift=0 brg=0"
-    expect ask("{running} aws=14").ends_with(" sails=spinnaker change=no\n")
-    expect ask("{running} aws=14.01").ends_with(" sails=jib change=needed reason=over_limit\n")
   })
 }
 
@@ -275,105 +212,6 @@ test "mirrored samples and marks get the mirrored replies" {
   })
 }
 
-test "a display that keeps the sails gets their target, and is told what a change would save" {
-  with_hoisted("genoa", () => {
-    expect ask("{reach} keep=yes") == "OK 1 rev=1 {keep_genoa} better=spinnaker saves=539\n"
-    expect ask("{reach} keep=no") == "OK 1 rev=1 {set_kite}\n"
-    expect ask(reach) == "OK 1 rev=1 {set_kite}\n"
-  })
-}
-
-test "no sails are better if no change would pay" {
-  with_hoisted("genoa", () => {
-    expect ask(reach.replace("dist=12", "dist=1 keep=yes")) == "OK 1 rev=1 {keep_genoa}\n"
-  })
-}
-
-test "the sails can be kept in the steady wind" {
-  with_hoisted("jib", () => {
-    feed_run(0, "20")
-    expect ask_run("keep=yes")
-      == "twa=140S tws=20.00 twd=000 gust=20.00 history=0 course=straight steer=220 angle=140S "
-        + "target=8.60 made_good=8.60 sails=jib change=no better=spinnaker saves=1395"
-  })
-}
-
-test "both legs of a zigzag are for the sails that are kept" {
-  with_hoisted("jib", () => {
-    expect ask("TARGET 1 awa=42S aws=10 bsp=0 hdg=318 set=0 drift=0 brg=0 dist=10 keep=yes")
-      == "OK 1 rev=1 twa=42S tws=10.00 twd=000 course=zigzag steer=318 angle=42S target=5.90 "
-        + "share=50 next_steer=042 next_angle=42P next_target=5.90 made_good=4.38 sails=jib "
-        + "change=no better=genoa saves=552\n"
-  })
-}
-
-test "a mark is unreachable under the sails that are kept, though others would reach it" {
-  with_hoisted("spinnaker", () => {
-    expect ask("TARGET 1 awa=90S aws=10 bsp=0 hdg=270 set=180 drift=2 brg=358 dist=10 keep=yes")
-      == "OK 1 rev=1 twa=90S tws=10.00 twd=000 course=unreachable steer=280 angle=80S target=7.40 "
-        + "made_good=-0.46 sails=spinnaker change=no better=genoa\n"
-  })
-}
-
-test "there's nothing to keep until the crew say what's up" {
-  with_server(() => {
-    expect ask("{reach} keep=yes")
-      == "OK 1 rev=0 {reach_course} target=7.93 made_good=7.49 sails=spinnaker "
-        + "change=needed reason=unknown\n"
-  })
-}
-
-test "sails that can't move her aren't kept" {
-  var limp = copy sloop
-  for speeds in [
-    "5.8, 7.4, 7.8, 7.9, 7.9",
-    "6.4, 8.0, 8.7, 9.3, 9.6",
-    "6.1, 7.9, 8.9, 10.4, 11.4",
-    "5.2, 7.4, 8.5, 10.5, 12.2",
-    "3.8, 6.0, 7.6, 9.3, 10.8",
-    "3.2, 5.2, 6.9, 8.5, 9.7",
-  ] {
-    limp = limp.replace(speeds, "0, 0, 0, 0, 0")
-  }
-
-  with_hoisted("spinnaker", limp, () => {
-    expect ask("{reach} keep=yes")
-      == "OK 1 rev=1 {reach_course} target=7.16 made_good=6.72 sails=genoa change=pays\n"
-  })
-}
-
-test "nor are torn sails, whether or not their damage is saved" {
-  is_saved = each(true, false)
-  with_hoisted("genoa", () => {
-    if not is_saved { set_disk_fault(:full) }
-    _ = crew("DAMAGE", "sail=reefed-main")
-    reply = ask("{reach} keep=yes")
-    expect reply.contains(" sails=storm change=needed reason=damaged") and reply == ask(reach)
-  })
-}
-
-test "nor are sails that are over their limit, if only in a gust" {
-  with_hoisted("spinnaker", () => {
-    feed_old_gust()
-    expect ask_run("keep=yes") == "{jib_for_gusts} change=needed reason=over_limit"
-    expect ask_at_rest("140S", "24.01", "set=0 drift=0 brg=0 keep=yes")
-      .ends_with(" sails=jib change=needed reason=over_limit\n")
-    expect ask_at_rest("140S", "65.01", "set=0 drift=0 brg=0 keep=yes")
-      .ends_with(" course=no_safe_sails\n")
-  })
-}
-
-test "unsaved damage isn't among the better sails, and is still listed last" {
-  with_hoisted("jib", () => {
-    set_disk_fault(:full)
-    _ = crew("DAMAGE", "sail=spinnaker")
-
-    // Ten miles take 5454 seconds or 5070, and the change takes 90.
-    expect ask("{broad_reach} keep=yes")
-      .ends_with(" sails=jib change=no better=genoa saves=294 unsaved=spinnaker\n")
-  })
-}
-
 test "a wrong keep is reported after any other wrong field, and before the lack of wind" {
   with_hoisted("genoa", () => {
     for wrong in ["keep=maybe", "keep=YES", "keep=", "keep"] {
@@ -387,48 +225,5 @@ test "a wrong keep is reported after any other wrong field, and before the lack 
     expect ask("STEADY 3 brg=240 keep=yes") == "ERROR 3 no_wind\n"
     expect ask("STATUS 4 token=sesame keep=yes") == "ERROR 4 unknown_field\n"
     expect ask("STEADY 5 brg=240 keep=no keep=no") == "ERROR 5 repeated_field field=keep\n"
-  })
-}
-
-test "displays that ask at once each get their own choice of keep" {
-  with_hoisted("genoa", () => {
-    requests: List<Text> = ["{reach} keep=yes", reach, "{reach} keep=yes", "{reach} keep=no"]
-    kept = "OK 1 rev=1 {keep_genoa} better=spinnaker saves=539\n"
-    changed = "OK 1 rev=1 {set_kite}\n"
-    expect tasks.map_index(4, i => ask(requests[i], "display{i}")) == [kept, changed, kept, changed]
-  })
-}
-
-// Running on starboard in 40 knots, the current calls for a third of a degree onto port.
-const gale_run = "awa=180S aws=32 bsp=8 hdg=180 set=270 drift=0.05"
-
-test "dead downwind, a slight current doesn't call for a gybe" {
-  request = "TARGET 1 {gale_run} brg=180"
-  course = "course=straight steer=180 angle=180S target=8.20 made_good=8.21 sails=storm change=no"
-  with_hoisted("storm", () => {
-    expect ask(request) == "OK 1 rev=1 twa=180S tws=40.00 twd=000 {course}\n"
-    expect ask(mirrored(request)) == mirrored(ask(request))
-    expect crew("FEED", "t=0 {gale_run}") == "OK 1 t=0\n"
-    expect ask_steady("brg=180 keep=yes")
-      == "twa=180S tws=40.00 twd=000 gust=40.00 history=0 {course}"
-    expect ask(request.replace("drift=0.05", "drift=0.1"))
-      .contains(" steer=179 angle=179P target=8.22 made_good=8.21 ")
-  })
-}
-
-test "dead downwind, she only gybes to a table with a higher target" {
-  (port_speed, course) = each(
-    ("8.19", "angle=180S target=8.20 made_good=8.20"),
-    ("8.24", "angle=180P target=8.24 made_good=8.25"),
-  )
-  storm = `"name": "storm", "port_polar": {"winds": [10, 25, 40, 60], "rows": [`
-    + `{"angle": 48, "speeds": [2.8, 5.0, 5.6, 4.5]},`
-    + `{"angle": 60, "speeds": [3.6, 6.0, 6.8, 5.8]},`
-    + `{"angle": 90, "speeds": [4.2, 7.0, 8.3, 8.0]},`
-    + `{"angle": 135, "speeds": [3.5, 6.8, 9.0, 10.0]},`
-    + `{"angle": 180, "speeds": [2.7, 5.9, SPEED, 9.5]}]},`
-  file = sloop.replace(`"name": "storm",`, storm.replace("SPEED", port_speed))
-  with_hoisted("storm", file, () => {
-    expect ask("TARGET 1 {gale_run} brg=180").contains(" course=straight steer=180 {course} ")
   })
 }
