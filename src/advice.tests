@@ -150,12 +150,12 @@ test "safe sails that won't move the boat are changed for any that repay it" {
     and plan.change == :pays(none)
 }
 
-test "they aren't changed for sails that would only carry her away from the mark" {
+test "safe sails that won't move her aren't changed for ones that carry her away from the mark" {
   downwind_only = Polar { winds: [1], rows: [Row { angle: 150, speeds: [6] }] }
   expect outcome_under_trysail(downwind_only, at_rest(0, :starboard, 0)) == :becalmed
 }
 
-test "nor are they changed if the tide gets her there first" {
+test "safe sails that won't move her aren't changed if the tide gets her there first" {
   // Half a mile takes 900 seconds adrift. Four take 7200, or 1800 after the change.
   fair_tide = Reading { ..at_rest(90, :starboard, 0), set: 0, drift: 2, distance: 0.5 }
   expect outcome_under_trysail(level(6), fair_tide) == :becalmed
@@ -205,7 +205,7 @@ test "safe sails aren't changed for ones that zigzag no better" {
   expect plan.combination == "main" and plan.change == :keep and plan.route is :straight(_)
 }
 
-test "they are for ones that repay it, or that need no zigzag to beat them" {
+test "safe sails are changed for a zigzag that repays it, or a straight course that beats theirs" {
   // Running square takes 14400 seconds.
   expect plan_for_a_run(Row { angle: 120, speeds: [10.46] }).change == :pays(14_400 - 13_766 - 60)
   expect plan_for_a_run(Row { angle: 180, speeds: [5.1] }).change == :pays(14_400 - 14_117 - 60)
@@ -353,7 +353,7 @@ test "the route is the model's, with uneven tables, a margin and any current" (s
   _ = expect_model_agrees(edit rng)
 }
 
-test "that comparison meets every kind of route" {
+test "the comparison with the model meets every kind of route" {
   var rng = random.new(1), seen = List<Verdict>()
   for _ in 0..200 { seen.push_unique(expect_model_agrees(edit rng)) }
   expect Verdict.all.all(verdict => seen.has(verdict))

@@ -79,7 +79,7 @@ test "if nothing is known to be up, the fastest sails are advised" {
   expect chosen(locker, miles: 0.1) == ("kite", :needed(:unknown))
 }
 
-test "they still are when the mark is so near that all take the same whole seconds" {
+test "if nothing is known to be up, the fastest sails win a tie in whole seconds to a near mark" {
   expect chosen(Locker {}, miles: 0) == ("kite", :needed(:unknown))
   expect chosen(Locker {}, [10, 11, 12], miles: 0.01) == ("kite", :needed(:unknown))
 }

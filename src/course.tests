@@ -184,7 +184,7 @@ fn expect_fastest(present: Polar, other: Polar, situation: Situation) {
   expect (F64(found.made_good) / 1e6 - best).abs() < 0.00001
 }
 
-test "it's as fast with a table for each tack" (
+test "the course is as fast as any mix of headings, with a table for each tack" (
   speeds: [Modest; 4],
   other_speeds: [Modest; 4],
   mark: Offset,
@@ -195,7 +195,7 @@ test "it's as fast with a table for each tack" (
   expect_fastest(brisk_polar(speeds), brisk_polar(other_speeds), situation)
 }
 
-test "it's as fast where a gybe loses fifteen knots" {
+test "the course is as fast as any mix of headings, where a gybe loses fifteen knots" {
   situation = Situation { ..toward(181), set: 180, drift: 0.3 }
   expect_fastest(brisk_polar([0, 0, 0, 14.92]), brisk_polar([0, 0, 0, 0]), situation)
 }

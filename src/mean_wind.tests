@@ -12,7 +12,7 @@ fn mean_of(winds: [(Bearing, TrueKnots)]) -> TrueWind {
   of(felt, 0)
 }
 
-test "the speed is the plain mean, whatever the directions, with a half rounded up" {
+test "the mean wind's speed is the plain mean, whatever the directions, with a half rounded up" {
   expect mean_of([(0, 10), (180, 14.01)]).speed == 12.01
   expect mean_of([(0, 10), (0, 10), (0, 10.01)]).speed == 10
   expect mean_of([(0, 400), (0, 400)]).speed == 400
@@ -28,7 +28,7 @@ test "the mean wind may be on the other side from the latest" {
   expect mean_of([(150, 10), (190, 10)]).angle == WindAngle { degrees: 170, side: :starboard }
 }
 
-test "dead ahead or astern, it's on the latest one's side" {
+test "dead ahead or astern, the mean wind is on the latest wind's side" {
   expect mean_of([(350, 10), (10, 10)]).angle == WindAngle { degrees: 0, side: :starboard }
   expect mean_of([(10, 10), (350, 10)]).angle == WindAngle { degrees: 0, side: :port }
   expect mean_of([(190, 10), (170, 10)]).angle == WindAngle { degrees: 180, side: :starboard }
@@ -57,7 +57,7 @@ test "half a degree is rounded the opposite way in a mirror image" {
 }
 
 // This works on the compass, and takes no arctangent.
-test "the direction is right to the nearest degree" (
+test "the mean wind's direction is right to the nearest degree" (
   earlier: List<(Bearing, TrueKnots)>,
   latest: (Bearing, TrueKnots),
 ) {

@@ -16,7 +16,7 @@ fn zigzag_text(change: Change) -> Text {
   target_fields(3, Advice { wind, outcome: :sail(plan) }, unsaved: [])
 }
 
-test "each value goes into its own field" {
+test "each value of the advice goes into its own field of the reply" {
   expect zigzag_text(:pays(90))
     == "rev=3 twa=55S tws=12.00 twd=050 course=zigzag steer=007 angle=43S target=6.50 share=61 "
       + "next_steer=098 next_angle=48P next_target=5.25 made_good=4.10 sails=jib "

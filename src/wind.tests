@@ -61,7 +61,7 @@ test "the true wind is right to the nearest degree and hundredth" (
 }
 
 // This is the one part of the advice that isn't proved not to panic.
-test "it's right at every angle, for the least and the greatest speeds" {
+test "the true wind is right at every angle, for the least and the greatest speeds" {
   extremes: [Knots; 4] = [0, 0.01, 199.99, 200]
   (speed, boat) = (extremes[each(0..4)], extremes[each(0..4)])
   for degrees in 0..=180 { expect_triangle_closes(degrees, speed, boat) }

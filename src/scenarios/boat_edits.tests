@@ -11,7 +11,7 @@ test "a torn reef counts for the whole sail, though the boat file only linked th
   with_reef_linked_after_damage(() => { expect field(ask(broad_reach), "sails") == "storm" })
 }
 
-test "so does its repair" {
+test "a repair counts at every reef, though the boat file only linked them after the damage" {
   sail = each("main", "reefed-main")
   with_reef_linked_after_damage(() => {
     expect crew("REPAIR", "sail={sail} rev=1") == "OK 1 rev=2 hoisted= damaged=\n"

@@ -58,7 +58,7 @@ test "whatever fails while the server runs, damage that was answered stays out o
 }
 
 // The server can't tell a late copy of a datagram from the crew's second try, so that's left out.
-test "damage that's said not to be saved isn't" {
+test "damage that's answered not_saved isn't on the saved list after a restart" {
   with_server(() => {
     replies = simulate(except: [:late_request], () => report_torn_sails())
     status = status_after_recovery()

@@ -85,7 +85,7 @@ test "the mean starts afresh after an outage that's longer than its window" {
   })
 }
 
-test "a shorter outage goes by the instruments' clock alone" {
+test "after an outage that's shorter than its window, the mean goes by the instruments' clock" {
   with_shift_in_outage(11s, () => {
     expect ask_steady("brg=90")
       == "twa=90P tws=10.16 twd=000 gust=16.00 history=40 course=straight steer=090 angle=90P "

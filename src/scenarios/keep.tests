@@ -17,7 +17,7 @@ test "a display that keeps the sails gets their target, and is told what a chang
   })
 }
 
-test "no sails are better if no change would pay" {
+test "keep names no better sails if no change would pay" {
   with_hoisted("genoa", () => {
     expect ask(reach.replace("dist=12", "dist=1 keep=yes")) == "OK 1 rev=1 {keep_genoa}\n"
   })
@@ -76,7 +76,7 @@ test "sails that can't move her aren't kept" {
   })
 }
 
-test "nor are torn sails, whether or not their damage is saved" {
+test "damaged sails aren't kept, whether or not their damage is saved" {
   is_saved = each(true, false)
   with_hoisted("genoa", () => {
     if not is_saved { set_disk_fault(:full) }
@@ -86,7 +86,7 @@ test "nor are torn sails, whether or not their damage is saved" {
   })
 }
 
-test "nor are sails that are over their limit, if only in a gust" {
+test "sails that are over their limit aren't kept, even if that's only in a gust" {
   with_hoisted("spinnaker", () => {
     feed_old_gust()
     expect ask_run("keep=yes") == "{jib_for_gusts} change=needed reason=over_limit"

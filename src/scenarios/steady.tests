@@ -39,7 +39,7 @@ test "a header rules out headings that the mean wind would allow" {
   })
 }
 
-test "a calm rules out none, but the least breath does" {
+test "a latest sample that's calm rules out no headings, but the least breath does" {
   with_hoisted("genoa", () => {
     feed_wind(0, "90S", "18", 270)
     feed_wind(1, "0S", "0", 270)

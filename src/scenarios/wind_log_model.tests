@@ -125,7 +125,7 @@ test "the steady advice follows a plain log of the wind, through silences and re
 }
 
 // A generated watch is short, and seldom keeps the feed live while a gust leaves the window.
-test "so it does through a long watch that's mostly samples, in any order" (seed: u32) {
+test "the steady advice follows the log through a long watch of samples in any order" (seed: u32) {
   var rng = random.new(seed), watch = List<Weather>()
   for _ in 0..40 {
     watch.push(:blow(Tick.all[rng.below(Tick.all.size)], rng.below(40), rng.below(360)))
