@@ -55,3 +55,14 @@ test "a torn sail can be thrown away, once it's been reported repaired" {
     expect ask(reach) == "OK 1 rev=3 {keep_genoa}\n"
   })
 }
+
+test "if the combination that's up is renamed, the report stands but the sails count as unknown" {
+  with_hoisted("genoa", () => {
+    // Only the combination's name ends a line, so the sail keeps its own.
+    _ = restart_with(sloop.replace("\"name\": \"genoa\",\n", "\"name\": \"light\",\n"))
+    expect crew("STATUS") == "OK 1 rev=1 hoisted=genoa damaged=\n"
+    expect ask("TARGET 1 awa=70S aws=10 bsp=0 hdg=290 set=0 drift=0 brg=290 keep=yes")
+      == "OK 1 rev=1 twa=70S tws=10.00 twd=000 course=straight steer=290 angle=70S target=7.50 "
+        + "made_good=7.50 sails=light change=needed reason=unknown\n"
+  })
+}

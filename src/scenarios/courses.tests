@@ -1,7 +1,7 @@
 // The course that a display is given: a reach, a beat, a dead run, or no way to the mark.
 import server/scenarios
 import ./helpers {
-  ask, ask_at_rest, ask_steady, crew, field, mirrored, sloop, with_hoisted, with_server,
+  ask, ask_at_rest, ask_steady, crew, feed_wind, field, mirrored, sloop, with_hoisted, with_server,
 }
 
 with scenarios
@@ -71,5 +71,15 @@ test "dead downwind, she only gybes to a table with a higher target" {
   file = sloop.replace(`"name": "storm",`, storm.replace("SPEED", port_speed))
   with_hoisted("storm", file, () => {
     expect ask("TARGET 1 {gale_run} brg=180").contains(" course=straight steer=180 {course} ")
+  })
+}
+
+test "dead downwind, STEADY stays on the mean wind's gybe, and not the latest sample's" {
+  with_hoisted("storm", () => {
+    feed_wind(0, "170S", "40", 184)
+    expect crew("FEED", "t=1 awa=178P aws=40 bsp=0 hdg=184 set=270 drift=0.05") == "OK 1 t=1\n"
+    expect ask_steady("brg=180")
+      == "twa=176S tws=40.00 twd=000 gust=40.00 history=1 course=straight steer=180 angle=180S "
+        + "target=8.20 made_good=8.21 sails=storm change=no"
   })
 }

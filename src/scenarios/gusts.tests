@@ -1,6 +1,6 @@
 // How long a gust counts against the sails' limits, including one that arrives late.
 import tasks
-import server/scenarios { wait }
+import server/scenarios { set_disk_fault, wait }
 import ./helpers { ask, ask_steady, crew, field, sample, sloop_with, with_hoisted }
 import ./situations {
   ask_run, feed_old_gust, feed_run, jib_for_gusts, kite_after_gusts, reef_for_gusts, run_sample,
@@ -89,5 +89,40 @@ test "of the instruments that send the same second at once, one sets the mean an
     expect replies == List.filled(3, "OK 1 t=7\n")
     reply = ask_steady("brg=0")
     expect field(reply, "tws") is "10.00" | "30.00" | "14.00" and field(reply, "gust") == "30.00"
+  })
+}
+
+test "sails are kept in a late gust that's at their limit, but not in one that's just over it" {
+  with_hoisted("spinnaker", () => {
+    feed_run(100, "20")
+    feed_run(99, "24")
+    expect ask_run("keep=yes")
+      == "twa=140S tws=20.00 twd=000 gust=24.00 history=0 course=straight steer=220 angle=140S "
+        + "target=10.50 made_good=10.50 sails=spinnaker change=no"
+    feed_run(98, "24.01")
+    expect ask_run("keep=yes")
+      == "twa=140S tws=20.00 twd=000 gust=24.01 history=0 course=straight steer=220 angle=140S "
+        + "target=8.60 made_good=8.60 sails=jib change=needed reason=over_limit"
+  })
+}
+
+test "a late gust outlasts an outage that starts the mean afresh" {
+  with_hoisted("jib", () => {
+    feed_run(100, "10")
+    feed_run(100, "30")
+    wait(61s)
+    feed_run(101, "20")
+    expect ask_run("keep=yes") == reef_for_gusts(history: 1)
+  })
+}
+
+test "a late gust counts while the disk is failing, and its reply lists the unsaved sails" {
+  with_hoisted("storm", () => {
+    feed_run(100, "20")
+    set_disk_fault(:full)
+    expect crew("DAMAGE", "sail=trysail") == "ERROR 1 not_saved\n"
+    expect crew("FEED", run_sample(99, "40")) == "OK 1 t=99 unsaved=trysail\n"
+    expect ask_run("keep=yes")
+      == "twa=140S tws=20.00 twd=000 gust=40.00 history=0 course=no_safe_sails unsaved=trysail"
   })
 }

@@ -16,6 +16,20 @@ test "a sail leaves the advice when it's damaged, and returns when it's repaired
   })
 }
 
+test "a report with an unknown name is told so, even if its revision is stale" {
+  with_hoisted("genoa", () => {
+    expect crew("REPAIR", "sail=mizzen rev=0") == "ERROR 1 unknown_sail\n"
+    expect crew("HOIST", "sails=mizzen rev=0") == "ERROR 1 unknown_combination\n"
+  })
+}
+
+test "a repair of a sail that isn't damaged needs the latest revision, and takes the next" {
+  with_hoisted("genoa", () => {
+    expect crew("REPAIR", "sail=jib rev=2") == "ERROR 1 stale rev=1\n"
+    expect crew("REPAIR", "sail=jib rev=1") == "OK 1 rev=2 hoisted=genoa damaged=\n"
+  })
+}
+
 test "damage outlasts a power loss" {
   with_server(() => {
     _ = crew("DAMAGE", "sail=spinnaker")

@@ -35,6 +35,37 @@ test "a bad request is told what's wrong" {
   })
 }
 
+test "a field with no equals sign is reported before any value is read, unless it's keep" {
+  with_hoisted("genoa", () => {
+    expect ask("TARGET 1 awa=181S dist") == "ERROR 1 bad_value field=dist\n"
+    expect ask("TARGET 1 awa=181S dist=") == "ERROR 1 bad_value field=awa\n"
+    expect ask("STEADY 1 brg depth=4") == "ERROR 1 bad_value field=brg\n"
+    expect ask("STEADY 1 keep depth=4") == "ERROR 1 unknown_field\n"
+    expect ask("STEADY 1 keep brg=240 keep=yes") == "ERROR 1 repeated_field field=keep\n"
+    expect ask("STATUS 1 token") == "ERROR 1 bad_value field=token\n"
+  })
+}
+
+// Sends the fields backward with every value wrong, and puts each right once it has been named.
+fn expect_named_in_order(opening: Str, good_fields: Str) {
+  good = good_fields.words().list()
+  names = good.map(word => word.cut('=').0)
+  for mended, name in names {
+    var request: Text = opening
+    for wrong in reverse names[mended..] { request.add(" {wrong}=x") }
+    for word in reverse good[..mended] { request.add(" {word}") }
+    expect ask(request) == "ERROR 1 bad_value field={name}\n"
+  }
+}
+
+test "bad values are reported in a fixed order, and not in the order that they're sent" {
+  instruments = "awa=77S aws=9 bsp=7 hdg=240 set=90 drift=0.5"
+  with_hoisted("genoa", () => {
+    expect_named_in_order("FEED 1 token=sesame", "t=100 {instruments}")
+    expect_named_in_order("TARGET 1", "{instruments} brg=240 dist=12")
+  })
+}
+
 test "a wrong keep is reported after any other wrong field, and before the lack of wind" {
   with_hoisted("genoa", () => {
     for wrong in ["keep=maybe", "keep=YES", "keep=", "keep"] {
