@@ -141,7 +141,7 @@ pub fn outcome_for(boat: Boat, locker: Locker, outlook: Outlook, keep: Bool) -> 
   spec usual = best_outcome(boat, locker, outlook)
   claim if result is :sail(plan) and plan.better is some(better) {
     keep
-      and plan.change is :keep
+      and plan.change is :no
       and locker.hoisted == plan.combination
       and usual is :sail(advised)
       and advised.combination == better.combination
@@ -195,7 +195,7 @@ fn plan_unchanged(boat: Boat, locker: Locker, outlook: Outlook) -> Plan? {
   proof what_a_course_shows(present, boat, outlook, now, found)
   best = try found
   proof route_is_clear_of_shift(present, boat, outlook, best)
-  plan_for(present, best, :keep, outlook.wind)
+  plan_for(present, best, :no, outlook.wind)
 }
 
 // Advises the best sails, whether or not they're up.

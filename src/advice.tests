@@ -202,7 +202,7 @@ fn plan_for_a_run(kite_row: Row, damaged: [Name] = [], keep: Bool = false) -> Pl
 test "safe sails aren't changed for ones that zigzag no better" {
   // At 120 degrees, she makes good half her speed.
   plan = plan_for_a_run(Row { angle: 120, speeds: [each(10.2, 10.4, 10.44)] })
-  expect plan.combination == "main" and plan.change == :keep and plan.route is :straight(_)
+  expect plan.combination == "main" and plan.change == :no and plan.route is :straight(_)
 }
 
 test "safe sails are changed for a zigzag that repays it, or a straight course that beats theirs" {
@@ -220,7 +220,7 @@ test "sails that are kept get their own course, with the usual margin for a zigz
   run = Steering { heading: 0, angle: WindAngle { degrees: 180, side: :starboard }, target: 5 }
   expect plan_for_a_run(Row { angle: 120, speeds: [10.46] }, keep: true) == Plan {
     combination: "main",
-    change: :keep,
+    change: :no,
     route: :straight(run),
     made_good: 5,
     better: Better { combination: "kite", saves: 14_400 - 13_766 - 60 },

@@ -57,7 +57,7 @@ spec fn is_right_plan(plan: Plan, options: Options, tack: Side) -> Bool {
 spec fn is_unchanged_plan(plan: Plan, sails: Combination, boat: Boat, outlook: Outlook) -> Bool {
   tack = outlook.wind.angle.side
   conditions = conditions_under(sails, boat, tack, situation(outlook))
-  plan.combination == sails.name and plan.change is :keep and any best: Course {
+  plan.combination == sails.name and plan.change is :no and any best: Course {
     course_rules.is_best(conditions, boat.zigzag_gain_percent, best) and follows(plan, best, tack)
   }
 }

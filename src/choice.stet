@@ -13,7 +13,7 @@ const payback_seconds = 3600
 pub type Reason = damaged | over_limit | unknown
 
 // `pays` has the seconds that are saved. It has none if the present sails can't reach the mark.
-pub type Change = keep | pays(Int?) | needed(Reason)
+pub type Change = no | pays(Int?) | needed(Reason)
 
 // `index` is the combination's position in the boat's list.
 pub data Choice { index: Size, course: Course, change: Change }
@@ -93,7 +93,7 @@ pub fn choose(
   } else if best.is_change {
     :pays(seconds_saved(courses[up] else adrift, distance, best))
   } else {
-    :keep
+    :no
   }
 
   chosen = Choice { index: best.index, course: best.course, change }

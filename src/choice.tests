@@ -48,13 +48,13 @@ test "a change is advised only if it saves more than it costs" {
   plain = Locker { hoisted: "plain" }
   expect chosen(plain, miles: 10) == ("kite", :pays(1080))
   expect chosen(plain, miles: 1.01) == ("kite", :pays(1))
-  expect chosen(plain, miles: each(0, 0.99, 1)) == ("plain", :keep)
+  expect chosen(plain, miles: each(0, 0.99, 1)) == ("plain", :no)
 }
 
 test "the sails that are up win a tie, even when the change is free" {
   twins = [combination("a", [jib]), combination("b", [jib])]
   choice = choose(twins, [course_at(5), course_at(5)], still, none, Locker { hoisted: "b" }, 10, 10)
-  expect choice?.index == 1 and choice?.change == :keep
+  expect choice?.index == 1 and choice?.change == :no
 }
 
 test "on a short leg, a quick change beats a faster one that takes longer" {
@@ -64,7 +64,7 @@ test "on a short leg, a quick change beats a faster one that takes longer" {
 }
 
 test "a sail may be flown at its limit, and has to come down just above it" {
-  expect chosen(Locker { hoisted: "kite" }, wind: 20) == ("kite", :keep)
+  expect chosen(Locker { hoisted: "kite" }, wind: 20) == ("kite", :no)
   expect chosen(Locker { hoisted: "kite" }, wind: 20.01, miles: 0)
     == ("plain", :needed(:over_limit))
   expect chosen(Locker { hoisted: "kite" }, wind: 40.01) is none
@@ -87,12 +87,12 @@ test "if nothing is known to be up, the fastest sails win a tie in whole seconds
 test "against a current, any sails that reach the mark pay, or else those that lose the least" {
   expect chosen(Locker { hoisted: "plain" }, [-2, -1, 1], miles: 0.1) == ("kite", :pays(none))
   expect chosen(Locker { hoisted: "plain" }, [-3, -2, -1]) == ("kite", :pays(none))
-  expect chosen(Locker { hoisted: "plain" }, [-1, -1, -1]) == ("plain", :keep)
+  expect chosen(Locker { hoisted: "plain" }, [-1, -1, -1]) == ("plain", :no)
 }
 
 test "where no sails reach the mark, a change has to win back its ground within the hour" {
   // Reefing takes 1000 seconds, in which she'd have sailed 1.39 miles at her 5 knots.
   plain = Locker { hoisted: "plain" }
-  expect chosen(plain, [-2, -3, -4]) == ("plain", :keep)
+  expect chosen(plain, [-2, -3, -4]) == ("plain", :no)
   expect chosen(plain, [-1, -3, -4]) == ("reefed", :pays(none))
 }

@@ -139,7 +139,7 @@ pub spec fn is_right_from(options: Options, up: Int, chosen: Choice) -> Bool {
     } else if not may_fly(from, options.locker, options.wind) {
       chosen.change == :needed(:over_limit)
     } else if chosen.index == up {
-      chosen.change is :keep
+      chosen.change is :no
     } else {
       repays(chosen.change, present else options.adrift, chosen.course, delay, options.distance)
         and not is_needless(options.soonest, chosen.course, delay, options.distance)

@@ -85,7 +85,7 @@ fn steering_fields(leg: Steering, prefix: Str = "") -> Text {
 
 fn change_fields(change: Change) -> Text {
   match change {
-    :keep => "change=no"
+    :no => "change=no"
     :pays(saves) => "change=pays{saves_field(saves)}"
     :needed(reason) => "change=needed reason={reason.name}"
   }

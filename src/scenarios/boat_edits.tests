@@ -3,7 +3,7 @@ import server/scenarios { start, write_file }
 import ./helpers {
   ask, crew, field, restart_with, sloop, with_hoisted, with_reef_linked_after_damage,
 }
-import ./situations { broad_reach, keep_genoa, reach }
+import ./situations { broad_reach, reach, stay_with_genoa }
 
 with scenarios
 
@@ -34,7 +34,7 @@ test "the server won't start if a torn sail has been renamed, and keeps the repo
     write_file("boat.json", sloop)
     _ = start([])
     expect crew("STATUS") == "OK 1 rev=3 hoisted=genoa damaged=spinnaker,jib\n"
-    expect ask(reach) == "OK 1 rev=3 {keep_genoa}\n"
+    expect ask(reach) == "OK 1 rev=3 {stay_with_genoa}\n"
   })
 }
 
@@ -52,7 +52,7 @@ test "a torn sail can be thrown away, once it's been reported repaired" {
     expect restart_with(unused).exit_codes().is_empty()
     expect crew("REPAIR", "sail=spinnaker rev=2") == "OK 1 rev=3 hoisted=genoa damaged=\n"
     expect restart_with(without_entry(unused, `"spinnaker"`, "}")).exit_codes().is_empty()
-    expect ask(reach) == "OK 1 rev=3 {keep_genoa}\n"
+    expect ask(reach) == "OK 1 rev=3 {stay_with_genoa}\n"
   })
 }
 

@@ -3,7 +3,8 @@ import tasks
 import server/scenarios { set_disk_fault, wait }
 import ./helpers { ask, ask_steady, crew, field, sample, sloop_with, with_hoisted }
 import ./situations {
-  ask_run, feed_old_gust, feed_run, jib_for_gusts, kite_after_gusts, reef_for_gusts, run_sample,
+  ask_run, feed_old_gust, feed_run, jib_for_gusts, reef_for_gusts, run_sample,
+  spinnaker_after_gusts,
 }
 
 with scenarios
@@ -13,7 +14,7 @@ test "a gust keeps the spinnaker out of the advice until it leaves the window" {
     feed_old_gust()
     expect ask_run() == "{jib_for_gusts} change=no"
     feed_run(600, "20")
-    expect ask_run() == kite_after_gusts(history: 1)
+    expect ask_run() == spinnaker_after_gusts(history: 1)
   })
 }
 
@@ -31,7 +32,7 @@ test "a gust brings sails down, but not for a display that sends its own reading
 test "windows of one second hold just the latest sample" {
   with_hoisted("jib", sloop_with(`"mean_seconds": 1, "gust_seconds": 1`), () => {
     feed_old_gust()
-    expect ask_run() == kite_after_gusts(history: 0)
+    expect ask_run() == spinnaker_after_gusts(history: 0)
   })
 }
 
@@ -52,9 +53,9 @@ test "a gust that arrives late counts until its own time leaves the window" {
     feed_run(700, "20")
     expect ask_run() == reef_for_gusts(history: 598)
     feed_run(701, "20")
-    expect ask_run() == kite_after_gusts(history: 599)
+    expect ask_run() == spinnaker_after_gusts(history: 599)
     expect crew("FEED", run_sample(101, "30")) == "ERROR 1 old_sample\n"
-    expect ask_run() == kite_after_gusts(history: 599)
+    expect ask_run() == spinnaker_after_gusts(history: 599)
     feed_run(102, "30")
     expect ask_run() == reef_for_gusts(history: 599)
   })
@@ -73,7 +74,7 @@ test "a late sample changes only the gust, which outlasts a lapse but not a rese
     expect ask_run() == reef_for_gusts(history: 1)
     wait(11s)
     feed_run(100, "20")
-    expect ask_run() == kite_after_gusts(history: 0)
+    expect ask_run() == spinnaker_after_gusts(history: 0)
   })
 }
 

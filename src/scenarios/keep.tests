@@ -3,23 +3,23 @@ import tasks
 import server/scenarios { set_disk_fault }
 import ./helpers { ask, ask_at_rest, crew, sloop, with_hoisted, with_server }
 import ./situations {
-  ask_run, broad_reach, feed_old_gust, feed_run, jib_for_gusts, keep_genoa, reach, reach_course,
-  set_kite,
+  ask_run, broad_reach, change_to_spinnaker, feed_old_gust, feed_run, jib_for_gusts, reach,
+  reach_course, stay_with_genoa,
 }
 
 with scenarios
 
 test "a display that keeps the sails gets their target, and is told what a change would save" {
   with_hoisted("genoa", () => {
-    expect ask("{reach} keep=yes") == "OK 1 rev=1 {keep_genoa} better=spinnaker saves=539\n"
-    expect ask("{reach} keep=no") == "OK 1 rev=1 {set_kite}\n"
-    expect ask(reach) == "OK 1 rev=1 {set_kite}\n"
+    expect ask("{reach} keep=yes") == "OK 1 rev=1 {stay_with_genoa} better=spinnaker saves=539\n"
+    expect ask("{reach} keep=no") == "OK 1 rev=1 {change_to_spinnaker}\n"
+    expect ask(reach) == "OK 1 rev=1 {change_to_spinnaker}\n"
   })
 }
 
 test "keep names no better sails if no change would pay" {
   with_hoisted("genoa", () => {
-    expect ask(reach.replace("dist=12", "dist=1 keep=yes")) == "OK 1 rev=1 {keep_genoa}\n"
+    expect ask(reach.replace("dist=12", "dist=1 keep=yes")) == "OK 1 rev=1 {stay_with_genoa}\n"
   })
 }
 
@@ -111,8 +111,8 @@ test "unsaved damage isn't among the better sails, and is still listed last" {
 test "displays that ask at once each get their own choice of keep" {
   with_hoisted("genoa", () => {
     requests: List<Text> = ["{reach} keep=yes", reach, "{reach} keep=yes", "{reach} keep=no"]
-    kept = "OK 1 rev=1 {keep_genoa} better=spinnaker saves=539\n"
-    changed = "OK 1 rev=1 {set_kite}\n"
+    kept = "OK 1 rev=1 {stay_with_genoa} better=spinnaker saves=539\n"
+    changed = "OK 1 rev=1 {change_to_spinnaker}\n"
     expect tasks.map_index(4, i => ask(requests[i], "display{i}")) == [kept, changed, kept, changed]
   })
 }

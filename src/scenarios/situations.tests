@@ -7,9 +7,9 @@ pub const broad_reach = "TARGET 1 awa=120S aws=10 bsp=0 hdg=0 set=0 drift=0 brg=
 // Over these twelve miles, the spinnaker repays a change from the genoa.
 pub const reach = "TARGET 1 awa=77S aws=9 bsp=7 hdg=240 set=90 drift=0.5 brg=240 dist=12"
 pub const reach_course = "twa=120S tws=10.08 twd=000 course=straight steer=242 angle=118S"
-pub const keep_genoa = "{reach_course} target=7.16 made_good=6.72 sails=genoa change=no"
+pub const stay_with_genoa = "{reach_course} target=7.16 made_good=6.72 sails=genoa change=no"
 
-pub const set_kite =
+pub const change_to_spinnaker =
   "{reach_course} target=7.93 made_good=7.49 sails=spinnaker change=pays saves=539"
 
 // The steady advice in 10 knots from the north, for a mark that's a mile to the west.
@@ -41,7 +41,7 @@ pub fn reef_for_gusts(history: Int) -> Text {
     + "target=8.20 made_good=8.20 sails=reefed change=needed reason=over_limit"
 }
 
-pub fn kite_after_gusts(history: Int) -> Text {
+pub fn spinnaker_after_gusts(history: Int) -> Text {
   "twa=140S tws=20.00 twd=000 gust=20.00 history={history} course=straight steer=220 angle=140S "
     + "target=10.50 made_good=10.50 sails=spinnaker change=pays saves=1395"
 }

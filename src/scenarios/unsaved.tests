@@ -5,7 +5,7 @@ import ./helpers {
   ask, ask_at_rest, ask_steady, crew, field, restart_with, sample, sloop, with_hoisted,
   with_reef_linked_after_damage, with_server,
 }
-import ./situations { broad_reach, keep_genoa, reach, set_kite }
+import ./situations { broad_reach, change_to_spinnaker, reach, stay_with_genoa }
 
 with scenarios
 
@@ -29,17 +29,17 @@ test "damage that can't be saved stays out of the advice, until it's saved and r
     problem = if is_full { "not_saved" } else { "maybe_saved" }
     for reply in [problem, "not_saved"] {
       expect crew("DAMAGE", "sail=spinnaker") == "ERROR 1 {reply}\n"
-      expect ask(reach) == "OK 1 rev=1 {keep_genoa} unsaved=spinnaker\n"
+      expect ask(reach) == "OK 1 rev=1 {stay_with_genoa} unsaved=spinnaker\n"
       expect crew("STATUS") == "OK 1 rev=1 hoisted=genoa damaged= unsaved=spinnaker\n"
     }
 
     set_disk_fault(:ok)
     wait(1m)
-    expect ask(reach) == "OK 1 rev=1 {keep_genoa} unsaved=spinnaker\n"
+    expect ask(reach) == "OK 1 rev=1 {stay_with_genoa} unsaved=spinnaker\n"
     expect crew("STATUS") == "OK 1 rev=1 hoisted=genoa damaged= unsaved=spinnaker\n"
     expect crew("DAMAGE", "sail=spinnaker") == "OK 1 rev=2 hoisted=genoa damaged=spinnaker\n"
     expect crew("REPAIR", "sail=spinnaker rev=2") == "OK 1 rev=3 hoisted=genoa damaged=\n"
-    expect ask(reach) == "OK 1 rev=3 {set_kite}\n"
+    expect ask(reach) == "OK 1 rev=3 {change_to_spinnaker}\n"
   })
 }
 
@@ -72,7 +72,7 @@ test "unsaved damage outlasts a repair and a hoist, but not a restart" {
     expect crew("HOIST", "sails=genoa rev=1")
       == "OK 1 rev=2 hoisted=genoa damaged= unsaved=spinnaker\n"
     _ = restart_with(sloop)
-    expect ask(reach) == "OK 1 rev=2 {set_kite}\n"
+    expect ask(reach) == "OK 1 rev=2 {change_to_spinnaker}\n"
   })
 }
 
@@ -82,7 +82,7 @@ test "on a failing disk, a hoist or a wrong report of damage counts for nothing"
     expect ask("DAMAGE 1 token=barley sail=spinnaker") == "ERROR 1 wrong_token\n"
     expect crew("DAMAGE", "sail=mizzen") == "ERROR 1 unknown_sail\n"
     expect crew("HOIST", "sails=spinnaker rev=1") == "ERROR 1 not_saved\n"
-    expect ask(reach) == "OK 1 rev=1 {set_kite}\n"
+    expect ask(reach) == "OK 1 rev=1 {change_to_spinnaker}\n"
   })
 }
 
@@ -91,7 +91,7 @@ test "a misspelled sail isn't taken for unsaved damage, even once the store refu
     set_disk_fault(:error)
     expect crew("HOIST", "sails=spinnaker rev=1") == "ERROR 1 maybe_saved\n"
     expect crew("DAMAGE", "sail=spinaker") == "ERROR 1 unknown_sail\n"
-    expect ask(reach) == "OK 1 rev=1 {set_kite}\n"
+    expect ask(reach) == "OK 1 rev=1 {change_to_spinnaker}\n"
   })
 }
 
@@ -100,10 +100,10 @@ test "a repair has to be saved, and one that isn't doesn't make its sail unsaved
     _ = crew("DAMAGE", "sail=spinnaker")
     set_disk_fault(:full)
     expect crew("REPAIR", "sail=spinnaker rev=2") == "ERROR 1 not_saved\n"
-    expect ask(reach) == "OK 1 rev=2 {keep_genoa}\n"
+    expect ask(reach) == "OK 1 rev=2 {stay_with_genoa}\n"
     set_disk_fault(:ok)
     expect crew("REPAIR", "sail=spinnaker rev=2") == "OK 1 rev=3 hoisted=genoa damaged=\n"
-    expect ask(reach) == "OK 1 rev=3 {set_kite}\n"
+    expect ask(reach) == "OK 1 rev=3 {change_to_spinnaker}\n"
   })
 }
 
@@ -169,7 +169,7 @@ test "damage that several of the crew report at once on a failing disk is all li
     set_disk_fault(fault)
     _ = tasks.map_index(4, at => crew("DAMAGE", "sail={sails[at]}", "crew{at}"))
     expect tasks.map_index(4, i => ask(reach, "display{i}"))
-      == List.filled(4, "OK 1 rev=1 {keep_genoa} unsaved=jib,spinnaker,trysail\n")
+      == List.filled(4, "OK 1 rev=1 {stay_with_genoa} unsaved=jib,spinnaker,trysail\n")
   })
 }
 
