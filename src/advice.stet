@@ -99,12 +99,12 @@ pub fn outcome_for(boat: Boat, locker: Locker, outlook: Outlook, keep: Bool) -> 
     }
   }
 
-  // Nor is any of it cloth that's torn, whichever of its reefs the list of damage names.
+  // Nor is any of it cloth that's damaged, whichever of its reefs the list of damage names.
   claim if result is :sail(plan) {
     any combination in boat.combinations {
       combination.name == plan.combination and every sail in combination.sails {
-        every torn in boat.sails {
-          not (locker.damaged.has(torn.name) and is_one_cloth(torn, sail))
+        every damaged in boat.sails {
+          not (locker.damaged.has(damaged.name) and is_one_cloth(damaged, sail))
         }
       }
     }

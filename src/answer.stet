@@ -4,12 +4,12 @@ import ./advice
 import ./boat { Boat }
 import ./command { CrewToken, WrongToken }
 import ./feed { Feed, FeedRefusal }
-import ./held { Held }
 import ./locker { Locker, Refusal }
 import ./reply
 import ./request { Invalid, Request }
 import ./state
 import ./steady
+import ./unsaved { Unsaved, save_or_remember }
 
 // What the server was started with.
 pub data Setup { boat: Boat, token: CrewToken }
@@ -50,7 +50,7 @@ fn run(setup: Setup, asked: Request) -> Text {
     boat == setup.boat and command.permit(setup.token, asked) returned :report(report)
   }
 
-  claim before held.record_or_hold(boat, report) {
+  claim before save_or_remember(boat, report) {
     boat == setup.boat and command.permit(setup.token, asked) returned :report(report)
   }
 
@@ -61,36 +61,36 @@ fn run(setup: Setup, asked: Request) -> Text {
       and gust_seconds == setup.boat.gust_seconds
   }
 
-  // Advice depends only on the boat, the request, and the reports that are saved, the sails that
-  // are held and the samples that are kept when it's asked for. A report or a sample is only
-  // confirmed once it's recorded. Every sail that's held is shown as unsaved.
+  // Advice depends only on the boat, the request, and the saved reports, unsaved sails and recent
+  // wind when it's asked for. A report or a sample is only confirmed once it's recorded. Every
+  // reply shows every unsaved sail.
   claim if succeeds {
-    any Held.sails() returned torn {
+    any Unsaved.names() returned unsaved {
       match command.permit(setup.token, asked) {
         :target(reading, keep) => any state.saved_locker() returned saved {
-          given = advice.advise(setup.boat, saved.with_damage(torn), reading, keep)
-          result == reply.target_fields(saved.revision, given, torn)
+          given = advice.advise(setup.boat, saved.with_unsaved(unsaved), reading, keep)
+          result == reply.target_fields(saved.revision, given, unsaved)
         }
         :steady(mark, keep) => any Feed.live_wind(_) returned live {
           live is some(recent) and any state.saved_locker() returned saved {
-            given = steady.advise(setup.boat, saved.with_damage(torn), recent, mark, keep)
-            result == reply.steady_fields(saved.revision, given, torn)
+            given = steady.advise(setup.boat, saved.with_unsaved(unsaved), recent, mark, keep)
+            result == reply.steady_fields(saved.revision, given, unsaved)
           }
         }
         :feed(sample) => Feed.accept(sample, _, _, _) returned _
-          and result == reply.sample_fields(sample.time, torn)
+          and result == reply.sample_fields(sample.time, unsaved)
         :status => any state.saved_locker() returned saved {
-          result == reply.locker_fields(saved, torn)
+          result == reply.locker_fields(saved, unsaved)
         }
         :report(_) => any state.record(_, _) returned saved {
-          result == reply.locker_fields(saved, torn)
+          result == reply.locker_fields(saved, unsaved)
         }
       }
     }
   }
 
-  // The store is only reached by way of the function that holds damage if it fails.
-  claim never uses state.record except [held.record_or_hold]
+  // The store is only reached by way of the function that remembers damage if it fails.
+  claim never uses state.record except [save_or_remember]
 
   // A display with good readings is never refused.
   claim if command.permit(setup.token, asked) returns :target(_, _) { succeeds }
@@ -102,24 +102,24 @@ fn run(setup: Setup, asked: Request) -> Text {
 
   match command.permit(setup.token, asked) {
     :target(reading, keep) => {
-      (saved, torn) = (state.saved_locker(), Held.sails())
-      given = advice.advise(setup.boat, saved.with_damage(torn), reading, keep)
-      reply.target_fields(saved.revision, given, torn)
+      (saved, unsaved) = (state.saved_locker(), Unsaved.names())
+      given = advice.advise(setup.boat, saved.with_unsaved(unsaved), reading, keep)
+      reply.target_fields(saved.revision, given, unsaved)
     }
     :steady(mark, keep) => {
       recent = Feed.live_wind(Clock.monotonic()) else fail FeedRefusal.no_wind
-      (saved, torn) = (state.saved_locker(), Held.sails())
-      given = steady.advise(setup.boat, saved.with_damage(torn), recent, mark, keep)
-      reply.steady_fields(saved.revision, given, torn)
+      (saved, unsaved) = (state.saved_locker(), Unsaved.names())
+      given = steady.advise(setup.boat, saved.with_unsaved(unsaved), recent, mark, keep)
+      reply.steady_fields(saved.revision, given, unsaved)
     }
     :feed(sample) => {
       Feed.accept(sample, setup.boat.mean_seconds, setup.boat.gust_seconds, Clock.monotonic())
-      reply.sample_fields(sample.time, Held.sails())
+      reply.sample_fields(sample.time, Unsaved.names())
     }
-    :status => reply.locker_fields(state.saved_locker(), Held.sails())
+    :status => reply.locker_fields(state.saved_locker(), Unsaved.names())
     :report(report) => {
-      saved = held.record_or_hold(setup.boat, report)
-      reply.locker_fields(saved, Held.sails())
+      saved = save_or_remember(setup.boat, report)
+      reply.locker_fields(saved, Unsaved.names())
     }
   }
 }

@@ -35,13 +35,14 @@ pub fn Locker.with_whole_sails(self, boat: Boat) -> Locker {
   Locker { ..self, damaged: @damaged + @listed_sails(boat).map(sail => sail.cloth()) }
 }
 
-pub fn Locker.with_damage(self, torn: [Name]) -> Locker {
+// Returns the locker that the advice goes by, in which unsaved sails count as damaged.
+pub fn Locker.with_unsaved(self, unsaved: [Name]) -> Locker {
   claim result.hoisted == @hoisted
   claim every name: Name {
-    result.damaged.has(name) == (@damaged.has(name) or torn.has(name))
+    result.damaged.has(name) == (@damaged.has(name) or unsaved.has(name))
   }
 
-  Locker { ..self, damaged: @damaged + torn }
+  Locker { ..self, damaged: @damaged + unsaved }
 }
 
 fn Locker.listed_sails(self, boat: Boat) -> List<Sail> {
@@ -50,28 +51,28 @@ fn Locker.listed_sails(self, boat: Boat) -> List<Sail> {
 
 // Only a repair of that sail, from someone who has seen every earlier report, clears damage.
 pub spec fn keeps_damage(before: Locker, after: Locker, boat: Boat, report: Report) -> Bool {
-  every torn in before.damaged {
-    after.damaged.has(torn)
+  every damaged in before.damaged {
+    after.damaged.has(damaged)
       or (report is :repair(name, seen)
         and seen == before.revision
-        and (name == torn or are_one_sail(boat, name, torn)))
+        and (name == damaged or are_one_sail(boat, name, damaged)))
   }
 }
 
-spec fn are_one_sail(boat: Boat, name: Name, torn: Name) -> Bool {
+spec fn are_one_sail(boat: Boat, name: Name, damaged: Name) -> Bool {
   any sail in boat.sails {
     sail.name == name
-      and (sail.reef_of == torn
-        or any reef in boat.sails { reef.name == torn and is_one_cloth(reef, sail) })
+      and (sail.reef_of == damaged
+        or any reef in boat.sails { reef.name == damaged and is_one_cloth(reef, sail) })
   }
 }
 
 // A sail only goes on the list by a report that it's damaged.
 pub spec fn invents_no_damage(before: Locker, after: Locker, boat: Boat, report: Report) -> Bool {
-  every torn in after.damaged {
-    before.damaged.has(torn)
+  every damaged in after.damaged {
+    before.damaged.has(damaged)
       or (report is :damage(name)
-        and any sail in boat.sails { sail.name == name and (sail.reef_of else name) == torn })
+        and any sail in boat.sails { sail.name == name and (sail.reef_of else name) == damaged })
   }
 }
 
@@ -84,7 +85,7 @@ pub spec fn records_damage(after: Locker, boat: Boat, name: Name) -> Bool {
 
 // Each name on the list is one of the boat's sails, so the advice can't overlook any of them.
 pub spec fn names_only_sails_of(locker: Locker, boat: Boat) -> Bool {
-  every torn in locker.damaged { has_sail(boat, torn) }
+  every damaged in locker.damaged { has_sail(boat, damaged) }
 }
 
 // Returns the names on the list that the boat has no sail of.
@@ -116,8 +117,10 @@ pub fn Locker.apply(edit self, boat: Boat, report: Report) fails Refusal {
   claim if report is :repair(name, seen)
       and seen == old @revision
       and boat.sail(name) is some(mended) {
-    if any torn in boat.sails { (old @damaged).has(torn.name) and is_one_cloth(torn, mended) } {
-      succeeds and any torn in old @damaged { not @damaged.has(torn) }
+    if any damaged in boat.sails {
+      (old @damaged).has(damaged.name) and is_one_cloth(damaged, mended)
+    } {
+      succeeds and any damaged in old @damaged { not @damaged.has(damaged) }
     }
   }
 
@@ -133,7 +136,7 @@ pub fn Locker.apply(edit self, boat: Boat, report: Report) fails Refusal {
     :repair(name, seen) => {
       repaired = @listed_name(boat, name)
       if seen != @revision { fail :stale(@revision) }
-      @damaged.retain(torn => repaired != torn)
+      @damaged.retain(damaged => repaired != damaged)
     }
     :hoist(name, seen) => {
       if not boat.combinations.any(combination => combination.name == name) {

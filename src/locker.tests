@@ -23,9 +23,9 @@ fn after(reports: [Report], take locker: Locker = Locker {}) -> Locker {
 }
 
 test "damage and repair go by the cloth, whichever reef is named" {
-  torn = after([:damage(each("main", "reef"))])
-  expect torn.damaged == ["main"] and torn.is_damaged(mainsail) and torn.is_damaged(reef)
-  expect after([:repair(each("main", "reef"), 1)], torn) == Locker { revision: 2 }
+  damaged = after([:damage(each("main", "reef"))])
+  expect damaged.damaged == ["main"] and damaged.is_damaged(mainsail) and damaged.is_damaged(reef)
+  expect after([:repair(each("main", "reef"), 1)], damaged) == Locker { revision: 2 }
 }
 
 test "a late repair doesn't undo newer damage, even to a sail that was already on the list" {

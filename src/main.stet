@@ -19,18 +19,18 @@ import ./boat { Name }
 import ./boat_file
 import ./command { CrewToken }
 import ./feed { Feed, GustWindow }
-import ./held { Held, HeldSails }
 import ./locker
 import ./state { database }
+import ./unsaved { Unsaved, UnsavedSails }
 
 // The saved state's rules can't see who asked for a change, so there's only one way to make one.
 claim never uses saved_state.Database.change except [state.record]
 claim never uses state.record except [answer.run]
 
-// The same goes for the sails that are held in memory.
-claim never uses Held.hold except [held.record_or_hold]
-claim never uses Held.release except [held.record_or_hold]
-claim never uses held.record_or_hold except [answer.run]
+// The same goes for the unsaved sails.
+claim never uses Unsaved.add except [unsaved.save_or_remember]
+claim never uses Unsaved.remove except [unsaved.save_or_remember]
+claim never uses unsaved.save_or_remember except [answer.run]
 
 // And for the instruments' samples.
 claim never uses Feed.accept except [answer.run]
@@ -132,7 +132,7 @@ fn main() -> u8 {
   Log.line("the boat has {boat.sails.size} sails, in {boat.combinations.size} combinations")
   setup = Setup { boat, token: crew_token() }
   _serving = serving.begin()
-  with saved_state.Store = database.open(), Held = HeldSails {}, Feed = GustWindow() {
+  with saved_state.Store = database.open(), Unsaved = UnsavedSails {}, Feed = GustWindow() {
     unknown = state.saved_locker().unknown_damage(setup.boat)
     if not unknown.is_empty() {
       return io.report(2, "target-speed: {unknown_damage_message(unknown)}")

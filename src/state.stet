@@ -26,9 +26,9 @@ pub State is saved_state.Stored {
 
 // If a sail comes off the list, it's the only one, and the change reports nothing else.
 fn clears_at_most_a_repair(was: Locker, now: Locker) -> Bool {
-  repaired = was.damaged.first_where(torn => not now.damaged.has(torn)) else return true
-  was.damaged.all(torn => torn == repaired or now.damaged.has(torn))
-    and now.damaged.all(torn => was.damaged.has(torn))
+  repaired = was.damaged.first_where(damaged => not now.damaged.has(damaged)) else return true
+  was.damaged.all(damaged => damaged == repaired or now.damaged.has(damaged))
+    and now.damaged.all(damaged => was.damaged.has(damaged))
     and now.hoisted == was.hoisted
 }
 
@@ -61,7 +61,7 @@ pub fn record(boat: Boat, report: Report) -> Locker {
       }
     }
 
-    tx.allow_when_full()  // A full disk shouldn't leave a torn sail in the advice.
+    tx.allow_when_full()  // A full disk shouldn't leave a damaged sail in the advice.
     state.locker.apply(boat, report)
     state.locker
   })

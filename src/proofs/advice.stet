@@ -141,14 +141,14 @@ proof fn zigzag_change_is_sooner(
   }
 }
 
-// Once the whole sails are on the list of damage, safe sails have no torn cloth at any reef.
+// Once the whole sails are on the list of damage, safe sails have no damaged cloth at any reef.
 proof fn whole_sails_cover_damage(boat: Boat, locker: Locker, gust: TrueKnots) {
   claim if locker.with_whole_sails(boat) returns reported {
     every combination in boat.combinations {
       if may_fly(combination, reported, gust) {
         may_fly(combination, locker, gust) and every sail in combination.sails {
-          every torn in boat.sails {
-            not (locker.damaged.has(torn.name) and is_one_cloth(torn, sail))
+          every damaged in boat.sails {
+            not (locker.damaged.has(damaged.name) and is_one_cloth(damaged, sail))
           }
         }
       }

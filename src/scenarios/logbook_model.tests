@@ -18,7 +18,7 @@ type Voyage = List<(Event, Bool)> where it.size <= 20
 data Logbook {
   revision: Int = 0,
   up: Headsail? = none,
-  torn: List<Headsail> = [],
+  damaged: List<Headsail> = [],
   unsaved: List<Headsail> = [],
 }
 
@@ -33,10 +33,10 @@ fn Logbook.enter(edit self, event: Event, seen: Int, is_disk_full: Bool) -> Text
 
   match event {
     :damage(sail) => {
-      @torn.push_unique(sail)
+      @damaged.push_unique(sail)
       @unsaved.retain(other => other != sail)
     }
-    :repair(sail) => @torn.retain(other => other != sail)
+    :repair(sail) => @damaged.retain(other => other != sail)
     :hoist(sail) => @up = sail
     :echo(_) | :power_cut => panic("that isn't a report")
   }
@@ -47,14 +47,14 @@ fn Logbook.enter(edit self, event: Event, seen: Int, is_disk_full: Bool) -> Text
 
 fn Logbook.status(self) -> Text {
   unsaved: Text = if @unsaved.is_empty() { "" } else { " unsaved={listed(@unsaved)}" }
-  "OK 1 rev={@revision} hoisted={@up?.name else ""} damaged={listed(@torn)}{unsaved}\n"
+  "OK 1 rev={@revision} hoisted={@up?.name else ""} damaged={listed(@damaged)}{unsaved}\n"
 }
 
 fn listed(sails: [Headsail]) -> Text { sails.map(sail => sail.name).join(",") }
 
 // Over a hundred miles, the fastest sail that's whole always repays its change.
 fn Logbook.advice(self) -> Text {
-  unfit = @torn + @unsaved
+  unfit = @damaged + @unsaved
   best = Headsail.all.first_where(sail => not unfit.has(sail))
   change = match @up {
     none => "needed reason=unknown"
