@@ -1,8 +1,8 @@
 // Decides what a request asks for, and whether its sender may. Nothing else can read the token.
 import sha256
 import ./advice { Reading }
-import ./feed { Sample }
 import ./locker { Report }
+import ./recent_wind { Sample }
 import ./request { Invalid, Request }
 import ./steady { Mark }
 

@@ -1,83 +1,61 @@
-// Keeps the instruments' samples for as long as they're in the gust window. A restart forgets them.
-import ./boat { WindowSeconds, max_window_seconds }
-import ./units { Bearing, Knots }
-import ./wind { TrueKnots, TrueWind }
+// Decides what each of the instruments' samples does to the recent wind, and whether the feed is
+// live. A restart forgets it all.
+import ./boat { WindowSeconds }
+import ./recent_wind { RecentWind, Sample, SampleTime, is_within }
+import ./wind { TrueKnots }
 
-// The feed is live for this long after the latest sample was accepted.
+// The feed is live for this long after the latest sample was accepted, and then it has lapsed.
 const live_for = 10s
-
-// Whole seconds on the instruments' clock, which has nothing to do with the server's.
-pub type SampleTime = Int where 0 <= it <= 9_999_999_999
-
-pub data Sample { time: SampleTime, wind: TrueWind, heading: Bearing, set: Bearing, drift: Knots }
-
-// There's at most one for each second, and the latest comes last.
-pub type Samples = List<Sample> where 1 <= it.size <= max_window_seconds
-
-// A *late* sample is one that arrives while the feed is live, with a time that isn't new. All
-// that's kept of those is the highest wind for each second.
-pub type LateGusts = Map<SampleTime, TrueKnots>
-
-// What the steady wind is worked out from. Samples from before `mean_from` don't count in the mean.
-pub data RecentWind { samples: Samples, late_gusts: LateGusts, mean_from: SampleTime }
-  where mean_from <= samples[samples.size - 1].time
 
 pub type FeedRefusal = old_sample | no_wind
 
-pub shared port Feed = GustWindow { accept, live_wind }
+// How a sample stands to the latest one.
+type SampleKind =
+  | next          // Its time is new.
+  | after_outage  // Its time is new, but the wind from before it is too stale for the mean.
+  | late          // Its time isn't new, but the feed is live and it's in the gust window.
+  | reset         // The feed has lapsed, and the instruments' clock has gone back.
+  | old           // Its time isn't new, and it's neither late nor a reset.
 
-// `accepted_at` is when the last of `samples` was accepted, by the server's clock.
-pub type GustWindow {
-  samples: List<Sample>,
-  late_gusts: LateGusts,
-  mean_from: SampleTime,
-  accepted_at: MonotonicTime,
-}
-  claim are_in_order(@samples) and @samples.size <= max_window_seconds
-  claim @mean_from <= (@samples.last()?.time else 0)
+pub shared port Feed = FeedState { accept, live_wind }
 
-spec fn are_in_order(samples: [Sample]) -> Bool {
-  every i in 0..samples.size {
-    every j in 0..i { samples[j].time < samples[i].time }
-  }
-}
+// `recent` is none until the first sample. `accepted_at` is when the latest was accepted, by the
+// server's clock.
+pub type FeedState { recent: RecentWind?, accepted_at: MonotonicTime }
 
-spec fn GustWindow.has_gusts_within(self, seconds: WindowSeconds) -> Bool {
-  every time, _ in @late_gusts {
-    @samples.last() is some(latest) and latest.time - seconds < time <= latest.time
-  }
+pub fn FeedState.new() -> FeedState {
+  claim result.recent is none
+
+  FeedState { recent: none, accepted_at: MonotonicTime.distant_past() }
 }
 
-pub fn GustWindow.new() -> GustWindow {
-  claim every seconds: WindowSeconds { result.has_gusts_within(seconds) }
+// `silence` is the time since the latest sample was accepted.
+fn is_live_after(silence: Duration) -> Bool { silence <= live_for }
 
-  GustWindow {
-    samples: [],
-    late_gusts: Map(),
-    mean_from: 0,
-    accepted_at: MonotonicTime.distant_past(),
-  }
-}
-
-fn GustWindow.is_live(self, now: MonotonicTime) -> Bool {
-  claim result == (@samples.size > 0 and now - @accepted_at <= 10s)
-
-  not @samples.is_empty() and now - @accepted_at <= live_for
-}
-
-fn GustWindow.live_wind(self, now: MonotonicTime) -> RecentWind? {
+fn FeedState.live_wind(self, now: MonotonicTime) -> RecentWind? {
   claim (result is not none) == @is_live(now)
-  claim if result is some(recent) {
-    recent.samples == @samples
-      and recent.late_gusts == @late_gusts
-      and recent.mean_from == @mean_from
-  }
+  claim result is none or result == @recent
 
-  if not @is_live(now) { return none }
-  RecentWind { samples: @samples, late_gusts: @late_gusts, mean_from: @mean_from }
+  if is_live_after(now - @accepted_at) { @recent } else { none }
 }
 
-fn GustWindow.accept(
+fn kind_of(
+  time: SampleTime,
+  latest: SampleTime,
+  silence: Duration,
+  mean_seconds: WindowSeconds,
+  gust_seconds: WindowSeconds,
+) -> SampleKind {
+  if time > latest {
+    if is_live_after(silence) or silence <= 1s * mean_seconds { :next } else { :after_outage }
+  } else if is_live_after(silence) {
+    if is_within(time, gust_seconds, latest) { :late } else { :old }
+  } else {
+    if time < latest { :reset } else { :old }
+  }
+}
+
+fn FeedState.accept(
   edit self,
   sample: Sample,
   mean_seconds: WindowSeconds,
@@ -87,10 +65,12 @@ fn GustWindow.accept(
   // A panic here would end the server.
   claim never panics
 
-  // While the feed is live, no wind that belongs in the gust window is turned away.
+  // While the feed is live, no wind that belongs in the gust window is turned away. These claims
+  // check `kind_of`, so they mustn't use it.
   spec was_live = (old self).is_live(now)
+  spec earlier = (old self).samples()
   claim fails
-    == ((old @samples).last() is some(latest)
+    == (earlier.last() is some(latest)
       and if was_live {
         sample.time <= latest.time - gust_seconds
       } else {
@@ -100,36 +80,31 @@ fn GustWindow.accept(
   claim if fails { self == old self }
 
   // A late sample changes nothing but the gusts, and any other becomes the latest.
-  spec is_behind = (old @samples).last() is some(latest) and sample.time <= latest.time
+  spec is_behind = earlier.last() is some(latest) and sample.time <= latest.time
   spec is_late = is_behind and was_live
   spec is_reset = is_behind and not was_live
-  claim if is_late {
-    @samples == old @samples and @accepted_at == old @accepted_at
-  }
-
-  claim if succeeds and not is_late { @samples.last() == sample and @accepted_at == now }
+  claim if is_late { @samples() == earlier and @accepted_at == old @accepted_at }
+  claim if succeeds and not is_late { @samples().last() == sample and @accepted_at == now }
 
   // No gust is forgotten before its time, unless the instruments' clock has gone back.
   claim if succeeds and not is_late {
     every other: Sample {
-      @samples.has(other)
+      @samples().has(other)
         == (other == sample
-          or ((old @samples).has(other)
-            and not is_reset
-            and other.time > sample.time - gust_seconds))
+          or (earlier.has(other) and not is_reset and other.time > sample.time - gust_seconds))
     }
   }
 
   // Nor is a late one, and a lull in the same second doesn't hide it.
   claim if succeeds {
     every time: SampleTime {
-      known = (old @late_gusts).get(time)
+      known = (old self).late_gust(time)
       if is_reset or (not is_late and time <= sample.time - gust_seconds) {
-        not @late_gusts.has(time)
+        @late_gust(time) is none
       } else if is_late and time == sample.time {
-        @late_gusts.get(time) == max(sample.wind.speed, known else 0)
+        @late_gust(time) == max(sample.wind.speed, known else 0)
       } else {
-        @late_gusts.get(time) == known
+        @late_gust(time) == known
       }
     }
   }
@@ -138,54 +113,53 @@ fn GustWindow.accept(
   // whether the wind from before it is too old for the mean.
   spec was_long_outage = not was_live and now - old @accepted_at > 1s * mean_seconds
   claim if succeeds {
-    @mean_from == if is_reset or was_long_outage { sample.time } else { old @mean_from }
+    if earlier.is_empty() or is_reset or was_long_outage {
+      @recent?.mean_from == sample.time
+    } else {
+      @recent?.mean_from == (old @recent)?.mean_from
+    }
   }
 
   // So memory doesn't grow through a long race, however many samples share a second.
-  claim if succeeds and not is_late { @samples.size <= gust_seconds }
-  claim if (old self).has_gusts_within(gust_seconds) {
-    @has_gusts_within(gust_seconds) and @late_gusts.size <= gust_seconds
+  claim if succeeds and not is_late { @samples().size <= gust_seconds }
+  claim if (old @recent) is not some(before) or before.has_gusts_within(gust_seconds) {
+    @recent is some(after)
+      and after.has_gusts_within(gust_seconds)
+      and after.late_gusts.size <= gust_seconds
   } by {
-    gusts_are_few(self, gust_seconds)
+    if @recent is some(after) { recent_wind.gusts_are_few(after, gust_seconds) }
   }
 
-  is_live = @is_live(now)
-  if @samples.last() is some(latest) and sample.time <= latest.time {
-    if is_live {
-      if not sample.is_within(gust_seconds, latest) { fail :old_sample }
-      @late_gusts[sample.time] = max(sample.wind.speed, @late_gusts.get(sample.time) else 0)
-      return
+  if edit @recent is some(recent) {
+    silence = now - @accepted_at
+    match kind_of(sample.time, recent.latest().time, silence, mean_seconds, gust_seconds) {
+      :next => recent.advance(sample, gust_seconds)
+      :after_outage => {
+        recent.advance(sample, gust_seconds)
+        recent.start_mean_afresh()
+      }
+      :late => {
+        recent.add_late_gust(sample)
+        return  // It doesn't keep the feed live.
+      }
+      :reset => recent = RecentWind(sample)
+      :old => fail :old_sample
     }
-
-    if sample.time == latest.time { fail :old_sample }
-    @samples.clear()
-    @late_gusts.clear()
-    @mean_from = sample.time
+  } else {
+    @recent = RecentWind(sample)
   }
 
-  if not is_live and now - @accepted_at > 1s * mean_seconds { @mean_from = sample.time }
-  @samples.retain(earlier => earlier.is_within(gust_seconds, sample))
-  @late_gusts.retain((time, _) => sample.time - time < gust_seconds)
-  @samples.push(sample)
   @accepted_at = now
-  proof span_covers_count(@samples, @samples.size - 1)
 }
 
-pub fn Sample.is_within(self, seconds: WindowSeconds, latest: Sample) -> Bool {
-  latest.time - @time < seconds
+spec fn FeedState.is_live(self, now: MonotonicTime) -> Bool {
+  @recent is not none and now - @accepted_at <= 10s
 }
 
-proof fn span_covers_count(samples: [Sample], at: Int) {
-  require are_in_order(samples), 0 <= at < samples.size
-  claim samples[at].time - samples[0].time >= at
-
-  if at > 0 { span_covers_count(samples, at - 1) }
+spec fn FeedState.samples(self) -> [Sample] {
+  if @recent is some(recent) { recent.samples } else { [] }
 }
 
-proof fn gusts_are_few(window: GustWindow, seconds: WindowSeconds) {
-  require window.has_gusts_within(seconds)
-  claim window.late_gusts.size <= seconds
-
-  end = (window.samples.last()?.time else 0) + 1
-  pigeonhole_in_range(window.late_gusts.keys(), time => time, end - seconds, end)
+spec fn FeedState.late_gust(self, time: SampleTime) -> TrueKnots? {
+  (try @recent).late_gusts.get(time)
 }

@@ -18,7 +18,7 @@ import ./answer { Setup }
 import ./boat { Name }
 import ./boat_file
 import ./command { CrewToken }
-import ./feed { Feed, GustWindow }
+import ./feed { Feed, FeedState }
 import ./locker
 import ./state { database }
 import ./unsaved { Unsaved, UnsavedSails }
@@ -132,7 +132,7 @@ fn main() -> u8 {
   Log.line("the boat has {boat.sails.size} sails, in {boat.combinations.size} combinations")
   setup = Setup { boat, token: crew_token() }
   _serving = serving.begin()
-  with saved_state.Store = database.open(), Unsaved = UnsavedSails {}, Feed = GustWindow() {
+  with saved_state.Store = database.open(), Unsaved = UnsavedSails {}, Feed = FeedState() {
     unknown = state.saved_locker().unknown_damage(setup.boat)
     if not unknown.is_empty() {
       return io.report(2, "target-speed: {unknown_damage_message(unknown)}")

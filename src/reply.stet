@@ -2,8 +2,8 @@
 import ./advice { Advice, Better, Outcome, Plan, Steering }
 import ./boat { Name }
 import ./choice { Change }
-import ./feed { SampleTime }
 import ./locker { Locker, Refusal }
+import ./recent_wind { SampleTime }
 import ./request { Invalid }
 import ./steady { SteadyAdvice }
 import ./units { WindAngle }

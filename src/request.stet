@@ -1,7 +1,7 @@
 // Reads a datagram, which is one line of the form `VERB ID name=value …`.
 import ./advice { Reading }
 import ./boat { Name }
-import ./feed { Sample, SampleTime }
+import ./recent_wind { Sample, SampleTime }
 import ./steady { Mark }
 import ./units { Angle, Bearing, Distance, Knots, Miles, Side, Speed, WindAngle }
 import ./wind

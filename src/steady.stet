@@ -5,9 +5,9 @@ import ./advice { Outcome, Outlook }
 import ./boat { Boat, WindowSeconds }
 import ./choice_rules { may_fly }
 import ./course
-import ./feed { RecentWind, Sample, SampleTime }
 import ./locker { Locker }
 import ./mean_wind
+import ./recent_wind { RecentWind, Sample, SampleTime, is_within }
 import ./units { Bearing, Miles }
 import ./wind { TrueKnots, TrueWind }
 
@@ -35,7 +35,7 @@ pub fn advise(
   }
 
   // No heading that's advised is in the no-go zone of the mean wind or of the latest.
-  spec latest = recent.samples[recent.samples.size - 1]
+  spec latest = recent.latest()
   claim if result.outcome is :sail(plan) {
     every leg in course.legs_of(plan.route) {
       advice.separation(leg.heading, result.wind.direction) > boat.no_go_degrees
@@ -75,22 +75,19 @@ pub fn advise(
     keep,
   )
 
-  samples = recent.samples
   outlook = outlook_of(recent, boat.mean_seconds, mark)
   SteadyAdvice {
     wind: outlook.wind,
     gust: outlook.gust,
-    history: samples[samples.size - 1].time - samples[0].time,
+    history: recent.latest().time - recent.samples[0].time,
     outcome: advice.outcome_for(boat, locker, outlook, keep),
   }
 }
 
 fn outlook_of(recent: RecentWind, mean_seconds: WindowSeconds, mark: Mark) -> Outlook {
-  samples = recent.samples
-  latest = samples[samples.size - 1]
-  winds = winds_within(samples, recent.mean_from, mean_seconds, latest)
+  latest = recent.latest()
   Outlook {
-    wind: mean_wind.of(winds, latest.heading),
+    wind: mean_wind.of(winds_in_mean(recent, mean_seconds), latest.heading),
     gust: highest_wind(recent),
     shifted_to: if latest.wind.speed > 0 { latest.wind.direction } else { none },
     set: latest.set,
@@ -100,14 +97,10 @@ fn outlook_of(recent: RecentWind, mean_seconds: WindowSeconds, mark: Mark) -> Ou
   }
 }
 
-fn winds_within(
-  samples: [Sample],
-  from: SampleTime,
-  seconds: WindowSeconds,
-  latest: Sample,
-) -> List<TrueWind> {
-  samples
-    .filter(sample => sample.time >= from and sample.is_within(seconds, latest))
+fn winds_in_mean(recent: RecentWind, seconds: WindowSeconds) -> List<TrueWind> {
+  (from, latest) = (recent.mean_from, recent.latest().time)
+  recent.samples
+    .filter(sample => sample.time >= from and is_within(sample.time, seconds, latest))
     .map(sample => sample.wind)
 }
 

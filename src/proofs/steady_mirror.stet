@@ -38,15 +38,17 @@ pub proof fn advice_mirrors(
 
   if outlook_of(a, boat.mean_seconds, a_mark) returns x
       and outlook_of(b, boat.mean_seconds, b_mark) returns y {
-    (a_latest, b_latest) = (a.samples[a.samples.size - 1], b.samples[b.samples.size - 1])
-    window_mirrors(a.samples, b.samples, a.mean_from, boat.mean_seconds, a_latest, b_latest, axis)
+    window_mirrors(a.samples, b.samples, a.mean_from, boat.mean_seconds, a.latest().time, axis)
     mean_wind.mean_mirrors(
-      winds_within(a.samples, a.mean_from, boat.mean_seconds, a_latest),
-      winds_within(b.samples, b.mean_from, boat.mean_seconds, b_latest),
-      a_latest.heading,
-      b_latest.heading,
+      winds_in_mean(a, boat.mean_seconds),
+      winds_in_mean(b, boat.mean_seconds),
+      a.latest().heading,
+      b.latest().heading,
       axis,
     )
+
+    // The two runs have the same speeds, and so the same gust.
+    prove a.samples.map(sample => sample.wind.speed) == b.samples.map(sample => sample.wind.speed)
     advice.outcome_mirrors(boat, locker, x, y, keep, axis)
   }
 }
@@ -56,22 +58,21 @@ proof fn window_mirrors(
   b: [Sample],
   from: SampleTime,
   seconds: WindowSeconds,
-  a_latest: Sample,
-  b_latest: Sample,
+  latest: SampleTime,
   axis: Bearing,
 ) {
-  require samples_mirror(a, b, axis), a_latest.time == b_latest.time
+  require samples_mirror(a, b, axis)
   claim mean_wind.runs_mirror(
     a
-      .filter(sample => sample.time >= from and sample.is_within(seconds, a_latest))
+      .filter(sample => sample.time >= from and is_within(sample.time, seconds, latest))
       .map(sample => sample.wind),
     b
-      .filter(sample => sample.time >= from and sample.is_within(seconds, b_latest))
+      .filter(sample => sample.time >= from and is_within(sample.time, seconds, latest))
       .map(sample => sample.wind),
     axis,
   )
 
   if a.size > 0 {
-    window_mirrors(a[..a.size - 1], b[..b.size - 1], from, seconds, a_latest, b_latest, axis)
+    window_mirrors(a[..a.size - 1], b[..b.size - 1], from, seconds, latest, axis)
   }
 }
