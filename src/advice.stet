@@ -7,19 +7,12 @@ import ./choice_rules { Options, may_fly }
 import ./course { Course, Leg, Offset, Route, Situation, Zigzag }
 import ./course_rules { Conditions, cosine, sine }
 import ./locker { Locker }
+import ./reading { Reading }
 import ./units { Bearing, Knots, Miles, Side, Speed, WindAngle }
 import ./wind { TrueKnots, TrueWind }
 
-pub data Reading {
-  apparent_angle: WindAngle,
-  apparent_speed: Knots,
-  boat_speed: Knots,  // through the water
-  heading: Bearing,
-  set: Bearing,  // where the current flows to
-  drift: Knots,  // the current's speed
-  mark: Bearing,
-  distance: Miles? = none,
-}
+// Without a distance, the mark is taken to be the boat's usual leg away.
+pub data Mark { bearing: Bearing, distance: Miles? }
 
 // What advice is worked out from, whether that's one reading or many samples.
 pub data Outlook {
@@ -28,8 +21,7 @@ pub data Outlook {
   shifted_to: Bearing?,  // The no-go zone of a wind from here is ruled out too.
   set: Bearing,
   drift: Knots,
-  mark: Bearing,
-  distance: Miles?,
+  mark: Mark,
 }
 
 // `angle` is the true wind angle on that heading, and `target` the speed through the water.
@@ -53,8 +45,13 @@ pub type Outcome = sail(Plan) | no_safe_sails | becalmed
 pub data Advice { wind: TrueWind, outcome: Outcome }
 
 // Judges one reading by itself.
-pub fn advise(boat: Boat, locker: Locker, reading: Reading, keep: Bool = false) -> Advice
-    uses nothing {
+pub fn advise(
+  boat: Boat,
+  locker: Locker,
+  reading: Reading,
+  mark: Mark,
+  keep: Bool = false,
+) -> Advice uses nothing {
   claim never panics except [wind.without_headwind]
   claim result.wind == reading.true_wind() and result.wind.angle.side == reading.apparent_angle.side
   claim feels_wind_at(reading.heading, result.wind.angle, result.wind.direction)
@@ -69,13 +66,12 @@ pub fn advise(boat: Boat, locker: Locker, reading: Reading, keep: Bool = false) 
       shifted_to: none,
       set: reading.set,
       drift: reading.drift,
-      mark: reading.mark,
-      distance: reading.distance,
+      mark,
     },
     keep,
   )
 
-  outlook = reading.outlook()
+  outlook = outlook_of(reading, mark)
   Advice { wind: outlook.wind, outcome: outcome_for(boat, locker, outlook, keep) }
 }
 
@@ -221,7 +217,7 @@ fn best_outcome(boat: Boat, locker: Locker, outlook: Outlook) -> Outcome uses no
   }
 
   spec tack = outlook.wind.angle.side
-  spec miles = outlook.distance else boat.usual_leg_miles
+  spec miles = outlook.mark.distance else boat.usual_leg_miles
 
   // The plan is the best course under the best sails, and says rightly whether to change to them.
   // `best_courses`, `adrift` and `soonest_unchanged` have claims of their own.
@@ -292,7 +288,7 @@ fn best_outcome(boat: Boat, locker: Locker, outlook: Outlook) -> Outcome uses no
     what_a_course_shows(sails, boat, outlook, now, courses[i])
   }
 
-  distance = outlook.distance else boat.usual_leg_miles
+  distance = outlook.mark.distance else boat.usual_leg_miles
   aboard = locker.with_whole_sails(boat)
   soonest = soonest_unchanged(boat, aboard, outlook.wind.angle.side, now, outlook.gust, distance)
   found = choice.choose(
@@ -332,20 +328,15 @@ fn best_outcome(boat: Boat, locker: Locker, outlook: Outlook) -> Outcome uses no
   }
 }
 
-fn Reading.true_wind(self) -> TrueWind {
-  wind.true_wind(@apparent_angle, @apparent_speed, @boat_speed, @heading)
-}
-
-fn Reading.outlook(self) -> Outlook {
-  true_wind = @true_wind()
+fn outlook_of(reading: Reading, mark: Mark) -> Outlook {
+  true_wind = reading.true_wind()
   Outlook {
     wind: true_wind,
     gust: true_wind.speed,
     shifted_to: none,
-    set: @set,
-    drift: @drift,
-    mark: @mark,
-    distance: @distance,
+    set: reading.set,
+    drift: reading.drift,
+    mark,
   }
 }
 
@@ -354,7 +345,7 @@ fn situation(outlook: Outlook) -> Situation {
   Situation {
     wind: true_wind.speed,
     heading: true_wind.angle.degrees,
-    mark: offset_of(outlook.mark, true_wind),
+    mark: offset_of(outlook.mark.bearing, true_wind),
     set: offset_of(outlook.set, true_wind),
     drift: outlook.drift,
     shifted_to: if outlook.shifted_to is some(eye) { offset_of(eye, true_wind) } else { none },

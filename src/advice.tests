@@ -27,7 +27,9 @@ fn level(speed: Knots) -> Polar {
   }
 }
 
-fn at_rest(degrees: units.Angle, side: Side, mark: Bearing) -> Reading {
+const due_north = Mark { bearing: 0, distance: none }
+
+fn at_rest(degrees: units.Angle, side: Side) -> Reading {
   Reading {
     apparent_angle: WindAngle { degrees, side },
     apparent_speed: 10,
@@ -35,53 +37,54 @@ fn at_rest(degrees: units.Angle, side: Side, mark: Bearing) -> Reading {
     heading: 0,
     set: 0,
     drift: 0,
-    mark,
   }
 }
 
-fn legs_for(boat: Boat, reading: Reading) -> List<Steering> {
-  :sail(plan) = advise(boat, Locker {}, reading).outcome else return []
+fn legs_for(boat: Boat, reading: Reading, mark: Mark = due_north) -> List<Steering> {
+  :sail(plan) = advise(boat, Locker {}, reading, mark).outcome else return []
   match plan.route {
     :straight(leg) | :unreachable(leg) => [leg]
     :zigzag(legs) => [legs.first, legs.second]
   }
 }
 
-fn headings_for(reading: Reading) -> List<Bearing> {
-  legs_for(dinghy(), reading).map(leg => leg.heading)
+fn headings_for(reading: Reading, mark: Mark = due_north) -> List<Bearing> {
+  legs_for(dinghy(), reading, mark).map(leg => leg.heading)
 }
 
 test "head to wind under the mark, the boat stays on the tack that the display names" {
-  expect headings_for(at_rest(0, :starboard, 0)) == [319, 41]
-  expect headings_for(at_rest(0, :port, 0)) == [41, 319]
+  expect headings_for(at_rest(0, :starboard)) == [319, 41]
+  expect headings_for(at_rest(0, :port)) == [41, 319]
 }
 
 test "the port table is for wind over the port side, whichever tack the boat is on now" {
   // Either way, the wind is from the east, so a mark in the south is a reach on port tack.
-  reading = each(at_rest(90, :starboard, 180), Reading { ..at_rest(90, :port, 180), heading: 180 })
-  expect legs_for(dinghy(port_speed: 5), reading)
+  reading = each(at_rest(90, :starboard), Reading { ..at_rest(90, :port), heading: 180 })
+  expect legs_for(dinghy(port_speed: 5), reading, Mark { bearing: 180, distance: none })
     == [Steering { heading: 180, angle: WindAngle { degrees: 90, side: :port }, target: 5 }]
 }
 
 // The claims go by the rounded wind that's reported. This works it out afresh, on the compass.
-test "no heading is in the no-go zone of the unrounded wind" (reading: Reading) {
+test "no heading is in the no-go zone of the unrounded wind" (reading: Reading, mark: Mark) {
   angle = reading.apparent_angle
   felt = F64(reading.heading + angle.side.sign * angle.degrees).to_radians()
   bow = F64(reading.heading).to_radians()
   north = F64(reading.apparent_speed) * felt.cos() - F64(reading.boat_speed) * bow.cos()
   east = F64(reading.apparent_speed) * felt.sin() - F64(reading.boat_speed) * bow.sin()
-  for heading in headings_for(reading) {
+  for heading in headings_for(reading, mark) {
     expect (F64(heading).to_radians() - east.atan2(north)).cos() < (40.0).to_radians().cos()
   }
 }
 
 test "following the advice takes the boat to the mark" (
   reading: Reading,
+  mark: Mark,
   wind: Breeze,
   drift: Slow,
 ) {
   now = Reading { ..reading, apparent_speed: wind, boat_speed: 2, drift }
-  :sail(plan) = advise(dinghy(port_speed: 5), Locker {}, now).outcome else panic("she can sail")
+  :sail(plan) =
+    advise(dinghy(port_speed: 5), Locker {}, now, mark).outcome else panic("she can sail")
   parts: List<(Steering, F64)> = match plan.route {
     :straight(leg) => [(leg, 1.0)]
     :zigzag(legs) => [
@@ -91,11 +94,11 @@ test "following the advice takes the boat to the mark" (
     :unreachable(_) => panic("she's faster than the current")
   }
 
-  current = F64(now.set - now.mark).to_radians()
+  current = F64(now.set - mark.bearing).to_radians()
   var along = F64(drift) * current.cos(), across = F64(drift) * current.sin()
   for (leg, share) in parts {
-    along += share * F64(leg.target) * F64(leg.heading - now.mark).to_radians().cos()
-    across += share * F64(leg.target) * F64(leg.heading - now.mark).to_radians().sin()
+    along += share * F64(leg.target) * F64(leg.heading - mark.bearing).to_radians().cos()
+    across += share * F64(leg.target) * F64(leg.heading - mark.bearing).to_radians().sin()
   }
 
   // A share is rounded by up to 1%, of two velocities that differ by at most 12 knots.
@@ -103,27 +106,32 @@ test "following the advice takes the boat to the mark" (
 }
 
 test "dead downwind, the boat gybes to the faster table and sails straight" {
-  running = at_rest(180, each(:starboard, :port), 0)
+  running = at_rest(180, each(:starboard, :port))
   expect legs_for(dinghy(port_speed: 7), running)
     == [Steering { heading: 0, angle: WindAngle { degrees: 180, side: :port }, target: 7 }]
 }
 
 test "dead downwind with equal tables, she stays on the gybe that she's on" {
   side: Side = each(:starboard, :port)
-  running = Reading { ..at_rest(180, side, 0), set: 180, drift: each(0, 9) }
+  running = Reading { ..at_rest(180, side), set: 180, drift: each(0, 9) }
   expect legs_for(dinghy(), running).map(leg => leg.angle) == [WindAngle { degrees: 180, side }]
 }
 
 test "a straight course doesn't borrow speed from the other gybe's table" {
   // The current calls for a heading that's a fraction of a degree off dead downwind.
-  running = Reading { ..at_rest(180, :starboard, 0), set: each(90, 270), drift: 0.04 }
+  running = Reading { ..at_rest(180, :starboard), set: each(90, 270), drift: 0.04 }
   boat = Boat { ..dinghy(port_speed: 7), zigzag_gain_percent: 50 }
-  :sail(plan) = advise(boat, Locker {}, running).outcome else panic("she can sail")
+  :sail(plan) = advise(boat, Locker {}, running, due_north).outcome else panic("she can sail")
   expect plan.route is :straight(leg) and plan.made_good == leg.target
 }
 
 // She has a trysail up, which won't move her, and it takes half an hour to set the main instead.
-fn outcome_under_trysail(main_polar: Polar, reading: Reading, keep: Bool = false) -> Outcome {
+fn outcome_under_trysail(
+  main_polar: Polar,
+  reading: Reading,
+  distance: Miles? = none,
+  keep: Bool = false,
+) -> Outcome {
   trysail = Sail { name: "trysail", max_wind: 60, change_seconds: 1800 }
   var boat = dinghy()
   boat.combinations[0] = Combination {
@@ -140,11 +148,11 @@ fn outcome_under_trysail(main_polar: Polar, reading: Reading, keep: Bool = false
     port: level(0),
   })
 
-  advise(boat, Locker { hoisted: "storm" }, reading, keep).outcome
+  advise(boat, Locker { hoisted: "storm" }, reading, Mark { ..due_north, distance }, keep).outcome
 }
 
 test "safe sails that won't move the boat are changed for any that repay it" {
-  reach = Reading { ..at_rest(90, :starboard, 0), set: 180, drift: each(0, 7) }
+  reach = Reading { ..at_rest(90, :starboard), set: 180, drift: each(0, 7) }
   expect outcome_under_trysail(level(6), reach) is :sail(plan)
     and plan.combination == "main"
     and plan.change == :pays(none)
@@ -152,21 +160,22 @@ test "safe sails that won't move the boat are changed for any that repay it" {
 
 test "safe sails that won't move her aren't changed for ones that carry her away from the mark" {
   downwind_only = Polar { winds: [1], rows: [Row { angle: 150, speeds: [6] }] }
-  expect outcome_under_trysail(downwind_only, at_rest(0, :starboard, 0)) == :becalmed
+  expect outcome_under_trysail(downwind_only, at_rest(0, :starboard)) == :becalmed
 }
 
 test "safe sails that won't move her aren't changed if the tide gets her there first" {
   // Half a mile takes 900 seconds adrift. Four take 7200, or 1800 after the change.
-  fair_tide = Reading { ..at_rest(90, :starboard, 0), set: 0, drift: 2, distance: 0.5 }
-  expect outcome_under_trysail(level(6), fair_tide) == :becalmed
-  expect outcome_under_trysail(level(6), Reading { ..fair_tide, distance: 4 }) is :sail(plan)
+  fair_tide = Reading { ..at_rest(90, :starboard), set: 0, drift: 2 }
+  expect outcome_under_trysail(level(6), fair_tide, distance: 0.5) == :becalmed
+  expect outcome_under_trysail(level(6), fair_tide, distance: 4) is :sail(plan)
     and plan.change == :pays(3600)
 }
 
 test "asking to keep sails that won't move her makes no difference" {
-  fair_tide = Reading { ..at_rest(90, :starboard, 0), set: 0, drift: 2, distance: each(0.5, 4) }
-  expect outcome_under_trysail(level(6), fair_tide, keep: true)
-    == outcome_under_trysail(level(6), fair_tide)
+  fair_tide = Reading { ..at_rest(90, :starboard), set: 0, drift: 2 }
+  distance: Miles = each(0.5, 4)
+  expect outcome_under_trysail(level(6), fair_tide, distance, keep: true)
+    == outcome_under_trysail(level(6), fair_tide, distance)
 }
 
 // Her main is up, and runs square at 5 knots. Zigzagging under it would make good 5.2, which is
@@ -194,7 +203,8 @@ fn plan_for_a_run(kite_row: Row, damaged: [Name] = [], keep: Bool = false) -> Pl
     ],
   }
 
-  given = advise(boat, Locker { hoisted: "main", damaged }, at_rest(180, :starboard, 0), keep)
+  given =
+    advise(boat, Locker { hoisted: "main", damaged }, at_rest(180, :starboard), due_north, keep)
   :sail(plan) = given.outcome else panic("she can sail")
   plan
 }
@@ -235,7 +245,7 @@ test "torn sails aren't kept" {
 test "a sail's limit goes by the gust, and its speed by the wind" {
   var boat = dinghy()
   boat.combinations[0].starboard = Polar { winds: [20], rows: [Row { angle: 90, speeds: [8] }] }
-  reach = at_rest(90, :starboard, 0).outlook()
+  reach = outlook_of(at_rest(90, :starboard), due_north)
   expect outcome_for(boat, Locker {}, Outlook { ..reach, gust: 60 }, keep: false) is :sail(plan)
     and plan.made_good == 4
   expect outcome_for(boat, Locker {}, Outlook { ..reach, gust: 60.01 }, keep: false)
@@ -243,7 +253,7 @@ test "a sail's limit goes by the gust, and its speed by the wind" {
 }
 
 test "a shifted wind's no-go zone is on the compass, whichever tack the boat is on" {
-  beat = Outlook { ..at_rest(0, each(:starboard, :port), 0).outlook(), shifted_to: 10 }
+  beat = Outlook { ..outlook_of(at_rest(0, each(:starboard, :port)), due_north), shifted_to: 10 }
   expect outcome_for(dinghy(), Locker {}, beat, keep: false) is :sail(plan)
     and plan.route is :zigzag(legs)
     and [legs.first.heading, legs.second.heading].sorted() == [51, 319]
@@ -262,8 +272,13 @@ fn split_along_line(speed: Knots, degrees: Int) -> (Int, Int) {
   (speed.units * parts[0], speed.units * parts[1])
 }
 
-fn model_velocities(boat: Boat, reading: Reading, true_wind: TrueWind) -> List<Velocity> {
-  current = split_along_line(reading.drift, reading.set - reading.mark)
+fn model_velocities(
+  boat: Boat,
+  reading: Reading,
+  mark: Bearing,
+  true_wind: TrueWind,
+) -> List<Velocity> {
+  current = split_along_line(reading.drift, reading.set - mark)
   var velocities = List<Velocity>()
   for heading in 0..360 {
     for side in Side.all {
@@ -272,7 +287,7 @@ fn model_velocities(boat: Boat, reading: Reading, true_wind: TrueWind) -> List<V
       if not (boat.no_go_degrees < degrees <= 180) { continue }
       speed = boat.combinations[0].polar(side).speed(degrees, true_wind.speed) else continue
       if speed == 0 { continue }
-      own = split_along_line(speed, heading - reading.mark)
+      own = split_along_line(speed, heading - mark)
       angle = WindAngle { degrees, side }
       velocities.push(Velocity { angle, along: own.0 + current.0, across: own.1 + current.1 })
     }
@@ -325,16 +340,20 @@ fn expect_model_agrees(edit rng: random.Rng) -> Verdict {
 
   boat.combinations[0].port = odd_polar(edit rng)
   boat.combinations[0].starboard = odd_polar(edit rng)
+  felt = at_rest(rng.below(13) * 15, Side.all[rng.below(2)])
+  mark = Mark { bearing: rng.below(24) * 15, distance: none }
   reading = Reading {
-    ..at_rest(rng.below(13) * 15, Side.all[rng.below(2)], rng.below(24) * 15),
+    ..felt,
     heading: rng.below(24) * 15,
     set: rng.below(360),
     drift: Speed.units(rng.below(3) * rng.below(600)),
   }
 
-  given = advise(boat, Locker {}, reading)
-  (verdict, speed) =
-    model_verdict(model_velocities(boat, reading, given.wind), boat.zigzag_gain_percent)
+  given = advise(boat, Locker {}, reading, mark)
+  (verdict, speed) = model_verdict(
+    model_velocities(boat, reading, mark.bearing, given.wind),
+    boat.zigzag_gain_percent,
+  )
   expect (given.outcome is :becalmed) == (verdict is :becalmed)
   if given.outcome is :sail(plan) {
     expect plan.made_good.units == (speed + 5000).floor_div(10_000)
@@ -362,20 +381,21 @@ test "the comparison with the model meets every kind of route" {
 test "sails that are kept get the course that they would if she had no others" (
   seed: u32,
   reading: Reading,
+  mark: Mark,
   drift: Slow,
 ) {
   var rng = random.new(seed), boat = dinghy()
   boat.combinations[0].port = odd_polar(edit rng)
   boat.combinations[0].starboard = odd_polar(edit rng)
   now = Reading { ..reading, apparent_speed: 10, boat_speed: 2, drift }
-  alone = advise(boat, Locker { hoisted: "main" }, now).outcome
+  alone = advise(boat, Locker { hoisted: "main" }, now, mark).outcome
 
   foils = Combination { name: "foils", sails: boat.sails, starboard: level(20), port: level(20) }
   boat.combinations.insert(0, foils)
-  kept = advise(boat, Locker { hoisted: "main" }, now, keep: true).outcome
+  kept = advise(boat, Locker { hoisted: "main" }, now, mark, keep: true).outcome
   if alone is :sail(expected) {
     expect kept is :sail(plan) and Plan { ..plan, better: none } == expected
   } else {
-    expect kept == advise(boat, Locker { hoisted: "main" }, now).outcome
+    expect kept == advise(boat, Locker { hoisted: "main" }, now, mark).outcome
   }
 }

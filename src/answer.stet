@@ -5,6 +5,7 @@ import ./boat { Boat }
 import ./command { CrewToken, WrongToken }
 import ./feed { Feed, FeedRefusal }
 import ./locker { Locker, Refusal }
+import ./recent_wind { Sample }
 import ./reply
 import ./request { Invalid, Request }
 import ./state
@@ -56,7 +57,8 @@ fn run(setup: Setup, asked: Request) -> Text {
 
   // Nor is any sample taken without it.
   claim before Feed.accept(sample, mean_seconds, gust_seconds, _) {
-    command.permit(setup.token, asked) returned :feed(sample)
+    last command.permit(setup.token, asked) returned :feed(time, reading)
+      and sample == Sample(time, reading)
       and mean_seconds == setup.boat.mean_seconds
       and gust_seconds == setup.boat.gust_seconds
   }
@@ -67,8 +69,8 @@ fn run(setup: Setup, asked: Request) -> Text {
   claim if succeeds {
     any Unsaved.names() returned unsaved {
       match command.permit(setup.token, asked) {
-        :target(reading, keep) => any state.saved_locker() returned saved {
-          given = advice.advise(setup.boat, saved.with_unsaved(unsaved), reading, keep)
+        :target(reading, mark, keep) => any state.saved_locker() returned saved {
+          given = advice.advise(setup.boat, saved.with_unsaved(unsaved), reading, mark, keep)
           result == reply.target_fields(saved.revision, given, unsaved)
         }
         :steady(mark, keep) => any Feed.live_wind(_) returned live {
@@ -77,8 +79,9 @@ fn run(setup: Setup, asked: Request) -> Text {
             result == reply.steady_fields(saved.revision, given, unsaved)
           }
         }
-        :feed(sample) => Feed.accept(sample, _, _, _) returned _
-          and result == reply.sample_fields(sample.time, unsaved)
+        :feed(time, reading) => any Feed.accept(sample, _, _, _) returned _ {
+          sample == Sample(time, reading) and result == reply.sample_fields(time, unsaved)
+        }
         :status => any state.saved_locker() returned saved {
           result == reply.locker_fields(saved, unsaved)
         }
@@ -93,7 +96,7 @@ fn run(setup: Setup, asked: Request) -> Text {
   claim never uses state.record except [save_or_remember]
 
   // A display with good readings is never refused.
-  claim if command.permit(setup.token, asked) returns :target(_, _) { succeeds }
+  claim if command.permit(setup.token, asked) returns :target(_, _, _) { succeeds }
 
   // One that asks for the steady wind is refused just when the feed isn't live.
   claim if command.permit(setup.token, asked) returns :steady(_, _) {
@@ -101,9 +104,9 @@ fn run(setup: Setup, asked: Request) -> Text {
   }
 
   match command.permit(setup.token, asked) {
-    :target(reading, keep) => {
+    :target(reading, mark, keep) => {
       (saved, unsaved) = (state.saved_locker(), Unsaved.names())
-      given = advice.advise(setup.boat, saved.with_unsaved(unsaved), reading, keep)
+      given = advice.advise(setup.boat, saved.with_unsaved(unsaved), reading, mark, keep)
       reply.target_fields(saved.revision, given, unsaved)
     }
     :steady(mark, keep) => {
@@ -112,9 +115,10 @@ fn run(setup: Setup, asked: Request) -> Text {
       given = steady.advise(setup.boat, saved.with_unsaved(unsaved), recent, mark, keep)
       reply.steady_fields(saved.revision, given, unsaved)
     }
-    :feed(sample) => {
+    :feed(time, reading) => {
+      sample = Sample(time, reading)
       Feed.accept(sample, setup.boat.mean_seconds, setup.boat.gust_seconds, Clock.monotonic())
-      reply.sample_fields(sample.time, Unsaved.names())
+      reply.sample_fields(time, Unsaved.names())
     }
     :status => reply.locker_fields(state.saved_locker(), Unsaved.names())
     :report(report) => {

@@ -1,18 +1,18 @@
 // Decides what a request asks for, and whether its sender may. Nothing else can read the token.
 import sha256
-import ./advice { Reading }
+import ./advice { Mark }
 import ./locker { Report }
-import ./recent_wind { Sample }
+import ./reading { Reading }
+import ./recent_wind { SampleTime }
 import ./request { Invalid, Request }
-import ./steady { Mark }
 
 pub type CrewToken { hash: [u8; 32] }
 
 // `keep` asks for the course under the sails that are up.
 pub type Command =
-  | target(reading: Reading, keep: Bool)
+  | target(reading: Reading, mark: Mark, keep: Bool)
   | steady(mark: Mark, keep: Bool)
-  | feed(Sample)
+  | feed(time: SampleTime, reading: Reading)
   | status
   | report(Report)
 
@@ -34,7 +34,7 @@ spec fn carries(asked: Request, token: CrewToken) -> Bool {
 
 pub fn permit(token: CrewToken, asked: Request) -> Command fails Invalid | WrongToken {
   claim if succeeds {
-    result is :target(_, _) | :steady(_, _) or carries(asked, token)
+    result is :target(_, _, _) | :steady(_, _) or carries(asked, token)
   }
 
   claim if fails WrongToken(_) {
@@ -45,10 +45,13 @@ pub fn permit(token: CrewToken, asked: Request) -> Command fails Invalid | Wrong
   claim if succeeds {
     sent = asked.fields()
     match result {
-      :target(reading, keep) =>
-        asked.verb is :target and sent.reading() == reading and sent.keep() == keep
+      :target(reading, mark, keep) => asked.verb is :target
+        and sent.reading() == reading
+        and sent.mark() == mark
+        and sent.keep() == keep
       :steady(mark, keep) => asked.verb is :steady and sent.mark() == mark and sent.keep() == keep
-      :feed(sample) => asked.verb is :feed and sent.sample() == sample
+      :feed(time, reading) =>
+        asked.verb is :feed and sent.time() == time and sent.reading() == reading
       :status => asked.verb is :status
       :report(:damage(sail)) => asked.verb is :damage and sent.name("sail") == sail
       :report(:repair(sail, seen)) =>
@@ -60,10 +63,12 @@ pub fn permit(token: CrewToken, asked: Request) -> Command fails Invalid | Wrong
 
   fields = asked.fields()
   if asked.verb.is_for_crew and not token.matches(fields.token()) { fail WrongToken {} }
+
+  // The first field that fails is the one that the reply names, so their order matters.
   match asked.verb {
-    :target => :target(fields.reading(), fields.keep())
+    :target => :target(fields.reading(), fields.mark(), fields.keep())
     :steady => :steady(fields.mark(), fields.keep())
-    :feed => :feed(fields.sample())
+    :feed => :feed(fields.time(), fields.reading())
     :status => :status
     :damage => :report(:damage(fields.name("sail")))
     :repair => :report(:repair(fields.name("sail"), fields.revision()))

@@ -2,6 +2,7 @@
 part proofs/recent_wind
 
 import ./boat { WindowSeconds, max_window_seconds }
+import ./reading { Reading }
 import ./units { Bearing, Knots }
 import ./wind { TrueKnots, TrueWind }
 
@@ -9,6 +10,16 @@ import ./wind { TrueKnots, TrueWind }
 pub type SampleTime = Int where 0 <= it <= 9_999_999_999
 
 pub data Sample { time: SampleTime, wind: TrueWind, heading: Bearing, set: Bearing, drift: Knots }
+
+pub fn Sample.new(time: SampleTime, reading: Reading) -> Sample {
+  Sample {
+    time,
+    wind: reading.true_wind(),
+    heading: reading.heading,
+    set: reading.set,
+    drift: reading.drift,
+  }
+}
 
 // What the steady wind is worked out from.
 pub type RecentWind {

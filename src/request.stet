@@ -1,10 +1,9 @@
 // Reads a datagram, which is one line of the form `VERB ID name=value …`.
-import ./advice { Reading }
+import ./advice { Mark }
 import ./boat { Name }
-import ./recent_wind { Sample, SampleTime }
-import ./steady { Mark }
+import ./reading { Reading }
+import ./recent_wind { SampleTime }
 import ./units { Angle, Bearing, Distance, Knots, Miles, Side, Speed, WindAngle }
-import ./wind
 
 const max_id_size = 16
 
@@ -60,35 +59,21 @@ pub fn Fields.reading(self) -> Reading fails Invalid {
     heading: @get("hdg", parse_bearing),
     set: @get("set", parse_bearing),
     drift: @get("drift", parse_knots),
-    mark: @get("brg", parse_bearing),
-    distance: @distance(),
   }
 }
 
 pub fn Fields.mark(self) -> Mark fails Invalid {
-  Mark { bearing: @get("brg", parse_bearing), distance: @distance() }
-}
-
-fn Fields.distance(self) -> Miles? fails Invalid {
-  if @values.has("dist") { @get("dist", parse_miles) } else { none }
+  Mark {
+    bearing: @get("brg", parse_bearing),
+    distance: if @values.has("dist") { @get("dist", parse_miles) } else { none },
+  }
 }
 
 pub fn Fields.keep(self) -> Bool fails Invalid {
   @values.has("keep") and @get("keep", parse_yes_or_no)
 }
 
-pub fn Fields.sample(self) -> Sample fails Invalid {
-  time = @get("t", parse_time)
-  (angle, speed) = (@get("awa", parse_wind_angle), @get("aws", parse_knots))
-  (boat_speed, heading) = (@get("bsp", parse_knots), @get("hdg", parse_bearing))
-  Sample {
-    time,
-    wind: wind.true_wind(angle, speed, boat_speed, heading),
-    heading,
-    set: @get("set", parse_bearing),
-    drift: @get("drift", parse_knots),
-  }
-}
+pub fn Fields.time(self) -> SampleTime fails Invalid { @get("t", parse_time) }
 
 pub fn Fields.token(self) -> Text fails Invalid { @values.get("token") else fail :missing("token") }
 

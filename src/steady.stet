@@ -1,17 +1,15 @@
 // Turns the samples in the gust window into the advice that every display shares.
 part proofs/steady_mirror
 
-import ./advice { Outcome, Outlook }
+import ./advice { Mark, Outcome, Outlook }
 import ./boat { Boat, WindowSeconds }
 import ./choice_rules { may_fly }
 import ./course
 import ./locker { Locker }
 import ./mean_wind
 import ./recent_wind { RecentWind, Sample, SampleTime, is_within }
-import ./units { Bearing, Miles }
+import ./units { Bearing }
 import ./wind { TrueKnots, TrueWind }
-
-pub data Mark { bearing: Bearing, distance: Miles? }
 
 // `wind` is the mean, and `history` is the seconds from the oldest sample to the latest.
 pub data SteadyAdvice { wind: TrueWind, gust: TrueKnots, history: Int, outcome: Outcome }
@@ -69,8 +67,7 @@ pub fn advise(
       shifted_to: if latest.wind.speed == 0 { none } else { latest.wind.direction },
       set: latest.set,
       drift: latest.drift,
-      mark: mark.bearing,
-      distance: mark.distance,
+      mark,
     },
     keep,
   )
@@ -92,8 +89,7 @@ fn outlook_of(recent: RecentWind, mean_seconds: WindowSeconds, mark: Mark) -> Ou
     shifted_to: if latest.wind.speed > 0 { latest.wind.direction } else { none },
     set: latest.set,
     drift: latest.drift,
-    mark: mark.bearing,
-    distance: mark.distance,
+    mark,
   }
 }
 

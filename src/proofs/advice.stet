@@ -10,8 +10,8 @@ pub proof fn speeds_hold_on_the_compass(outlook: Outlook, leg: Leg, advised: Ste
   require feels_wind_at(advised.heading, advised.angle, true_wind.direction)
 
   spec now = situation(outlook)
-  spec bow = advised.heading - outlook.mark
-  spec current = outlook.set - outlook.mark
+  spec bow = advised.heading - outlook.mark.bearing
+  spec current = outlook.set - outlook.mark.bearing
   claim now.wind == true_wind.speed
   claim course_rules.along(now, leg)
     == advised.target.units * cosine(bow) + outlook.drift.units * cosine(current)

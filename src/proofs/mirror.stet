@@ -12,11 +12,9 @@ spec fn readings_mirror(a: Reading, b: Reading, axis: Int) -> Bool {
   angles_mirror(a.apparent_angle, b.apparent_angle)
     and reflects(a.heading, b.heading, axis)
     and reflects(a.set, b.set, axis)
-    and reflects(a.mark, b.mark, axis)
     and a.apparent_speed == b.apparent_speed
     and a.boat_speed == b.boat_speed
     and a.drift == b.drift
-    and a.distance == b.distance
 }
 
 pub spec fn winds_mirror(a: TrueWind, b: TrueWind, axis: Int) -> Bool {
@@ -25,13 +23,16 @@ pub spec fn winds_mirror(a: TrueWind, b: TrueWind, axis: Int) -> Bool {
     and reflects(a.direction, b.direction, axis)
 }
 
+pub spec fn marks_mirror(a: Mark, b: Mark, axis: Int) -> Bool {
+  reflects(a.bearing, b.bearing, axis) and a.distance == b.distance
+}
+
 spec fn outlooks_mirror(a: Outlook, b: Outlook, axis: Int) -> Bool {
   winds_mirror(a.wind, b.wind, axis)
     and reflects(a.set, b.set, axis)
-    and reflects(a.mark, b.mark, axis)
+    and marks_mirror(a.mark, b.mark, axis)
     and a.gust == b.gust
     and a.drift == b.drift
-    and a.distance == b.distance
     and match (a.shifted_to, b.shifted_to) {
       (some(x), some(y)) => reflects(x, y, axis)
       else => a.shifted_to == b.shifted_to
@@ -70,16 +71,19 @@ pub proof fn advice_mirrors(
   locker: Locker,
   a: Reading,
   b: Reading,
+  a_mark: Mark,
+  b_mark: Mark,
   keep: Bool,
   axis: Bearing,
 ) {
   require every combination in boat.combinations { combination.port == combination.starboard }
-  require readings_mirror(a, b, axis)
-  claim if advise(boat, locker, a, keep) returns x and advise(boat, locker, b, keep) returns y {
+  require readings_mirror(a, b, axis), marks_mirror(a_mark, b_mark, axis)
+  claim if advise(boat, locker, a, a_mark, keep) returns x
+      and advise(boat, locker, b, b_mark, keep) returns y {
     winds_mirror(x.wind, y.wind, axis) and outcomes_mirror(x.outcome, y.outcome, axis)
   }
 
-  if a.outlook() returns x and b.outlook() returns y {
+  if outlook_of(a, a_mark) returns x and outlook_of(b, b_mark) returns y {
     outcome_mirrors(boat, locker, x, y, keep, axis)
   }
 }
