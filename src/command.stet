@@ -53,11 +53,11 @@ pub fn permit(token: CrewToken, asked: Request) -> Command fails Invalid | Wrong
       :feed(time, reading) =>
         asked.verb is :feed and sent.time() == time and sent.reading() == reading
       :status => asked.verb is :status
-      :report(:damage(sail)) => asked.verb is :damage and sent.name("sail") == sail
+      :report(:damage(sail)) => asked.verb is :damage and sent.name(:sail) == sail
       :report(:repair(sail, seen)) =>
-        asked.verb is :repair and sent.name("sail") == sail and sent.revision() == seen
+        asked.verb is :repair and sent.name(:sail) == sail and sent.revision() == seen
       :report(:hoist(sails, seen)) =>
-        asked.verb is :hoist and sent.name("sails") == sails and sent.revision() == seen
+        asked.verb is :hoist and sent.name(:sails) == sails and sent.revision() == seen
     }
   }
 
@@ -70,9 +70,9 @@ pub fn permit(token: CrewToken, asked: Request) -> Command fails Invalid | Wrong
     :steady => :steady(fields.mark(), fields.keep())
     :feed => :feed(fields.time(), fields.reading())
     :status => :status
-    :damage => :report(:damage(fields.name("sail")))
-    :repair => :report(:repair(fields.name("sail"), fields.revision()))
-    :hoist => :report(:hoist(fields.name("sails"), fields.revision()))
+    :damage => :report(:damage(fields.name(:sail)))
+    :repair => :report(:repair(fields.name(:sail), fields.revision()))
+    :hoist => :report(:hoist(fields.name(:sails), fields.revision()))
   }
 }
 

@@ -14,9 +14,9 @@ pub fn ok(id: Str, body: Str) -> Text { "OK {id} {body}\n" }
 pub fn invalid(problem: Invalid) -> Text {
   match problem {
     :unknown_field => "unknown_field"
-    :repeated(name) => "repeated_field field={name}"
-    :missing(name) => "missing_field field={name}"
-    :bad(name) => "bad_value field={name}"
+    :repeated(field) => "repeated_field field={field.name}"
+    :missing(field) => "missing_field field={field.name}"
+    :bad(field) => "bad_value field={field.name}"
   }
 }
 

@@ -7,24 +7,43 @@ import ./units { Angle, Bearing, Distance, Knots, Miles, Side, Speed, WindAngle 
 
 const max_id_size = 16
 
+// Each case is named as it's sent. A field with no `=` is refused as soon as it's met, before any
+// value is read. One that `is_reported_last` has to wait for the others, so it counts as empty.
+pub table Field | is_reported_last: Bool {
+  token         | false
+  t             | false
+  awa           | false
+  aws           | false
+  bsp           | false
+  hdg           | false
+  set           | false
+  drift         | false
+  brg           | false
+  dist          | false
+  keep          | true
+  sail          | false
+  sails         | false
+  rev           | false
+}
+
 // STATUS changes nothing, but its reply can be long, so a stranger mustn't be able to aim it.
-pub table Verb | word: Str | is_for_crew: Bool | fields: [Str] {
-  target       | "TARGET"  | false             | ["awa", "aws", "bsp", "hdg", "set", "drift", "brg", "dist", "keep"]
-  steady       | "STEADY"  | false             | ["brg", "dist", "keep"]
-  feed         | "FEED"    | true              | ["token", "t", "awa", "aws", "bsp", "hdg", "set", "drift"]
-  status       | "STATUS"  | true              | ["token"]
-  damage       | "DAMAGE"  | true              | ["token", "sail"]
-  repair       | "REPAIR"  | true              | ["token", "sail", "rev"]
-  hoist        | "HOIST"   | true              | ["token", "sails", "rev"]
+pub table Verb | word: Str | is_for_crew: Bool | fields: [Field] {
+  target       | "TARGET"  | false             | [:awa, :aws, :bsp, :hdg, :set, :drift, :brg, :dist, :keep]
+  steady       | "STEADY"  | false             | [:brg, :dist, :keep]
+  feed         | "FEED"    | true              | [:token, :t, :awa, :aws, :bsp, :hdg, :set, :drift]
+  status       | "STATUS"  | true              | [:token]
+  damage       | "DAMAGE"  | true              | [:token, :sail]
+  repair       | "REPAIR"  | true              | [:token, :sail, :rev]
+  hoist        | "HOIST"   | true              | [:token, :sails, :rev]
 }
 
 // The reply repeats `id`, so that a display can match it to its request.
 pub data Request { verb: Verb, id: Str, words: List<Str> }
 
-pub type Fields { values: Map<Text, Text> }
+pub type Fields { values: Map<Field, Text> }
 
-// Says what's wrong with a request. A name is always one of ours, and never the sender's text.
-pub type Invalid = unknown_field | repeated(Text) | missing(Text) | bad(Text)
+// Says what's wrong with a request. It never holds the sender's text.
+pub type Invalid = unknown_field | repeated(Field) | missing(Field) | bad(Field)
 
 // Returns none if the datagram isn't a request at all. That gets no reply, or two servers could be
 // set answering each other's errors forever.
@@ -37,15 +56,13 @@ pub fn parse(datagram: [u8]) -> Request? {
 }
 
 pub fn Request.fields(self) -> Fields fails Invalid {
-  var values = Map<Text, Text>()
+  var values = Map<Field, Text>()
   for word in @words {
     (name, value) = word.cut('=')
-    if not @verb.fields.has(name) { fail :unknown_field }
-    if values.has(name) { fail :repeated(name) }
-
-    // A bad `keep` is reported after any other wrong field, even if it has no value at all.
-    if value is none and name != "keep" { fail :bad(name) }
-    values[name] = value else ""
+    field = @verb.fields.first_where(known => known.name == name) else fail :unknown_field
+    if values.has(field) { fail :repeated(field) }
+    if value is none and not field.is_reported_last { fail :bad(field) }
+    values[field] = value else ""
   }
 
   Fields { values }
@@ -53,38 +70,38 @@ pub fn Request.fields(self) -> Fields fails Invalid {
 
 pub fn Fields.reading(self) -> Reading fails Invalid {
   Reading {
-    apparent_angle: @get("awa", parse_wind_angle),
-    apparent_speed: @get("aws", parse_knots),
-    boat_speed: @get("bsp", parse_knots),
-    heading: @get("hdg", parse_bearing),
-    set: @get("set", parse_bearing),
-    drift: @get("drift", parse_knots),
+    apparent_angle: @get(:awa, parse_wind_angle),
+    apparent_speed: @get(:aws, parse_knots),
+    boat_speed: @get(:bsp, parse_knots),
+    heading: @get(:hdg, parse_bearing),
+    set: @get(:set, parse_bearing),
+    drift: @get(:drift, parse_knots),
   }
 }
 
 pub fn Fields.mark(self) -> Mark fails Invalid {
   Mark {
-    bearing: @get("brg", parse_bearing),
-    distance: if @values.has("dist") { @get("dist", parse_miles) } else { none },
+    bearing: @get(:brg, parse_bearing),
+    distance: if @values.has(:dist) { @get(:dist, parse_miles) } else { none },
   }
 }
 
 pub fn Fields.keep(self) -> Bool fails Invalid {
-  @values.has("keep") and @get("keep", parse_yes_or_no)
+  @values.has(:keep) and @get(:keep, parse_yes_or_no)
 }
 
-pub fn Fields.time(self) -> SampleTime fails Invalid { @get("t", parse_time) }
+pub fn Fields.time(self) -> SampleTime fails Invalid { @get(:t, parse_time) }
 
-pub fn Fields.token(self) -> Text fails Invalid { @values.get("token") else fail :missing("token") }
+pub fn Fields.token(self) -> Text fails Invalid { @values.get(:token) else fail :missing(:token) }
 
-pub fn Fields.name(self, field: Str) -> Name fails Invalid { @get(field, text => Name.of(text)) }
+pub fn Fields.name(self, field: Field) -> Name fails Invalid { @get(field, text => Name.of(text)) }
 
-pub fn Fields.revision(self) -> Int fails Invalid { @get("rev", text => text.parse_digits(10)) }
+pub fn Fields.revision(self) -> Int fails Invalid { @get(:rev, text => text.parse_digits(10)) }
 
 // Reads a field that has to be there.
-fn Fields.get<T: Owned>(self, name: Str, parse_value: fn(Str) -> T?) -> T fails Invalid {
-  text = @values.get(name) else fail :missing(name)
-  parse_value(text) else fail :bad(name)
+fn Fields.get<T: Owned>(self, field: Field, parse_value: fn(Str) -> T?) -> T fails Invalid {
+  text = @values.get(field) else fail :missing(field)
+  parse_value(text) else fail :bad(field)
 }
 
 fn parse_knots(text: Str) -> Knots? { Knots.of(try Speed.read(text)) }
