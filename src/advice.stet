@@ -1,6 +1,7 @@
 // Turns a display's readings into advice. Port and starboard matter here, and not to the search.
 part advice_rules, proofs/advice, proofs/mirror
 
+import ./angle_rules { angles_mirror, feels_wind_at, reflects, separation, winds_mirror }
 import ./boat { Boat, Combination, Name, Percent, is_one_cloth }
 import ./choice { Change, Choice }
 import ./choice_rules { Options, may_fly }

@@ -1,15 +1,6 @@
 // The terms that the claims on the advice are stated in.
 part of advice
 
-// The angle between two directions, the short way around.
-pub spec fn separation(a: Int, b: Int) -> Int { min((a - b).abs(), 360 - (a - b).abs()) }
-
-// On this heading, wind from the given direction comes over that side at that angle.
-pub spec fn feels_wind_at(heading: Bearing, angle: WindAngle, direction: Bearing) -> Bool {
-  clockwise = if angle.side is :starboard { angle.degrees } else { -angle.degrees }
-  (heading + clockwise).floor_mod(360) == direction
-}
-
 spec fn is_clear_of_shift(heading: Bearing, boat: Boat, outlook: Outlook) -> Bool {
   eye = outlook.shifted_to else return true
   separation(heading, eye) > boat.no_go_degrees

@@ -1,5 +1,7 @@
 // Averages a run of true winds.
-import ./advice { feels_wind_at }
+part proofs/mean_wind_mirror
+
+import ./angle_rules { feels_wind_at, reflects, winds_mirror }
 import ./boat { max_window_seconds }
 import ./units { Bearing, Side, Speed, WindAngle }
 import ./wind { TrueKnots, TrueWind }
@@ -68,25 +70,4 @@ fn angle_from(heading: Bearing, direction: Bearing, tack: Side) -> WindAngle {
   } else {
     WindAngle { degrees: 360 - degrees, side: tack.opposite() }
   }
-}
-
-pub spec fn runs_mirror(a: [TrueWind], b: [TrueWind], axis: Int) -> Bool {
-  a.size == b.size and every i in 0..a.size { advice.winds_mirror(a[i], b[i], axis) }
-}
-
-pub proof fn mean_mirrors(
-  a: [TrueWind],
-  b: [TrueWind],
-  a_heading: Bearing,
-  b_heading: Bearing,
-  axis: Bearing,
-) {
-  require 1 <= a.size <= max_window_seconds, runs_mirror(a, b, axis)
-  require advice.reflects(a_heading, b_heading, axis)
-  claim if of(a, a_heading) returns x and of(b, b_heading) returns y {
-    advice.winds_mirror(x, y, axis)
-  }
-
-  // The floats are given the very same numbers, so it doesn't matter how they round.
-  prove if puffs_of(a, a[a.size - 1]) returns x and puffs_of(b, b[b.size - 1]) returns y { x == y }
 }

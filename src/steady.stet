@@ -2,13 +2,14 @@
 part proofs/steady_mirror
 
 import ./advice { Mark, Outcome, Outlook }
+import ./angle_rules { reflects, separation, winds_mirror }
 import ./boat { Boat, WindowSeconds }
 import ./choice_rules { may_fly }
 import ./course
 import ./locker { Locker }
 import ./mean_wind
 import ./recent_wind { RecentWind, Sample, SampleTime, is_within }
-import ./units { Bearing }
+import ./units { Bearing, Knots, WindAngle }
 import ./wind { TrueKnots, TrueWind }
 
 // `wind` is the mean, and `history` is the seconds from the oldest sample to the latest.
@@ -36,9 +37,9 @@ pub fn advise(
   spec latest = recent.latest()
   claim if result.outcome is :sail(plan) {
     every leg in course.legs_of(plan.route) {
-      advice.separation(leg.heading, result.wind.direction) > boat.no_go_degrees
+      separation(leg.heading, result.wind.direction) > boat.no_go_degrees
         and (latest.wind.speed == 0
-          or advice.separation(leg.heading, latest.wind.direction) > boat.no_go_degrees)
+          or separation(leg.heading, latest.wind.direction) > boat.no_go_degrees)
     }
   }
 

@@ -1,13 +1,6 @@
 // States and proves the rule about mirrored readings.
 part of advice
 
-// Two directions are mirror images in a line if they add up to twice its bearing, which is `axis`.
-pub spec fn reflects(a: Bearing, b: Bearing, axis: Int) -> Bool { (a + b).floor_mod(360) == axis }
-
-spec fn angles_mirror(a: WindAngle, b: WindAngle) -> Bool {
-  a.degrees == b.degrees and a.side != b.side
-}
-
 spec fn readings_mirror(a: Reading, b: Reading, axis: Int) -> Bool {
   angles_mirror(a.apparent_angle, b.apparent_angle)
     and reflects(a.heading, b.heading, axis)
@@ -15,12 +8,6 @@ spec fn readings_mirror(a: Reading, b: Reading, axis: Int) -> Bool {
     and a.apparent_speed == b.apparent_speed
     and a.boat_speed == b.boat_speed
     and a.drift == b.drift
-}
-
-pub spec fn winds_mirror(a: TrueWind, b: TrueWind, axis: Int) -> Bool {
-  a.speed == b.speed
-    and angles_mirror(a.angle, b.angle)
-    and reflects(a.direction, b.direction, axis)
 }
 
 pub spec fn marks_mirror(a: Mark, b: Mark, axis: Int) -> Bool {
@@ -85,23 +72,6 @@ pub proof fn advice_mirrors(
 
   if outlook_of(a, a_mark) returns x and outlook_of(b, b_mark) returns y {
     outcome_mirrors(boat, locker, x, y, keep, axis)
-  }
-}
-
-pub proof fn true_wind_mirrors(
-  angle: WindAngle,
-  speed: Knots,
-  boat_speed: Knots,
-  a: Bearing,
-  b: Bearing,
-  axis: Bearing,
-) {
-  require reflects(a, b, axis)
-
-  spec mirrored = WindAngle { ..angle, side: angle.side.opposite() }
-  claim if wind.true_wind(angle, speed, boat_speed, a) returns x
-      and wind.true_wind(mirrored, speed, boat_speed, b) returns y {
-    winds_mirror(x, y, axis)
   }
 }
 

@@ -1,13 +1,13 @@
 // States and proves the rule about mirrored samples.
 part of steady
 
-// `advice.true_wind_mirrors` shows that mirrored instruments give such samples.
+// `true_wind_mirrors` shows that mirrored instruments give such samples.
 spec fn samples_mirror(a: [Sample], b: [Sample], axis: Int) -> Bool {
   a.size == b.size and every i in 0..a.size {
     a[i].time == b[i].time
-      and advice.winds_mirror(a[i].wind, b[i].wind, axis)
-      and advice.reflects(a[i].heading, b[i].heading, axis)
-      and advice.reflects(a[i].set, b[i].set, axis)
+      and winds_mirror(a[i].wind, b[i].wind, axis)
+      and reflects(a[i].heading, b[i].heading, axis)
+      and reflects(a[i].set, b[i].set, axis)
       and a[i].drift == b[i].drift
   }
 }
@@ -30,7 +30,7 @@ pub proof fn advice_mirrors(
   require advice.marks_mirror(a_mark, b_mark, axis)
   claim if advise(boat, locker, a, a_mark, keep) returns x
       and advise(boat, locker, b, b_mark, keep) returns y {
-    advice.winds_mirror(x.wind, y.wind, axis)
+    winds_mirror(x.wind, y.wind, axis)
       and advice.outcomes_mirror(x.outcome, y.outcome, axis)
       and x.gust == y.gust
       and x.history == y.history
@@ -50,6 +50,23 @@ pub proof fn advice_mirrors(
     // The two runs have the same speeds, and so the same gust.
     prove a.samples.map(sample => sample.wind.speed) == b.samples.map(sample => sample.wind.speed)
     advice.outcome_mirrors(boat, locker, x, y, keep, axis)
+  }
+}
+
+pub proof fn true_wind_mirrors(
+  angle: WindAngle,
+  speed: Knots,
+  boat_speed: Knots,
+  a: Bearing,
+  b: Bearing,
+  axis: Bearing,
+) {
+  require reflects(a, b, axis)
+
+  spec mirrored = WindAngle { ..angle, side: angle.side.opposite() }
+  claim if wind.true_wind(angle, speed, boat_speed, a) returns x
+      and wind.true_wind(mirrored, speed, boat_speed, b) returns y {
+    winds_mirror(x, y, axis)
   }
 }
 
