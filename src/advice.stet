@@ -1,5 +1,5 @@
-// Turns a display's readings into advice. Port and starboard matter here, and not to the search.
-part advice_rules, proofs/advice, proofs/mirror
+// The advice that TARGET and STEADY share: which sails to fly, and what to steer under them.
+part advice_rules, proofs/advice, proofs/advice_mirror
 
 import ./angle_rules { angles_mirror, feels_wind_at, reflects, separation, winds_mirror }
 import ./boat { Boat, Combination, Name, Percent, is_one_cloth }
@@ -8,7 +8,6 @@ import ./choice_rules { Options, may_fly }
 import ./course { Course, Leg, Offset, Route, Situation, Zigzag }
 import ./course_rules { Conditions, cosine, sine }
 import ./locker { Locker }
-import ./reading { Reading }
 import ./units { Bearing, Knots, Miles, Side, Speed, WindAngle }
 import ./wind { TrueKnots, TrueWind }
 
@@ -42,39 +41,6 @@ pub data Plan {
 // With `becalmed`, there are safe sails, but none of them would move the boat. Or those that are
 // up won't, and no change would repay its time.
 pub type Outcome = sail(Plan) | no_safe_sails | becalmed
-
-pub data Advice { wind: TrueWind, outcome: Outcome }
-
-// Judges one reading by itself.
-pub fn advise(
-  boat: Boat,
-  locker: Locker,
-  reading: Reading,
-  mark: Mark,
-  keep: Bool = false,
-) -> Advice uses nothing {
-  claim never panics except [wind.without_headwind]
-  claim result.wind == reading.true_wind() and result.wind.angle.side == reading.apparent_angle.side
-  claim feels_wind_at(reading.heading, result.wind.angle, result.wind.direction)
-
-  // So all of `outcome_for`'s claims hold of it, with no gust and no second no-go zone.
-  claim result.outcome == outcome_for(
-    boat,
-    locker,
-    Outlook {
-      wind: result.wind,
-      gust: result.wind.speed,
-      shifted_to: none,
-      set: reading.set,
-      drift: reading.drift,
-      mark,
-    },
-    keep,
-  )
-
-  outlook = outlook_of(reading, mark)
-  Advice { wind: outlook.wind, outcome: outcome_for(boat, locker, outlook, keep) }
-}
 
 // With `keep`, a change that only pays is put off. One that's needed never is, since the sails that
 // are up are then unsafe or unknown.
@@ -326,18 +292,6 @@ fn best_outcome(boat: Boat, locker: Locker, outlook: Outlook) -> Outcome uses no
     :no_safe_sails
   } else {
     :becalmed
-  }
-}
-
-fn outlook_of(reading: Reading, mark: Mark) -> Outlook {
-  true_wind = reading.true_wind()
-  Outlook {
-    wind: true_wind,
-    gust: true_wind.speed,
-    shifted_to: none,
-    set: reading.set,
-    drift: reading.drift,
-    mark,
   }
 }
 

@@ -1,6 +1,8 @@
 import random
 import ./boat { Combination, Sail }
 import ./polar { Polar, Row }
+import ./reading { Reading }
+import ./target { advise }
 
 type Breeze = Knots where 4 <= it <= 30
 type Slow = Knots where it <= 3
@@ -242,10 +244,15 @@ test "torn sails aren't kept" {
   expect plan.combination == "kite" and plan.change == :needed(:damaged) and plan.better is none
 }
 
+fn outlook_at_rest(degrees: units.Angle, side: Side) -> Outlook {
+  wind = at_rest(degrees, side).true_wind()
+  Outlook { wind, gust: wind.speed, shifted_to: none, set: 0, drift: 0, mark: due_north }
+}
+
 test "a sail's limit goes by the gust, and its speed by the wind" {
   var boat = dinghy()
   boat.combinations[0].starboard = Polar { winds: [20], rows: [Row { angle: 90, speeds: [8] }] }
-  reach = outlook_of(at_rest(90, :starboard), due_north)
+  reach = outlook_at_rest(90, :starboard)
   expect outcome_for(boat, Locker {}, Outlook { ..reach, gust: 60 }, keep: false) is :sail(plan)
     and plan.made_good == 4
   expect outcome_for(boat, Locker {}, Outlook { ..reach, gust: 60.01 }, keep: false)
@@ -253,7 +260,7 @@ test "a sail's limit goes by the gust, and its speed by the wind" {
 }
 
 test "a shifted wind's no-go zone is on the compass, whichever tack the boat is on" {
-  beat = Outlook { ..outlook_of(at_rest(0, each(:starboard, :port)), due_north), shifted_to: 10 }
+  beat = Outlook { ..outlook_at_rest(0, each(:starboard, :port)), shifted_to: 10 }
   expect outcome_for(dinghy(), Locker {}, beat, keep: false) is :sail(plan)
     and plan.route is :zigzag(legs)
     and [legs.first.heading, legs.second.heading].sorted() == [51, 319]

@@ -1,6 +1,5 @@
 // Works out the reply to one datagram.
 import error
-import ./advice
 import ./boat { Boat }
 import ./command { CrewToken, WrongToken }
 import ./feed { Feed, FeedRefusal }
@@ -10,6 +9,7 @@ import ./reply
 import ./request { Invalid, Request }
 import ./state
 import ./steady
+import ./target
 import ./unsaved { Unsaved, save_or_remember }
 
 // What the server was started with.
@@ -70,7 +70,7 @@ fn run(setup: Setup, asked: Request) -> Text {
     any Unsaved.names() returned unsaved {
       match command.permit(setup.token, asked) {
         :target(reading, mark, keep) => any state.saved_locker() returned saved {
-          given = advice.advise(setup.boat, saved.with_unsaved(unsaved), reading, mark, keep)
+          given = target.advise(setup.boat, saved.with_unsaved(unsaved), reading, mark, keep)
           result == reply.target_fields(saved.revision, given, unsaved)
         }
         :steady(mark, keep) => any Feed.live_wind(_) returned live {
@@ -106,7 +106,7 @@ fn run(setup: Setup, asked: Request) -> Text {
   match command.permit(setup.token, asked) {
     :target(reading, mark, keep) => {
       (saved, unsaved) = (state.saved_locker(), Unsaved.names())
-      given = advice.advise(setup.boat, saved.with_unsaved(unsaved), reading, mark, keep)
+      given = target.advise(setup.boat, saved.with_unsaved(unsaved), reading, mark, keep)
       reply.target_fields(saved.revision, given, unsaved)
     }
     :steady(mark, keep) => {

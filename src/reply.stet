@@ -1,11 +1,12 @@
 // Writes the text of a reply.
-import ./advice { Advice, Better, Outcome, Plan, Steering }
+import ./advice { Better, Outcome, Plan, Steering }
 import ./boat { Name }
 import ./choice { Change }
 import ./locker { Locker, Refusal }
 import ./recent_wind { SampleTime }
 import ./request { Invalid }
 import ./steady { SteadyAdvice }
+import ./target { TargetAdvice }
 import ./units { WindAngle }
 import ./wind { TrueWind }
 
@@ -38,7 +39,7 @@ pub fn sample_fields(time: SampleTime, unsaved: [Name]) -> Text {
   "t={time}{unsaved_field(unsaved)}"
 }
 
-pub fn target_fields(revision: Int, given: Advice, unsaved: [Name]) -> Text {
+pub fn target_fields(revision: Int, given: TargetAdvice, unsaved: [Name]) -> Text {
   outcome = outcome_fields(given.outcome)
   "rev={revision} {wind_fields(given.wind)} {outcome}{unsaved_field(unsaved)}"
 }

@@ -1,4 +1,4 @@
-// The claims end with an Advice, so these check that it's the one that's sent.
+// The claims end with a TargetAdvice, so these check that it's the one that's sent.
 import ./course { Zigzag }
 
 // No two of its values are alike, so none can stand in for another.
@@ -13,7 +13,7 @@ fn zigzag_text(change: Change) -> Text {
   }
 
   wind = TrueWind { speed: 12, angle: WindAngle { degrees: 55, side: :starboard }, direction: 50 }
-  target_fields(3, Advice { wind, outcome: :sail(plan) }, unsaved: [])
+  target_fields(3, TargetAdvice { wind, outcome: :sail(plan) }, unsaved: [])
 }
 
 test "each value of the advice goes into its own field of the reply" {
