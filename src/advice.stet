@@ -1,31 +1,17 @@
 // The advice that TARGET and STEADY share: which sails to fly, and what to steer under them.
 part advice_rules, proofs/advice, proofs/advice_mirror
 
-import ./angle_rules { angles_mirror, feels_wind_at, reflects, separation, winds_mirror }
+import ./angle_rules { feels_wind_at, separation }
 import ./boat { Boat, Combination, Name, Percent, is_one_cloth }
 import ./choice { Change, Choice }
 import ./choice_rules { Options, may_fly }
-import ./course { Course, Leg, Offset, Route, Situation, Zigzag }
-import ./course_rules { Conditions, cosine, sine }
+import ./compass { Steering, is_leg, on_compass, situation, steering }
+import ./course { Course, Leg, Route, Situation }
+import ./course_rules { Conditions }
 import ./locker { Locker }
-import ./units { Bearing, Knots, Miles, Side, Speed, WindAngle }
+import ./outlook { Outlook, outlooks_mirror }
+import ./units { Bearing, Miles, Side, Speed, WindAngle }
 import ./wind { TrueKnots, TrueWind }
-
-// Without a distance, the mark is taken to be the boat's usual leg away.
-pub data Mark { bearing: Bearing, distance: Miles? }
-
-// What advice is worked out from, whether that's one reading or many samples.
-pub data Outlook {
-  wind: TrueWind,        // Tables, angles and savings go by this,
-  gust: TrueKnots,       // and the sails' limits by this.
-  shifted_to: Bearing?,  // The no-go zone of a wind from here is ruled out too.
-  set: Bearing,
-  drift: Knots,
-  mark: Mark,
-}
-
-// `angle` is the true wind angle on that heading, and `target` the speed through the water.
-pub data Steering { heading: Bearing, angle: WindAngle, target: Knots }
 
 // A change that would pay, but is being put off. `saves` is the seconds that `:pays` would have.
 pub data Better { combination: Name, saves: Int? }
@@ -295,23 +281,6 @@ fn best_outcome(boat: Boat, locker: Locker, outlook: Outlook) -> Outcome uses no
   }
 }
 
-fn situation(outlook: Outlook) -> Situation {
-  true_wind = outlook.wind
-  Situation {
-    wind: true_wind.speed,
-    heading: true_wind.angle.degrees,
-    mark: offset_of(outlook.mark.bearing, true_wind),
-    set: offset_of(outlook.set, true_wind),
-    drift: outlook.drift,
-    shifted_to: if outlook.shifted_to is some(eye) { offset_of(eye, true_wind) } else { none },
-  }
-}
-
-// On starboard tack, the bow lies anticlockwise of the wind.
-fn offset_of(direction: Bearing, true_wind: TrueWind) -> Offset {
-  units.bearing(true_wind.angle.side.sign * (true_wind.direction - direction))
-}
-
 fn best_courses(boat: Boat, tack: Side, now: Situation) -> List<Course?> {
   claim result.size == boat.combinations.size
   claim every i, sails in boat.combinations {
@@ -374,31 +343,5 @@ fn plan_for(sails: Combination, sailed: Course, change: Change, true_wind: TrueW
     change,
     route: on_compass(sailed.route, true_wind),
     made_good: Speed.units((sailed.made_good + course.scale / 2).floor_div(course.scale)),
-  }
-}
-
-fn on_compass(route: Route<Leg>, true_wind: TrueWind) -> Route<Steering> {
-  match route {
-    :straight(leg) => :straight(steering(leg, true_wind))
-    :unreachable(leg) => :unreachable(steering(leg, true_wind))
-    :zigzag(legs) => :zigzag(Zigzag {
-      first: steering(legs.first, true_wind),
-      second: steering(legs.second, true_wind),
-      share: legs.share,
-    })
-  }
-}
-
-fn steering(leg: Leg, true_wind: TrueWind) -> Steering {
-  claim separation(result.heading, true_wind.direction) == leg.angle
-  claim feels_wind_at(result.heading, result.angle, true_wind.direction)
-  claim is_leg(result, leg, true_wind.angle.side)
-
-  tack = true_wind.angle.side
-  side = if leg.tack is :present { tack } else { tack.opposite() }
-  Steering {
-    heading: units.bearing(true_wind.direction - tack.sign * leg.offset()),
-    angle: WindAngle { degrees: leg.angle, side },
-    target: leg.target,
   }
 }

@@ -1,8 +1,10 @@
 import random
 import ./boat { Combination, Sail }
+import ./outlook { Mark }
 import ./polar { Polar, Row }
 import ./reading { Reading }
 import ./target { advise }
+import ./units { Knots }
 
 type Breeze = Knots where 4 <= it <= 30
 type Slow = Knots where it <= 3

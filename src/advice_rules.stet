@@ -6,7 +6,7 @@ spec fn is_clear_of_shift(heading: Bearing, boat: Boat, outlook: Outlook) -> Boo
   separation(heading, eye) > boat.no_go_degrees
 }
 
-// `speeds_hold_on_the_compass` shows that these are the conditions that the display described.
+// `compass.speeds_hold_on_the_compass` shows that these are the conditions in the outlook.
 spec fn conditions_under(sails: Combination, boat: Boat, tack: Side, now: Situation) -> Conditions {
   Conditions {
     present_tack: if tack is :port { sails.port } else { sails.starboard },
@@ -14,12 +14,6 @@ spec fn conditions_under(sails: Combination, boat: Boat, tack: Side, now: Situat
     situation: now,
     no_go: boat.no_go_degrees,
   }
-}
-
-spec fn is_leg(advised: Steering, leg: Leg, tack: Side) -> Bool {
-  advised.angle.degrees == leg.angle
-    and (advised.angle.side == tack) == (leg.tack is :present)
-    and advised.target == leg.target
 }
 
 // The plan has the course's legs, and its speed to the nearest hundredth of a knot.

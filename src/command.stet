@@ -1,7 +1,7 @@
 // Decides what a request asks for, and whether its sender may. Nothing else can read the token.
 import sha256
-import ./advice { Mark }
 import ./locker { Report }
+import ./outlook { Mark }
 import ./reading { Reading }
 import ./recent_wind { SampleTime }
 import ./request { Invalid, Request }

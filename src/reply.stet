@@ -1,7 +1,8 @@
 // Writes the text of a reply.
-import ./advice { Better, Outcome, Plan, Steering }
+import ./advice { Better, Outcome, Plan }
 import ./boat { Name }
 import ./choice { Change }
+import ./compass { Steering }
 import ./locker { Locker, Refusal }
 import ./recent_wind { SampleTime }
 import ./request { Invalid }

@@ -1,6 +1,6 @@
 // Reads a datagram, which is one line of the form `VERB ID name=value …`.
-import ./advice { Mark }
 import ./boat { Name }
+import ./outlook { Mark }
 import ./reading { Reading }
 import ./recent_wind { SampleTime }
 import ./units { Angle, Bearing, Distance, Knots, Miles, Side, Speed, WindAngle }

@@ -1,13 +1,14 @@
 // Turns the samples in the gust window into the advice that every display shares.
 part proofs/steady_mirror
 
-import ./advice { Mark, Outcome, Outlook }
+import ./advice { Outcome }
 import ./angle_rules { reflects, separation, winds_mirror }
 import ./boat { Boat, WindowSeconds }
 import ./choice_rules { may_fly }
 import ./course
 import ./locker { Locker }
 import ./mean_wind
+import ./outlook { Mark, Outlook, marks_mirror }
 import ./recent_wind { RecentWind, Sample, SampleTime, is_within }
 import ./units { Bearing, Knots, WindAngle }
 import ./wind { TrueKnots, TrueWind }

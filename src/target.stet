@@ -1,10 +1,11 @@
 // Turns the one reading that a display sends with TARGET into its advice.
 part proofs/target_mirror
 
-import ./advice { Mark, Outcome, Outlook }
+import ./advice { Outcome }
 import ./angle_rules { angles_mirror, feels_wind_at, reflects, winds_mirror }
 import ./boat { Boat }
 import ./locker { Locker }
+import ./outlook { Mark, Outlook, marks_mirror }
 import ./reading { Reading }
 import ./units { Bearing }
 import ./wind { TrueWind }

@@ -1,44 +1,6 @@
 // Carries what's proved of a course, in offsets from the wind, over to the display's own terms.
 part of advice
 
-// The search goes by offsets from the wind. The speeds that it judges a leg by are the ones that
-// its compass heading makes with the display's current, along the display's bearing and across it.
-pub proof fn speeds_hold_on_the_compass(outlook: Outlook, leg: Leg, advised: Steering) {
-  spec true_wind = outlook.wind
-
-  require is_leg(advised, leg, true_wind.angle.side)
-  require feels_wind_at(advised.heading, advised.angle, true_wind.direction)
-
-  spec now = situation(outlook)
-  spec bow = advised.heading - outlook.mark.bearing
-  spec current = outlook.set - outlook.mark.bearing
-  claim now.wind == true_wind.speed
-  claim course_rules.along(now, leg)
-    == advised.target.units * cosine(bow) + outlook.drift.units * cosine(current)
-  claim course_rules.across(now, leg) * -true_wind.angle.side.sign
-    == advised.target.units * sine(bow) + outlook.drift.units * sine(current)
-
-  turns_alike(course_rules.degrees_off_line(now, leg), bow, true_wind.angle.side)
-  turns_alike(now.set - now.mark, current, true_wind.angle.side)
-}
-
-// The build works this out, since a proof can't run through a whole table.
-const are_sines_symmetric: Bool = List
-  .filled_by(360, degrees => degrees)
-  .all(
-    degrees => course.sines[(360 - degrees) % 360] == -course.sines[degrees]
-      and course.sines[(450 - degrees) % 360] == course.sines[(degrees + 90) % 360]
-  )
-
-// Offsets run with the compass on port tack, and against it on starboard.
-proof fn turns_alike(offset: Int, degrees: Int, tack: Side) {
-  require (if tack is :port { offset - degrees } else { offset + degrees }).floor_mod(360) == 0
-  claim cosine(offset) == cosine(degrees)
-  claim sine(offset) == if tack is :port { sine(degrees) } else { -sine(degrees) }
-
-  prove are_sines_symmetric
-}
-
 // The search keeps out of the second zone by offsets, which is to keep out of it on the compass.
 proof fn shift_is_on_the_compass(sails: Combination, boat: Boat, outlook: Outlook, leg: Leg) {
   spec conditions = conditions_under(sails, boat, outlook.wind.angle.side, situation(outlook))

@@ -27,7 +27,7 @@ pub proof fn advice_mirrors(
   require every combination in boat.combinations { combination.port == combination.starboard }
   require samples_mirror(a.samples, b.samples, axis), identical(a.late_gusts, b.late_gusts)
   require a.mean_from == b.mean_from
-  require advice.marks_mirror(a_mark, b_mark, axis)
+  require marks_mirror(a_mark, b_mark, axis)
   claim if advise(boat, locker, a, a_mark, keep) returns x
       and advise(boat, locker, b, b_mark, keep) returns y {
     winds_mirror(x.wind, y.wind, axis)

@@ -22,7 +22,7 @@ pub proof fn advice_mirrors(
   axis: Bearing,
 ) {
   require every combination in boat.combinations { combination.port == combination.starboard }
-  require readings_mirror(a, b, axis), advice.marks_mirror(a_mark, b_mark, axis)
+  require readings_mirror(a, b, axis), marks_mirror(a_mark, b_mark, axis)
   claim if advise(boat, locker, a, a_mark, keep) returns x
       and advise(boat, locker, b, b_mark, keep) returns y {
     winds_mirror(x.wind, y.wind, axis) and advice.outcomes_mirror(x.outcome, y.outcome, axis)
