@@ -87,7 +87,7 @@ pub fn outcome_for(boat: Boat, locker: Locker, outlook: Outlook, keep: Bool) -> 
 
   // Without `keep`, she's advised the best sails. With it, the only other answer is one that puts
   // off a change which pays, and says just what that change would have been.
-  spec usual = best_outcome(boat, locker, outlook)
+  spec usual = best_outcome(boat, reported, outlook)
   claim if result is :sail(plan) and plan.better is some(better) {
     keep
       and plan.change is :no
@@ -114,7 +114,7 @@ pub fn outcome_for(boat: Boat, locker: Locker, outlook: Outlook, keep: Bool) -> 
   }
 
   proof whole_sails_cover_damage(boat, locker, outlook.gust)
-  best = best_outcome(boat, locker, outlook)
+  best = best_outcome(boat, locker.with_whole_sails(boat), outlook)
   if keep
       and best is :sail(advised)
       and advised.change is :pays(saves)
@@ -147,134 +147,34 @@ fn plan_unchanged(boat: Boat, locker: Locker, outlook: Outlook) -> Plan? {
   plan_for(present, best, :no, outlook.wind)
 }
 
-// Advises the best sails, whether or not they're up.
+// Advises the best sails, whether or not they're up. `locker` is from `with_whole_sails`.
 fn best_outcome(boat: Boat, locker: Locker, outlook: Outlook) -> Outcome uses nothing {
   claim never panics
-  claim if result is :sail(plan) { plan.better is none }
-
-  // `outcome_for`'s claims about safety rest on these three.
-  spec reported = locker.with_whole_sails(boat)
-  claim if result is :sail(plan) {
-    any sails in boat.combinations {
-      may_fly(sails, reported, outlook.gust) and can_steer(plan, sails, boat, outlook)
-    }
-  }
-
   claim (result is :no_safe_sails)
-    == every combination in boat.combinations { not may_fly(combination, reported, outlook.gust) }
+    == every sails in boat.combinations { not may_fly(sails, locker, outlook.gust) }
 
-  claim if result is :sail(plan) and plan.change is not :needed(_) {
-    any up, sails in boat.combinations {
-      choice_rules.is_up(boat.combinations, locker, up) and may_fly(sails, reported, outlook.gust)
-    }
+  spec options = options_for(boat, locker, outlook)
+  claim if result is :sail(plan) {
+    plan.better is none
+      and is_safe_plan(plan, boat, locker, outlook)
+      and is_right_plan(plan, options, outlook.wind.angle.side)
+      and only_changes_to_zigzag_if_sooner(plan, options, boat, outlook)
+      and only_gives_up_if_out_of_reach(plan, boat, locker, outlook)
+  } else {
+    choice_rules.is_becalmed(options) and is_unable_to_sail(boat, locker, outlook)
   }
 
-  spec tack = outlook.wind.angle.side
-  spec miles = outlook.mark.distance else boat.usual_leg_miles
-
-  // The plan is the best course under the best sails, and says rightly whether to change to them.
-  // `best_courses`, `adrift` and `soonest_unchanged` have claims of their own.
-  claim {
-    now = situation(outlook)
-    options = Options {
-      combinations: boat.combinations,
-      courses: best_courses(boat, tack, now),
-      adrift: course.adrift(now),
-      soonest: soonest_unchanged(boat, reported, tack, now, outlook.gust, miles),
-      locker: reported,
-      wind: outlook.gust,
-      distance: miles,
-    }
-
-    match result {
-      :sail(plan) => is_right_plan(plan, options, tack)
-      :becalmed | :no_safe_sails => choice_rules.is_becalmed(options)
-    }
-  }
-
-  // The crew never change safe sails and zigzag, if any course would do as well with no change.
-  claim if result is :sail(plan) and plan.change is :pays(_) and plan.route is :zigzag(_) {
-    now = situation(outlook)
-    courses = best_courses(boat, tack, now)
-    any up, present in boat.combinations {
-      choice_rules.is_up(boat.combinations, locker, up) and any i, new in boat.combinations {
-        new.name == plan.combination
-          and courses[i] is some(best)
-          and follows(plan, best, tack)
-          and takes_longer(
-            conditions_under(present, boat, tack, now),
-            miles,
-            choice_rules.seconds_to_mark(best, miles)
-              + choice_rules.seconds_to_change(present, new),
-          )
-      }
-    }
-  }
-
-  // A boat that can sail is given a course, unless she has safe sails up that can't move her.
-  claim result is :sail(_)
-    or (every sails in boat.combinations {
-      not (may_fly(sails, reported, outlook.gust) and can_move(sails, boat, outlook))
-    })
-    or any sails in boat.combinations {
-      locker.hoisted == sails.name
-        and may_fly(sails, reported, outlook.gust)
-        and not can_move(sails, boat, outlook)
-    }
-
-  // A mark is only called unreachable if no safe sails reach it, on any one or two headings.
-  claim if result is :sail(plan) and plan.route is :unreachable(_) {
-    every sails in boat.combinations {
-      if may_fly(sails, reported, outlook.gust) {
-        course_rules.is_out_of_reach(conditions_under(sails, boat, tack, situation(outlook)))
-      }
-    }
-  }
-
-  now = situation(outlook)
-  courses = best_courses(boat, outlook.wind.angle.side, now)
-  prove every i, sails in boat.combinations {
-    (courses[i] is not none) == can_move(sails, boat, outlook)
-      and (courses[i] is some(best) and choice_rules.reaches_mark(best)
-        or course_rules.is_out_of_reach(conditions_under(sails, boat, tack, now)))
-  } by {
-    what_a_course_shows(sails, boat, outlook, now, courses[i])
-  }
-
+  (tack, now) = (outlook.wind.angle.side, situation(outlook))
   distance = outlook.mark.distance else boat.usual_leg_miles
-  aboard = locker.with_whole_sails(boat)
-  soonest = soonest_unchanged(boat, aboard, outlook.wind.angle.side, now, outlook.gust, distance)
-  found = choice.choose(
-    boat.combinations,
-    courses,
-    course.adrift(now),
-    soonest,
-    aboard,
-    outlook.gust,
-    distance,
-  )
+  courses = best_courses(boat, tack, now)
+  adrift = course.adrift(now)
+  soonest = soonest_unchanged(boat, locker, tack, now, outlook.gust, distance)
+  found = choice.choose(boat.combinations, courses, adrift, soonest, locker, outlook.gust, distance)
+  proof what_the_courses_show(boat, outlook, courses)
   if found is some(chosen) {
-    spec options = Options {
-      combinations: boat.combinations,
-      courses,
-      adrift: course.adrift(now),
-      soonest,
-      locker: aboard,
-      wind: outlook.gust,
-      distance,
-    }
-
-    // If any safe sails reach the mark, so do those that were chosen.
-    prove every i, sails in boat.combinations {
-      if may_fly(sails, aboard, outlook.gust) and courses[i] is some(other) {
-        choice_rules.reaches_mark(chosen.course) or not choice_rules.reaches_mark(other)
-      }
-    }
-
-    proof zigzag_change_is_sooner(options, chosen, boat, tack, now)
-    proof route_is_clear_of_shift(boat.combinations[chosen.index], boat, outlook, chosen.course)
+    proof what_a_choice_shows(options, chosen, boat, outlook)
     :sail(plan_for(boat.combinations[chosen.index], chosen.course, chosen.change, outlook.wind))
-  } else if boat.combinations.all(sails => choice.hazard(sails, aboard, outlook.gust) is not none) {
+  } else if boat.combinations.all(sails => choice.hazard(sails, locker, outlook.gust) is not none) {
     :no_safe_sails
   } else {
     :becalmed
@@ -282,14 +182,7 @@ fn best_outcome(boat: Boat, locker: Locker, outlook: Outlook) -> Outcome uses no
 }
 
 fn best_courses(boat: Boat, tack: Side, now: Situation) -> List<Course?> {
-  claim result.size == boat.combinations.size
-  claim every i, sails in boat.combinations {
-    course_rules.is_best(
-      conditions_under(sails, boat, tack, now),
-      boat.zigzag_gain_percent,
-      result[i],
-    )
-  }
+  claim are_best_courses(result, boat, tack, now)
 
   boat.combinations.map(sails => course_under(sails, boat, tack, now, boat.zigzag_gain_percent))
 }

@@ -27,6 +27,91 @@ spec fn follows(plan: Plan, best: Course, tack: Side) -> Bool {
     }
 }
 
+spec fn are_best_courses(courses: [Course?], boat: Boat, tack: Side, now: Situation) -> Bool {
+  courses.size == boat.combinations.size and every i, sails in boat.combinations {
+    conditions = conditions_under(sails, boat, tack, now)
+    course_rules.is_best(conditions, boat.zigzag_gain_percent, courses[i])
+  }
+}
+
+// What the sails are chosen from. `best_courses`, `adrift` and `soonest_unchanged` have claims of
+// their own.
+spec fn options_for(boat: Boat, locker: Locker, outlook: Outlook) -> Options {
+  (tack, now) = (outlook.wind.angle.side, situation(outlook))
+  distance = outlook.mark.distance else boat.usual_leg_miles
+  Options {
+    combinations: boat.combinations,
+    courses: best_courses(boat, tack, now),
+    adrift: course.adrift(now),
+    soonest: soonest_unchanged(boat, locker, tack, now, outlook.gust, distance),
+    locker,
+    wind: outlook.gust,
+    distance,
+  }
+}
+
+// It's for safe sails, and says that a change is needed unless safe sails are known to be up.
+spec fn is_safe_plan(plan: Plan, boat: Boat, locker: Locker, outlook: Outlook) -> Bool {
+  (any sails in boat.combinations {
+    may_fly(sails, locker, outlook.gust) and can_steer(plan, sails, boat, outlook)
+  })
+    and (plan.change is :needed(_) or any up, sails in boat.combinations {
+      choice_rules.is_up(boat.combinations, locker, up) and may_fly(sails, locker, outlook.gust)
+    })
+}
+
+// The crew never change safe sails and zigzag, if any course would do as well with no change.
+spec fn only_changes_to_zigzag_if_sooner(
+  plan: Plan,
+  options: Options,
+  boat: Boat,
+  outlook: Outlook,
+) -> Bool {
+  if plan.change is not :pays(_) or plan.route is not :zigzag(_) { return true }
+  tack = outlook.wind.angle.side
+  any up, present in boat.combinations {
+    choice_rules.is_up(boat.combinations, options.locker, up) and any i, new in boat.combinations {
+      new.name == plan.combination
+        and options.courses.get(i) is some(some(best))
+        and follows(plan, best, tack)
+        and takes_longer(
+          conditions_under(present, boat, tack, situation(outlook)),
+          options.distance,
+          choice_rules.seconds_to_mark(best, options.distance)
+            + choice_rules.seconds_to_change(present, new),
+        )
+    }
+  }
+}
+
+// A mark is only called unreachable if no safe sails reach it, on any one or two headings.
+spec fn only_gives_up_if_out_of_reach(
+  plan: Plan,
+  boat: Boat,
+  locker: Locker,
+  outlook: Outlook,
+) -> Bool {
+  (tack, now) = (outlook.wind.angle.side, situation(outlook))
+  plan.route is not :unreachable(_) or every sails in boat.combinations {
+    if may_fly(sails, locker, outlook.gust) {
+      course_rules.is_out_of_reach(conditions_under(sails, boat, tack, now))
+    }
+  }
+}
+
+// No safe sails can move her, or she has safe sails up that can't.
+spec fn is_unable_to_sail(boat: Boat, locker: Locker, outlook: Outlook) -> Bool {
+  (every sails in boat.combinations {
+    not (may_fly(sails, locker, outlook.gust) and can_move(sails, boat, outlook))
+  })
+    or any sails in boat.combinations {
+      locker.hoisted == sails.name
+        and may_fly(sails, locker, outlook.gust)
+        and not can_move(sails, boat, outlook)
+    }
+}
+
+// The plan is the best course under the best sails, and says rightly whether to change to them.
 spec fn is_right_plan(plan: Plan, options: Options, tack: Side) -> Bool {
   any index: Size {
     options.combinations.get(index) is some(sails)

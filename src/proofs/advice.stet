@@ -63,6 +63,70 @@ proof fn what_a_course_shows(
   }
 }
 
+// Sails have a course just if they can move her, and it reaches the mark if any of theirs could.
+proof fn what_the_courses_show(boat: Boat, outlook: Outlook, courses: [Course?]) {
+  spec tack = outlook.wind.angle.side
+  spec now = situation(outlook)
+
+  require are_best_courses(courses, boat, tack, now)
+
+  claim every i, sails in boat.combinations {
+    (courses[i] is not none) == can_move(sails, boat, outlook)
+      and (courses[i] is some(best) and choice_rules.reaches_mark(best)
+        or course_rules.is_out_of_reach(conditions_under(sails, boat, tack, now)))
+  } by {
+    what_a_course_shows(sails, boat, outlook, now, courses[i])
+  }
+}
+
+// `options.soonest` is that of the safe sails that are up, if there are any.
+spec fn has_true_soonest(options: Options, boat: Boat, tack: Side, now: Situation) -> Bool {
+  every up, sails in options.combinations {
+    if choice_rules.is_up(options.combinations, options.locker, up)
+        and may_fly(sails, options.locker, options.wind) {
+      is_soonest(conditions_under(sails, boat, tack, now), options.distance, options.soonest)
+    }
+  }
+}
+
+// The plan for the right choice of sails keeps the rules that `best_outcome` claims.
+proof fn what_a_choice_shows(options: Options, chosen: Choice, boat: Boat, outlook: Outlook) {
+  spec tack = outlook.wind.angle.side
+  spec now = situation(outlook)
+
+  require options.combinations == boat.combinations, options.wind == outlook.gust
+  require are_best_courses(options.courses, boat, tack, now)
+  require has_true_soonest(options, boat, tack, now)
+  require options.soonest is none or any up, present in options.combinations {
+    choice_rules.is_up(options.combinations, options.locker, up)
+      and may_fly(present, options.locker, options.wind)
+  }
+
+  require choice_rules.is_right(options, chosen), chosen.index < boat.combinations.size
+  require options.courses[chosen.index] == chosen.course
+
+  spec sails = boat.combinations[chosen.index]
+  spec plan = plan_for(sails, chosen.course, chosen.change, outlook.wind)
+  claim can_steer(plan, sails, boat, outlook) by {
+    route_is_clear_of_shift(sails, boat, outlook, chosen.course)
+  }
+
+  claim only_changes_to_zigzag_if_sooner(plan, options, boat, outlook) by {
+    zigzag_change_is_sooner(options, chosen, boat, tack, now)
+  }
+
+  claim only_gives_up_if_out_of_reach(plan, boat, options.locker, outlook) by {
+    what_the_courses_show(boat, outlook, options.courses)
+
+    // If any safe sails reach the mark, so do those that were chosen.
+    prove every i, others in boat.combinations {
+      if may_fly(others, options.locker, outlook.gust) and options.courses[i] is some(other) {
+        choice_rules.reaches_mark(chosen.course) or not choice_rules.reaches_mark(other)
+      }
+    }
+  }
+}
+
 // With no margin, the best course is the one that takes the fewest seconds.
 proof fn fastest_is_soonest(conditions: Conditions, fastest: Course?, distance: Miles) {
   require course_rules.is_best(conditions, 0, fastest)
@@ -82,12 +146,7 @@ proof fn zigzag_change_is_sooner(
   now: Situation,
 ) {
   require choice_rules.is_right(options, chosen), chosen.index < options.combinations.size
-  require every up, sails in options.combinations {
-    if choice_rules.is_up(options.combinations, options.locker, up)
-        and may_fly(sails, options.locker, options.wind) {
-      is_soonest(conditions_under(sails, boat, tack, now), options.distance, options.soonest)
-    }
-  }
+  require has_true_soonest(options, boat, tack, now)
 
   claim if chosen.change is :pays(_) and chosen.course.route is :zigzag(_) {
     any up, present in options.combinations {
