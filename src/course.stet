@@ -46,8 +46,12 @@ pub data Course { route: Route<Leg>, made_good: GroundSpeed }
 // A sine is scaled by this, which turns hundredths of a knot into millionths.
 pub const scale = 10_000
 
-// Less than a hundredth of a knot is no progress.
+// A course has to make good a hundredth of a knot to count as reaching the mark.
 const least_progress = scale
+
+// The highest speed that doesn't count. A search only takes a course that beats its best so far, so
+// it starts from this, and then takes one of exactly `least_progress`.
+const no_progress = least_progress - 1
 
 pub type Sine = Int where -scale <= it <= scale
 
@@ -175,7 +179,7 @@ fn components(speed: Knots, degrees: Int) -> (Int, Int) {
 // heading usually falls between two whole degrees, and then the nearer one is steered.
 fn best_straight(tracks: [Track]) -> Course? {
   claim if result is some(course) { is_straight_among(tracks, course) }
-  claim no_straight_beats(tracks, result?.made_good else least_progress - 1)
+  claim no_straight_beats(tracks, result?.made_good else no_progress)
 
   var best: Course? = none
   for at, track in tracks {
@@ -185,7 +189,7 @@ fn best_straight(tracks: [Track]) -> Course? {
       straight_between(track, tracks.get(at + 1) else continue) else continue
     }
 
-    if made_good > (best?.made_good else least_progress - 1) {
+    if made_good > (best?.made_good else no_progress) {
       best = Course { route: :straight(leg), made_good }
     }
   }
@@ -208,14 +212,14 @@ fn straight_between(track: Track, next: Track) -> (Leg, GroundSpeed)? {
 // Finds the fastest two headings to sail in turn, if any gain on the mark. A third never helps.
 fn best_pair(tracks: [Track]) -> Pair? {
   claim if result is some(pair) { is_pair_among(tracks, pair) }
-  claim no_pair_beats(tracks, tracks, result?.made_good else least_progress - 1)
+  claim no_pair_beats(tracks, tracks, result?.made_good else no_progress)
 
   rights = tracks.filter(track => track.across > 0)
-  var best: Pair? = none, to_beat = least_progress - 1
+  var best: Pair? = none, to_beat = no_progress
   for done, left in tracks {
     if left.across >= 0 { continue }
     for tried, right in rights {
-      invariant to_beat == (best?.made_good else least_progress - 1)
+      invariant to_beat == (best?.made_good else no_progress)
 
       // No pair with an earlier left track is faster.
       invariant no_pair_beats(tracks[..done], rights, to_beat)

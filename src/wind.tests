@@ -60,7 +60,7 @@ test "the true wind is right to the nearest degree and hundredth" (
   expect_triangle_closes(degrees, speed, boat)
 }
 
-// This is the one part of the advice that isn't proved not to panic.
+// `without_headwind` works in floats, so like `mean_wind.mean_shift`, it isn't proved not to panic.
 test "the true wind is right at every angle, for the least and the greatest speeds" {
   extremes: [Knots; 4] = [0, 0.01, 199.99, 200]
   (speed, boat) = (extremes[each(0..4)], extremes[each(0..4)])

@@ -141,8 +141,8 @@ proof fn searches_are_complete(
   pair: Pair?,
 ) {
   require lists_every_leg(tracks, conditions)
-  require no_straight_beats(tracks, straight?.made_good else least_progress - 1)
-  require no_pair_beats(tracks, tracks, pair?.made_good else least_progress - 1)
+  require no_straight_beats(tracks, straight?.made_good else no_progress)
+  require no_pair_beats(tracks, tracks, pair?.made_good else no_progress)
   require if straight is some(course) { is_straight_among(tracks, course) }
   require if pair is some(found) { is_pair_among(tracks, found) }
   claim every a: Leg, b: Leg {
@@ -154,8 +154,8 @@ proof fn searches_are_complete(
     was_tried(
       conditions,
       tracks,
-      straight?.made_good else least_progress - 1,
-      pair?.made_good else least_progress - 1,
+      straight?.made_good else no_progress,
+      pair?.made_good else no_progress,
       a,
       b,
     )
