@@ -46,9 +46,6 @@ pub proof fn advice_mirrors(
       b.latest().heading,
       axis,
     )
-
-    // The two runs have the same speeds, and so the same gust.
-    prove a.samples.map(sample => sample.wind.speed) == b.samples.map(sample => sample.wind.speed)
     advice.outcome_mirrors(boat, locker, x, y, keep, axis)
   }
 }
