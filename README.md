@@ -48,7 +48,7 @@ The boat file describes your yacht in JSON, and is read once, at the start. Copy
 | `zigzag_gain_percent` | A zigzag has to beat sailing straight by more than this margin, which is 1 if it's left out. |
 | `usual_leg_miles` | The mark is taken to be this far off if a display sends no distance. |
 | `mean_seconds`, `gust_seconds` | These are the windows for `STEADY`, and are 60 and 600 if they're left out. Each is a whole number from 1 to 3600, and the mean's may not be the larger. |
-| `sails` | There may be up to 48. Each has a `name`, a `max_wind`, and the `change_seconds` that are lost in setting it or in taking it down. A reef is listed as a sail, with the whole sail's name in `reef_of`. |
+| `sails` | There may be up to 48. Each has a `name`, a `max_wind`, and the `change_seconds` that are lost in setting it or in taking it down. A reef is listed as a sail, with the whole sail's name in `reef_of`. A sail needn't be in any combination. |
 | `combinations` | There may be 1 to 128 sets of sails that are flown together. Each has a `name`, its `sails` and a `polar`, and a `port_polar` if port tack differs. |
 
 A *polar* is a performance table. It has rising true `winds`, and `rows` of rising true wind `angle`,
@@ -91,15 +91,15 @@ Below, *safe* sails are ones that are neither damaged nor over their wind limit.
 | `made_good` | the speed over the ground toward the mark |
 | `sails` | the combination to fly, which the headings and speeds are for |
 | `change` | `no`, `pays` or `needed` |
-| `reason` | why a change is `needed`: `damaged`, `over_limit`, or `unknown` if no combination in the boat file is known to be up |
+| `reason` | why a change is `needed`: `damaged`, or else `over_limit`, or `unknown` if no combination in the boat file is known to be up |
 | `better` | with `keep=yes`, the combination that it would pay to change to |
 | `saves` | the seconds that a change which pays would save, if the present sails also reach the mark |
 | `unsaved` | any sails whose damage counts, but [couldn't be saved](#if-the-disk-fails) |
 
-The mark is `unreachable` if no safe sails can hold the line to it and gain on it. She's `becalmed` if
-there are safe sails, but none can move her. She's also `becalmed`, whatever the wind, if the safe sails
-that are up can't move her and no change would beat drifting. After `becalmed` or `no_safe_sails`, only
-`unsaved` can follow.
+The mark is `unreachable` if no safe sails can hold the line to it and gain a hundredth of a knot.
+She's `becalmed` if there are safe sails, but none can move her. She's also `becalmed`, whatever the
+wind, if the safe sails that are up can't move her and no change would beat drifting. After `becalmed`
+or `no_safe_sails`, only `unsaved` can follow.
 
 A straight course dead downwind stays on the side of `twa`, with that gybe's `target`, unless the other
 gybe's table is faster there. `made_good` is still that of the exact heading, which may be a fraction of
